@@ -1,0 +1,18 @@
+// Runs of consecutive blocks.
+
+// The blocks from `start` up to, but not including, `end`.
+pub data Range { start: Size, end: Size } where start <= end
+
+pub fn Range.new(start: Size, end: Size) -> Range {
+  require start <= end
+
+  Range { start, end }
+}
+
+pub fn Range.single(block: Size) -> Range { Range(block, block + 1) }
+
+pub fn Range.size(self) -> Size { @end - @start }
+
+pub fn Range.is_empty(self) -> Bool { @start == @end }
+
+pub fn Range.has(self, block: Int) -> Bool { @start <= block < @end }
