@@ -1,0 +1,103 @@
+// A disk in memory, which can be made to fail and to lose power. It only takes memory for blocks
+// that have been written, so it can be as large as a real one.
+
+pub module
+
+import random
+import ./device { BlockDevice, Geometry, sector_size }
+
+// What a disk has been asked to do through its port.
+pub data Traffic { blocks_read: Int = 0, blocks_written: Int = 0, flushes: Int = 0 }
+
+// What a block held before a write that hasn't been flushed. None stands for zeros.
+data Overwritten { block: Size, contents: List<u8>? }
+
+pub type SimulatedDisk {
+  shape: Geometry,
+  blocks: Map<Int, List<u8>> = Map(),
+  unflushed: List<Overwritten> = [],
+  operations_left: Size? = none,
+  pub traffic: Traffic = Traffic {},
+}
+
+// Returns a disk that's full of zeros.
+pub fn SimulatedDisk.new(geometry: Geometry) -> SimulatedDisk { SimulatedDisk { shape: geometry } }
+
+// Lets this many more reads, writes and flushes succeed, and fails the rest.
+pub fn SimulatedDisk.fail_after(edit self, operations: Size) { @operations_left = operations }
+
+// Ends the failures. Nothing is lost, and what wasn't flushed still isn't.
+pub fn SimulatedDisk.repair(edit self) { @operations_left = none }
+
+// Cuts the power and brings the disk back in working order. The seed decides, for each sector,
+// which of its writes since the last flush survives, if any does.
+pub fn SimulatedDisk.cut_power(edit self, seed: Int) {
+  var rng = random.new(seed)
+  while @unflushed.pop() is some(write) {
+    earlier = write.contents else List.filled(@shape.block_size, u8(0))
+    edit current = @blocks.get(write.block) else panic("a written block is stored")
+    for at in 0..earlier.size by sector_size {
+      if rng.chance(0.5) {
+        current[at..at + sector_size].copy_from(earlier[at..at + sector_size])
+      }
+    }
+  }
+
+  @repair()
+}
+
+pub SimulatedDisk is BlockDevice {
+  fn geometry(self) -> Geometry { @shape }
+
+  fn read(edit self, start: Size, edit into: [u8]) -> BlockDevice.read {
+    count = @count_blocks(start, into.size)
+    if not @start_operation() { return :failed }
+
+    size = @shape.block_size
+    for index in 0..count {
+      edit part = into[index * size..(index + 1) * size]
+      if @blocks.get(start + index) is some(stored) { part.copy_from(stored) } else { part.fill(0) }
+    }
+
+    @traffic.blocks_read += count
+    :done
+  }
+
+  fn write(edit self, start: Size, contents: [u8]) -> BlockDevice.write {
+    count = @count_blocks(start, contents.size)
+    if not @start_operation() { return :failed }
+
+    size = @shape.block_size
+    for index in 0..count {
+      replaced = @blocks.put(start + index, copy contents[index * size..(index + 1) * size])
+      @unflushed.push(Overwritten { block: start + index, contents: replaced })
+    }
+
+    @traffic.blocks_written += count
+    :done
+  }
+
+  fn flush(edit self) -> BlockDevice.flush {
+    if not @start_operation() { return :failed }
+
+    @unflushed.clear()
+    @traffic.flushes += 1
+    :done
+  }
+}
+
+// Panics if a request breaks the port's rules, so that a test can't take that for a disk error.
+fn SimulatedDisk.count_blocks(self, start: Size, byte_count: Size) -> Size {
+  count = byte_count / @shape.block_size
+  if byte_count % @shape.block_size != 0 { panic("the request covers part of a block") }
+  if start + count > @shape.block_count { panic("the request passes the end of the disk") }
+  count
+}
+
+// Returns false if the operation has to fail.
+fn SimulatedDisk.start_operation(edit self) -> Bool {
+  left = @operations_left else return true
+  if left == 0 { return false }
+  @operations_left = left - 1
+  true
+}

@@ -1,0 +1,38 @@
+with BlockDevice = SimulatedDisk(Geometry { block_size: 1024, block_count: 1 << 40 })
+
+fn write(block: Size, byte: u8) -> BlockDevice.write { BlockDevice.write(block, [byte; 1024]) }
+
+// The first byte of each of a block's two sectors.
+fn sectors(block: Size) -> (u8, u8) {
+  var contents = [u8(9); 1024]
+  expect BlockDevice.read(block, edit contents) == :done
+  (contents[0], contents[sector_size])
+}
+
+test "a block holds zeros until it's written" {
+  expect write(1 << 39, 7) == :done
+  expect sectors(1 << 39) == (7, 7) and sectors(5) == (0, 0)
+  expect BlockDevice.traffic == Traffic { blocks_read: 2, blocks_written: 1 }
+}
+
+test "a power cut leaves each sector as it was at the last flush or at any time since" {
+  var outcomes = Set<(u8, u8)>()
+  for seed in 0..200 {
+    expect write(0, 1) == :done and BlockDevice.flush() == :done
+    expect write(0, 2) == :done and write(0, 3) == :done
+    BlockDevice.cut_power(seed)
+    outcomes.add(sectors(0))
+  }
+
+  expect outcomes.size == 9
+  expect outcomes.all(((first, second)) => 1 <= first <= 3 and 1 <= second <= 3)
+}
+
+test "it fails when told to, until it's repaired" {
+  BlockDevice.fail_after(1)
+  expect write(0, 1) == :done
+  expect write(0, 2) == :failed and BlockDevice.flush() == :failed
+
+  BlockDevice.repair()
+  expect sectors(0) == (1, 1)
+}
