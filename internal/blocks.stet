@@ -16,3 +16,9 @@ pub fn Range.size(self) -> Size { @end - @start }
 pub fn Range.is_empty(self) -> Bool { @start == @end }
 
 pub fn Range.has(self, block: Int) -> Bool { @start <= block < @end }
+
+// Returns the first `count` blocks, or all of them if there are fewer.
+pub fn Range.first_blocks(self, count: Size) -> Range { Range(@start, min(@start + count, @end)) }
+
+// Returns the last `count` blocks, or all of them if there are fewer.
+pub fn Range.last_blocks(self, count: Size) -> Range { Range(max(@end - count, @start), @end) }

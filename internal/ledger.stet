@@ -1,0 +1,164 @@
+// Decides what has to be saved before a write, and where to hide it. It never touches the disk.
+
+import ./blocks { Range }
+import ./range_map { RangeMap, Run }
+
+pub type Role =
+  // In use at the checkpoint, and not written since.
+  | original
+  // Written since the checkpoint, so later writes need no care.
+  | changed
+  // Free at the checkpoint, and still holding nothing.
+  | spare
+  // A hiding place. Adding the number to it gives the block that it was saved from, so consecutive
+  // copies of consecutive blocks are one run.
+  | backup(Int)
+  // Holds the checkpoint's own records.
+  | metadata
+
+// Blocks to copy, and where the first of them goes.
+pub data Transfer { from: Range, to: Size }
+
+// What a write would take: `blocks` to move aside, into the `room` spare blocks that it leaves.
+pub data Demand { blocks: Size, room: Size }
+
+// What has to happen on the disk before a write goes ahead.
+pub data Plan {
+  transfers: List<Transfer> = [],
+  // The new roles, in the order that they were given.
+  changes: List<Run<Role>> = [],
+  // Metadata blocks that are in the way, each of which needs a new home.
+  displaced: List<Size> = [],
+}
+
+pub type Ledger {
+  pub readonly roles: RangeMap<Role>,
+  pub readonly spare_count: Size,
+  pub readonly saved_count: Size,
+  // No block at or above this is spare, so searches start here.
+  ceiling: Size,
+  // The block after the latest hiding place.
+  next_place: Size,
+}
+
+pub fn Ledger.new(take roles: RangeMap<Role>) -> Ledger {
+  var spare_count = 0, saved_count = 0
+  for run in roles.runs() {
+    if run.value is :spare { spare_count += run.range.size() }
+    if run.value is :backup(_) { saved_count += run.range.size() }
+  }
+
+  end = roles.block_count
+  Ledger { roles, spare_count, saved_count, ceiling: end, next_place: end }
+}
+
+// Returns the ledger at the moment of a checkpoint. The ranges may overlap, and be in any order.
+pub fn Ledger.with_free(block_count: Size, free: [Range]) -> Ledger {
+  var roles = RangeMap<Role>.new(block_count, :original)
+  for range in free { roles.set(range, :spare) }
+  Ledger(roles)
+}
+
+// Returns true if every block of the range has been written already.
+pub fn Ledger.is_changed(self, range: Range) -> Bool {
+  run = @roles.run_from(range.start)
+  run.value is :changed and run.range.end >= range.end
+}
+
+pub fn Ledger.demand(self, range: Range) -> Demand {
+  var demand = Demand { blocks: 0, room: @spare_count }
+  for run in @roles.runs_in(range) {
+    match run.value {
+      :original | :backup(_) | :metadata => demand.blocks += run.range.size()
+      :spare => demand.room -= run.range.size()
+      :changed => {}
+    }
+  }
+
+  demand
+}
+
+// Hands a range to the file system, and finds other places for what rollback needs from it. The
+// caller has to have checked its demand.
+pub fn Ledger.vacate(edit self, range: Range) -> Plan {
+  var plan = Plan {}
+  runs = @roles.runs_in(range)
+
+  // This comes first, so that nothing is hidden in the range that's about to be written.
+  @assign(range, :changed, edit plan)
+  for run in runs {
+    match run.value {
+      :original => {
+        @hide(run.range, run.range.start, edit plan)
+        @saved_count += run.range.size()
+      }
+      :backup(shift) => @hide(run.range, run.range.start + shift, edit plan)
+      :metadata => for block in run.range.start..run.range.end { plan.displaced.push(block) }
+      :spare => @spare_count -= run.range.size()
+      :changed => {}
+    }
+  }
+
+  plan
+}
+
+// Sets aside the highest spare block, which leaves the run that copies are filling in one piece.
+pub fn Ledger.allocate_metadata(edit self) -> Size {
+  block = @highest_spare().end - 1
+  @roles.set(Range.single(block), :metadata)
+  @spare_count -= 1
+  block
+}
+
+// Returns the copies that put every saved block back, in the order of their destinations. They
+// only read blocks that were free and write blocks that weren't, so they can safely be repeated.
+pub fn Ledger.rollback_transfers(self) -> List<Transfer> {
+  var transfers = List<Transfer>()
+  for run in @roles.runs() {
+    if run.value is :backup(shift) {
+      transfers.push(Transfer { from: run.range, to: run.range.start + shift })
+    }
+  }
+
+  transfers.sort_by_int(transfer => transfer.to)
+  transfers
+}
+
+// Finds hiding places for the contents of `source`, which belong at block `home` and after it.
+fn Ledger.hide(edit self, source: Range, home: Size, edit plan: Plan) {
+  var done = 0
+  while done < source.size() {
+    place = @choose_place(source.size() - done)
+    from = source.start + done
+    plan.transfers.push(Transfer { from: Range(from, from + place.size()), to: place.start })
+    @assign(place, :backup(home + done - place.start), edit plan)
+    @spare_count -= place.size()
+    @next_place = place.end
+    done += place.size()
+  }
+}
+
+// Returns at least one spare block, and at most `wanted`.
+//
+// File systems tend to fill a disk from its start, so copies go near its end. They're laid upward,
+// so that a file that's overwritten piece by piece is saved as one run. Each new stretch leaves
+// room for as much as has been saved so far, so n blocks in open space take about log n stretches.
+fn Ledger.choose_place(edit self, wanted: Size) -> Range {
+  if @next_place < @roles.block_count {
+    run = @roles.run_from(@next_place)
+    if run.value is :spare { return run.range.first_blocks(wanted) }
+  }
+
+  @highest_spare().last_blocks(max(wanted, @saved_count)).first_blocks(wanted)
+}
+
+fn Ledger.highest_spare(edit self) -> Range {
+  range = @roles.find_last(:spare, @ceiling) else panic("room is checked before it's taken")
+  @ceiling = range.end
+  range
+}
+
+fn Ledger.assign(edit self, range: Range, role: Role, edit plan: Plan) {
+  @roles.set(range, role)
+  plan.changes.push(Run { range, value: role })
+}

@@ -1,0 +1,67 @@
+fn half_free() -> Ledger { Ledger.with_free(100, [Range(50, 100)]) }
+
+test "only the first overwrite of a used block is saved" {
+  var ledger = half_free()
+  expect ledger.vacate(Range(10, 14)).transfers == [Transfer { from: Range(10, 14), to: 96 }]
+  expect ledger.is_changed(Range(11, 14)) and not ledger.is_changed(Range(11, 15))
+  expect ledger.vacate(Range(11, 15)).transfers.map(transfer => transfer.from) == [Range(14, 15)]
+}
+
+test "a block that was free isn't saved" {
+  var ledger = half_free()
+  expect ledger.demand(Range(50, 60)) == Demand { blocks: 0, room: 40 }
+  expect ledger.vacate(Range(50, 60)).transfers.is_empty()
+}
+
+test "a saved block moves when its hiding place is written, and still goes back home" {
+  var ledger = half_free()
+  _ = ledger.vacate(Range(10, 11))
+  expect ledger.vacate(Range(90, 100)).transfers == [Transfer { from: Range(99, 100), to: 89 }]
+  expect ledger.rollback_transfers() == [Transfer { from: Range(89, 90), to: 10 }]
+}
+
+test "metadata that's in the way is reported" {
+  var ledger = half_free()
+  expect ledger.allocate_metadata() == 99
+  expect ledger.demand(Range(98, 100)) == Demand { blocks: 1, room: 48 }
+  expect ledger.vacate(Range(98, 100)).displaced == [99]
+}
+
+test "a long file that's overwritten a block at a time takes a few runs" {
+  var ledger = Ledger.with_free(10_000, [Range(4096, 10_000)])
+  for block in 0..4096 { _ = ledger.vacate(Range.single(block)) }
+  expect ledger.roles.run_count() == 15
+}
+
+const size = 24
+
+type Edge = Int where 0 <= it <= size
+
+fn between(a: Edge, b: Edge) -> Range { Range(min(a, b), max(a, b)) }
+
+fn carry_out(transfers: [Transfer], edit disk: List<Int>) {
+  for transfer in transfers {
+    for i in 0..transfer.from.size() { disk[transfer.to + i] = disk[transfer.from.start + i] }
+  }
+}
+
+test "its plans lose no used block" (free: List<(Edge, Edge)>, writes: List<(Edge, Edge)>) {
+  free_ranges = free.map(((a, b)) => between(a, b))
+  var ledger = Ledger.with_free(size, free_ranges), disk = List.filled_by(size, block => Int(block))
+  for (a, b) in writes {
+    range = between(a, b)
+    demand = ledger.demand(range)
+    if demand.blocks > demand.room { continue }
+
+    carry_out(ledger.vacate(range).transfers, edit disk)
+    disk[range.start..range.end].fill(-1)
+    recounted = Ledger(ledger.roles)
+    expect ledger.spare_count == recounted.spare_count == demand.room - demand.blocks
+    expect ledger.saved_count == recounted.saved_count
+  }
+
+  carry_out(ledger.rollback_transfers(), edit disk)
+  for block in 0..size {
+    expect disk[block] == block or free_ranges.any(range => range.has(block))
+  }
+}
