@@ -1,0 +1,37 @@
+// The device's operations, as calls that fail when it does.
+
+import ../device { BlockDevice, BlockSize }
+import ./ledger { Transfer }
+import ./problem { Problem }
+
+// Long runs are copied in pieces that stay in the processor's cache.
+const copy_buffer_size = 256 * 1024
+
+pub fn read(start: Size, edit into: [u8]) {
+  if BlockDevice.read(start, edit into) is not :done { fail Problem.device_failed }
+}
+
+pub fn write(start: Size, contents: [u8]) {
+  if BlockDevice.write(start, contents) is not :done { fail Problem.device_failed }
+}
+
+pub fn flush() {
+  if BlockDevice.flush() is not :done { fail Problem.device_failed }
+}
+
+// Copies blocks within the device, through a buffer that it reuses.
+pub type Copier { block_size: BlockSize, buffer: List<u8> }
+
+pub fn Copier.new(block_size: BlockSize) -> Copier {
+  Copier { block_size, buffer: List.filled(copy_buffer_size.round_up(block_size), u8(0)) }
+}
+
+// The transfer's source and destination mustn't overlap.
+pub fn Copier.run(edit self, transfer: Transfer) {
+  capacity = @buffer.size / @block_size
+  for done in 0..transfer.from.size() by capacity {
+    edit piece = @buffer[..min(capacity, transfer.from.size() - done) * @block_size]
+    read(transfer.from.start + done, edit piece)
+    write(transfer.to + done, piece)
+  }
+}

@@ -1,0 +1,25 @@
+// The ways in which the package's calls fail.
+
+pub data Shortage { needed: Size, available: Size }
+
+pub type Problem =
+  // There's too little free space left to keep rollback possible.
+  | no_room(Shortage)
+  | out_of_range
+  | partial_block
+  | device_failed
+  // The device failed during an earlier call, so this handle may not match the disk.
+  | needs_recovery
+
+Problem is Shown {
+  fn text(self) -> Text {
+    match self {
+      :no_room(shortage) =>
+        "too few free blocks to roll back: {shortage.needed} needed, {shortage.available} available"
+      :out_of_range => "the blocks pass the end of the disk"
+      :partial_block => "the buffer isn't a whole number of blocks"
+      :device_failed => "the disk failed"
+      :needs_recovery => "the disk failed earlier, so the checkpoint has to be recovered"
+    }
+  }
+}

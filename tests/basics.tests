@@ -1,0 +1,97 @@
+import ../checkpoint { Checkpoint, Range, Shortage }
+import ../device { BlockDevice }
+import ../simulated_disk { Traffic }
+import ./helpers { in_volume, is_as_new, on_disk, stamped, stamped_disk }
+
+const used = Range(0, 60)
+const free = Range(60, 100)
+
+with BlockDevice = stamped_disk(100)
+
+test "rolling back restores blocks whose hiding places were overwritten again and again" {
+  var volume = Checkpoint.begin([free])
+  volume.write(0, stamped(100, 5))
+  for block in reverse 75..100 { volume.write(block, stamped(101)) }
+  expect in_volume(volume, 0, 5) == stamped(100, 5)
+
+  volume.roll_back()
+  expect is_as_new(used)
+}
+
+test "committing keeps what was written" {
+  var volume = Checkpoint.begin([free])
+  volume.write(0, stamped(100) + stamped(101))
+  volume.write(99, stamped(102))
+  volume.commit()
+
+  BlockDevice.cut_power(1)
+  expect [on_disk(0), on_disk(1), on_disk(99)] == [stamped(100), stamped(101), stamped(102)]
+  expect is_as_new(Range(2, 60))
+}
+
+test "a second write to a block goes straight to the disk" {
+  var volume = Checkpoint.begin([free])
+  volume.write(10, stamped(100, 3))
+  BlockDevice.traffic = Traffic {}
+  volume.write(11, stamped(101, 2))
+  expect BlockDevice.traffic == Traffic { blocks_written: 2 }
+}
+
+test "the last spare block can be used, and then only rewrites are accepted" {
+  var volume = Checkpoint.begin([free])
+  spare = volume.usage().spare_blocks
+  for block in 1..=spare { volume.write(block, stamped(100)) }
+
+  BlockDevice.traffic = Traffic {}
+  expect volume.write(each(59, 60, 99), stamped(101)) fails :no_room(Shortage {
+    needed: 1,
+    available: 0,
+  })
+
+  expect BlockDevice.traffic == Traffic {}
+
+  volume.write(1, stamped(102, spare))
+  volume.roll_back()
+  expect is_as_new(used)
+}
+
+test "a write can't count on the free blocks that it covers" {
+  var volume = Checkpoint.begin([free])
+  expect volume.write(59, stamped(100, 41)) fails :no_room(Shortage { available: 0, .. })
+}
+
+test "a run that's longer than the copy buffer is saved whole" {
+  with BlockDevice = stamped_disk(400, 4096) {
+    var volume = Checkpoint.begin([Range(200, 400)])
+    volume.write(3, stamped(100, 150))
+    volume.roll_back()
+    expect is_as_new(Range(0, 200))
+  }
+}
+
+test "requests have to be whole blocks that are on the disk" {
+  expect Checkpoint.begin([Range(60, 101)]) fails :out_of_range
+
+  var volume = Checkpoint.begin([free])
+  expect volume.write(each(99, 1 << 56), stamped(100, 2)) fails :out_of_range
+  expect in_volume(volume, 100) fails :out_of_range
+  expect volume.write(5, [u8(1); 513]) fails :partial_block
+  expect volume.write(each(0, 100), []) succeeds
+  expect in_volume(volume, 0, 0).is_empty()
+}
+
+test "after a disk error, the handle can't be used" {
+  var volume = Checkpoint.begin([free])
+  BlockDevice.fail_after(1)
+  expect volume.write(5, stamped(100)) fails :device_failed
+
+  BlockDevice.repair()
+  expect volume.write(5, stamped(100)) fails :needs_recovery
+  expect in_volume(volume, 5) fails :needs_recovery
+  expect volume.flush() fails :needs_recovery
+  if each(true, false) {
+    expect volume.commit() fails :needs_recovery
+  } else {
+    expect volume.roll_back() fails :needs_recovery
+  }
+}
