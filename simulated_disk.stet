@@ -12,7 +12,8 @@ pub data Traffic { blocks_read: Int = 0, blocks_written: Int = 0, flushes: Int =
 // What a block held before a write that hasn't been flushed. None stands for zeros.
 data Overwritten { block: Size, contents: List<u8>? }
 
-pub type SimulatedDisk {
+// It's shared so that the helpers in a test can cut its power too.
+pub shared type SimulatedDisk {
   shape: Geometry,
   blocks: Map<Int, List<u8>> = Map(),
   unflushed: List<Overwritten> = [],

@@ -1,0 +1,104 @@
+// Runs updates on the package and on a plain version, which keeps a whole copy of the disk.
+
+import random
+import ../checkpoint { Checkpoint, Range }
+import ../device { BlockDevice }
+import ../simulated_disk { Traffic }
+import ./helpers { first_stamp, in_volume, on_disk, stamped, stamped_disk }
+
+const size = 240
+
+with BlockDevice = stamped_disk(size)
+
+// Each block's stamp, or none if it's free and so may hold anything.
+type Model { at_checkpoint: List<u8?>, now: List<u8?>, overwritten: Set<Int> = Set() }
+
+fn Model.new(free: [Range]) -> Model {
+  var stamps = List.filled_by(size, block => some(first_stamp(block)))
+  for range in free { stamps[range.start..range.end].fill(none) }
+  Model { at_checkpoint: stamps, now: stamps }
+}
+
+fn Model.write(edit self, range: Range, stamp: u8) {
+  for block in range.start..range.end {
+    @now[block] = stamp
+    if @at_checkpoint[block] is not none { @overwritten.add(block) }
+  }
+}
+
+// How many free blocks would be left after a write, if bookkeeping took none.
+fn Model.room_after(self, range: Range) -> Int {
+  var after = copy self
+  after.write(range, 0)
+  after.now.count(stamp => stamp is none) - after.overwritten.size
+}
+
+fn write_both(edit volume: Checkpoint, edit model: Model, range: Range, stamp: u8) {
+  before = volume.usage()
+  BlockDevice.traffic = Traffic {}
+  volume.write(range.start, stamped(stamp, range.end - range.start)) catch :no_room(_) {
+    expect model.room_after(range) < 0
+    expect BlockDevice.traffic == Traffic {} and volume.usage() == before
+    return
+  }
+
+  expect model.room_after(range) == volume.usage().spare_blocks
+  model.write(range, stamp)
+}
+
+fn expect_same(volume: Checkpoint, model: Model) {
+  expect volume.usage().saved_blocks == model.overwritten.size
+
+  whole = in_volume(volume, 0, size)
+  for block, contents in whole.chunks(volume.geometry.block_size) {
+    if model.now[block] is some(stamp) { expect contents == stamped(stamp) }
+  }
+}
+
+fn end_both(take volume: Checkpoint, model: Model, commits: Bool) {
+  if commits { volume.commit() } else { volume.roll_back() }
+
+  BlockDevice.cut_power(model.overwritten.size)
+  for block, known in if commits { model.now } else { model.at_checkpoint } {
+    if known is some(stamp) { expect on_disk(block) == stamped(stamp) }
+  }
+}
+
+fn run_update(free: [Range], writes: [Range], commits: Bool) {
+  var volume = Checkpoint.begin(free), model = Model(free)
+  for index, range in writes {
+    write_both(edit volume, edit model, range, u8(100 + index % 150))
+    expect_same(volume, model)
+  }
+
+  end_both(volume, model, commits)
+}
+
+// Short updates keep to the first few blocks, so that their ranges often overlap.
+type Start = Int where 0 <= it < 24
+type Count = Int where 0 <= it <= 12
+
+fn to_ranges(spans: [(Start, Count)]) -> List<Range> {
+  spans.map(((start, count)) => Range(start, start + count))
+}
+
+test "short updates agree with the model" (
+  free: List<(Start, Count)>,
+  writes: List<(Start, Count)>,
+  commits: Bool,
+) {
+  run_update(to_ranges(free), to_ranges(writes), commits)
+}
+
+fn random_ranges(edit rng: random.Rng, count: Size, longest: Size) -> List<Range> {
+  List.filled_by(count, _ => {
+    start = rng.below(size)
+    Range(start, min(start + 1 + rng.below(longest), size))
+  })
+}
+
+test "long updates that fill a fragmented disk agree with the model" (seed: Int, commits: Bool) {
+  var rng = random.new(seed)
+  free = random_ranges(edit rng, 70, 8)
+  run_update(free, random_ranges(edit rng, 120, 4), commits)
+}
