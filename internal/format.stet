@@ -1,0 +1,109 @@
+// How a checkpoint is laid out on the disk. Numbers are little-endian.
+//
+// The header is the first sector of block 0, so that it's replaced whole or not at all:
+//
+//      0  signature      32  stand_in       56  records_checksum
+//     16  block_size     40  last_page      60  is_rolling_back
+//     24  block_count    48  record_count   61  the CRC-32C of the bytes before it
+//
+// A page of the journal is one block. It has a link, which is the number of the previous page's
+// block, and then as many records as fit. A record gives a role to a range of blocks:
+//
+//      0  start           8  end            16  a backup's shift      24  the role's tag
+
+import crc
+import ../device { sector_size }
+import ./blocks { Range }
+import ./ledger { Role }
+import ./range_map { Run }
+
+const signature = "undo-checkpoint1"
+const checksum_at = 61
+
+pub const link_size = 8
+pub const record_size = 25
+
+pub data Header {
+  block_size: Size,
+  block_count: Size,
+  // The block that holds the volume's own block 0.
+  stand_in: Size,
+  last_page: Size,
+  record_count: Size,
+  // The CRC-32C of all the records. It leaves out the links, so that pages can move.
+  records_checksum: u32,
+  is_rolling_back: Bool,
+}
+
+pub fn has_signature(block: [u8]) -> Bool { block.starts_with(signature) }
+
+pub fn encode_header(header: Header) -> [u8; sector_size] {
+  claim decode_header(result) == header
+
+  var sector = [u8(0); sector_size]
+  sector[..16].copy_from(signature)
+  sector.store_le64(16, u64(header.block_size))
+  sector.store_le64(24, u64(header.block_count))
+  sector.store_le64(32, u64(header.stand_in))
+  sector.store_le64(40, u64(header.last_page))
+  sector.store_le64(48, u64(header.record_count))
+  sector.store_le32(56, header.records_checksum)
+  sector[60] = u8(header.is_rolling_back)
+  sector.store_le32(checksum_at, crc.crc32c(0, sector[..checksum_at]))
+  sector
+}
+
+pub fn decode_header(block: [u8]) -> Header? {
+  claim never panics
+
+  if block.size < sector_size or not has_signature(block) { return none }
+  if block.load_le32(checksum_at) != crc.crc32c(0, block[..checksum_at]) { return none }
+
+  Header {
+    block_size: try Size.of(block.load_le64(16)),
+    block_count: try Size.of(block.load_le64(24)),
+    stand_in: try Size.of(block.load_le64(32)),
+    last_page: try Size.of(block.load_le64(40)),
+    record_count: try Size.of(block.load_le64(48)),
+    records_checksum: block.load_le32(56),
+    is_rolling_back: block[60] != 0,
+  }
+}
+
+pub fn encode_record(record: Run<Role>) -> [u8; record_size] {
+  claim decode_record(result) == record
+
+  var bytes = [u8(0); record_size]
+  bytes.store_le64(0, u64(record.range.start))
+  bytes.store_le64(8, u64(record.range.end))
+  if record.value is :backup(shift) { bytes.store_le64(16, u64.wrap(shift)) }
+  bytes[24] = match record.value {
+    :original => 'o'
+    :changed => 'c'
+    :spare => 's'
+    :backup(_) => 'b'
+    :metadata => 'm'
+  }
+
+  bytes
+}
+
+pub fn decode_record(bytes: [u8]) -> Run<Role>? {
+  claim never panics
+
+  if bytes.size != record_size { return none }
+  start = try Size.of(bytes.load_le64(0))
+  end = try Size.of(bytes.load_le64(8))
+  if end < start { return none }
+
+  value: Role = match bytes[24] {
+    'o' => :original
+    'c' => :changed
+    's' => :spare
+    'b' => :backup(Int.wrap(bytes.load_le64(16)))
+    'm' => :metadata
+    else => return none
+  }
+
+  Run { range: Range(start, end), value }
+}
