@@ -11,6 +11,12 @@ pub fn read(start: Size, edit into: [u8]) {
   if BlockDevice.read(start, edit into) is not :done { fail Problem.device_failed }
 }
 
+pub fn read_block(block: Size, block_size: BlockSize) -> List<u8> {
+  var contents = List.filled(block_size, u8(0))
+  read(block, edit contents)
+  contents
+}
+
 pub fn write(start: Size, contents: [u8]) {
   if BlockDevice.write(start, contents) is not :done { fail Problem.device_failed }
 }

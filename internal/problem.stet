@@ -10,6 +10,8 @@ pub type Problem =
   | device_failed
   // The device failed during an earlier call, so this handle may not match the disk.
   | needs_recovery
+  // The checkpoint's header or journal doesn't hold what was written there.
+  | damaged
 
 Problem is Shown {
   fn text(self) -> Text {
@@ -20,6 +22,7 @@ Problem is Shown {
       :partial_block => "the buffer isn't a whole number of blocks"
       :device_failed => "the disk failed"
       :needs_recovery => "the disk failed earlier, so the checkpoint has to be recovered"
+      :damaged => "the checkpoint's records are damaged"
     }
   }
 }

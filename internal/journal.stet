@@ -1,0 +1,152 @@
+// Keeps the ledger's changes on the disk, as a chain of pages that ends at a header in block 0.
+//
+// Nothing counts until `publish` replaces the header, which is one sector. So after a power cut the
+// disk describes either all that was appended since the last header, or none of it.
+
+import crc
+import ../device { BlockSize, Geometry, sector_size }
+import ./block_io
+import ./format { Header, link_size, record_size }
+import ./ledger { Role }
+import ./problem { Problem }
+import ./range_map { Run }
+
+pub type Journal {
+  block_size: BlockSize,
+  // What the next call of `publish` will write.
+  pub readonly header: Header,
+  // The blocks that hold the pages, oldest first.
+  pub readonly pages: List<Size>,
+  last_page: List<u8>,
+  // Block 0. Its later sectors are left as they were, in case the first header never lands.
+  first_block: List<u8>,
+}
+
+// Returns an empty journal. It copies block 0 to its stand-in, and doesn't yet touch block 0
+// itself.
+pub fn Journal.create(geometry: Geometry, take first_block: List<u8>, stand_in: Size) -> Journal {
+  block_io.write(stand_in, first_block)
+
+  Geometry { block_size, block_count } = geometry
+  header = Header {
+    block_size,
+    block_count,
+    stand_in,
+    last_page: 0,
+    record_count: 0,
+    records_checksum: 0,
+    is_rolling_back: false,
+  }
+
+  Journal { block_size, header, pages: [], last_page: List.filled(block_size, u8(0)), first_block }
+}
+
+// Reads the journal that a header describes, and returns it with its records, oldest first.
+pub fn Journal.load(
+  geometry: Geometry,
+  take first_block: List<u8>,
+  header: Header,
+) -> (Journal, List<Run<Role>>) {
+  block_size = geometry.block_size
+  chain = read_chain(geometry, header)
+  var records = List<Run<Role>>(), checksum: u32 = 0
+  for page in chain {
+    count = min(records_per_page(block_size), header.record_count - records.size)
+    bytes = page.contents[link_size..link_size + count * record_size]
+    checksum = crc.crc32c(checksum, bytes)
+    for encoded in bytes.chunks(record_size) {
+      records.push(format.decode_record(encoded) else fail Problem.damaged)
+    }
+  }
+
+  if checksum != header.records_checksum { fail Problem.damaged }
+  last = chain.last() else fail Problem.damaged
+  pages = chain.map(page => page.block)
+  (Journal { block_size, header, pages, last_page: last.contents, first_block }, records)
+}
+
+data Page { block: Size, contents: List<u8> }
+
+// Follows the links back from the header, and returns the pages oldest first.
+fn read_chain(geometry: Geometry, header: Header) -> List<Page> {
+  var chain = List<Page>(), visited = Set<Size>(), link = u64(header.last_page)
+  for _ in 0..pages_for(header.record_count, geometry.block_size) {
+    block = Size.of(link) else fail Problem.damaged
+    if block >= geometry.block_count or not visited.add(block) { fail Problem.damaged }
+
+    contents = block_io.read_block(block, geometry.block_size)
+    link = contents.load_le64(0)
+    chain.push(Page { block, contents })
+  }
+
+  chain.reverse()
+  chain
+}
+
+fn records_per_page(block_size: BlockSize) -> Size { (block_size - link_size) / record_size }
+
+pub fn pages_for(record_count: Size, block_size: BlockSize) -> Size {
+  record_count.ceil_div(records_per_page(block_size))
+}
+
+// Returns how many blocks it would take to append this many records.
+pub fn Journal.growth(self, record_count: Size) -> Size {
+  pages_for(@header.record_count + record_count, @block_size) - @pages.size
+}
+
+// Writes records after the ones that are there, and calls `allocate` for each new page's block.
+// The last page is rewritten in place, which is safe if it tears, as its old bytes don't change.
+pub fn Journal.append(edit self, records: [Run<Role>], allocate: fn() -> Size) {
+  per_page = records_per_page(@block_size)
+  for index, record in records {
+    slot = @header.record_count % per_page
+    if slot == 0 { @start_page(allocate()) }
+
+    encoded = format.encode_record(record)
+    at = link_size + slot * record_size
+    @last_page[at..at + record_size].copy_from(encoded)
+    @header.record_count += 1
+    @header.records_checksum = crc.crc32c(@header.records_checksum, encoded)
+
+    is_page_done = slot + 1 == per_page or index + 1 == records.size
+    if is_page_done { block_io.write(@header.last_page, @last_page) }
+  }
+}
+
+fn Journal.start_page(edit self, block: Size) {
+  @last_page.fill(0)
+  @last_page.store_le64(0, u64(@header.last_page))
+  @header.last_page = block
+  @pages.push(block)
+}
+
+// Moves a page, or block 0's stand-in. The old block has to stay as it is until the next `publish`.
+pub fn Journal.relocate(edit self, from: Size, to: Size) {
+  block_io.write(to, block_io.read_block(from, @block_size))
+  if from == @header.stand_in {
+    @header.stand_in = to
+    return
+  }
+
+  index = @pages.find(from) else panic("a metadata block is a page or the stand-in")
+  @pages[index] = to
+  if @pages.get(index + 1) is some(next) { @relink(next, to) } else { @header.last_page = to }
+}
+
+// A link takes effect without a new header, so the page that it names has to be flushed first.
+fn Journal.relink(edit self, page: Size, previous: Size) {
+  block_io.flush()
+
+  var contents = block_io.read_block(page, @block_size)
+  contents.store_le64(0, u64(previous))
+  block_io.write(page, contents)
+  if page == @header.last_page { @last_page = contents }
+}
+
+// Makes everything that was written so far durable, and then the header that refers to it.
+pub fn Journal.publish(edit self) {
+  block_io.flush()
+  @first_block[..sector_size].copy_from(format.encode_header(@header))
+  block_io.write(0, @first_block)
+  block_io.flush()
+}

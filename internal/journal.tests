@@ -1,0 +1,72 @@
+import ../device { BlockDevice }
+import ../simulated_disk { SimulatedDisk }
+import ./blocks { Range }
+
+// A page holds 40 records.
+const geometry = Geometry { block_size: 1024, block_count: 100 }
+
+with BlockDevice = SimulatedDisk(geometry)
+
+fn numbered(start: Size, end: Size) -> List<Run<Role>> {
+  List.filled_by(end - start, i => Run { range: Range.single(start + i), value: Role.changed })
+}
+
+// Publishes 100 records, in blocks 10, 11 and 12.
+fn three_pages() -> Journal {
+  var journal = Journal.create(geometry, List.filled(1024, u8(7)), 9), block = 9
+  for records in [numbered(0, 30), numbered(30, 40), numbered(40, 100)] {
+    journal.append(records, () => {
+      block += 1
+      block
+    })
+  }
+
+  journal.publish()
+  journal
+}
+
+fn reload() -> (Journal, List<Run<Role>>) {
+  first_block = block_io.read_block(0, 1024)
+  header = format.decode_header(first_block) else panic("a header was published")
+  Journal.load(geometry, first_block, header)
+}
+
+test "published records survive a power cut, and later ones don't count" (seed: Int) {
+  var journal = three_pages()
+  expect reload().0 == journal
+  expect journal.growth(20) == 0 and journal.growth(21) == 1
+
+  journal.append(numbered(100, 130), () => 13)
+  BlockDevice.cut_power(seed)
+  expect reload().1 == numbered(0, 100)
+}
+
+test "pages can move in any order, with or without a new header" (seed: Int) {
+  var journal = three_pages()
+  moved = each([10].list(), [11].list(), [12].list(), [10, 11, 12].list(), [12, 11, 10].list())
+  for block in moved { journal.relocate(block, block + 10) }
+  if each(true, false) {
+    journal.publish()
+    for block in moved { block_io.write(block, [0; 1024]) }
+    expect reload().0 == journal
+  }
+
+  BlockDevice.cut_power(seed)
+  expect reload().1 == numbered(0, 100)
+}
+
+test "a damaged record is noticed" {
+  _ = three_pages()
+  var page = block_io.read_block(11, 1024)
+  page[link_size + each(0..record_size)] ^= 1
+  block_io.write(11, page)
+  expect reload() fails :damaged
+}
+
+test "a link that loops, leaves the disk or names another block is noticed" {
+  _ = three_pages()
+  var page = block_io.read_block(11, 1024)
+  page.store_le64(0, each(12, 100, 1 << 60, 50))
+  block_io.write(11, page)
+  expect reload() fails :damaged
+}
