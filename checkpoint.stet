@@ -11,7 +11,9 @@ pub module
 import ./device { BlockDevice, Geometry }
 import ./internal/block_io { Copier }
 import ./internal/blocks
-import ./internal/ledger { Ledger }
+import ./internal/format
+import ./internal/journal { Journal }
+import ./internal/ledger { Demand, Ledger, Transfer }
 import ./internal/problem
 
 pub type Range = blocks.Range
@@ -19,10 +21,12 @@ pub type Problem = problem.Problem
 pub type Shortage = problem.Shortage
 
 // An open checkpoint of the disk that provides BlockDevice. Until it ends, every read and write of
-// that disk has to go through it.
+// that disk has to go through it. It borrows block 0 for its header, and keeps what the volume has
+// there in a free block, the stand-in.
 pub unique type Checkpoint {
   pub readonly geometry: Geometry,
   ledger: Ledger,
+  journal: Journal,
   copier: Copier,
   // False while the disk is being changed, so it stays false if the device fails partway.
   is_in_step: Bool = true,
@@ -31,6 +35,8 @@ pub unique type Checkpoint {
 pub data Usage {
   // Blocks whose original contents are being kept, and that a rollback would write.
   saved_blocks: Size,
+  // Blocks that hold the journal and block 0's stand-in.
+  metadata_blocks: Size,
   // Free blocks that neither the file system nor the checkpoint has taken.
   spare_blocks: Size,
   // Entries in the range map.
@@ -38,13 +44,26 @@ pub data Usage {
 }
 
 // Takes a checkpoint. Every block outside `free` is taken to be in use. The ranges may overlap, and
-// be in any order.
+// be in any order. It needs a few free blocks for itself, and saves block 0 at once.
 pub fn Checkpoint.begin(free: [Range]) -> Checkpoint fails Problem uses BlockDevice {
   geometry = BlockDevice.geometry()
   if free.any(range => range.end > geometry.block_count) { fail Problem.out_of_range }
 
-  ledger = Ledger.with_free(geometry.block_count, free)
-  Checkpoint { geometry, ledger, copier: Copier(geometry.block_size) }
+  first_block = block_io.read_block(0, geometry.block_size)
+  if format.has_signature(first_block) { fail Problem.already_open }
+
+  // The stand-in takes a block. It, block 0 and block 0's backup may each add a record.
+  var ledger = Ledger.with_free(geometry.block_count, free)
+  demand = ledger.demand(Range.single(0))
+  check_room(demand, 1 + journal.pages_for(ledger.snapshot().size + 3, geometry.block_size))
+
+  var copier = Copier(geometry.block_size)
+  for transfer in ledger.vacate(Range.single(0)).transfers { copier.run(transfer) }
+
+  var log = Journal.create(geometry, first_block, ledger.allocate_metadata())
+  log.append(ledger.snapshot(), () => ledger.allocate_metadata())
+  log.publish()
+  Checkpoint { geometry, ledger, journal: log, copier }
 }
 
 // Fills `into` with whole blocks, from block `start` on. A free block that hasn't been written
@@ -53,7 +72,11 @@ pub fn Checkpoint.read(self, start: Size, edit into: [u8]) fails Problem uses Bl
   @check_in_step()
   range = covered_blocks(@geometry, start, into.size)
   if range.is_empty() { return }
+
   block_io.read(start, edit into)
+  if start == 0 {
+    block_io.read(@stand_in(), edit into[..@geometry.block_size])
+  }
 }
 
 // Writes whole blocks, from block `start` on, after moving aside whatever rollback needs. If
@@ -62,13 +85,18 @@ pub fn Checkpoint.write(edit self, start: Size, contents: [u8]) fails Problem us
   @check_in_step()
   range = covered_blocks(@geometry, start, contents.size)
   if range.is_empty() { return }
+  if start == 0 and format.has_signature(contents) { fail Problem.reserved_signature }
 
   is_first_write = not @ledger.is_changed(range)
-  if is_first_write { @check_room(range) }
+  if is_first_write {
+    // The write takes one record, and at worst each block that's moved takes another.
+    demand = @ledger.demand(range)
+    check_room(demand, @journal.growth(1 + demand.blocks))
+  }
 
   @is_in_step = false
   if is_first_write { @move_aside(range) }
-  block_io.write(start, contents)
+  @write_through(start, contents)
   @is_in_step = true
 }
 
@@ -83,19 +111,20 @@ pub fn Checkpoint.flush(edit self) fails Problem uses BlockDevice {
 // Keeps what was written, and ends the checkpoint.
 pub fn Checkpoint.commit(take self) fails Problem uses BlockDevice {
   @check_in_step()
-  block_io.flush()
+  journal.close(@stand_in(), @geometry.block_size)
 }
 
 // Restores every block that was in use at the checkpoint, and ends it.
 pub fn Checkpoint.roll_back(take self) fails Problem uses BlockDevice {
   @check_in_step()
-  for transfer in @ledger.rollback_transfers() { @copier.run(transfer) }
-  block_io.flush()
+  for transfer in @ledger.rollback_transfers() { @restore(transfer) }
+  journal.close(@stand_in(), @geometry.block_size)
 }
 
 pub fn Checkpoint.usage(self) -> Usage {
   Usage {
     saved_blocks: @ledger.saved_count,
+    metadata_blocks: @journal.pages.size + 1,
     spare_blocks: @ledger.spare_count,
     ranges: @ledger.roles.run_count(),
   }
@@ -112,15 +141,37 @@ fn Checkpoint.check_in_step(self) {
   if not @is_in_step { fail Problem.needs_recovery }
 }
 
-fn Checkpoint.check_room(self, range: Range) {
-  demand = @ledger.demand(range)
-  needed = demand.blocks
+fn check_room(demand: Demand, new_metadata: Size) {
+  needed = demand.blocks + new_metadata
   if needed > demand.room {
     fail Problem.no_room(Shortage { needed, available: demand.room })
   }
 }
 
+fn Checkpoint.stand_in(self) -> Size { @journal.header.stand_in }
+
+// Once this returns, nothing in the range is needed, even after a power cut.
 fn Checkpoint.move_aside(edit self, range: Range) {
   plan = @ledger.vacate(range)
   for transfer in plan.transfers { @copier.run(transfer) }
+  for block in plan.displaced { @journal.relocate(block, @ledger.allocate_metadata()) }
+  @journal.append(plan.changes, () => @ledger.allocate_metadata())
+  @journal.publish()
+}
+
+fn Checkpoint.write_through(self, start: Size, contents: [u8]) {
+  if start > 0 { return block_io.write(start, contents) }
+
+  size = @geometry.block_size
+  block_io.write(@stand_in(), contents[..size])
+  if contents.size > size { block_io.write(1, contents[size..]) }
+}
+
+// Block 0 goes to its stand-in, because the header has to last until everything else is back.
+fn Checkpoint.restore(edit self, transfer: Transfer) {
+  if transfer.to > 0 { return @copier.run(transfer) }
+
+  Range { start, end } = transfer.from
+  @copier.run(Transfer { from: Range.single(start), to: @stand_in() })
+  @copier.run(Transfer { from: Range(start + 1, end), to: 1 })
 }

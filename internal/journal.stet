@@ -150,3 +150,14 @@ pub fn Journal.publish(edit self) {
   block_io.write(0, @first_block)
   block_io.flush()
 }
+
+// Ends the checkpoint by giving block 0 back to the volume. The sector with the header goes last,
+// since a write that tore after replacing it would leave nothing to finish the job from.
+pub fn close(stand_in: Size, block_size: BlockSize) {
+  first_block = block_io.read_block(0, block_size)
+  contents = block_io.read_block(stand_in, block_size)
+  block_io.write(0, concat([first_block[..sector_size], contents[sector_size..]]))
+  block_io.flush()
+  block_io.write(0, contents)
+  block_io.flush()
+}

@@ -124,6 +124,18 @@ pub fn Ledger.rollback_transfers(self) -> List<Transfer> {
   transfers
 }
 
+// Returns the changes that lead to this ledger from a disk that's all in use. Metadata counts as
+// spare here, since the journal finds its own blocks by their links.
+pub fn Ledger.snapshot(self) -> List<Run<Role>> {
+  var runs = @roles.runs()
+  runs.retain(run => run.value is not :original)
+  for edit run in runs {
+    if run.value is :metadata { run.value = :spare }
+  }
+
+  runs
+}
+
 // Finds hiding places for the contents of `source`, which belong at block `home` and after it.
 fn Ledger.hide(edit self, source: Range, home: Size, edit plan: Plan) {
   var done = 0

@@ -38,7 +38,7 @@ test "a second write to a block goes straight to the disk" {
 }
 
 test "the last spare block can be used, and then only rewrites are accepted" {
-  var volume = Checkpoint.begin([free])
+  var volume = Checkpoint.begin([Range(60, 64), Range(96, 100)])  // One journal page is enough.
   spare = volume.usage().spare_blocks
   for block in 1..=spare { volume.write(block, stamped(100)) }
 
@@ -67,6 +67,50 @@ test "a run that's longer than the copy buffer is saved whole" {
     volume.roll_back()
     expect is_as_new(Range(0, 200))
   }
+}
+
+test "a checkpoint needs three free blocks, and touches nothing without them" {
+  expect Checkpoint.begin([Range(7, 9)]) fails :no_room(Shortage { needed: 3, available: 2 })
+  expect BlockDevice.traffic.blocks_written == 0
+  expect Checkpoint.begin([Range(7, 10)]).usage().spare_blocks == 0
+}
+
+test "a disk has one checkpoint at a time" {
+  var first = Checkpoint.begin([free])
+  first.write(0, stamped(100, 2))
+  expect Checkpoint.begin([free]) fails :already_open
+  first.commit()
+
+  var second = Checkpoint.begin([free])
+  second.write(0, stamped(101, 3))
+  second.roll_back()
+  expect on_disk(0) + on_disk(1) == stamped(100, 2) and is_as_new(Range(2, 60))
+}
+
+test "a copy of a header can be written anywhere but in block 0" {
+  var volume = Checkpoint.begin([free])
+  expect volume.write(0, on_disk(0)) fails :reserved_signature
+  expect volume.write(1, on_disk(0)) succeeds
+}
+
+test "committing costs the same however much was written" {
+  var volume = Checkpoint.begin([free])
+  for block in 0..each(0, 1, 60) by 2 { volume.write(block, stamped(100)) }
+
+  BlockDevice.traffic = Traffic {}
+  volume.commit()
+  expect BlockDevice.traffic == Traffic { blocks_read: 2, blocks_written: 2, flushes: 2 }
+}
+
+test "rolling back copies each overwritten block once, and no free block" {
+  var volume = Checkpoint.begin([free])
+  count = each(0, 1, 20)
+  for _ in 0..2 { volume.write(60 - count, stamped(100, count + 10)) }
+
+  BlockDevice.traffic = Traffic {}
+  volume.roll_back()
+  expect BlockDevice.traffic
+    == Traffic { blocks_read: count + 3, blocks_written: count + 3, flushes: 2 }
 }
 
 test "requests have to be whole blocks that are on the disk" {

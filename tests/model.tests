@@ -37,12 +37,14 @@ fn write_both(edit volume: Checkpoint, edit model: Model, range: Range, stamp: u
   before = volume.usage()
   BlockDevice.traffic = Traffic {}
   volume.write(range.start, stamped(stamp, range.end - range.start)) catch :no_room(_) {
-    expect model.room_after(range) < 0
+    // These writes are short, so they'd add one block of bookkeeping at most.
+    expect model.room_after(range) < before.metadata_blocks + 1
     expect BlockDevice.traffic == Traffic {} and volume.usage() == before
     return
   }
 
-  expect model.room_after(range) == volume.usage().spare_blocks
+  after = volume.usage()
+  expect model.room_after(range) == after.spare_blocks + after.metadata_blocks
   model.write(range, stamp)
 }
 
@@ -65,7 +67,15 @@ fn end_both(take volume: Checkpoint, model: Model, commits: Bool) {
 }
 
 fn run_update(free: [Range], writes: [Range], commits: Bool) {
-  var volume = Checkpoint.begin(free), model = Model(free)
+  // Borrowing block 0 counts as rewriting it.
+  var model = Model(free)
+  model.write(Range(0, 1), first_stamp(0))
+
+  var volume = Checkpoint.begin(free) catch :no_room(_) {
+    expect model.room_after(Range(0, 0)) < 2 and BlockDevice.traffic.blocks_written == 0
+    return
+  }
+
   for index, range in writes {
     write_both(edit volume, edit model, range, u8(100 + index % 150))
     expect_same(volume, model)
