@@ -66,6 +66,34 @@ pub fn Checkpoint.begin(free: [Range]) -> Checkpoint fails Problem uses BlockDev
   Checkpoint { geometry, ledger, journal: log, copier }
 }
 
+pub type Recovery =
+  | no_checkpoint
+  // It can be written to, committed or rolled back, as if nothing had happened.
+  | open(Checkpoint)
+  // A rollback had been interrupted, and has now been finished.
+  | rolled_back
+
+// Looks for a checkpoint on the disk. Call it at each start, before the volume is used, and after
+// any call that fails with `device_failed`. An earlier handle mustn't be used again.
+pub fn recover() -> Recovery fails Problem uses BlockDevice {
+  // After a failed flush, the header that a read returns may not be on the disk yet.
+  block_io.flush()
+
+  geometry = BlockDevice.geometry()
+  first_block = block_io.read_block(0, geometry.block_size)
+  header = find_header(first_block, geometry) else return :no_checkpoint
+
+  (log, changes) = Journal.load(geometry, first_block, header)
+  metadata = log.pages + [header.stand_in]
+  ledger = Ledger.replay(geometry.block_count, changes, metadata) else fail Problem.damaged
+  if not ledger.is_changed(Range.single(0)) { fail Problem.damaged }
+
+  volume = Checkpoint { geometry, ledger, journal: log, copier: Copier(geometry.block_size) }
+  if not header.is_rolling_back { return :open(volume) }
+  volume.roll_back()
+  :rolled_back
+}
+
 // Fills `into` with whole blocks, from block `start` on. A free block that hasn't been written
 // since the checkpoint may hold anything, and may change from one read to the next.
 pub fn Checkpoint.read(self, start: Size, edit into: [u8]) fails Problem uses BlockDevice {
@@ -117,6 +145,7 @@ pub fn Checkpoint.commit(take self) fails Problem uses BlockDevice {
 // Restores every block that was in use at the checkpoint, and ends it.
 pub fn Checkpoint.roll_back(take self) fails Problem uses BlockDevice {
   @check_in_step()
+  @journal.start_rollback()
   for transfer in @ledger.rollback_transfers() { @restore(transfer) }
   journal.close(@stand_in(), @geometry.block_size)
 }
@@ -128,6 +157,16 @@ pub fn Checkpoint.usage(self) -> Usage {
     spare_blocks: @ledger.spare_count,
     ranges: @ledger.roles.run_count(),
   }
+}
+
+fn find_header(first_block: [u8], geometry: Geometry) -> format.Header? {
+  if not format.has_signature(first_block) { return none }
+  header = format.decode_header(first_block) else fail Problem.damaged
+  if header.block_size != geometry.block_size or header.block_count != geometry.block_count {
+    fail Problem.wrong_geometry
+  }
+
+  header
 }
 
 fn covered_blocks(geometry: Geometry, start: Size, byte_count: Size) -> Range {

@@ -151,6 +151,12 @@ pub fn Journal.publish(edit self) {
   block_io.flush()
 }
 
+// Records that a rollback has begun, so that a half-restored volume is never used or committed.
+pub fn Journal.start_rollback(edit self) {
+  @header.is_rolling_back = true
+  @publish()
+}
+
 // Ends the checkpoint by giving block 0 back to the volume. The sector with the header goes last,
 // since a write that tore after replacing it would leave nothing to finish the job from.
 pub fn close(stand_in: Size, block_size: BlockSize) {

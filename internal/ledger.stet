@@ -59,6 +59,30 @@ pub fn Ledger.with_free(block_count: Size, free: [Range]) -> Ledger {
   Ledger(roles)
 }
 
+// Rebuilds a ledger from its changes and the blocks that hold them. It returns none if they don't
+// make sense, since a rollback by them could write anywhere.
+pub fn Ledger.replay(block_count: Size, changes: [Run<Role>], metadata: [Size]) -> Ledger? {
+  var roles = RangeMap<Role>.new(block_count, :original)
+  for change in changes {
+    if change.range.end > block_count or change.value is :metadata { return none }
+    roles.set(change.range, change.value)
+  }
+
+  for block in metadata {
+    if block >= block_count or roles.get(block) is not :spare { return none }
+    roles.set(Range.single(block), :metadata)
+  }
+
+  ledger = Ledger(roles)
+  for run in ledger.roles.runs() {
+    :backup(shift) = run.value else continue
+    if shift < -run.range.start or shift > block_count - run.range.end { return none }
+    if not ledger.is_changed(Range(run.range.start + shift, run.range.end + shift)) { return none }
+  }
+
+  ledger
+}
+
 // Returns true if every block of the range has been written already.
 pub fn Ledger.is_changed(self, range: Range) -> Bool {
   run = @roles.run_from(range.start)

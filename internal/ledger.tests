@@ -33,6 +33,21 @@ test "a long file that's overwritten a block at a time takes a few runs" {
   expect ledger.roles.run_count() == 15
 }
 
+test "changes that make no sense aren't replayed" {
+  start = half_free().snapshot()
+  expect Ledger.replay(100, start, [99])?.spare_count == 49
+  expect Ledger.replay(100, start, [99, each(99, 100, 3)]) is none
+
+  (end, value) = each(
+    (101, Role.changed),
+    (61, Role.metadata),
+    (61, Role.backup(-61)),
+    (61, Role.backup(Int.max_value())),
+    (61, Role.backup(-50)),
+  )
+  expect Ledger.replay(100, start + [Run { range: Range(60, end), value }], [99]) is none
+}
+
 const size = 24
 
 type Edge = Int where 0 <= it <= size

@@ -110,7 +110,7 @@ test "rolling back copies each overwritten block once, and no free block" {
   BlockDevice.traffic = Traffic {}
   volume.roll_back()
   expect BlockDevice.traffic
-    == Traffic { blocks_read: count + 3, blocks_written: count + 3, flushes: 2 }
+    == Traffic { blocks_read: count + 3, blocks_written: count + 4, flushes: 4 }
 }
 
 test "requests have to be whole blocks that are on the disk" {

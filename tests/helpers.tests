@@ -45,3 +45,8 @@ pub fn is_as_new(range: Range) -> Bool {
 
   true
 }
+
+pub fn reopened() -> Checkpoint {
+  :open(volume) = checkpoint.recover() else panic("the checkpoint was lost")
+  volume
+}

@@ -4,7 +4,7 @@ import random
 import ../checkpoint { Checkpoint, Range }
 import ../device { BlockDevice }
 import ../simulated_disk { Traffic }
-import ./helpers { first_stamp, in_volume, on_disk, stamped, stamped_disk }
+import ./helpers { first_stamp, in_volume, on_disk, reopened, stamped, stamped_disk }
 
 const size = 240
 
@@ -57,6 +57,14 @@ fn expect_same(volume: Checkpoint, model: Model) {
   }
 }
 
+fn restart(edit volume: Checkpoint, seed: Int) {
+  before = volume.usage()
+  volume.flush()
+  BlockDevice.cut_power(seed)
+  volume = reopened()
+  expect volume.usage() == before
+}
+
 fn end_both(take volume: Checkpoint, model: Model, commits: Bool) {
   if commits { volume.commit() } else { volume.roll_back() }
 
@@ -78,6 +86,7 @@ fn run_update(free: [Range], writes: [Range], commits: Bool) {
 
   for index, range in writes {
     write_both(edit volume, edit model, range, u8(100 + index % 150))
+    if index % 7 == 6 { restart(edit volume, index) }
     expect_same(volume, model)
   }
 

@@ -1,0 +1,141 @@
+// Stops the disk partway through each kind of call, and checks what's left. Blocks have two sectors
+// here, so that a power cut can tear them.
+
+import random
+import ../checkpoint { Checkpoint, Range }
+import ../device { BlockDevice, sector_size }
+import ./helpers { first_stamp, in_volume, is_as_new, on_disk, reopened, stamped, stamped_disk }
+
+const size = 200
+const used = Range(0, 60)
+const free = Range(60, size)
+
+with BlockDevice = stamped_disk(size, 1024)
+
+fn updated() -> Checkpoint {
+  var volume = Checkpoint.begin([free])
+  volume.write(0, stamped(100, 3))
+  volume.write(40, stamped(101))
+  volume.flush()
+  volume
+}
+
+test "an interrupted begin leaves the volume as it was" {
+  BlockDevice.fail_after(each(0..8))
+  expect Checkpoint.begin([free]) fails :device_failed
+
+  BlockDevice.cut_power(each(0..16))
+  if checkpoint.recover() is :open(volume) { volume.roll_back() }
+  expect is_as_new(used)
+}
+
+test "an interrupted commit is either complete or can still be rolled back" {
+  volume = updated()
+  BlockDevice.fail_after(each(0..6))
+  expect volume.commit() fails :device_failed
+
+  BlockDevice.cut_power(each(0..16))
+  if checkpoint.recover() is :open(again) {
+    expect in_volume(again, 0, 3) == stamped(100, 3)
+    again.roll_back()
+    expect is_as_new(used)
+  } else {
+    expect on_disk(0) == stamped(100) and on_disk(40) == stamped(101)
+  }
+}
+
+test "an interrupted rollback is finished, and never leaves a half-restored volume open" {
+  volume = updated()
+  BlockDevice.fail_after(each(0..15))
+  expect volume.roll_back() fails :device_failed
+
+  seed = each(0..4)
+  BlockDevice.cut_power(seed)
+
+  // Recovery is interrupted too, a little later each time.
+  for operations in 0..20 {
+    BlockDevice.fail_after(operations)
+    found = checkpoint.recover() catch :device_failed {
+      BlockDevice.cut_power(seed + operations)
+      continue
+    }
+
+    BlockDevice.repair()
+    if take found is :open(again) {
+      expect in_volume(again, 0, 3) == stamped(100, 3) and in_volume(again, 40) == stamped(101)
+      again.roll_back()
+    }
+
+    break
+  }
+
+  expect is_as_new(used)
+}
+
+test "a header that was never flushed isn't trusted" {
+  var volume = Checkpoint.begin([free])
+  BlockDevice.fail_after(each(0..7))
+  expect volume.write(5, stamped(100)) fails :device_failed
+
+  BlockDevice.repair()
+  volume = reopened()
+  volume.write(5, stamped(100))
+  BlockDevice.cut_power(each(0..16))
+  reopened().roll_back()
+  expect is_as_new(used)
+}
+
+test "a write over the whole journal and many hiding places can stop anywhere" {
+  var volume = updated()
+  for block in 4..120 by 2 { volume.write(block, stamped(102)) }
+  expect volume.usage().metadata_blocks == 4
+
+  operations = each(0..=63)  // The last of these lets the write finish.
+  BlockDevice.fail_after(operations)
+  volume.write(160, stamped(103, 40)) catch :device_failed { expect operations < 63 }
+
+  BlockDevice.cut_power(each(0..8))
+  volume = reopened()
+  expect in_volume(volume, 0) == stamped(100)
+  volume.roll_back()
+  expect is_as_new(used)
+}
+
+test "a long update with many failures loses neither a flushed write nor the rollback" (seed: Int) {
+  var rng = random.new(seed), volume = Checkpoint.begin([free])
+
+  // The stamps that each block's sectors may have. It's empty for a block that may hold anything.
+  var allowed = List.filled(size, List<u8>())
+  for block in used.start..used.end { allowed[block].push(first_stamp(block)) }
+
+  for stamp in u8(100)..250 {
+    start = rng.below(size)
+    end = min(start + 1 + rng.below(3), size)
+    if rng.chance(0.4) { BlockDevice.fail_after(rng.below(14)) }
+
+    {
+      volume.write(start, stamped(stamp, end - start))
+      volume.flush()
+      for block in start..end { allowed[block] = [stamp] }
+    } catch problem {
+      if problem is not :no_room(_) {
+        expect problem == :device_failed
+        if rng.chance(0.7) { BlockDevice.cut_power(rng.below(1000)) } else { BlockDevice.repair() }
+        volume = reopened()
+        for edit stamps in allowed[start..end] {
+          if not stamps.is_empty() { stamps.push(stamp) }
+        }
+      }
+    }
+
+    BlockDevice.repair()
+  }
+
+  for block, stamps in allowed {
+    contents = in_volume(volume, block)
+    expect stamps.is_empty() or (stamps.has(contents[0]) and stamps.has(contents[sector_size]))
+  }
+
+  volume.roll_back()
+  expect is_as_new(used)
+}
