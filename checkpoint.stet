@@ -94,6 +94,21 @@ pub fn recover() -> Recovery fails Problem uses BlockDevice {
   :rolled_back
 }
 
+// The way out when `recover` fails with `damaged`: commits without reading the journal, so that the
+// volume gets its block 0 back. It still fails if the header is damaged, or a rollback had begun.
+// It does nothing if there's no checkpoint.
+pub fn force_commit() fails Problem uses BlockDevice {
+  block_io.flush()
+
+  geometry = BlockDevice.geometry()
+  header = find_header(block_io.read_block(0, geometry.block_size), geometry) else return
+  if header.is_rolling_back or not 0 < header.stand_in < geometry.block_count {
+    fail Problem.damaged
+  }
+
+  journal.close(header.stand_in, geometry.block_size)
+}
+
 // Fills `into` with whole blocks, from block `start` on. A free block that hasn't been written
 // since the checkpoint may hold anything, and may change from one read to the next.
 pub fn Checkpoint.read(self, start: Size, edit into: [u8]) fails Problem uses BlockDevice {

@@ -2,7 +2,7 @@
 
 import ../checkpoint { Checkpoint, Range }
 import ../device { BlockDevice }
-import ./helpers { on_disk, stamped_disk }
+import ./helpers { on_disk, stamped, stamped_disk }
 
 with BlockDevice = stamped_disk(100)
 
@@ -35,4 +35,22 @@ test "a checkpoint isn't opened on a disk of another shape" {
     expect BlockDevice.write(0, header) == :done
     expect checkpoint.recover() fails :wrong_geometry
   }
+}
+
+test "a volume whose journal is damaged can still be committed" {
+  var volume = Checkpoint.begin([Range(60, 100)])
+  volume.write(0, stamped(100, 2))
+  flip_bit(first_page, 20)
+
+  for _ in 0..2 { checkpoint.force_commit() }
+  expect on_disk(0) + on_disk(1) == stamped(100, 2)
+}
+
+test "a half-restored volume can't be committed" {
+  volume = Checkpoint.begin([Range(60, 100)])
+  BlockDevice.fail_after(4)
+  expect volume.roll_back() fails :device_failed
+
+  BlockDevice.repair()
+  expect checkpoint.force_commit() fails :damaged
 }
