@@ -211,6 +211,20 @@ fn Checkpoint.move_aside(edit self, range: Range) {
   for block in plan.displaced { @journal.relocate(block, @ledger.allocate_metadata()) }
   @journal.append(plan.changes, () => @ledger.allocate_metadata())
   @journal.publish()
+  @compact_journal()
+}
+
+// Replaces a long history with the range map that it led to. The old journal is needed until the
+// new one is complete, so this is put off if there's no room for both.
+fn Checkpoint.compact_journal(edit self) {
+  run_count = @ledger.roles.run_count()
+  if not @journal.is_bloated(run_count) { return }
+  if journal.pages_for(run_count, @geometry.block_size) > @ledger.spare_count { return }
+
+  old_pages = @journal.restart()
+  @journal.append(@ledger.snapshot(), () => @ledger.allocate_metadata())
+  @journal.publish()
+  for block in old_pages { @ledger.release_metadata(block) }
 }
 
 fn Checkpoint.write_through(self, start: Size, contents: [u8]) {

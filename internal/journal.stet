@@ -113,6 +113,19 @@ pub fn Journal.append(edit self, records: [Run<Role>], allocate: fn() -> Size) {
   }
 }
 
+// Returns true if most of the journal is out of date, for a range map with this many runs. Waiting
+// that long keeps the cost of rewriting it to a constant for each record that was appended.
+pub fn Journal.is_bloated(self, run_count: Size) -> Bool {
+  @header.record_count > 2 * run_count + records_per_page(@block_size)
+}
+
+// Starts a new chain, and returns the old one's blocks. Those have to stay as they are until the
+// next `publish`.
+pub fn Journal.restart(edit self) -> List<Size> {
+  @header = Header { ..@header, last_page: 0, record_count: 0, records_checksum: 0 }
+  replace(edit @pages, [])
+}
+
 fn Journal.start_page(edit self, block: Size) {
   @last_page.fill(0)
   @last_page.store_le64(0, u64(@header.last_page))

@@ -134,6 +134,14 @@ pub fn Ledger.allocate_metadata(edit self) -> Size {
   block
 }
 
+pub fn Ledger.release_metadata(edit self, block: Size) {
+  require @roles.get(block) is :metadata
+
+  @roles.set(Range.single(block), :spare)
+  @spare_count += 1
+  @ceiling = max(@ceiling, block + 1)
+}
+
 // Returns the copies that put every saved block back, in the order of their destinations. They
 // only read blocks that were free and write blocks that weren't, so they can safely be repeated.
 pub fn Ledger.rollback_transfers(self) -> List<Transfer> {

@@ -113,6 +113,18 @@ test "rolling back copies each overwritten block once, and no free block" {
     == Traffic { blocks_read: count + 3, blocks_written: count + 4, flushes: 4 }
 }
 
+test "the journal stays small when many writes merge into a few ranges" {
+  with BlockDevice = stamped_disk(2100) {
+    var volume = Checkpoint.begin([Range(1000, 2100)])
+    for block in 0..1000 { volume.write(block, stamped(100)) }
+
+    // The 2,000 records of these writes would fill 100 pages.
+    expect volume.usage().metadata_blocks <= 6 and volume.usage().ranges <= 40
+    volume.roll_back()
+    expect is_as_new(Range(0, 1000))
+  }
+}
+
 test "requests have to be whole blocks that are on the disk" {
   expect Checkpoint.begin([Range(60, 101)]) fails :out_of_range
 

@@ -101,6 +101,25 @@ test "a write over the whole journal and many hiding places can stop anywhere" {
   expect is_as_new(used)
 }
 
+test "a write that compacts the journal can stop anywhere" {
+  var volume = Checkpoint.begin([free])
+  for block in 60..108 { volume.write(block, stamped(100)) }
+  volume.flush()
+  expect volume.usage().metadata_blocks == 3
+
+  operations = each(0..=9)  // The last of these lets the write finish.
+  BlockDevice.fail_after(operations)
+  volume.write(108, stamped(100)) catch :device_failed { expect operations < 9 }
+  if operations == 9 { expect volume.usage().metadata_blocks == 2 }
+
+  BlockDevice.cut_power(each(0..16))
+  volume = reopened()
+  volume.write(0, stamped(101, 60))
+  expect in_volume(volume, 60, 48) == stamped(100, 48)
+  volume.roll_back()
+  expect is_as_new(used)
+}
+
 test "a long update with many failures loses neither a flushed write nor the rollback" (seed: Int) {
   var rng = random.new(seed), volume = Checkpoint.begin([free])
 
