@@ -1,0 +1,15 @@
+import system { FakeLog, FakeStdout }
+
+test "the laptop gets its old kernel back" {
+  var stdout = FakeStdout.new()
+  code = with Console = edit stdout, Log = FakeLog.new() { main() }
+  expect code == 0
+  expect stdout.out.utf8_lossy().lines() == [
+    "#kernel-v1+settings+photos..................  before the update",
+    "*kernel-v1+settings+photos...............*##  checkpoint taken",
+    "*KERNEL-V2+settings+photos......kernel-v1*##  the old kernel is hidden in free space",
+    "*KERNEL-V2+settings+photoskern..LOGSel-v1*##  part of it makes way for a new file",
+    "*KERNEL-V2+settings+photoskern..LOGSel-v1*##  refused: 8 blocks needed, 2 left",
+    "#kernel-v1+settings+photoskern..LOGSel-v1*##  rolled back after a power cut",
+  ]
+}
