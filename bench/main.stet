@@ -1,0 +1,96 @@
+// Times 1 GiB updates on a simulated 1 TiB disk, and checks that each one rolls back.
+
+import random
+import ../checkpoint { Checkpoint, Range }
+import ../device { BlockDevice, Geometry }
+import ../simulated_disk { SimulatedDisk, Traffic }
+
+const block_size = 4096
+const block_count = 1 << 28
+const update_size = 1 << 18
+
+// The first half of the disk is in use.
+const first_free = block_count / 2
+
+// Calls `write` with each range's blocks, which are marked with their numbers and the version.
+fn write_all<E>(ranges: [Range], version: u64, write: fn(Size, [u8]) fails E) fails E {
+  var buffer = List<u8>()
+  for range in ranges {
+    buffer.grow_to(range.size() * block_size, 0)
+    for index in 0..range.size() {
+      buffer.store_le64(index * block_size, u64(range.start + index))
+      buffer.store_le64(index * block_size + 8, version)
+    }
+
+    write(range.start, buffer[..range.size() * block_size])
+  }
+}
+
+fn check_version(ranges: [Range], version: u64) {
+  var contents = [u8(0); block_size]
+  for range in ranges {
+    for block in range.start..range.end {
+      if BlockDevice.read(block, edit contents) is not :done { panic("the disk failed") }
+      if contents.load_le64(0) != u64(block) or contents.load_le64(8) != version {
+        panic("a block wasn't restored")
+      }
+    }
+  }
+}
+
+fn report(step: Str, edit disk: SimulatedDisk, edit since: MonotonicTime) {
+  Traffic { blocks_read, blocks_written, flushes } = replace(edit disk.traffic, Traffic {})
+  time = "{(Clock.monotonic() - since).ms()} ms"
+  traffic = "{blocks_read} read, {blocks_written} written, {flushes} flushes"
+  Console.print("  {step.pad_end(14)}{time.pad_start(8)}  {traffic}")
+  since = Clock.monotonic()
+}
+
+fn run(title: Str, free: [Range], writes: [Range]) {
+  Console.print(title)
+  var disk = SimulatedDisk(Geometry { block_size, block_count }), since = Clock.monotonic()
+  with BlockDevice = edit disk {
+    write_all(writes, 1, (start, contents) => {
+      if BlockDevice.write(start, contents) is not :done { panic("the disk failed") }
+    })
+  }
+
+  report("no checkpoint", edit disk, edit since)
+  var volume = with BlockDevice = edit disk { Checkpoint.begin(free) }
+  report("begin", edit disk, edit since)
+  with BlockDevice = edit disk {
+    write_all(writes, 2, (start, contents) => volume.write(start, contents))
+  }
+
+  report("update", edit disk, edit since)
+  found = with BlockDevice = edit disk { checkpoint.recover() }
+  :open(recovered) = take found else panic("the checkpoint was lost")
+  usage = recovered.usage()
+  report("recover", edit disk, edit since)
+  with BlockDevice = edit disk { recovered.roll_back() }
+  report("roll back", edit disk, edit since)
+
+  with BlockDevice = edit disk {
+    check_version(writes.filter(range => range.end <= first_free), 1)
+  }
+
+  Console.print("  {usage}")
+}
+
+// Returns `count` ranges of `size` blocks, which start `step` blocks apart.
+fn spaced(start: Size, count: Size, size: Size, step: Int) -> List<Range> {
+  List.filled_by(count, index => Range(start + index * step, start + index * step + size))
+}
+
+fn main() {
+  open_space = [Range(first_free, block_count)]
+  run("In order, 1 MiB at a time", open_space, spaced(0, update_size / 256, 256, 256))
+  run("In order, 4 KiB at a time", open_space, spaced(0, update_size, 1, 1))
+
+  var rng = random.new(1), scattered = spaced(0, update_size, 1, 500)
+  rng.shuffle(edit scattered)
+  run("Scattered, with a million free ranges", spaced(first_free, 1_000_000, 3, 100), scattered)
+
+  chase = spaced(block_count - 256, update_size / 256, 256, -256)
+  run("Scattered, and then 1 GiB over the hiding places", open_space, scattered + chase)
+}
