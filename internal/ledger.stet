@@ -31,6 +31,17 @@ pub data Plan {
   displaced: List<Size> = [],
 }
 
+// Neighboring copies of scattered blocks are separate runs, but can move in one request.
+fn Plan.add_transfer(edit self, next: Transfer) {
+  if edit @transfers.last() is some(last)
+      and last.from.end == next.from.start
+      and last.to + last.from.size() == next.to {
+    last.from = Range(last.from.start, next.from.end)
+  } else {
+    @transfers.push(next)
+  }
+}
+
 pub type Ledger {
   pub readonly roles: RangeMap<Role>,
   pub readonly spare_count: Size,
@@ -174,7 +185,7 @@ fn Ledger.hide(edit self, source: Range, home: Size, edit plan: Plan) {
   while done < source.size() {
     place = @choose_place(source.size() - done)
     from = source.start + done
-    plan.transfers.push(Transfer { from: Range(from, from + place.size()), to: place.start })
+    plan.add_transfer(Transfer { from: Range(from, from + place.size()), to: place.start })
     @assign(place, :backup(home + done - place.start), edit plan)
     @spare_count -= place.size()
     @next_place = place.end

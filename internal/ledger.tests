@@ -20,6 +20,12 @@ test "a saved block moves when its hiding place is written, and still goes back 
   expect ledger.rollback_transfers() == [Transfer { from: Range(89, 90), to: 10 }]
 }
 
+test "neighboring hiding places move together, wherever their blocks came from" {
+  var ledger = half_free()
+  for block in [30, 10, 40, 20] { _ = ledger.vacate(Range.single(block)) }
+  expect ledger.vacate(Range(96, 100)).transfers == [Transfer { from: Range(96, 100), to: 92 }]
+}
+
 test "metadata that's in the way is reported" {
   var ledger = half_free()
   expect ledger.allocate_metadata() == 99
