@@ -125,6 +125,20 @@ pub fn Checkpoint.read(self, start: Size, edit into: [u8]) fails Problem uses Bl
 // Writes whole blocks, from block `start` on, after moving aside whatever rollback needs. If
 // there's no room for that, it fails with `no_room` and changes nothing.
 pub fn Checkpoint.write(edit self, start: Size, contents: [u8]) fails Problem uses BlockDevice {
+  // A write that's refused, for whatever reason, changes nothing.
+  claim if fails and not (fails :device_failed) {
+    BlockDevice.write never called and identical(self, old self)
+  }
+
+  // The first write to a block waits for the journal.
+  claim before Checkpoint.write_through {
+    Ledger.is_changed returned true or Journal.publish returned _
+  }
+
+  // After a disk error, this handle writes nothing more.
+  claim if fails :device_failed { not @is_in_step }
+  claim if not old @is_in_step { fails :needs_recovery }
+
   @check_in_step()
   range = covered_blocks(@geometry, start, contents.size)
   if range.is_empty() { return }
@@ -153,6 +167,12 @@ pub fn Checkpoint.flush(edit self) fails Problem uses BlockDevice {
 
 // Keeps what was written, and ends the checkpoint.
 pub fn Checkpoint.commit(take self) fails Problem uses BlockDevice {
+  claim BlockDevice.read.calls.size <= 2 and BlockDevice.write.calls.size <= 2
+  claim BlockDevice.flush.calls.size <= 2
+  claim before BlockDevice.write(start, contents) {
+    start == 0 and contents.size == old @geometry.block_size
+  }
+
   @check_in_step()
   journal.close(@stand_in(), @geometry.block_size)
 }

@@ -4,7 +4,7 @@
 // disk describes either all that was appended since the last header, or none of it.
 
 import crc
-import ../device { BlockSize, Geometry, sector_size }
+import ../device { BlockDevice, BlockSize, Geometry, sector_size }
 import ./block_io
 import ./format { Header, link_size, record_size }
 import ./ledger { Role }
@@ -158,6 +158,12 @@ fn Journal.relink(edit self, page: Size, previous: Size) {
 
 // Makes everything that was written so far durable, and then the header that refers to it.
 pub fn Journal.publish(edit self) {
+  claim before BlockDevice.write { BlockDevice.flush returned :done }
+  claim if succeeds { BlockDevice.write returned :done }
+  claim if succeeds {
+    after BlockDevice.write returned _ { BlockDevice.flush returned :done }
+  }
+
   block_io.flush()
   @first_block[..sector_size].copy_from(format.encode_header(@header))
   block_io.write(0, @first_block)

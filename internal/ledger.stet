@@ -146,8 +146,7 @@ pub fn Ledger.allocate_metadata(edit self) -> Size {
 }
 
 pub fn Ledger.release_metadata(edit self, block: Size) {
-  require @roles.get(block) is :metadata
-
+  if @roles.get(block) is not :metadata { panic("only metadata is released") }
   @roles.set(Range.single(block), :spare)
   @spare_count += 1
   @ceiling = max(@ceiling, block + 1)
