@@ -17,6 +17,8 @@ pub fn Range.is_empty(self) -> Bool { @start == @end }
 
 pub fn Range.has(self, block: Int) -> Bool { @start <= block < @end }
 
+pub fn Range.covers(self, other: Range) -> Bool { @start <= other.start and other.end <= @end }
+
 // Returns the first `count` blocks, or all of them if there are fewer.
 pub fn Range.first_blocks(self, count: Size) -> Range { Range(@start, min(@start + count, @end)) }
 

@@ -1,6 +1,8 @@
 // A value for every block of a disk, stored as one entry for each run of equal values.
 
-import sorted { SortedMap }
+part range_map_proofs
+
+import sorted { Entry, SortedMap }
 import ./blocks { Range }
 
 pub data Run<T: Plain + Equal> { range: Range, value: T }
@@ -8,9 +10,16 @@ pub data Run<T: Plain + Equal> { range: Range, value: T }
 // Each key is the first block of a run, which lasts until the next key. Block 0 is always a key,
 // and neighboring runs never have the same value.
 pub type RangeMap<T: Plain + Equal> { starts: SortedMap<Int, T>, pub readonly block_count: Size }
+  claim @starts.is_valid() and @starts.has(0)
+  claim every key: Int {
+    if @starts.has(key) { 0 <= key <= @block_count }
+  }
 
 // Returns a map in which every block has `value`.
 pub fn RangeMap.new(block_count: Size, value: T) -> RangeMap<T> {
+  claim result.block_count == block_count
+  claim every block in 0..block_count { result.at(block) == value }
+
   var starts = SortedMap<Int, T>.new()
   _ = starts.put(0, value)
   RangeMap { starts, block_count }
@@ -21,37 +30,70 @@ pub fn RangeMap.run_count(self) -> Size { @starts.size }
 pub fn RangeMap.get(self, block: Size) -> T {
   require block < @block_count
 
+  claim @at(block) == result
+
   var earlier = @starts.iter().at_most(block).descending()
-  earlier.next()?.value else panic("block 0 always starts a run")
+  entry = earlier.next() else panic("block 0 always starts a run")
+  proof is_one_run(@starts, entry.key, block + 1)
+  entry.value
 }
 
 // Gives every block of `range` the value, and merges it with equal neighbors.
 pub fn RangeMap.set(edit self, range: Range, value: T) {
   require range.end <= @block_count
 
+  claim every block in 0..@block_count {
+    if range.has(block) { @at(block) == value } else { @at(block) == (old self).at(block) }
+  }
+
   if range.is_empty() { return }
   joins_previous = range.start > 0 and @get(range.start - 1) == value
   following = if range.end < @block_count { @get(range.end) } else { value }
 
-  while @next_start(range.start) is some(start) and start < range.end { _ = @starts.remove(start) }
+  while next_start(@starts, range.start) is some(start) and start < range.end {
+    invariant @starts.is_valid()
+    invariant every key: Int {
+      range.start < key < range.end or @starts.value_of(key) == (old @starts).value_of(key)
+    }
+
+    _ = @starts.remove(start)
+  }
+
   _ = if joins_previous { @starts.remove(range.start) } else { @starts.put(range.start, value) }
   _ = if following == value { @starts.remove(range.end) } else { @starts.put(range.end, following) }
+
+  prove every block in 0..@block_count { is_set_at(old @starts, @starts, range, value, block) } by {
+    keys_set_range(old @starts, @starts, range, value, block)
+  }
 }
 
 // Returns the rest of the run that `block` is in, from that block on.
 pub fn RangeMap.run_from(self, block: Size) -> Run<T> {
   require block < @block_count
 
-  Run { range: Range(block, @next_start(block) else @block_count), value: @get(block) }
+  claim result.range.start == block and @has_run(result)
+
+  range = Range(block, next_start(@starts, block) else @block_count)
+  proof is_one_run(@starts, range.start, range.end)
+  Run { range, value: @get(block) }
 }
 
 // Returns the runs that make up `range`, in order, with the first and last cut to fit it.
 pub fn RangeMap.runs_in(self, range: Range) -> List<Run<T>> {
   require range.end <= @block_count
 
+  claim every run in result { @has_run(run) and range.covers(run.range) }
+  claim every block in range.start..range.end { result.any(run => run.range.has(block)) }
+
   var runs = List<Run<T>>(), end = range.end
   for entry in @starts.iter().less_than(range.end).descending() {
+    invariant range.start <= end <= range.end
+    invariant end == range.start or identical(_rest.entries(), @below(end))
+    invariant every run in runs { @has_run(run) and range.covers(run.range) }
+    invariant every block in end..range.end { runs.any(run => run.range.has(block)) }
+
     if end == range.start { break }
+    proof @last_entry_is_run(entry, end)
     start = max(entry.key, range.start)
     runs.push(Run { range: Range(start, end), value: entry.value })
     end = start
@@ -67,8 +109,13 @@ pub fn RangeMap.runs(self) -> List<Run<T>> { @runs_in(Range(0, @block_count)) }
 pub fn RangeMap.find_last(self, value: T, limit: Size) -> Range? {
   require limit <= @block_count
 
+  claim if result is some(range) { @has_run(Run { range, value }) }
+
   var end = limit
   for entry in @starts.iter().less_than(limit).descending() {
+    invariant end <= limit and identical(_rest.entries(), @below(end))
+
+    proof @last_entry_is_run(entry, end)
     if entry.value == value { return Range(entry.key, end) }
     end = entry.key
   }
@@ -76,7 +123,14 @@ pub fn RangeMap.find_last(self, value: T, limit: Size) -> Range? {
   none
 }
 
-fn RangeMap.next_start(self, block: Size) -> Int? {
-  var later = @starts.iter().greater_than(block)
+fn next_start<T: Plain + Equal>(starts: SortedMap<Int, T>, block: Size) -> Int? {
+  proved require starts.is_valid()
+
+  claim if result is some(next) { next > block and starts.has(next) }
+  claim every key: Int {
+    if key > block and starts.has(key) { result is some(next) and next <= key }
+  }
+
+  var later = starts.iter().greater_than(block)
   later.next()?.key
 }

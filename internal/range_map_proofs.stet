@@ -1,0 +1,94 @@
+// The terms that the range map's claims use, and their lemmas. None of this is compiled.
+
+part of range_map
+
+// What the map means: a block has the value of the nearest key at or below it.
+pub spec fn RangeMap.at(self, block: Int) -> T? { value_at(@starts, block) }
+
+// Whether the run has at least one block, and each of its blocks has its value.
+pub spec fn RangeMap.has_run(self, run: Run<T>) -> Bool {
+  run.range.start < run.range.end <= @block_count
+    and every block in run.range.start..run.range.end { @at(block) == run.value }
+}
+
+spec fn RangeMap.below(self, end: Int) -> List<Entry<Int, T>> {
+  sorted.entries_below(@starts.entries(), end)
+}
+
+// One step of a walk down the map.
+proof fn RangeMap.last_entry_is_run(self, entry: Entry<Int, T>, end: Size) {
+  require @below(end).size > 0, identical(@below(end)[@below(end).size - 1], entry)
+
+  claim 0 <= entry.key < end
+  claim identical(@below(entry.key), @below(end)[..@below(end).size - 1])
+  claim every block in entry.key..end { @at(block) == entry.value }
+
+  @starts.is_ascending_when_valid()
+  counted_keys_are_below(@starts.entries(), end)
+  sorted.ranges_resume_at_entry(@starts.entries(), @below(end).size - 1)
+  prove @starts.value_of(entry.key) == entry.value and @starts.has(entry.key)
+  prove every key in entry.key + 1..end { not @starts.has(key) } by {
+    if @starts.has(key) {
+      index = sorted.index_of(@starts.entries(), key)
+      sorted.neighbors_are_nearest(@starts.entries(), sorted.WrappedKey<Int> { key: end }, index)
+    }
+  }
+
+  is_one_run(@starts, entry.key, end)
+}
+
+spec fn value_at<T: Plain + Equal>(starts: SortedMap<Int, T>, block: Int) -> T? {
+  if block < 0 or block > 1 << 56 { return none }
+  if starts.has(block) { starts.value_of(block) } else { value_at(starts, block - 1) }
+}
+
+proof fn counted_keys_are_below<T: Plain + Equal>(entries: [Entry<Int, T>], end: Size) {
+  claim every i in 0..sorted.count_below(entries, end) { entries[i].key < end }
+
+  if entries.size > 0 { counted_keys_are_below(entries[1..], end) }
+}
+
+proof fn is_one_run<T: Plain + Equal>(starts: SortedMap<Int, T>, start: Int, end: Int) {
+  require 0 <= start and end <= 1 << 56
+  require every key in start + 1..end { not starts.has(key) }
+
+  claim every block in start..end { value_at(starts, block) == value_at(starts, start) }
+
+  if end > start + 1 { is_one_run(starts, start, end - 1) }
+}
+
+spec fn is_set_at<T: Plain + Equal>(
+  before: SortedMap<Int, T>,
+  after: SortedMap<Int, T>,
+  range: Range,
+  value: T,
+  block: Int,
+) -> Bool {
+  value_at(after, block) == if range.has(block) { some(value) } else { value_at(before, block) }
+}
+
+// The edits that `set` makes to the keys change the blocks of its range, and no others.
+proof fn keys_set_range<T: Plain + Equal>(
+  before: SortedMap<Int, T>,
+  after: SortedMap<Int, T>,
+  range: Range,
+  value: T,
+  block: Int,
+) {
+  require -1 <= block <= 1 << 56, range.start < range.end, before.is_valid(), after.is_valid()
+  require every key in 0..block + 1 {
+    if key < range.start or key > range.end {
+      after.value_of(key) == before.value_of(key)
+    } else if key == range.start {
+      (after.value_of(key) else value_at(before, key - 1)) == value
+    } else if key == range.end {
+      value_at(before, key) == (after.value_of(key) else value)
+    } else {
+      not after.has(key)
+    }
+  }
+
+  claim is_set_at(before, after, range, value, block)
+
+  if block >= 0 { keys_set_range(before, after, range, value, block - 1) }
+}
