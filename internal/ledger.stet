@@ -1,5 +1,7 @@
 // Decides what has to be saved before a write, and where to hide it. It never touches the disk.
 
+part ledger_proofs
+
 import ./blocks { Range }
 import ./range_map { RangeMap, Run }
 
@@ -33,6 +35,18 @@ pub data Plan {
 
 // Neighboring copies of scattered blocks are separate runs, but can move in one request.
 fn Plan.add_transfer(edit self, next: Transfer) {
+  claim every block: Int {
+    @reads(block) == ((old self).reads(block) or next.from.has(block))
+  }
+
+  claim every block: Int {
+    @writes(block) == ((old self).writes(block) or next.writes(block))
+  }
+
+  claim every from: Int, to: Int {
+    if @copies(from, to) { (old self).copies(from, to) or next.copies(from, to) }
+  }
+
   if edit @transfers.last() is some(last)
       and last.from.end == next.from.start
       and last.to + last.from.size() == next.to {
@@ -116,12 +130,26 @@ pub fn Ledger.demand(self, range: Range) -> Demand {
 // Hands a range to the file system, and finds other places for what rollback needs from it. The
 // caller has to have checked its demand.
 pub fn Ledger.vacate(edit self, range: Range) -> Plan {
+  // It copies each block of the range that rollback needs, and so none that was free or is saved.
+  claim every block: Int {
+    result.reads(block) == (range.has(block) and home_of(old @roles, block) is not none)
+  }
+
+  claim is_safe(result, old @roles, @roles, range)
+
   var plan = Plan {}
   runs = @roles.runs_in(range)
 
   // This comes first, so that nothing is hidden in the range that's about to be written.
   @assign(range, :changed, edit plan)
-  for run in runs {
+  for done, run in runs {
+    invariant is_safe(plan, old @roles, @roles, range)
+    invariant every block: Int {
+      plan.reads(block)
+        == (runs[..done].any(each => each.range.has(block))
+          and home_of(old @roles, block) is not none)
+    }
+
     match run.value {
       :original => {
         @hide(run.range, run.range.start, edit plan)
@@ -139,6 +167,8 @@ pub fn Ledger.vacate(edit self, range: Range) -> Plan {
 
 // Sets aside the highest spare block, which leaves the run that copies are filling in one piece.
 pub fn Ledger.allocate_metadata(edit self) -> Size {
+  claim (old @roles).at(result) == :spare
+
   block = @highest_spare().end - 1
   @roles.set(Range.single(block), :metadata)
   @spare_count -= 1
@@ -180,8 +210,21 @@ pub fn Ledger.snapshot(self) -> List<Run<Role>> {
 
 // Finds hiding places for the contents of `source`, which belong at block `home` and after it.
 fn Ledger.hide(edit self, source: Range, home: Size, edit plan: Plan) {
+  claim has_hidden(old plan, plan, old @roles, @roles, source.start, source.end, home)
+
   var done = 0
   while done < source.size() {
+    invariant 0 <= done <= source.size()
+    invariant has_hidden(
+      old plan,
+      plan,
+      old @roles,
+      @roles,
+      source.start,
+      source.start + done,
+      home,
+    )
+
     place = @choose_place(source.size() - done)
     from = source.start + done
     plan.add_transfer(Transfer { from: Range(from, from + place.size()), to: place.start })
@@ -198,6 +241,10 @@ fn Ledger.hide(edit self, source: Range, home: Size, edit plan: Plan) {
 // so that a file that's overwritten piece by piece is saved as one run. Each new stretch leaves
 // room for as much as has been saved so far, so n blocks in open space take about log n stretches.
 fn Ledger.choose_place(edit self, wanted: Size) -> Range {
+  require wanted > 0
+
+  claim result.size() <= wanted and @roles.has_run(Run { range: result, value: :spare })
+
   if @next_place < @roles.block_count {
     run = @roles.run_from(@next_place)
     if run.value is :spare { return run.range.first_blocks(wanted) }
@@ -207,6 +254,8 @@ fn Ledger.choose_place(edit self, wanted: Size) -> Range {
 }
 
 fn Ledger.highest_spare(edit self) -> Range {
+  claim @roles.has_run(Run { range: result, value: :spare })
+
   range = @roles.find_last(:spare, @ceiling) else panic("room is checked before it's taken")
   @ceiling = range.end
   range

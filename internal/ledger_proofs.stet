@@ -1,0 +1,84 @@
+// The terms that the ledger's claims use. None of this is compiled.
+
+part of ledger
+
+// The block whose contents at the checkpoint are now in `block`, if rollback needs them.
+spec fn home_of(roles: RangeMap<Role>, block: Int) -> Int? {
+  match roles.at(block) {
+    some(:original) => block
+    some(:backup(shift)) => block + shift
+    else => none
+  }
+}
+
+spec fn Transfer.writes(self, block: Int) -> Bool { @to <= block < @to + @from.size() }
+
+spec fn Transfer.copies(self, source: Int, target: Int) -> Bool {
+  @from.start <= source < @from.end and target - @to == source - @from.start
+}
+
+spec fn Plan.reads(self, block: Int) -> Bool {
+  any transfer in @transfers { transfer.from.start <= block < transfer.from.end }
+}
+
+spec fn Plan.writes(self, block: Int) -> Bool {
+  any transfer in @transfers { transfer.writes(block) }
+}
+
+spec fn Plan.copies(self, from: Int, to: Int) -> Bool {
+  any transfer in @transfers { transfer.copies(from, to) }
+}
+
+// Whether a plan, which changed the roles from `before` to `after`, clears `range` with no harm:
+// - Each copy goes to a spare block outside the range, and is recorded as belonging where its
+//   source did.
+// - Outside the range, only those blocks change their role.
+spec fn is_safe(plan: Plan, before: RangeMap<Role>, after: RangeMap<Role>, range: Range) -> Bool {
+  after.block_count == before.block_count
+    and (every from: Int, to: Int {
+      if plan.copies(from, to) {
+        0 <= to < before.block_count
+          and not (range.start <= to < range.end)
+          and before.at(to) == :spare
+          and home_of(after, to) is not none
+          and home_of(after, to) == home_of(before, from)
+      }
+    })
+    and every block in 0..before.block_count {
+      if range.start <= block < range.end {
+        after.at(block) == :changed
+      } else {
+        after.at(block) == before.at(block) or (plan.writes(block) and after.at(block) != :spare)
+      }
+    }
+}
+
+// Whether the plan has grown by copies of the blocks from `start` to `end`, which belong at `home`.
+spec fn has_hidden(
+  earlier: Plan,
+  plan: Plan,
+  before: RangeMap<Role>,
+  after: RangeMap<Role>,
+  start: Int,
+  end: Int,
+  home: Int,
+) -> Bool {
+  after.block_count == before.block_count
+    and (every block: Int {
+      plan.reads(block) == (earlier.reads(block) or start <= block < end)
+    })
+    and (every block: Int {
+      if earlier.writes(block) { plan.writes(block) }
+    })
+    and (every from: Int, to: Int {
+      if plan.copies(from, to) and not earlier.copies(from, to) {
+        0 <= to < before.block_count
+          and start <= from < end
+          and before.at(to) == :spare
+          and home_of(after, to) == home + from - start
+      }
+    })
+    and every block in 0..before.block_count {
+      after.at(block) == before.at(block) or (before.at(block) == :spare and plan.writes(block))
+    }
+}
