@@ -47,7 +47,7 @@ test "pages can move in any order, with or without a new header" (seed: Int) {
   for block in moved { journal.relocate(block, block + 10) }
   if each(true, false) {
     journal.publish()
-    for block in moved { block_io.write(block, [0; 1024]) }
+    for block in moved { expect BlockDevice.write(block, [0; 1024]) == :done }
     expect reload().0 == journal
   }
 
@@ -59,7 +59,7 @@ test "a damaged record is noticed" {
   _ = three_pages()
   var page = block_io.read_block(11, 1024)
   page[link_size + each(0..record_size)] ^= 1
-  block_io.write(11, page)
+  expect BlockDevice.write(11, page) == :done
   expect reload() fails :damaged
 }
 
@@ -67,6 +67,6 @@ test "a link that loops, leaves the disk or names another block is noticed" {
   _ = three_pages()
   var page = block_io.read_block(11, 1024)
   page.store_le64(0, each(12, 100, 1 << 60, 50))
-  block_io.write(11, page)
+  expect BlockDevice.write(11, page) == :done
   expect reload() fails :damaged
 }

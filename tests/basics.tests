@@ -18,6 +18,15 @@ test "rolling back restores blocks whose hiding places were overwritten again an
   expect is_as_new(used)
 }
 
+test "block 0 is restored when it's saved in one run with its neighbors" {
+  var volume = Checkpoint.begin([free])
+  volume.write(20, stamped(100, 5))
+  volume.write(99, stamped(101))  // This moves block 0's backup to where there's room after it.
+  volume.write(0, stamped(102, 3))
+  volume.roll_back()
+  expect is_as_new(used)
+}
+
 test "committing keeps what was written" {
   var volume = Checkpoint.begin([free])
   volume.write(0, stamped(100) + stamped(101))

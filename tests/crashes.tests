@@ -120,6 +120,17 @@ test "a write that compacts the journal can stop anywhere" {
   expect is_as_new(used)
 }
 
+test "the old journal's blocks can be reused as soon as it's compacted" {
+  var volume = Checkpoint.begin([free])
+  for block in 60..=108 { volume.write(block, stamped(100)) }
+
+  BlockDevice.fail_after(each(0..8))
+  expect volume.write(1, stamped(101, 10)) fails :device_failed
+  BlockDevice.cut_power(each(0..4))
+  reopened().roll_back()
+  expect is_as_new(used)
+}
+
 test "a long update with many failures loses neither a flushed write nor the rollback" (seed: Int) {
   var rng = random.new(seed), volume = Checkpoint.begin([free])
 
