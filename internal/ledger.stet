@@ -143,6 +143,7 @@ pub fn Ledger.vacate(edit self, range: Range) -> Plan {
   // This comes first, so that nothing is hidden in the range that's about to be written.
   @assign(range, :changed, edit plan)
   for done, run in runs {
+    // The plan is safe at every step, and covers the runs that are done.
     invariant is_safe(plan, old @roles, @roles, range)
     invariant every block: Int {
       plan.reads(block)

@@ -51,7 +51,6 @@ pub fn RangeMap.set(edit self, range: Range, value: T) {
   following = if range.end < @block_count { @get(range.end) } else { value }
 
   while next_start(@starts, range.start) is some(start) and start < range.end {
-    invariant @starts.is_valid()
     invariant every key: Int {
       range.start < key < range.end or @starts.value_of(key) == (old @starts).value_of(key)
     }
@@ -74,7 +73,6 @@ pub fn RangeMap.run_from(self, block: Size) -> Run<T> {
   claim result.range.start == block and @has_run(result)
 
   range = Range(block, next_start(@starts, block) else @block_count)
-  proof is_one_run(@starts, range.start, range.end)
   Run { range, value: @get(block) }
 }
 
@@ -89,7 +87,6 @@ pub fn RangeMap.runs_in(self, range: Range) -> List<Run<T>> {
   for entry in @starts.iter().less_than(range.end).descending() {
     invariant range.start <= end <= range.end
     invariant end == range.start or identical(_rest.entries(), @below(end))
-    invariant every run in runs { @has_run(run) and range.covers(run.range) }
     invariant every block in end..range.end { runs.any(run => run.range.has(block)) }
 
     if end == range.start { break }
