@@ -17,3 +17,20 @@
 5. A power cut or a disk error, at any moment, costs me neither the rollback nor a flushed write.
 6. Committing takes the same few disk operations however much I wrote, and rolling back touches
    only what changed.
+
+## Other rules
+- The checkpoint's own blocks count against the free space. Beginning takes one for block 0's
+  stand-in, one for its backup if it's in use, and at least one for the journal.
+- A write needs room for a journal record for each block that it moves, even if they'd merge into
+  fewer. So it can be refused a little early: by one block, plus 0.6% of its size with 4 KiB blocks.
+  Even a write to free blocks is refused if its record won't fit.
+- Rewriting blocks that were already written since the checkpoint never runs out of room.
+- A free block may hold anything until it's written, and again after a rollback. Copies of old data
+  aren't wiped from free space when the checkpoint ends.
+- A write to block 0 that starts with `undo-checkpoint1` is refused, as it would later be taken for
+  a header.
+- A block is any multiple of 512 bytes. A write that's interrupted may land in part, sector by
+  sector, as on a bare disk.
+- An interrupted commit is either complete or still open. A rollback that has begun to restore
+  blocks can only be finished.
+- A checkpoint isn't recovered if the disk's block size or count has changed.
