@@ -49,7 +49,7 @@ pub fn Checkpoint.begin(free: [Range]) -> Checkpoint fails Problem uses BlockDev
   geometry = BlockDevice.geometry()
   if free.any(range => range.end > geometry.block_count) { fail Problem.out_of_range }
 
-  first_block = block_io.read_block(0, geometry.block_size)
+  first_block = read_first_block(geometry)
   if format.has_signature(first_block) { fail Problem.already_open }
 
   // The stand-in takes a block. It, block 0 and block 0's backup may each add a record.
@@ -76,11 +76,8 @@ pub type Recovery =
 // Looks for a checkpoint on the disk. Call it at each start, before the volume is used, and after
 // any call that fails with `device_failed`. An earlier handle mustn't be used again.
 pub fn recover() -> Recovery fails Problem uses BlockDevice {
-  // After a failed flush, the header that a read returns may not be on the disk yet.
-  block_io.flush()
-
   geometry = BlockDevice.geometry()
-  first_block = block_io.read_block(0, geometry.block_size)
+  first_block = read_first_block(geometry)
   header = find_header(first_block, geometry) else return :no_checkpoint
 
   (log, changes) = Journal.load(geometry, first_block, header)
@@ -98,10 +95,8 @@ pub fn recover() -> Recovery fails Problem uses BlockDevice {
 // volume gets its block 0 back. It still fails if the header is damaged, or a rollback had begun.
 // It does nothing if there's no checkpoint.
 pub fn force_commit() fails Problem uses BlockDevice {
-  block_io.flush()
-
   geometry = BlockDevice.geometry()
-  header = find_header(block_io.read_block(0, geometry.block_size), geometry) else return
+  header = find_header(read_first_block(geometry), geometry) else return
   if header.is_rolling_back or not 0 < header.stand_in < geometry.block_count {
     fail Problem.damaged
   }
@@ -192,6 +187,12 @@ pub fn Checkpoint.usage(self) -> Usage {
     spare_blocks: @ledger.spare_count,
     ranges: @ledger.roles.run_count(),
   }
+}
+
+// This flushes first, since after a failed flush a read may return what a power cut would undo.
+fn read_first_block(geometry: Geometry) -> List<u8> {
+  block_io.flush()
+  block_io.read_block(0, geometry.block_size)
 }
 
 fn find_header(first_block: [u8], geometry: Geometry) -> format.Header? {

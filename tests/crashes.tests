@@ -21,7 +21,7 @@ fn updated() -> Checkpoint {
 }
 
 test "an interrupted begin leaves the volume as it was" {
-  BlockDevice.fail_after(each(0..8))
+  BlockDevice.fail_after(each(0..9))
   expect Checkpoint.begin([free]) fails :device_failed
 
   BlockDevice.cut_power(each(0..16))
@@ -70,6 +70,18 @@ test "an interrupted rollback is finished, and never leaves a half-restored volu
   }
 
   expect is_as_new(used)
+}
+
+test "a new checkpoint doesn't trample one whose end was never flushed" {
+  volume = updated()
+  BlockDevice.fail_after(5)
+  expect volume.commit() fails :device_failed
+
+  BlockDevice.fail_after(each(0..8))
+  expect Checkpoint.begin([free]) fails :device_failed
+  BlockDevice.cut_power(each(0..16))
+  if checkpoint.recover() is :open(again) { again.roll_back() }
+  expect is_as_new(used) or (on_disk(0) == stamped(100) and on_disk(40) == stamped(101))
 }
 
 test "a header that was never flushed isn't trusted" {
