@@ -110,6 +110,10 @@ pub fn Ledger.replay(block_count: Size, changes: [Run<Role>], metadata: [Size]) 
 
 // Returns true if every block of the range has been written already.
 pub fn Ledger.is_changed(self, range: Range) -> Bool {
+  claim if result {
+    every block in range.start..range.end { @roles.at(block) == :changed }
+  }
+
   run = @roles.run_from(range.start)
   run.value is :changed and run.range.end >= range.end
 }

@@ -72,6 +72,16 @@ test "an interrupted rollback is finished, and never leaves a half-restored volu
   expect is_as_new(used)
 }
 
+test "recovery says when it has finished a rollback" {
+  volume = updated()
+  BlockDevice.fail_after(7)
+  expect volume.roll_back() fails :device_failed
+
+  BlockDevice.cut_power(each(0..4))
+  expect checkpoint.recover() is :rolled_back
+  expect is_as_new(used)
+}
+
 test "a new checkpoint doesn't trample one whose end was never flushed" {
   volume = updated()
   BlockDevice.fail_after(5)
