@@ -4,7 +4,9 @@
 import random
 import ../checkpoint { Checkpoint, Range }
 import ../device { BlockDevice, sector_size }
-import ./helpers { first_stamp, in_volume, is_as_new, on_disk, reopened, stamped, stamped_disk }
+import ./helpers {
+  Stamp, first_stamp, in_volume, is_as_new, on_disk, reopened, stamped, stamped_disk,
+}
 
 const size = 200
 const used = Range(0, 60)
@@ -157,10 +159,10 @@ test "a long update with many failures loses neither a flushed write nor the rol
   var rng = random.new(seed), volume = Checkpoint.begin([free])
 
   // The stamps that each block's sectors may have. It's empty for a block that may hold anything.
-  var allowed = List.filled(size, List<u8>())
+  var allowed = List.filled(size, List<Stamp>())
   for block in used.start..used.end { allowed[block].push(first_stamp(block)) }
 
-  for stamp in u8(100)..250 {
+  for stamp in 100..250 {
     start = rng.below(size)
     end = min(start + 1 + rng.below(3), size)
     if rng.chance(0.4) { BlockDevice.fail_after(rng.below(14)) }
@@ -184,8 +186,10 @@ test "a long update with many failures loses neither a flushed write nor the rol
   }
 
   for block, stamps in allowed {
-    contents = in_volume(volume, block)
-    expect stamps.is_empty() or (stamps.has(contents[0]) and stamps.has(contents[sector_size]))
+    if stamps.is_empty() { continue }
+    for index, sector in in_volume(volume, block).chunks(sector_size) {
+      expect stamps.any(stamp => stamped(stamp)[index * sector_size..].starts_with(sector))
+    }
   }
 
   volume.roll_back()

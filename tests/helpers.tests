@@ -1,11 +1,13 @@
-// Each test block is filled with one byte, its stamp. A new disk's block n has the stamp n % 100,
-// and tests write stamps from 100 up.
+// Each sector of a test block starts with the block's stamp and its own offset, so one that ends up
+// in the wrong place is noticed. A new disk's blocks all differ, and tests write smaller stamps.
 
 import ../checkpoint { Checkpoint, Range }
-import ../device { BlockDevice, BlockSize, Geometry }
+import ../device { BlockDevice, BlockSize, Geometry, sector_size }
 import ../simulated_disk { SimulatedDisk, Traffic }
 
-pub fn first_stamp(block: Size) -> u8 { u8(block % 100) }
+pub type Stamp = Size
+
+pub fn first_stamp(block: Size) -> Stamp { 1_000_000 + block }
 
 pub fn stamped_disk(block_count: Size, block_size: BlockSize = 512) -> SimulatedDisk {
   var disk = SimulatedDisk(Geometry { block_size, block_count })
@@ -21,8 +23,15 @@ pub fn stamped_disk(block_count: Size, block_size: BlockSize = 512) -> Simulated
   disk
 }
 
-pub fn stamped(stamp: u8, count: Size = 1) -> List<u8> {
-  List.filled(count * BlockDevice.geometry().block_size, stamp)
+pub fn stamped(stamp: Stamp, count: Size = 1) -> List<u8> {
+  block_size = BlockDevice.geometry().block_size
+  var contents = List.filled(count * block_size, u8.wrap(stamp))
+  for at in 0..contents.size by sector_size {
+    contents.store_le64(at, u64(stamp))
+    contents.store_le64(at + 8, u64(at % block_size))
+  }
+
+  contents
 }
 
 // Reads a block straight from the disk.

@@ -4,14 +4,14 @@ import random
 import ../checkpoint { Checkpoint, Range }
 import ../device { BlockDevice }
 import ../simulated_disk { Traffic }
-import ./helpers { first_stamp, in_volume, on_disk, reopened, stamped, stamped_disk }
+import ./helpers { Stamp, first_stamp, in_volume, on_disk, reopened, stamped, stamped_disk }
 
 const size = 240
 
 with BlockDevice = stamped_disk(size)
 
 // Each block's stamp, or none if it's free and so may hold anything.
-type Model { at_checkpoint: List<u8?>, now: List<u8?>, overwritten: Set<Int> = Set() }
+type Model { at_checkpoint: List<Stamp?>, now: List<Stamp?>, overwritten: Set<Int> = Set() }
 
 fn Model.new(free: [Range]) -> Model {
   var stamps = List.filled_by(size, block => some(first_stamp(block)))
@@ -19,9 +19,10 @@ fn Model.new(free: [Range]) -> Model {
   Model { at_checkpoint: stamps, now: stamps }
 }
 
-fn Model.write(edit self, range: Range, stamp: u8) {
+// The blocks get consecutive stamps, from `stamp` up.
+fn Model.write(edit self, range: Range, stamp: Stamp) {
   for block in range.start..range.end {
-    @now[block] = stamp
+    @now[block] = stamp + block - range.start
     if @at_checkpoint[block] is not none { @overwritten.add(block) }
   }
 }
@@ -33,10 +34,13 @@ fn Model.room_after(self, range: Range) -> Int {
   after.now.count(stamp => stamp is none) - after.overwritten.size
 }
 
-fn write_both(edit volume: Checkpoint, edit model: Model, range: Range, stamp: u8) {
+fn write_both(edit volume: Checkpoint, edit model: Model, range: Range, stamp: Stamp) {
+  var contents = List<u8>()
+  for index in 0..range.size() { contents.append(stamped(stamp + index)) }
+
   before = volume.usage()
   BlockDevice.traffic = Traffic {}
-  volume.write(range.start, stamped(stamp, range.end - range.start)) catch :no_room(_) {
+  volume.write(range.start, contents) catch :no_room(_) {
     // These writes are short, so they'd add one block of bookkeeping at most.
     expect model.room_after(range) < before.metadata_blocks + 1
     expect BlockDevice.traffic == Traffic {} and volume.usage() == before
@@ -85,7 +89,7 @@ fn run_update(free: [Range], writes: [Range], commits: Bool) {
   }
 
   for index, range in writes {
-    write_both(edit volume, edit model, range, u8(100 + index % 150))
+    write_both(edit volume, edit model, range, 100 + index * size)
     if index % 7 == 6 { restart(edit volume, index) }
     expect_same(volume, model)
   }
@@ -106,7 +110,11 @@ test "short updates agree with the model" (
   writes: List<(Start, Count)>,
   commits: Bool,
 ) {
-  run_update(to_ranges(free), to_ranges(writes), commits)
+  for block_size in [512, 1536] {
+    with BlockDevice = stamped_disk(size, block_size) {
+      run_update(to_ranges(free), to_ranges(writes), commits)
+    }
+  }
 }
 
 fn random_ranges(edit rng: random.Rng, count: Size, longest: Size) -> List<Range> {
