@@ -18,6 +18,7 @@ pub shared type SimulatedDisk {
   blocks: Map<Int, List<u8>> = Map(),
   unflushed: List<Overwritten> = [],
   operations_left: Size? = none,
+  fails_once: Bool = false,
   pub traffic: Traffic = Traffic {},
 }
 
@@ -25,7 +26,16 @@ pub shared type SimulatedDisk {
 pub fn SimulatedDisk.new(geometry: Geometry) -> SimulatedDisk { SimulatedDisk { shape: geometry } }
 
 // Lets this many more reads, writes and flushes succeed, and fails the rest.
-pub fn SimulatedDisk.fail_after(edit self, operations: Size) { @operations_left = operations }
+pub fn SimulatedDisk.fail_after(edit self, operations: Size) {
+  @operations_left = operations
+  @fails_once = false
+}
+
+// Lets this many more operations succeed, fails the next one, and then works again.
+pub fn SimulatedDisk.fail_once_after(edit self, operations: Size) {
+  @operations_left = operations
+  @fails_once = true
+}
 
 // Ends the failures. Nothing is lost, and what wasn't flushed still isn't.
 pub fn SimulatedDisk.repair(edit self) { @operations_left = none }
@@ -98,7 +108,11 @@ fn SimulatedDisk.count_blocks(self, start: Size, byte_count: Size) -> Size {
 // Returns false if the operation has to fail.
 fn SimulatedDisk.start_operation(edit self) -> Bool {
   left = @operations_left else return true
-  if left == 0 { return false }
+  if left == 0 {
+    if @fails_once { @repair() }
+    return false
+  }
+
   @operations_left = left - 1
   true
 }

@@ -36,3 +36,12 @@ test "it fails when told to, until it's repaired" {
   BlockDevice.repair()
   expect sectors(0) == (1, 1)
 }
+
+test "it can fail just once" {
+  BlockDevice.fail_once_after(1)
+  expect write(0, 1) == :done and write(0, 2) == :failed
+  expect sectors(0) == (1, 1) and write(0, 3) == :done
+
+  BlockDevice.fail_after(0)
+  expect write(0, 4) == :failed and write(0, 4) == :failed
+}

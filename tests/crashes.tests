@@ -22,8 +22,30 @@ fn updated() -> Checkpoint {
   volume
 }
 
+// A lasting failure would hide an error that's ignored, since the next operation reports it anyway.
+fn break_disk_after(operations: Size) {
+  if each(true, false) {
+    BlockDevice.fail_after(operations)
+  } else {
+    BlockDevice.fail_once_after(operations)
+  }
+}
+
+// Breaks the disk at each of a write's operations, and then lets it finish, which returns true.
+fn interrupt_write(edit volume: Checkpoint, start: Size, contents: [u8], operations: Size) -> Bool {
+  allowed = each(0..=operations)
+  break_disk_after(allowed)
+  if allowed < operations {
+    expect volume.write(start, contents) fails :device_failed
+  } else {
+    volume.write(start, contents)
+  }
+
+  allowed == operations
+}
+
 test "an interrupted begin leaves the volume as it was" {
-  BlockDevice.fail_after(each(0..9))
+  break_disk_after(each(0..9))
   expect Checkpoint.begin([free]) fails :device_failed
 
   BlockDevice.cut_power(each(0..16))
@@ -33,7 +55,7 @@ test "an interrupted begin leaves the volume as it was" {
 
 test "an interrupted commit is either complete or can still be rolled back" {
   volume = updated()
-  BlockDevice.fail_after(each(0..6))
+  break_disk_after(each(0..6))
   expect volume.commit() fails :device_failed
 
   BlockDevice.cut_power(each(0..16))
@@ -48,7 +70,7 @@ test "an interrupted commit is either complete or can still be rolled back" {
 
 test "an interrupted rollback is finished, and never leaves a half-restored volume open" {
   volume = updated()
-  BlockDevice.fail_after(each(0..15))
+  break_disk_after(each(0..15))
   expect volume.roll_back() fails :device_failed
 
   seed = each(0..4)
@@ -84,12 +106,45 @@ test "recovery says when it has finished a rollback" {
   expect is_as_new(used)
 }
 
+test "a disk error during a read is reported, and the read can be tried again" {
+  volume = updated()
+  BlockDevice.fail_once_after(each(0..2))
+  expect in_volume(volume, 0, 3) fails :device_failed
+  expect in_volume(volume, 0, 3) == stamped(100, 3)
+}
+
+test "a flush that fails isn't passed off as done by the next one" {
+  var volume = updated()
+  BlockDevice.fail_once_after(0)
+  expect volume.flush() fails :device_failed
+  expect volume.flush() fails :needs_recovery
+}
+
+test "a disk error during recovery isn't taken for damage, or for no checkpoint" {
+  _ = updated()
+  BlockDevice.fail_once_after(each(0..3))
+  expect checkpoint.recover() fails :device_failed
+
+  reopened().roll_back()
+  expect is_as_new(used)
+}
+
+test "an interrupted force_commit can be repeated" {
+  _ = updated()
+  break_disk_after(each(0..8))
+  expect checkpoint.force_commit() fails :device_failed
+
+  BlockDevice.cut_power(each(0..16))
+  checkpoint.force_commit()
+  expect on_disk(0) == stamped(100) and on_disk(40) == stamped(101)
+}
+
 test "a new checkpoint doesn't trample one whose end was never flushed" {
   volume = updated()
   BlockDevice.fail_after(5)
   expect volume.commit() fails :device_failed
 
-  BlockDevice.fail_after(each(0..8))
+  break_disk_after(each(0..8))
   expect Checkpoint.begin([free]) fails :device_failed
   BlockDevice.cut_power(each(0..16))
   if checkpoint.recover() is :open(again) { again.roll_back() }
@@ -98,7 +153,7 @@ test "a new checkpoint doesn't trample one whose end was never flushed" {
 
 test "a header that was never flushed isn't trusted" {
   var volume = Checkpoint.begin([free])
-  BlockDevice.fail_after(each(0..7))
+  break_disk_after(each(0..7))
   expect volume.write(5, stamped(100)) fails :device_failed
 
   BlockDevice.repair()
@@ -114,10 +169,7 @@ test "a write over the whole journal and many hiding places can stop anywhere" {
   for block in 4..120 by 2 { volume.write(block, stamped(102)) }
   expect volume.usage().metadata_blocks == 4
 
-  operations = each(0..=63)  // The last of these lets the write finish.
-  BlockDevice.fail_after(operations)
-  volume.write(160, stamped(103, 40)) catch :device_failed { expect operations < 63 }
-
+  _ = interrupt_write(edit volume, 160, stamped(103, 40), operations: 27)
   BlockDevice.cut_power(each(0..8))
   volume = reopened()
   expect in_volume(volume, 0) == stamped(100)
@@ -131,10 +183,8 @@ test "a write that compacts the journal can stop anywhere" {
   volume.flush()
   expect volume.usage().metadata_blocks == 3
 
-  operations = each(0..=9)  // The last of these lets the write finish.
-  BlockDevice.fail_after(operations)
-  volume.write(108, stamped(100)) catch :device_failed { expect operations < 9 }
-  if operations == 9 { expect volume.usage().metadata_blocks == 2 }
+  is_finished = interrupt_write(edit volume, 108, stamped(100), operations: 9)
+  if is_finished { expect volume.usage().metadata_blocks == 2 }
 
   BlockDevice.cut_power(each(0..16))
   volume = reopened()
@@ -148,7 +198,7 @@ test "the old journal's blocks can be reused as soon as it's compacted" {
   var volume = Checkpoint.begin([free])
   for block in 60..=108 { volume.write(block, stamped(100)) }
 
-  BlockDevice.fail_after(each(0..8))
+  break_disk_after(each(0..8))
   expect volume.write(1, stamped(101, 10)) fails :device_failed
   BlockDevice.cut_power(each(0..4))
   reopened().roll_back()
@@ -165,7 +215,8 @@ test "a long update with many failures loses neither a flushed write nor the rol
   for stamp in 100..250 {
     start = rng.below(size)
     end = min(start + 1 + rng.below(3), size)
-    if rng.chance(0.4) { BlockDevice.fail_after(rng.below(14)) }
+    if rng.chance(0.3) { BlockDevice.fail_after(rng.below(14)) }
+    if rng.chance(0.2) { BlockDevice.fail_once_after(rng.below(14)) }
 
     {
       volume.write(start, stamped(stamp, end - start))
