@@ -5,6 +5,9 @@
 //       volume.write(7, new_contents)
 //       if update_worked { volume.commit() } else { volume.roll_back() }
 //     }
+//
+// Each call that uses the disk first claims to report any disk error, and to write nothing after
+// it.
 
 pub module
 
@@ -46,6 +49,9 @@ pub data Usage {
 // Takes a checkpoint. Every block outside `free` is taken to be in use. The ranges may overlap, and
 // be in any order. It needs a few free blocks for itself, and saves block 0 at once.
 pub fn Checkpoint.begin(free: [Range]) -> Checkpoint fails Problem uses BlockDevice {
+  claim (fails :device_failed) == block_io.has_failed()
+  claim before BlockDevice.write { not block_io.has_failed() }
+
   geometry = BlockDevice.geometry()
   if free.any(range => range.end > geometry.block_count) { fail Problem.out_of_range }
 
@@ -76,6 +82,9 @@ pub type Recovery =
 // Looks for a checkpoint on the disk. Call it at each start, before the volume is used, and after
 // any call that fails with `device_failed`. An earlier handle mustn't be used again.
 pub fn recover() -> Recovery fails Problem uses BlockDevice {
+  claim (fails :device_failed) == block_io.has_failed()
+  claim before BlockDevice.write { not block_io.has_failed() }
+
   geometry = BlockDevice.geometry()
   first_block = read_first_block(geometry)
   header = find_header(first_block, geometry) else return :no_checkpoint
@@ -95,6 +104,9 @@ pub fn recover() -> Recovery fails Problem uses BlockDevice {
 // volume gets its block 0 back. It still fails if the header is damaged, or a rollback had begun.
 // It does nothing if there's no checkpoint.
 pub fn force_commit() fails Problem uses BlockDevice {
+  claim (fails :device_failed) == block_io.has_failed()
+  claim before BlockDevice.write { not block_io.has_failed() }
+
   geometry = BlockDevice.geometry()
   header = find_header(read_first_block(geometry), geometry) else return
   if header.is_rolling_back or not 0 < header.stand_in < geometry.block_count {
@@ -107,6 +119,8 @@ pub fn force_commit() fails Problem uses BlockDevice {
 // Fills `into` with whole blocks, from block `start` on. A free block that hasn't been written
 // since the checkpoint may hold anything, and may change from one read to the next.
 pub fn Checkpoint.read(self, start: Size, edit into: [u8]) fails Problem uses BlockDevice {
+  claim (fails :device_failed) == block_io.has_failed()
+
   @check_in_step()
   range = covered_blocks(@geometry, start, into.size)
   if range.is_empty() { return }
@@ -120,6 +134,9 @@ pub fn Checkpoint.read(self, start: Size, edit into: [u8]) fails Problem uses Bl
 // Writes whole blocks, from block `start` on, after moving aside whatever rollback needs. If
 // there's no room for that, it fails with `no_room` and changes nothing.
 pub fn Checkpoint.write(edit self, start: Size, contents: [u8]) fails Problem uses BlockDevice {
+  claim (fails :device_failed) == block_io.has_failed()
+  claim before BlockDevice.write { not block_io.has_failed() }
+
   // A write that's refused, for whatever reason, changes nothing.
   claim if fails and not (fails :device_failed) {
     BlockDevice.write never called and identical(self, old self)
@@ -154,6 +171,8 @@ pub fn Checkpoint.write(edit self, start: Size, contents: [u8]) fails Problem us
 
 // Makes the writes so far survive a power cut.
 pub fn Checkpoint.flush(edit self) fails Problem uses BlockDevice {
+  claim (fails :device_failed) == block_io.has_failed()
+
   @check_in_step()
   @is_in_step = false
   block_io.flush()
@@ -162,6 +181,9 @@ pub fn Checkpoint.flush(edit self) fails Problem uses BlockDevice {
 
 // Keeps what was written, and ends the checkpoint.
 pub fn Checkpoint.commit(take self) fails Problem uses BlockDevice {
+  claim (fails :device_failed) == block_io.has_failed()
+  claim before BlockDevice.write { not block_io.has_failed() }
+
   claim BlockDevice.read.calls.size <= 2 and BlockDevice.write.calls.size <= 2
   claim BlockDevice.flush.calls.size <= 2
   claim before BlockDevice.write(start, contents) {
@@ -174,6 +196,9 @@ pub fn Checkpoint.commit(take self) fails Problem uses BlockDevice {
 
 // Restores every block that was in use at the checkpoint, and ends it.
 pub fn Checkpoint.roll_back(take self) fails Problem uses BlockDevice {
+  claim (fails :device_failed) == block_io.has_failed()
+  claim before BlockDevice.write { not block_io.has_failed() }
+
   @check_in_step()
   @journal.start_rollback()
   for transfer in @ledger.rollback_transfers() { @restore(transfer) }
@@ -227,6 +252,8 @@ fn Checkpoint.stand_in(self) -> Size { @journal.header.stand_in }
 
 // Once this returns, nothing in the range is needed, even after a power cut.
 fn Checkpoint.move_aside(edit self, range: Range) {
+  claim fails == block_io.has_failed()
+
   plan = @ledger.vacate(range)
   for transfer in plan.transfers { @copier.run(transfer) }
   for block in plan.displaced { @journal.relocate(block, @ledger.allocate_metadata()) }

@@ -7,6 +7,13 @@ import ./problem { Problem }
 // Long runs are copied in pieces that stay in the processor's cache.
 const copy_buffer_size = 256 * 1024
 
+// Whether the device has refused any operation so far in this call.
+pub spec fn has_failed() -> Bool {
+  (any BlockDevice.read returned answer { answer is not :done })
+    or (any BlockDevice.write returned answer { answer is not :done })
+    or (any BlockDevice.flush returned answer { answer is not :done })
+}
+
 pub fn read(start: Size, edit into: [u8]) {
   if BlockDevice.read(start, edit into) is not :done { fail Problem.device_failed }
 }
