@@ -14,11 +14,18 @@ pub spec fn has_failed() -> Bool {
     or (any BlockDevice.flush returned answer { answer is not :done })
 }
 
+// Whether each write so far in this call has been followed by a flush.
+pub spec fn is_flushed() -> Bool {
+  after BlockDevice.write returned _ { BlockDevice.flush returned :done }
+}
+
 pub fn read(start: Size, edit into: [u8]) {
   if BlockDevice.read(start, edit into) is not :done { fail Problem.device_failed }
 }
 
 pub fn read_block(block: Size, block_size: BlockSize) -> List<u8> {
+  claim if succeeds { result.size == block_size }
+
   var contents = List.filled(block_size, u8(0))
   read(block, edit contents)
   contents
@@ -41,6 +48,24 @@ pub fn Copier.new(block_size: BlockSize) -> Copier {
 
 // The transfer's source and destination mustn't overlap.
 pub fn Copier.run(edit self, transfer: Transfer) {
+  // It writes only within the destination, and only what it read at that offset in the source.
+  claim before write(to, contents) {
+    transfer.to <= to and to + contents.size / old @block_size <= transfer.to + transfer.from.size()
+  }
+
+  claim before write(to, contents) {
+    any read(from, piece) returned _ {
+      piece == contents and from - transfer.from.start == to - transfer.to
+    }
+  }
+
+  // It leaves out no block.
+  claim if succeeds {
+    every block in transfer.to..transfer.to + transfer.from.size() {
+      any write(to, contents) returned _ { to <= block < to + contents.size / @block_size }
+    }
+  }
+
   capacity = @buffer.size / @block_size
   for done in 0..transfer.from.size() by capacity {
     edit piece = @buffer[..min(capacity, transfer.from.size() - done) * @block_size]

@@ -160,9 +160,7 @@ fn Journal.relink(edit self, page: Size, previous: Size) {
 pub fn Journal.publish(edit self) {
   claim before BlockDevice.write { BlockDevice.flush returned :done }
   claim if succeeds { BlockDevice.write returned :done }
-  claim if succeeds {
-    after BlockDevice.write returned _ { BlockDevice.flush returned :done }
-  }
+  claim if succeeds { block_io.is_flushed() }
 
   block_io.flush()
   @first_block[..sector_size].copy_from(format.encode_header(@header))
@@ -179,6 +177,25 @@ pub fn Journal.start_rollback(edit self) {
 // Ends the checkpoint by giving block 0 back to the volume. The sector with the header goes last,
 // since a write that tore after replacing it would leave nothing to finish the job from.
 pub fn close(stand_in: Size, block_size: BlockSize) {
+  // Both writes have the volume's later sectors. The first keeps the header, and is flushed before
+  // the second replaces it.
+  claim before BlockDevice.write(_, bytes) {
+    any block_io.read_block(block, _) returned own {
+      block == stand_in
+        and bytes.size == block_size
+        and bytes[sector_size..] == own[sector_size..]
+        and if BlockDevice.write called {
+          bytes == own and block_io.is_flushed()
+        } else {
+          any block_io.read_block(first, _) returned held {
+            first == 0 and bytes[..sector_size] == held[..sector_size]
+          }
+        }
+    }
+  }
+
+  claim if succeeds { BlockDevice.write.calls.size == 2 and block_io.is_flushed() }
+
   first_block = block_io.read_block(0, block_size)
   contents = block_io.read_block(stand_in, block_size)
   block_io.write(0, concat([first_block[..sector_size], contents[sector_size..]]))
