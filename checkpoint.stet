@@ -6,8 +6,7 @@
 //       if update_worked { volume.commit() } else { volume.roll_back() }
 //     }
 //
-// Each call that uses the disk first claims to report any disk error, and to write nothing after
-// it.
+// Each call that uses the disk claims to report any disk error, and to write nothing after it.
 
 pub module
 

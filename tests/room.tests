@@ -1,0 +1,69 @@
+// Uses up free space that's in single blocks, where each copy takes a journal record of its own.
+
+import ../checkpoint { Checkpoint, Range, Shortage }
+import ../device { BlockDevice }
+import ../simulated_disk { Traffic }
+import ./helpers { is_as_new, reopened, stamped, stamped_disk }
+
+// A journal page holds 20 records.
+with BlockDevice = stamped_disk(400)
+
+// Blocks 200, 202 and so on.
+fn scattered(count: Size) -> List<Range> {
+  List.filled_by(count, index => Range.single(200 + 2 * index))
+}
+
+test "the largest write that's accepted fits, along with all of its records" {
+  var volume = Checkpoint.begin(scattered(100))
+  expect volume.usage().spare_blocks == 92
+
+  BlockDevice.traffic = Traffic {}
+  count = each(89, 90, 92)
+  expect volume.write(1, stamped(100, count)) fails :no_room(shortage)
+    and shortage == Shortage { needed: count + 4, available: 92 }
+  expect BlockDevice.traffic == Traffic {}
+
+  volume.write(1, stamped(100, 88))
+  expect volume.usage().spare_blocks == 0
+  reopened().roll_back()
+  expect is_as_new(Range(0, 200))
+}
+
+test "a write can take all but one spare block, however full the journal's last page is" {
+  var volume = Checkpoint.begin(scattered(each(3..=100)))
+  for count in reverse 0..=volume.usage().spare_blocks + 1 {
+    volume.write(1, stamped(100, count)) catch :no_room(_) { continue }
+    break
+  }
+
+  expect volume.usage().spare_blocks <= 1
+  reopened().roll_back()
+  expect is_as_new(Range(0, 200))
+}
+
+test "a write to the last free block is refused only if its record needs a new page" {
+  // Beginning takes four records and three blocks, and each of these writes takes one of each.
+  last = 200 + each(15, 16)
+  var volume = Checkpoint.begin([Range(200, last + 4)])
+  for block in 200..last { volume.write(block, stamped(100)) }
+
+  if last == 215 {
+    expect volume.write(last, stamped(100)) succeeds
+  } else {
+    expect volume.write(last, stamped(100)) fails :no_room(Shortage { needed: 1, available: 0 })
+  }
+}
+
+test "a checkpoint that's refused says how many free blocks it needs" {
+  count = each(0..3)
+  expect Checkpoint.begin(scattered(count)) fails :no_room(shortage)
+    and shortage == Shortage { needed: 3, available: count }
+}
+
+test "a free block 0 needs no backup, and can't hold one" {
+  first = [Range.single(0)].list()
+  count = each(0..2)
+  expect Checkpoint.begin(first + scattered(count)) fails :no_room(shortage)
+    and shortage == Shortage { needed: 2, available: count }
+  expect Checkpoint.begin(first + scattered(2)).usage().spare_blocks == 0
+}
