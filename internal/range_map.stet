@@ -46,6 +46,15 @@ pub fn RangeMap.set(edit self, range: Range, value: T) {
     if range.has(block) { @at(block) == value } else { @at(block) == (old self).at(block) }
   }
 
+  claim every counted: T {
+    @total(counted)
+      == (old self).total(counted)
+        - (old self).count(counted, range.start, range.end)
+        + if counted == value { range.size() } else { 0 }
+  } by {
+    @counts_set(old self, range, value, counted)
+  }
+
   if range.is_empty() { return }
   joins_previous = range.start > 0 and @get(range.start - 1) == value
   following = if range.end < @block_count { @get(range.end) } else { value }
@@ -82,12 +91,16 @@ pub fn RangeMap.runs_in(self, range: Range) -> List<Run<T>> {
 
   claim every run in result { @has_run(run) and range.covers(run.range) }
   claim every block in range.start..range.end { result.any(run => run.range.has(block)) }
+  claim position(result, 0, range) == range.start
+  claim every index, run in result { run.range.end == position(result, index + 1, range) }
 
   var runs = List<Run<T>>(), end = range.end
   for entry in @starts.iter().less_than(range.end).descending() {
     invariant range.start <= end <= range.end
     invariant end == range.start or identical(_rest.entries(), @below(end))
     invariant every block in end..range.end { runs.any(run => run.range.has(block)) }
+    invariant end == position(runs, runs.size - 1, range)
+    invariant every index, run in runs { run.range.end == position(runs, index - 1, range) }
 
     if end == range.start { break }
     proof @last_entry_is_run(entry, end)
@@ -107,10 +120,12 @@ pub fn RangeMap.find_last(self, value: T, limit: Size) -> Range? {
   require limit <= @block_count
 
   claim if result is some(range) { @has_run(Run { range, value }) }
+  claim every block in (result?.end else 0)..limit { @at(block) != value }
 
   var end = limit
   for entry in @starts.iter().less_than(limit).descending() {
     invariant end <= limit and identical(_rest.entries(), @below(end))
+    invariant every block in end..limit { @at(block) != value }
 
     proof @last_entry_is_run(entry, end)
     if entry.value == value { return Range(entry.key, end) }

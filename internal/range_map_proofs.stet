@@ -11,6 +11,84 @@ pub spec fn RangeMap.has_run(self, run: Run<T>) -> Bool {
     and every block in run.range.start..run.range.end { @at(block) == run.value }
 }
 
+// How many of the blocks from `start` to `end` have the value.
+pub spec fn RangeMap.count(self, value: T, start: Int, end: Int) -> Int {
+  decreases end - start
+  claim 0 <= result <= max(end - start, 0)
+
+  if end <= start { 0 } else { @count(value, start, end - 1) + Int(@at(end - 1) == value) }
+}
+
+pub spec fn RangeMap.total(self, value: T) -> Int { @count(value, 0, @block_count) }
+
+// Where a walk over the runs of `range` has got to, once `done` of them are behind it.
+pub spec fn position<T: Plain + Equal>(runs: [Run<T>], done: Int, range: Range) -> Int {
+  if 0 <= done < runs.size { runs[done].range.start } else { range.end }
+}
+
+pub proof fn RangeMap.counts_add(self, value: T, start: Int, middle: Int, end: Int) {
+  require start <= middle <= end
+  decreases end - middle
+
+  claim @count(value, start, end) == @count(value, start, middle) + @count(value, middle, end)
+
+  if middle < end { @counts_add(value, start, middle, end - 1) }
+}
+
+// A count grows by a run's size if the run has that value, and otherwise not at all.
+pub proof fn RangeMap.counts_run(self, value: T, start: Int, run: Run<T>) {
+  require @has_run(run), start <= run.range.start
+
+  claim @count(value, start, run.range.end)
+    == @count(value, start, run.range.start) + if run.value == value { run.range.size() } else { 0 }
+
+  @counts_add(value, start, run.range.start, run.range.end)
+  @counts_all_or_none(value, run.range.start, run.range.end)
+}
+
+pub proof fn RangeMap.counts_all_or_none(self, value: T, start: Int, end: Int) {
+  require start <= end
+  decreases end - start
+
+  claim if every block in start..end { @at(block) == value } {
+    @count(value, start, end) == end - start
+  }
+
+  claim if every block in start..end { @at(block) != value } { @count(value, start, end) == 0 }
+
+  if start < end { @counts_all_or_none(value, start, end - 1) }
+}
+
+proof fn RangeMap.counts_agree(self, other: RangeMap<T>, value: T, start: Int, end: Int) {
+  require every block in start..end { @at(block) == other.at(block) }
+  decreases end - start
+
+  claim @count(value, start, end) == other.count(value, start, end)
+
+  if start < end { @counts_agree(other, value, start, end - 1) }
+}
+
+// How a total changed when `range` was set to `value` in an earlier map.
+proof fn RangeMap.counts_set(self, earlier: RangeMap<T>, range: Range, value: T, counted: T) {
+  require range.end <= @block_count, @block_count == earlier.block_count
+  require every block in 0..@block_count {
+    if range.has(block) { @at(block) == value } else { @at(block) == earlier.at(block) }
+  }
+
+  claim @total(counted)
+    == earlier.total(counted)
+      - earlier.count(counted, range.start, range.end)
+      + if counted == value { range.size() } else { 0 }
+
+  @counts_add(counted, 0, range.start, range.end)
+  @counts_add(counted, 0, range.end, @block_count)
+  earlier.counts_add(counted, 0, range.start, range.end)
+  earlier.counts_add(counted, 0, range.end, @block_count)
+  @counts_agree(earlier, counted, 0, range.start)
+  @counts_all_or_none(counted, range.start, range.end)
+  @counts_agree(earlier, counted, range.end, @block_count)
+}
+
 spec fn RangeMap.below(self, end: Int) -> List<Entry<Int, T>> {
   sorted.entries_below(@starts.entries(), end)
 }
