@@ -56,6 +56,11 @@ fn Plan.add_transfer(edit self, next: Transfer) {
   }
 }
 
+fn Plan.assign(edit self, edit roles: RangeMap<Role>, range: Range, role: Role) {
+  roles.set(range, role)
+  @changes.push(Run { range, value: role })
+}
+
 pub type Ledger {
   pub readonly roles: RangeMap<Role>,
   pub readonly spare_count: Size,
@@ -65,15 +70,17 @@ pub type Ledger {
   // The block after the latest hiding place.
   next_place: Size,
 }
+  claim @spare_count == @roles.total(:spare)
+  claim @ceiling <= @roles.block_count
+  claim every block in @ceiling..@roles.block_count { @roles.at(block) != :spare }
 
 pub fn Ledger.new(take roles: RangeMap<Role>) -> Ledger {
-  var spare_count = 0, saved_count = 0
-  for run in roles.runs() {
-    if run.value is :spare { spare_count += run.range.size() }
-    if run.value is :backup(_) { saved_count += run.range.size() }
-  }
+  claim identical(result.roles, roles)
 
   end = roles.block_count
+  runs = roles.runs()
+  spare_count = range_map.blocks_with(runs, :spare)
+  saved_count = runs.sum(run => if run.value is :backup(_) { run.range.size() } else { 0 })
   Ledger { roles, spare_count, saved_count, ceiling: end, next_place: end }
 }
 
@@ -119,16 +126,13 @@ pub fn Ledger.is_changed(self, range: Range) -> Bool {
 }
 
 pub fn Ledger.demand(self, range: Range) -> Demand {
-  var demand = Demand { blocks: 0, room: @spare_count }
-  for run in @roles.runs_in(range) {
-    match run.value {
-      :original | :backup(_) | :metadata => demand.blocks += run.range.size()
-      :spare => demand.room -= run.range.size()
-      :changed => {}
-    }
-  }
+  claim result.blocks == occupied(@roles, range.start, range.end)
+  claim result.room == spare_outside(@roles, range)
 
-  demand
+  runs = @roles.runs_in(range)
+  spare = range_map.blocks_with(runs, :spare)
+  changed = range_map.blocks_with(runs, :changed)
+  Demand { blocks: range.size() - spare - changed, room: @spare_count - spare }
 }
 
 // Hands a range to the file system, and finds other places for what rollback needs from it. The
@@ -141,12 +145,25 @@ pub fn Ledger.vacate(edit self, range: Range) -> Plan {
 
   claim is_safe(result, old @roles, @roles, range)
 
+  // It takes one spare block for each block in the way, once the metadata has been moved too.
+  claim @spare_count - result.displaced.size
+    == spare_outside(old @roles, range) - occupied(old @roles, range.start, range.end)
+
+  // The write takes one record, and at worst each block that's copied takes another.
+  claim result.changes.size <= 1 + occupied(old @roles, range.start, range.end)
+
   var plan = Plan {}
   runs = @roles.runs_in(range)
 
   // This comes first, so that nothing is hidden in the range that's about to be written.
-  @assign(range, :changed, edit plan)
+  plan.assign(edit @roles, range, :changed)
+  @spare_count -= range_map.blocks_with(runs, :spare)
   for done, run in runs {
+    spec moved = occupied(old @roles, range.start, range_map.position(runs, done, range))
+
+    invariant @spare_count - plan.displaced.size == spare_outside(old @roles, range) - moved
+    invariant plan.changes.size <= 1 + moved
+
     // The plan is safe at every step, and covers the runs that are done.
     invariant is_safe(plan, old @roles, @roles, range)
     invariant every block: Int {
@@ -155,6 +172,8 @@ pub fn Ledger.vacate(edit self, range: Range) -> Plan {
           and home_of(old @roles, block) is not none)
     }
 
+    proof { (old @roles).counts_run(:spare, range.start, run) }
+    proof { (old @roles).counts_run(:changed, range.start, run) }
     match run.value {
       :original => {
         @hide(run.range, run.range.start, edit plan)
@@ -162,8 +181,7 @@ pub fn Ledger.vacate(edit self, range: Range) -> Plan {
       }
       :backup(shift) => @hide(run.range, run.range.start + shift, edit plan)
       :metadata => for block in run.range.start..run.range.end { plan.displaced.push(block) }
-      :spare => @spare_count -= run.range.size()
-      :changed => {}
+      :spare | :changed => {}
     }
   }
 
@@ -173,6 +191,7 @@ pub fn Ledger.vacate(edit self, range: Range) -> Plan {
 // Sets aside the highest spare block, which leaves the run that copies are filling in one piece.
 pub fn Ledger.allocate_metadata(edit self) -> Size {
   claim (old @roles).at(result) == :spare
+  claim @spare_count == old @spare_count - 1
 
   block = @highest_spare().end - 1
   @roles.set(Range.single(block), :metadata)
@@ -216,6 +235,8 @@ pub fn Ledger.snapshot(self) -> List<Run<Role>> {
 // Finds hiding places for the contents of `source`, which belong at block `home` and after it.
 fn Ledger.hide(edit self, source: Range, home: Size, edit plan: Plan) {
   claim has_hidden(old plan, plan, old @roles, @roles, source.start, source.end, home)
+  claim @spare_count == old @spare_count - source.size()
+  claim plan.changes.size <= old plan.changes.size + source.size()
 
   var done = 0
   while done < source.size() {
@@ -233,7 +254,8 @@ fn Ledger.hide(edit self, source: Range, home: Size, edit plan: Plan) {
     place = @choose_place(source.size() - done)
     from = source.start + done
     plan.add_transfer(Transfer { from: Range(from, from + place.size()), to: place.start })
-    @assign(place, :backup(home + done - place.start), edit plan)
+    proof @roles.counts_run(:spare, place.start, Run { range: place, value: :spare })
+    plan.assign(edit @roles, place, :backup(home + done - place.start))
     @spare_count -= place.size()
     @next_place = place.end
     done += place.size()
@@ -264,9 +286,4 @@ fn Ledger.highest_spare(edit self) -> Range {
   range = @roles.find_last(:spare, @ceiling) else panic("room is checked before it's taken")
   @ceiling = range.end
   range
-}
-
-fn Ledger.assign(edit self, range: Range, role: Role, edit plan: Plan) {
-  @roles.set(range, role)
-  plan.changes.push(Run { range, value: role })
 }

@@ -11,6 +11,15 @@ spec fn home_of(roles: RangeMap<Role>, block: Int) -> Int? {
   }
 }
 
+// How many of these blocks hold something that has to be moved before they're written.
+pub spec fn occupied(roles: RangeMap<Role>, start: Int, end: Int) -> Int {
+  end - start - roles.count(:spare, start, end) - roles.count(:changed, start, end)
+}
+
+pub spec fn spare_outside(roles: RangeMap<Role>, range: Range) -> Int {
+  roles.total(:spare) - roles.count(:spare, range.start, range.end)
+}
+
 spec fn Transfer.writes(self, block: Int) -> Bool { @to <= block < @to + @from.size() }
 
 spec fn Transfer.copies(self, source: Int, target: Int) -> Bool {

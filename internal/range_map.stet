@@ -93,6 +93,11 @@ pub fn RangeMap.runs_in(self, range: Range) -> List<Run<T>> {
   claim every block in range.start..range.end { result.any(run => run.range.has(block)) }
   claim position(result, 0, range) == range.start
   claim every index, run in result { run.range.end == position(result, index + 1, range) }
+  claim every value: T {
+    size_with(result, value) == @count(value, range.start, range.end)
+  } by {
+    @counts_runs(value, result, result.size, range)
+  }
 
   var runs = List<Run<T>>(), end = range.end
   for entry in @starts.iter().less_than(range.end).descending() {
@@ -133,6 +138,13 @@ pub fn RangeMap.find_last(self, value: T, limit: Size) -> Range? {
   }
 
   none
+}
+
+// Returns how many blocks of these runs have the value.
+pub fn blocks_with<T: Plain + Equal>(runs: [Run<T>], value: T) -> Size {
+  claim result == size_with(runs, value)
+
+  runs.sum(run => if run.value == value { run.range.size() } else { 0 })
 }
 
 fn next_start<T: Plain + Equal>(starts: SortedMap<Int, T>, block: Size) -> Int? {

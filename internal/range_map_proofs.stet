@@ -46,6 +46,23 @@ pub proof fn RangeMap.counts_run(self, value: T, start: Int, run: Run<T>) {
   @counts_all_or_none(value, run.range.start, run.range.end)
 }
 
+pub spec fn size_with<T: Plain + Equal>(runs: [Run<T>], value: T) -> Int {
+  runs.sum(run => if run.value == value { run.range.end - run.range.start } else { 0 })
+}
+
+proof fn RangeMap.counts_runs(self, value: T, runs: [Run<T>], done: Int, range: Range) {
+  require 0 <= done <= runs.size, position(runs, 0, range) == range.start
+  require every run in runs { @has_run(run) and range.covers(run.range) }
+  require every index, run in runs { run.range.end == position(runs, index + 1, range) }
+
+  claim size_with(runs[..done], value) == @count(value, range.start, position(runs, done, range))
+
+  if done > 0 {
+    @counts_runs(value, runs, done - 1, range)
+    @counts_run(value, range.start, runs[done - 1])
+  }
+}
+
 pub proof fn RangeMap.counts_all_or_none(self, value: T, start: Int, end: Int) {
   require start <= end
   decreases end - start
