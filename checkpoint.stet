@@ -10,13 +10,14 @@
 
 pub module
 
-import ./device { BlockDevice, Geometry }
+import ./device { BlockDevice, BlockSize, Geometry }
 import ./internal/block_io { Copier }
 import ./internal/blocks
 import ./internal/format
 import ./internal/journal { Journal }
-import ./internal/ledger { Demand, Ledger, Transfer }
+import ./internal/ledger { Demand, Ledger, Plan, Role, Transfer, occupied, spare_outside }
 import ./internal/problem
+import ./internal/range_map { Run }
 
 pub type Range = blocks.Range
 pub type Problem = problem.Problem
@@ -33,6 +34,8 @@ pub unique type Checkpoint {
   // False while the disk is being changed, so it stays false if the device fails partway.
   is_in_step: Bool = true,
 }
+  claim @journal.block_size == @geometry.block_size
+  claim @ledger.roles.block_count == @geometry.block_count
 
 pub data Usage {
   // Blocks whose original contents are being kept, and that a rollback would write.
@@ -57,17 +60,12 @@ pub fn Checkpoint.begin(free: [Range]) -> Checkpoint fails Problem uses BlockDev
   first_block = read_first_block(geometry)
   if format.has_signature(first_block) { fail Problem.already_open }
 
-  // The stand-in takes a block. It, block 0 and block 0's backup may each add a record.
-  var ledger = Ledger.with_free(geometry.block_count, free)
-  demand = ledger.demand(Range.single(0))
-  check_room(demand, 1 + journal.pages_for(ledger.snapshot().size + 3, geometry.block_size))
+  var ledger = Ledger.with_free(geometry.block_count, free), copier = Copier(geometry.block_size)
+  (plan, stand_in) = borrow_first_block(edit ledger, geometry.block_size)
+  for transfer in plan.transfers { copier.run(transfer) }
 
-  var copier = Copier(geometry.block_size)
-  for transfer in ledger.vacate(Range.single(0)).transfers { copier.run(transfer) }
-
-  var log = Journal.create(geometry, first_block, ledger.allocate_metadata())
-  log.append(ledger.snapshot(), () => ledger.allocate_metadata())
-  log.publish()
+  var log = Journal.create(geometry, first_block, stand_in)
+  record(ledger.snapshot(), edit log, edit ledger)
   Checkpoint { geometry, ledger, journal: log, copier }
 }
 
@@ -139,6 +137,16 @@ pub fn Checkpoint.write(edit self, start: Size, contents: [u8]) fails Problem us
   // A write that's refused, for whatever reason, changes nothing.
   claim if fails and not (fails :device_failed) {
     BlockDevice.write never called and identical(self, old self)
+  }
+
+  // It's refused if what's in its way won't fit elsewhere, and never if its records would fit too.
+  claim if covered_blocks(old @geometry, start, contents.size) returns covered {
+    in_the_way = occupied(old @ledger.roles, covered.start, covered.end)
+    room = spare_outside(old @ledger.roles, covered)
+    (fails or in_the_way <= room)
+      and if fails :no_room(_) {
+        in_the_way + journal.pages_filled(1 + in_the_way, @geometry.block_size) > room
+      }
   }
 
   // The first write to a block waits for the journal.
@@ -247,30 +255,82 @@ fn check_room(demand: Demand, new_metadata: Size) {
   }
 }
 
+// Plans block 0's backup, and chooses its stand-in. It fails unless the first journal will fit too.
+fn borrow_first_block(edit ledger: Ledger, block_size: BlockSize) -> (Plan, Size) {
+  spec at_first = old ledger.roles
+
+  proved require every block in 0..at_first.block_count {
+    at_first.at(block) is some(:original | :spare)
+  }
+
+  claim if fails {
+    fails :no_room(_)
+  } else {
+    journal.pages_filled(ledger.roles.block_count - ledger.roles.total(:original), block_size)
+      <= ledger.spare_count
+  }
+
+  // The stand-in takes a block. It, block 0 and block 0's backup may each add a record.
+  demand = ledger.demand(Range.single(0))
+  check_room(demand, 1 + journal.pages_for(ledger.snapshot().size + 3, block_size))
+  plan = ledger.vacate(Range.single(0))
+  stand_in = ledger.allocate_metadata()
+
+  proof {
+    ledger.roles.counts_cover(:original, at_first, :spare, 1, at_first.block_count)
+    ledger.roles.counts_add(:original, 0, 1, at_first.block_count)
+    at_first.counts_add(:spare, 0, 1, at_first.block_count)
+    prove ledger.spare_count >= 1
+    prove ledger.roles.block_count - ledger.roles.total(:original) <= ledger.spare_count + 3
+  }
+
+  (plan, stand_in)
+}
+
 fn Checkpoint.stand_in(self) -> Size { @journal.header.stand_in }
 
 // Once this returns, nothing in the range is needed, even after a power cut.
 fn Checkpoint.move_aside(edit self, range: Range) {
-  claim fails == block_io.has_failed()
+  spec in_the_way = occupied(old @ledger.roles, range.start, range.end)
+
+  proved require in_the_way + @journal.pages_added(1 + in_the_way)
+    <= spare_outside(@ledger.roles, range)
+
+  claim if block_io.has_failed() { fails :device_failed } else { succeeds }
+  claim before BlockDevice.write { not block_io.has_failed() }
+  claim if succeeds { Journal.publish returned _ }
 
   plan = @ledger.vacate(range)
   for transfer in plan.transfers { @copier.run(transfer) }
   for block in plan.displaced { @journal.relocate(block, @ledger.allocate_metadata()) }
-  @journal.append(plan.changes, () => @ledger.allocate_metadata())
-  @journal.publish()
+  record(plan.changes, edit @journal, edit @ledger)
   @compact_journal()
+}
+
+// Adds changes to the journal and publishes them. Any new pages come from the free space.
+fn record(changes: [Run<Role>], edit log: Journal, edit ledger: Ledger) {
+  proved require log.pages_added(changes.size) <= ledger.spare_count
+
+  claim if block_io.has_failed() { fails :device_failed } else { succeeds }
+  claim before BlockDevice.write { not block_io.has_failed() }
+  claim if succeeds { Journal.publish returned _ }
+
+  log.append(changes, ledger.allocate_pages(log.growth(changes.size)))
+  log.publish()
 }
 
 // Replaces a long history with the range map that it led to. The old journal is needed until the
 // new one is complete, so this is put off if there's no room for both.
 fn Checkpoint.compact_journal(edit self) {
+  claim if block_io.has_failed() { fails :device_failed } else { succeeds }
+  claim before BlockDevice.write { not block_io.has_failed() }
+
   run_count = @ledger.roles.run_count()
   if not @journal.is_bloated(run_count) { return }
   if journal.pages_for(run_count, @geometry.block_size) > @ledger.spare_count { return }
 
   old_pages = @journal.restart()
-  @journal.append(@ledger.snapshot(), () => @ledger.allocate_metadata())
-  @journal.publish()
+  record(@ledger.snapshot(), edit @journal, edit @ledger)
   for block in old_pages { @ledger.release_metadata(block) }
 }
 

@@ -48,6 +48,9 @@ pub fn Copier.new(block_size: BlockSize) -> Copier {
 
 // The transfer's source and destination mustn't overlap.
 pub fn Copier.run(edit self, transfer: Transfer) {
+  claim if has_failed() { fails :device_failed } else { succeeds }
+  claim before BlockDevice.write { not has_failed() }
+
   // It writes only within the destination, and only what it read at that offset in the source.
   claim before write(to, contents) {
     transfer.to <= to and to + contents.size / old @block_size <= transfer.to + transfer.from.size()

@@ -12,7 +12,7 @@ import ./problem { Problem }
 import ./range_map { Run }
 
 pub type Journal {
-  block_size: BlockSize,
+  pub readonly block_size: BlockSize,
   // What the next call of `publish` will write.
   pub readonly header: Header,
   // The blocks that hold the pages, oldest first.
@@ -21,6 +21,7 @@ pub type Journal {
   // Block 0. Its later sectors are left as they were, in case the first header never lands.
   first_block: List<u8>,
 }
+  claim @pages.size == pages_filled(@header.record_count, @block_size)
 
 // Returns an empty journal. It copies block 0 to its stand-in, and doesn't yet touch block 0
 // itself.
@@ -47,6 +48,10 @@ pub fn Journal.load(
   take first_block: List<u8>,
   header: Header,
 ) -> (Journal, List<Run<Role>>) {
+  claim if succeeds {
+    result.0.block_size == geometry.block_size and result.0.header == header
+  }
+
   block_size = geometry.block_size
   chain = read_chain(geometry, header)
   var records = List<Run<Role>>(), checksum: u32 = 0
@@ -85,22 +90,53 @@ fn read_chain(geometry: Geometry, header: Header) -> List<Page> {
 
 fn records_per_page(block_size: BlockSize) -> Size { (block_size - link_size) / record_size }
 
+// This is `pages_for` for claims, whose numbers have no limit.
+pub spec fn pages_filled(record_count: Int, block_size: BlockSize) -> Int {
+  record_count.ceil_div(records_per_page(block_size))
+}
+
+pub spec fn Journal.pages_added(self, record_count: Int) -> Int {
+  pages_filled(@header.record_count + record_count, @block_size) - @pages.size
+}
+
 pub fn pages_for(record_count: Size, block_size: BlockSize) -> Size {
+  claim result == pages_filled(record_count, block_size)
+
   record_count.ceil_div(records_per_page(block_size))
 }
 
 // Returns how many blocks it would take to append this many records.
 pub fn Journal.growth(self, record_count: Size) -> Size {
+  claim result == @pages_added(record_count) and result <= pages_filled(record_count, @block_size)
+
   pages_for(@header.record_count + record_count, @block_size) - @pages.size
 }
 
-// Writes records after the ones that are there, and calls `allocate` for each new page's block.
+// Writes records after the ones that are there, and takes a block from `new_pages` when one fills.
 // The last page is rewritten in place, which is safe if it tears, as its old bytes don't change.
-pub fn Journal.append(edit self, records: [Run<Role>], allocate: fn() -> Size) {
+pub fn Journal.append(edit self, records: [Run<Role>], new_pages: [Size]) {
+  proved require new_pages.size == @pages_added(records.size)
+
+  claim if block_io.has_failed() { fails :device_failed } else { succeeds }
+  claim before BlockDevice.write { not block_io.has_failed() }
+  claim if succeeds { @pages == old @pages + new_pages }
+
   per_page = records_per_page(@block_size)
+  var started = 0
   for index, record in records {
+    invariant @header.record_count == old @header.record_count + index
+    invariant 0 <= started <= new_pages.size and @pages == old @pages + new_pages[..started]
+
     slot = @header.record_count % per_page
-    if slot == 0 { @start_page(allocate()) }
+    if slot == 0 {
+      prove started < new_pages.size  // So `growth` asks for enough.
+      block = new_pages[started]
+      started += 1
+      @last_page.fill(0)
+      @last_page.store_le64(0, u64(@header.last_page))
+      @header.last_page = block
+      @pages.push(block)
+    }
 
     encoded = format.encode_record(record)
     at = link_size + slot * record_size
@@ -126,15 +162,12 @@ pub fn Journal.restart(edit self) -> List<Size> {
   replace(edit @pages, [])
 }
 
-fn Journal.start_page(edit self, block: Size) {
-  @last_page.fill(0)
-  @last_page.store_le64(0, u64(@header.last_page))
-  @header.last_page = block
-  @pages.push(block)
-}
-
 // Moves a page, or block 0's stand-in. The old block has to stay as it is until the next `publish`.
 pub fn Journal.relocate(edit self, from: Size, to: Size) {
+  claim if block_io.has_failed() { fails :device_failed } else { succeeds }
+  claim before BlockDevice.write { not block_io.has_failed() }
+  claim @header.record_count == old @header.record_count
+
   block_io.write(to, block_io.read_block(from, @block_size))
   if from == @header.stand_in {
     @header.stand_in = to
@@ -158,6 +191,8 @@ fn Journal.relink(edit self, page: Size, previous: Size) {
 
 // Makes everything that was written so far durable, and then the header that refers to it.
 pub fn Journal.publish(edit self) {
+  claim if block_io.has_failed() { fails :device_failed } else { succeeds }
+  claim before BlockDevice.write { not block_io.has_failed() }
   claim before BlockDevice.write { BlockDevice.flush returned :done }
   claim if succeeds { BlockDevice.write returned :done }
   claim if succeeds { block_io.is_flushed() }

@@ -13,14 +13,10 @@ fn numbered(start: Size, end: Size) -> List<Run<Role>> {
 
 // Publishes 100 records, in blocks 10, 11 and 12.
 fn three_pages() -> Journal {
-  var journal = Journal.create(geometry, List.filled(1024, u8(7)), 9), block = 9
-  for records in [numbered(0, 30), numbered(30, 40), numbered(40, 100)] {
-    journal.append(records, () => {
-      block += 1
-      block
-    })
-  }
-
+  var journal = Journal.create(geometry, List.filled(1024, u8(7)), 9)
+  journal.append(numbered(0, 30), [10])
+  journal.append(numbered(30, 40), [])
+  journal.append(numbered(40, 100), [11, 12])
   journal.publish()
   journal
 }
@@ -36,7 +32,7 @@ test "published records survive a power cut, and later ones don't count" (seed: 
   expect reload().0 == journal
   expect journal.growth(20) == 0 and journal.growth(21) == 1
 
-  journal.append(numbered(100, 130), () => 13)
+  journal.append(numbered(100, 130), [13])
   BlockDevice.cut_power(seed)
   expect reload().1 == numbered(0, 100)
 }

@@ -86,8 +86,20 @@ pub fn Ledger.new(take roles: RangeMap<Role>) -> Ledger {
 
 // Returns the ledger at the moment of a checkpoint. The ranges may overlap, and be in any order.
 pub fn Ledger.with_free(block_count: Size, free: [Range]) -> Ledger {
+  claim result.roles.block_count == block_count
+  claim every block in 0..block_count {
+    result.roles.at(block) == if is_free(free, block) { Role.spare } else { Role.original }
+  }
+
   var roles = RangeMap<Role>.new(block_count, :original)
-  for range in free { roles.set(range, :spare) }
+  for done, range in free {
+    invariant every block in 0..block_count {
+      roles.at(block) == if is_free(free[..done], block) { Role.spare } else { Role.original }
+    }
+
+    roles.set(range, :spare)
+  }
+
   Ledger(roles)
 }
 
@@ -121,6 +133,13 @@ pub fn Ledger.is_changed(self, range: Range) -> Bool {
     every block in range.start..range.end { @roles.at(block) == :changed }
   }
 
+  claim if result {
+    occupied(@roles, range.start, range.end) == 0 <= spare_outside(@roles, range)
+  } by {
+    @roles.counts_all_or_none(:spare, range.start, range.end)
+    @roles.counts_all_or_none(:changed, range.start, range.end)
+  }
+
   run = @roles.run_from(range.start)
   run.value is :changed and run.range.end >= range.end
 }
@@ -135,9 +154,10 @@ pub fn Ledger.demand(self, range: Range) -> Demand {
   Demand { blocks: range.size() - spare - changed, room: @spare_count - spare }
 }
 
-// Hands a range to the file system, and finds other places for what rollback needs from it. The
-// caller has to have checked its demand.
+// Hands a range to the file system, and finds other places for what rollback needs from it.
 pub fn Ledger.vacate(edit self, range: Range) -> Plan {
+  proved require occupied(@roles, range.start, range.end) <= spare_outside(@roles, range)
+
   // It copies each block of the range that rollback needs, and so none that was free or is saved.
   claim every block: Int {
     result.reads(block) == (range.has(block) and home_of(old @roles, block) is not none)
@@ -172,8 +192,7 @@ pub fn Ledger.vacate(edit self, range: Range) -> Plan {
           and home_of(old @roles, block) is not none)
     }
 
-    proof { (old @roles).counts_run(:spare, range.start, run) }
-    proof { (old @roles).counts_run(:changed, range.start, run) }
+    proof occupied_grows(old @roles, range, run)
     match run.value {
       :original => {
         @hide(run.range, run.range.start, edit plan)
@@ -190,13 +209,28 @@ pub fn Ledger.vacate(edit self, range: Range) -> Plan {
 
 // Sets aside the highest spare block, which leaves the run that copies are filling in one piece.
 pub fn Ledger.allocate_metadata(edit self) -> Size {
-  claim (old @roles).at(result) == :spare
+  proved require @spare_count > 0
+
+  claim result < @roles.block_count and (old @roles).at(result) == :spare
   claim @spare_count == old @spare_count - 1
+  claim every block in 0..@roles.block_count {
+    @roles.at(block) == if block == result { some(Role.metadata) } else { (old @roles).at(block) }
+  }
 
   block = @highest_spare().end - 1
   @roles.set(Range.single(block), :metadata)
   @spare_count -= 1
   block
+}
+
+pub fn Ledger.allocate_pages(edit self, count: Size) -> List<Size> {
+  proved require count <= @spare_count
+
+  claim result.size == count
+
+  var blocks = List<Size>()
+  for _ in 0..count { blocks.push(@allocate_metadata()) }
+  blocks
 }
 
 pub fn Ledger.release_metadata(edit self, block: Size) {
@@ -223,17 +257,31 @@ pub fn Ledger.rollback_transfers(self) -> List<Transfer> {
 // Returns the changes that lead to this ledger from a disk that's all in use. Metadata counts as
 // spare here, since the journal finds its own blocks by their links.
 pub fn Ledger.snapshot(self) -> List<Run<Role>> {
-  var runs = @roles.runs()
-  runs.retain(run => run.value is not :original)
-  for edit run in runs {
-    if run.value is :metadata { run.value = :spare }
+  claim result.size <= @roles.run_count()
+  claim result.size <= @roles.block_count - @roles.total(:original)
+
+  runs = @roles.runs()
+  var changes = List<Run<Role>>()
+  for done, run in runs {
+    spec reached = range_map.position(runs, done, Range(0, @roles.block_count))
+
+    invariant changes.size <= done and changes.size <= reached - @roles.count(:original, 0, reached)
+
+    proof @roles.counts_run(:original, 0, run)
+    match run.value {
+      :original => {}
+      :metadata => changes.push(Run { ..run, value: :spare })
+      :changed | :spare | :backup(_) => changes.push(run)
+    }
   }
 
-  runs
+  changes
 }
 
 // Finds hiding places for the contents of `source`, which belong at block `home` and after it.
 fn Ledger.hide(edit self, source: Range, home: Size, edit plan: Plan) {
+  proved require source.size() <= @spare_count
+
   claim has_hidden(old plan, plan, old @roles, @roles, source.start, source.end, home)
   claim @spare_count == old @spare_count - source.size()
   claim plan.changes.size <= old plan.changes.size + source.size()
@@ -269,6 +317,7 @@ fn Ledger.hide(edit self, source: Range, home: Size, edit plan: Plan) {
 // room for as much as has been saved so far, so n blocks in open space take about log n stretches.
 fn Ledger.choose_place(edit self, wanted: Size) -> Range {
   require wanted > 0
+  proved require @spare_count > 0
 
   claim result.size() <= wanted and @roles.has_run(Run { range: result, value: :spare })
 
@@ -281,8 +330,12 @@ fn Ledger.choose_place(edit self, wanted: Size) -> Range {
 }
 
 fn Ledger.highest_spare(edit self) -> Range {
+  proved require @spare_count > 0
+
+  claim never panics
   claim @roles.has_run(Run { range: result, value: :spare })
 
+  proof @roles.counts_all_or_none(:spare, 0, @roles.block_count)
   range = @roles.find_last(:spare, @ceiling) else panic("room is checked before it's taken")
   @ceiling = range.end
   range

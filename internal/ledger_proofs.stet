@@ -11,6 +11,10 @@ spec fn home_of(roles: RangeMap<Role>, block: Int) -> Int? {
   }
 }
 
+pub spec fn is_free(free: [Range], block: Int) -> Bool {
+  any range in free { range.start <= block < range.end }
+}
+
 // How many of these blocks hold something that has to be moved before they're written.
 pub spec fn occupied(roles: RangeMap<Role>, start: Int, end: Int) -> Int {
   end - start - roles.count(:spare, start, end) - roles.count(:changed, start, end)
@@ -57,7 +61,10 @@ spec fn is_safe(plan: Plan, before: RangeMap<Role>, after: RangeMap<Role>, range
       if range.start <= block < range.end {
         after.at(block) == :changed
       } else {
-        after.at(block) == before.at(block) or (plan.writes(block) and after.at(block) != :spare)
+        after.at(block) == before.at(block)
+          or (plan.writes(block)
+            and before.at(block) == :spare
+            and after.at(block) is some(:backup(_)))
       }
     }
 }
@@ -88,6 +95,32 @@ spec fn has_hidden(
       }
     })
     and every block in 0..before.block_count {
-      after.at(block) == before.at(block) or (before.at(block) == :spare and plan.writes(block))
+      after.at(block) == before.at(block)
+        or (plan.writes(block)
+          and before.at(block) == :spare
+          and after.at(block) is some(:backup(_)))
     }
+}
+
+// One step of counting a range's occupied blocks, a run at a time.
+proof fn occupied_grows(roles: RangeMap<Role>, range: Range, run: Run<Role>) {
+  require roles.has_run(run), range.covers(run.range)
+
+  claim occupied(roles, range.start, run.range.end) <= occupied(roles, range.start, range.end)
+  claim occupied(roles, range.start, run.range.end)
+    == occupied(roles, range.start, run.range.start)
+      + if run.value is :spare | :changed { 0 } else { run.range.size() }
+
+  roles.counts_run(:spare, range.start, run)
+  roles.counts_run(:changed, range.start, run)
+  occupied_never_falls(roles, range.start, run.range.end, range.end)
+}
+
+proof fn occupied_never_falls(roles: RangeMap<Role>, start: Int, middle: Int, end: Int) {
+  require start <= middle <= end
+  decreases end - middle
+
+  claim occupied(roles, start, middle) <= occupied(roles, start, end)
+
+  if middle < end { occupied_never_falls(roles, start, middle, end - 1) }
 }

@@ -91,6 +91,7 @@ pub fn RangeMap.runs_in(self, range: Range) -> List<Run<T>> {
 
   claim every run in result { @has_run(run) and range.covers(run.range) }
   claim every block in range.start..range.end { result.any(run => run.range.has(block)) }
+  claim result.size <= @run_count()
   claim position(result, 0, range) == range.start
   claim every index, run in result { run.range.end == position(result, index + 1, range) }
   claim every value: T {
@@ -99,11 +100,13 @@ pub fn RangeMap.runs_in(self, range: Range) -> List<Run<T>> {
     @counts_runs(value, result, result.size, range)
   }
 
+  proof @starts.size_counts_entries()
   var runs = List<Run<T>>(), end = range.end
   for entry in @starts.iter().less_than(range.end).descending() {
     invariant range.start <= end <= range.end
     invariant end == range.start or identical(_rest.entries(), @below(end))
     invariant every block in end..range.end { runs.any(run => run.range.has(block)) }
+    invariant runs.size + _rest.entries().size <= @run_count()
     invariant end == position(runs, runs.size - 1, range)
     invariant every index, run in runs { run.range.end == position(runs, index - 1, range) }
 

@@ -76,6 +76,23 @@ pub proof fn RangeMap.counts_all_or_none(self, value: T, start: Int, end: Int) {
   if start < end { @counts_all_or_none(value, start, end - 1) }
 }
 
+// If each block has one value here or another in a second map, the two counts cover them all.
+pub proof fn RangeMap.counts_cover(
+  self,
+  value: T,
+  other: RangeMap<T>,
+  other_value: T,
+  start: Int,
+  end: Int,
+) {
+  require every block in start..end { @at(block) == value or other.at(block) == other_value }
+  decreases end - start
+
+  claim @count(value, start, end) + other.count(other_value, start, end) >= end - start
+
+  if start < end { @counts_cover(value, other, other_value, start, end - 1) }
+}
+
 proof fn RangeMap.counts_agree(self, other: RangeMap<T>, value: T, start: Int, end: Int) {
   require every block in start..end { @at(block) == other.at(block) }
   decreases end - start
