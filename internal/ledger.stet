@@ -73,6 +73,12 @@ pub type Ledger {
   claim @spare_count == @roles.total(:spare)
   claim @ceiling <= @roles.block_count
   claim every block in @ceiling..@roles.block_count { @roles.at(block) != :spare }
+  // Every block that was in use keeps exactly one copy, whatever is done to the ledger.
+  claim every pub method {
+    every free: List<Range> {
+      if protects(old @roles, free) { protects(@roles, free) }
+    }
+  }
 
 pub fn Ledger.new(take roles: RangeMap<Role>) -> Ledger {
   claim identical(result.roles, roles)
@@ -86,7 +92,7 @@ pub fn Ledger.new(take roles: RangeMap<Role>) -> Ledger {
 
 // Returns the ledger at the moment of a checkpoint. The ranges may overlap, and be in any order.
 pub fn Ledger.with_free(block_count: Size, free: [Range]) -> Ledger {
-  claim result.roles.block_count == block_count
+  claim result.roles.block_count == block_count and protects(result.roles, free)
   claim every block in 0..block_count {
     result.roles.at(block) == if is_free(free, block) { Role.spare } else { Role.original }
   }
@@ -179,7 +185,8 @@ pub fn Ledger.vacate(edit self, range: Range) -> Plan {
   plan.assign(edit @roles, range, :changed)
   @spare_count -= range_map.blocks_with(runs, :spare)
   for done, run in runs {
-    spec moved = occupied(old @roles, range.start, range_map.position(runs, done, range))
+    spec reached = range_map.position(runs, done, range)
+    spec moved = occupied(old @roles, range.start, reached)
 
     invariant @spare_count - plan.displaced.size == spare_outside(old @roles, range) - moved
     invariant plan.changes.size <= 1 + moved
@@ -188,8 +195,7 @@ pub fn Ledger.vacate(edit self, range: Range) -> Plan {
     invariant is_safe(plan, old @roles, @roles, range)
     invariant every block: Int {
       plan.reads(block)
-        == (runs[..done].any(each => each.range.has(block))
-          and home_of(old @roles, block) is not none)
+        == (range.start <= block < reached and home_of(old @roles, block) is not none)
     }
 
     proof occupied_grows(old @roles, range, run)
@@ -202,6 +208,12 @@ pub fn Ledger.vacate(edit self, range: Range) -> Plan {
       :metadata => for block in run.range.start..run.range.end { plan.displaced.push(block) }
       :spare | :changed => {}
     }
+  }
+
+  prove every free: List<Range> {
+    if protects(old @roles, free) { protects(@roles, free) }
+  } by {
+    safe_plan_protects(plan, old @roles, @roles, range, free)
   }
 
   plan
@@ -243,8 +255,23 @@ pub fn Ledger.release_metadata(edit self, block: Size) {
 // Returns the copies that put every saved block back, in the order of their destinations. They
 // only read blocks that were free and write blocks that weren't, so they can safely be repeated.
 pub fn Ledger.rollback_transfers(self) -> List<Transfer> {
+  // They copy each backup to its home, and nothing else.
+  claim every transfer in result { is_homeward(transfer, @roles) }
+  claim every block in 0..@roles.block_count {
+    result.count(transfer => transfer.from.has(block)) == Int(@roles.at(block) is some(:backup(_)))
+  }
+
+  runs = @roles.runs()
   var transfers = List<Transfer>()
-  for run in @roles.runs() {
+  for done, run in runs {
+    spec reached = range_map.position(runs, done, Range(0, @roles.block_count))
+
+    invariant every transfer in transfers { is_homeward(transfer, @roles) }
+    invariant every block in 0..@roles.block_count {
+      transfers.count(transfer => transfer.from.has(block))
+        == Int(block < reached and @roles.at(block) is some(:backup(_)))
+    }
+
     if run.value is :backup(shift) {
       transfers.push(Transfer { from: run.range, to: run.range.start + shift })
     }

@@ -3,7 +3,7 @@
 part of ledger
 
 // The block whose contents at the checkpoint are now in `block`, if rollback needs them.
-spec fn home_of(roles: RangeMap<Role>, block: Int) -> Int? {
+pub spec fn home_of(roles: RangeMap<Role>, block: Int) -> Int? {
   match roles.at(block) {
     some(:original) => block
     some(:backup(shift)) => block + shift
@@ -15,6 +15,31 @@ pub spec fn is_free(free: [Range], block: Int) -> Bool {
   any range in free { range.start <= block < range.end }
 }
 
+// Whether these roles can undo everything since a checkpoint at which `free` was the free space.
+pub spec fn protects(roles: RangeMap<Role>, free: [Range]) -> Bool {
+  opaque
+
+  // A used block never holds the checkpoint's own data, and only used blocks are saved.
+  (every block in 0..roles.block_count {
+    (is_free(free, block) or roles.at(block) is some(:original | :changed))
+      and if home_of(roles, block) is some(home) {
+        0 <= home < roles.block_count and not is_free(free, home)
+      }
+  })
+    // What each used block had is in some block...
+    and (every home in 0..roles.block_count { is_free(free, home) or is_kept(roles, home) })
+    // ...and in only one.
+    and every one in 0..roles.block_count {
+      every other in 0..roles.block_count {
+        one == other or home_of(roles, one) is none or home_of(roles, one) != home_of(roles, other)
+      }
+    }
+}
+
+spec fn is_kept(roles: RangeMap<Role>, home: Int) -> Bool {
+  any block in 0..roles.block_count { home_of(roles, block) == home }
+}
+
 // How many of these blocks hold something that has to be moved before they're written.
 pub spec fn occupied(roles: RangeMap<Role>, start: Int, end: Int) -> Int {
   end - start - roles.count(:spare, start, end) - roles.count(:changed, start, end)
@@ -22,6 +47,14 @@ pub spec fn occupied(roles: RangeMap<Role>, start: Int, end: Int) -> Int {
 
 pub spec fn spare_outside(roles: RangeMap<Role>, range: Range) -> Int {
   roles.total(:spare) - roles.count(:spare, range.start, range.end)
+}
+
+// Whether each block that the transfer copies is a backup, and goes to its home.
+pub spec fn is_homeward(transfer: Transfer, roles: RangeMap<Role>) -> Bool {
+  transfer.from.start < transfer.from.end <= roles.block_count
+    and every block in transfer.from.start..transfer.from.end {
+      roles.at(block) is some(:backup(shift)) and shift == transfer.to - transfer.from.start
+    }
 }
 
 spec fn Transfer.writes(self, block: Int) -> Bool { @to <= block < @to + @from.size() }
@@ -42,9 +75,16 @@ spec fn Plan.copies(self, from: Int, to: Int) -> Bool {
   any transfer in @transfers { transfer.copies(from, to) }
 }
 
+spec fn Plan.copies_once(self) -> Bool {
+  every from: Int, one: Int, other: Int {
+    if @copies(from, one) and @copies(from, other) { one == other }
+  }
+}
+
 // Whether a plan, which changed the roles from `before` to `after`, clears `range` with no harm:
 // - Each copy goes to a spare block outside the range, and is recorded as belonging where its
 //   source did.
+// - No block is copied twice.
 // - Outside the range, only those blocks change their role.
 spec fn is_safe(plan: Plan, before: RangeMap<Role>, after: RangeMap<Role>, range: Range) -> Bool {
   after.block_count == before.block_count
@@ -57,6 +97,7 @@ spec fn is_safe(plan: Plan, before: RangeMap<Role>, after: RangeMap<Role>, range
           and home_of(after, to) == home_of(before, from)
       }
     })
+    and plan.copies_once()
     and every block in 0..before.block_count {
       if range.start <= block < range.end {
         after.at(block) == :changed
@@ -82,6 +123,9 @@ spec fn has_hidden(
   after.block_count == before.block_count
     and (every block: Int {
       plan.reads(block) == (earlier.reads(block) or start <= block < end)
+    })
+    and (if earlier.copies_once() and every block in start..end { not earlier.reads(block) } {
+      plan.copies_once()
     })
     and (every block: Int {
       if earlier.writes(block) { plan.writes(block) }
@@ -123,4 +167,54 @@ proof fn occupied_never_falls(roles: RangeMap<Role>, start: Int, middle: Int, en
   claim occupied(roles, start, middle) <= occupied(roles, start, end)
 
   if middle < end { occupied_never_falls(roles, start, middle, end - 1) }
+}
+
+proof fn safe_plan_protects(
+  plan: Plan,
+  before: RangeMap<Role>,
+  after: RangeMap<Role>,
+  range: Range,
+  free: [Range],
+) {
+  require range.end <= before.block_count,
+    is_safe(plan, before, after, range),
+    protects(before, free)
+  require every block: Int {
+    plan.reads(block) == (range.has(block) and home_of(before, block) is not none)
+  }
+
+  claim protects(after, free)
+
+  unfold protects(before, free)
+  unfold protects(after, free)
+  prove every block in 0..before.block_count {
+    if home_of(before, block) is some(home) { is_kept(after, home) }
+  } by {
+    if plan.transfers.first_where(each => each.from.has(block)) is some(transfer) {
+      prove plan.copies(block, transfer.to + block - transfer.from.start)
+    } else {
+      prove home_of(after, block) == home_of(before, block)
+    }
+  }
+
+  prove every block in 0..before.block_count {
+    if home_of(after, block) is not none {
+      from = plan.source_of(block)
+      0 <= from < before.block_count
+        and home_of(before, from) == home_of(after, block)
+        and if range.start <= from < range.end { plan.copies(from, block) } else { from == block }
+    }
+  } by {
+    prove if plan.writes(block) {
+      plan.copies(plan.source_of(block), block)
+    } else {
+      plan.source_of(block) == block
+    }
+  }
+}
+
+// Where the contents of a block were before the plan.
+spec fn Plan.source_of(self, block: Int) -> Int {
+  transfer = @transfers.first_where(each => each.writes(block)) else return block
+  transfer.from.start + block - transfer.to
 }
