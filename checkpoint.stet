@@ -149,6 +149,13 @@ pub fn Checkpoint.write(edit self, start: Size, contents: [u8]) fails Problem us
       }
   }
 
+  // Rewriting blocks never runs out of room.
+  claim if fails :no_room(_) {
+    any block in start..start + contents.size / @geometry.block_size {
+      (old @ledger).roles.at(block) != :changed
+    }
+  }
+
   // The first write to a block waits for the journal.
   claim before Checkpoint.write_through {
     Ledger.is_changed returned true or Journal.publish returned _

@@ -135,8 +135,10 @@ pub fn Ledger.replay(block_count: Size, changes: [Run<Role>], metadata: [Size]) 
 
 // Returns true if every block of the range has been written already.
 pub fn Ledger.is_changed(self, range: Range) -> Bool {
-  claim if result {
-    every block in range.start..range.end { @roles.at(block) == :changed }
+  claim if not range.is_empty() {
+    result
+      == (range.end <= @roles.block_count
+        and every block in range.start..range.end { @roles.at(block) == :changed })
   }
 
   claim if result {

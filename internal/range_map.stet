@@ -12,7 +12,9 @@ pub data Run<T: Plain + Equal> { range: Range, value: T }
 pub type RangeMap<T: Plain + Equal> { starts: SortedMap<Int, T>, pub readonly block_count: Size }
   claim @starts.is_valid() and @starts.has(0)
   claim every key: Int {
-    if @starts.has(key) { 0 <= key <= @block_count }
+    if @starts.has(key) {
+      key == 0 or (0 < key < @block_count and is_edge(@starts, key))
+    }
   }
 
 // Returns a map in which every block has `value`.
@@ -73,6 +75,13 @@ pub fn RangeMap.set(edit self, range: Range, value: T) {
   prove every block in 0..@block_count { is_set_at(old @starts, @starts, range, value, block) } by {
     keys_set_range(old @starts, @starts, range, value, block)
   }
+
+  prove every key in 1..@block_count {
+    if @starts.has(key) { is_edge(@starts, key) }
+  } by {
+    prove is_set_at(old @starts, @starts, range, value, key - 1)
+    prove is_set_at(old @starts, @starts, range, value, key)
+  }
 }
 
 // Returns the rest of the run that `block` is in, from that block on.
@@ -80,6 +89,7 @@ pub fn RangeMap.run_from(self, block: Size) -> Run<T> {
   require block < @block_count
 
   claim result.range.start == block and @has_run(result)
+  claim result.range.end == @block_count or @at(result.range.end) != result.value
 
   range = Range(block, next_start(@starts, block) else @block_count)
   Run { range, value: @get(block) }

@@ -154,6 +154,10 @@ spec fn value_at<T: Plain + Equal>(starts: SortedMap<Int, T>, block: Int) -> T? 
   if starts.has(block) { starts.value_of(block) } else { value_at(starts, block - 1) }
 }
 
+spec fn is_edge<T: Plain + Equal>(starts: SortedMap<Int, T>, block: Int) -> Bool {
+  value_at(starts, block) != value_at(starts, block - 1)
+}
+
 proof fn counted_keys_are_below<T: Plain + Equal>(entries: [Entry<Int, T>], end: Size) {
   claim every i in 0..sorted.count_below(entries, end) { entries[i].key < end }
 
