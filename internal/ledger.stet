@@ -57,6 +57,12 @@ fn Plan.add_transfer(edit self, next: Transfer) {
 }
 
 fn Plan.assign(edit self, edit roles: RangeMap<Role>, range: Range, role: Role) {
+  proved require role is not :metadata
+
+  claim every first: RangeMap<Role> {
+    if (old self).leads(first, old roles) { @leads(first, roles) }
+  }
+
   roles.set(range, role)
   @changes.push(Run { range, value: role })
 }
@@ -173,6 +179,13 @@ pub fn Ledger.vacate(edit self, range: Range) -> Plan {
 
   claim is_safe(result, old @roles, @roles, range)
 
+  // Its changes bring a journal up to date.
+  claim every history: List<Run<Role>> {
+    if describes(history, old @roles) { describes(history + result.changes, @roles) }
+  } by {
+    plan_extends_history(result, old @roles, @roles, range, history)
+  }
+
   // It takes one spare block for each block in the way, once the metadata has been moved too.
   claim @spare_count - result.displaced.size
     == spare_outside(old @roles, range) - occupied(old @roles, range.start, range.end)
@@ -191,7 +204,7 @@ pub fn Ledger.vacate(edit self, range: Range) -> Plan {
     spec moved = occupied(old @roles, range.start, reached)
 
     invariant @spare_count - plan.displaced.size == spare_outside(old @roles, range) - moved
-    invariant plan.changes.size <= 1 + moved
+    invariant plan.changes.size <= 1 + moved and plan.leads(old @roles, @roles)
 
     // The plan is safe at every step, and covers the runs that are done.
     invariant is_safe(plan, old @roles, @roles, range)
@@ -286,6 +299,7 @@ pub fn Ledger.rollback_transfers(self) -> List<Transfer> {
 // Returns the changes that lead to this ledger from a disk that's all in use. Metadata counts as
 // spare here, since the journal finds its own blocks by their links.
 pub fn Ledger.snapshot(self) -> List<Run<Role>> {
+  claim describes(result, @roles)
   claim result.size <= @roles.run_count()
   claim result.size <= @roles.block_count - @roles.total(:original)
 
@@ -295,6 +309,14 @@ pub fn Ledger.snapshot(self) -> List<Run<Role>> {
     spec reached = range_map.position(runs, done, Range(0, @roles.block_count))
 
     invariant changes.size <= done and changes.size <= reached - @roles.count(:original, 0, reached)
+    invariant can_record(changes, reached)
+    invariant every block in 0..@roles.block_count {
+      last_given(changes, block) == match @roles.at(block) {
+        some(:metadata) if block < reached => some(Role.spare)
+        some(role) if block < reached and role != :original => some(role)
+        else => none
+      }
+    }
 
     proof @roles.counts_run(:original, 0, run)
     match run.value {
@@ -312,6 +334,10 @@ fn Ledger.hide(edit self, source: Range, home: Size, edit plan: Plan) {
   proved require source.size() <= @spare_count
 
   claim has_hidden(old plan, plan, old @roles, @roles, source.start, source.end, home)
+  claim every first: RangeMap<Role> {
+    if (old plan).leads(first, old @roles) { plan.leads(first, @roles) }
+  }
+
   claim @spare_count == old @spare_count - source.size()
   claim plan.changes.size <= old plan.changes.size + source.size()
 

@@ -40,6 +40,34 @@ spec fn is_kept(roles: RangeMap<Role>, home: Int) -> Bool {
   any block in 0..roles.block_count { home_of(roles, block) == home }
 }
 
+// The role from the latest of these changes that covers the block, if any does.
+spec fn last_given(changes: [Run<Role>], block: Int) -> Role? {
+  last = changes.last() else return none
+  if last.range.start <= block < last.range.end { return last.value }
+  last_given(changes[..changes.size - 1], block)
+}
+
+spec fn can_record(changes: [Run<Role>], block_count: Int) -> Bool {
+  every change in changes {
+    change.range.end <= block_count and change.value is not :metadata
+  }
+}
+
+// Whether these changes lead to the roles from a disk that's all in use, with metadata as spare.
+pub spec fn describes(changes: [Run<Role>], roles: RangeMap<Role>) -> Bool {
+  can_record(changes, roles.block_count) and every block in 0..roles.block_count {
+    role = last_given(changes, block) else Role.original
+    if roles.at(block) == :metadata { role == :spare } else { roles.at(block) == role }
+  }
+}
+
+// Whether the list has each metadata block once, and no other block.
+pub spec fn lists_metadata(blocks: [Size], roles: RangeMap<Role>) -> Bool {
+  every block: Size {
+    blocks.count_of(block) == Int(block < roles.block_count and roles.at(block) == :metadata)
+  }
+}
+
 // How many of these blocks hold something that has to be moved before they're written.
 pub spec fn occupied(roles: RangeMap<Role>, start: Int, end: Int) -> Int {
   end - start - roles.count(:spare, start, end) - roles.count(:changed, start, end)
@@ -78,6 +106,13 @@ spec fn Plan.copies(self, from: Int, to: Int) -> Bool {
 spec fn Plan.copies_once(self) -> Bool {
   every from: Int, one: Int, other: Int {
     if @copies(from, one) and @copies(from, other) { one == other }
+  }
+}
+
+// Whether making the plan's changes to `before` gives `after`.
+spec fn Plan.leads(self, before: RangeMap<Role>, after: RangeMap<Role>) -> Bool {
+  can_record(@changes, after.block_count) and every block in 0..after.block_count {
+    after.at(block) == (last_given(@changes, block) else before.at(block))
   }
 }
 
@@ -217,4 +252,30 @@ proof fn safe_plan_protects(
 spec fn Plan.source_of(self, block: Int) -> Int {
   transfer = @transfers.first_where(each => each.writes(block)) else return block
   transfer.from.start + block - transfer.to
+}
+
+proof fn later_changes_win(earlier: [Run<Role>], later: [Run<Role>], block: Int) {
+  claim last_given(earlier + later, block)
+    == (last_given(later, block) else last_given(earlier, block))
+
+  if later.size > 0 { later_changes_win(earlier, later[..later.size - 1], block) }
+}
+
+proof fn plan_extends_history(
+  plan: Plan,
+  before: RangeMap<Role>,
+  after: RangeMap<Role>,
+  range: Range,
+  history: [Run<Role>],
+) {
+  require is_safe(plan, before, after, range), plan.leads(before, after), describes(history, before)
+
+  claim describes(history + plan.changes, after)
+
+  prove every block in 0..after.block_count {
+    last_given(history + plan.changes, block)
+      == (last_given(plan.changes, block) else last_given(history, block))
+  } by {
+    later_changes_win(history, plan.changes, block)
+  }
 }
