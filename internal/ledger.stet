@@ -118,25 +118,67 @@ pub fn Ledger.with_free(block_count: Size, free: [Range]) -> Ledger {
 // Rebuilds a ledger from its changes and the blocks that hold them. It returns none if they don't
 // make sense, since a rollback by them could write anywhere.
 pub fn Ledger.replay(block_count: Size, changes: [Run<Role>], metadata: [Size]) -> Ledger? {
+  claim if result is some(ledger) { is_recorded(ledger.roles, block_count, changes, metadata) }
+
+  // The record of a sound ledger is never refused, and gives the same roles again.
+  claim every was: RangeMap<Role>, free: List<Range> {
+    if is_recorded(was, block_count, changes, metadata) and protects(was, free) {
+      result is some(ledger) and ledger.roles.agrees_with(was) and protects(ledger.roles, free)
+    }
+  }
+
+  ledger = Ledger(try replay_roles(block_count, changes, metadata))
+  if ledger.has_stray_backup() { none } else { ledger }
+}
+
+fn replay_roles(block_count: Size, changes: [Run<Role>], metadata: [Size]) -> RangeMap<Role>? {
+  claim if result is some(roles) { is_recorded(roles, block_count, changes, metadata) }
+  claim every was: RangeMap<Role> {
+    if is_recorded(was, block_count, changes, metadata) {
+      result is some(roles) and roles.agrees_with(was)
+    }
+  }
+
   var roles = RangeMap<Role>.new(block_count, :original)
-  for change in changes {
+  for done, change in changes {
+    invariant can_record(changes[..done], block_count)
+    invariant every block in 0..block_count {
+      roles.at(block) == (last_given(changes[..done], block) else Role.original)
+    }
+
     if change.range.end > block_count or change.value is :metadata { return none }
     roles.set(change.range, change.value)
   }
 
-  for block in metadata {
-    if block >= block_count or roles.get(block) is not :spare { return none }
-    roles.set(Range.single(block), :metadata)
+  for done, place in metadata {
+    invariant is_recorded(roles, block_count, changes, metadata[..done])
+
+    if place >= block_count or roles.get(place) is not :spare { return none }
+    roles.set(Range.single(place), :metadata)
   }
 
-  ledger = Ledger(roles)
-  for run in ledger.roles.runs() {
+  roles
+}
+
+// Returns true if some backup's home is off the disk, or was never written.
+fn Ledger.has_stray_backup(self) -> Bool {
+  claim every free: List<Range> {
+    if protects(@roles, free) { not result }
+  }
+
+  for run in @roles.runs() {
     :backup(shift) = run.value else continue
-    if shift < -run.range.start or shift > block_count - run.range.end { return none }
-    if not ledger.is_changed(Range(run.range.start + shift, run.range.end + shift)) { return none }
+    prove every free: List<Range> {
+      if protects(@roles, free) { has_changed_home(@roles, run.range, shift) }
+    } by {
+      homes_are_changed(@roles, free, run.range, shift)
+    }
+
+    if shift < -run.range.start or shift > @roles.block_count - run.range.end { return true }
+    if not @is_changed(Range(run.range.start + shift, run.range.end + shift)) { return true }
   }
 
-  ledger
+  false
 }
 
 // Returns true if every block of the range has been written already.

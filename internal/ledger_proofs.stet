@@ -68,6 +68,16 @@ pub spec fn lists_metadata(blocks: [Size], roles: RangeMap<Role>) -> Bool {
   }
 }
 
+// Whether a journal with these changes, in these blocks, is a record of the roles.
+pub spec fn is_recorded(
+  roles: RangeMap<Role>,
+  block_count: Int,
+  changes: [Run<Role>],
+  metadata: [Size],
+) -> Bool {
+  roles.block_count == block_count and describes(changes, roles) and lists_metadata(metadata, roles)
+}
+
 // How many of these blocks hold something that has to be moved before they're written.
 pub spec fn occupied(roles: RangeMap<Role>, start: Int, end: Int) -> Int {
   end - start - roles.count(:spare, start, end) - roles.count(:changed, start, end)
@@ -277,5 +287,27 @@ proof fn plan_extends_history(
       == (last_given(plan.changes, block) else last_given(history, block))
   } by {
     later_changes_win(history, plan.changes, block)
+  }
+}
+
+spec fn has_changed_home(roles: RangeMap<Role>, backups: Range, shift: Int) -> Bool {
+  0 <= backups.start + shift
+    and backups.end + shift <= roles.block_count
+    and every home in backups.start + shift..backups.end + shift { roles.at(home) == :changed }
+}
+
+proof fn homes_are_changed(roles: RangeMap<Role>, free: [Range], backups: Range, shift: Int) {
+  require protects(roles, free), backups.start < backups.end <= roles.block_count
+  require every block in backups.start..backups.end {
+    roles.at(block) is some(:backup(each)) and each == shift
+  }
+
+  claim has_changed_home(roles, backups, shift)
+
+  unfold protects(roles, free)
+  prove every home in backups.start + shift..backups.end + shift {
+    0 <= home < roles.block_count and roles.at(home) == :changed
+  } by {
+    prove home_of(roles, home - shift) == home
   }
 }

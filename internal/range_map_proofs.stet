@@ -11,6 +11,11 @@ pub spec fn RangeMap.has_run(self, run: Run<T>) -> Bool {
     and every block in run.range.start..run.range.end { @at(block) == run.value }
 }
 
+pub spec fn RangeMap.agrees_with(self, other: RangeMap<T>) -> Bool {
+  @block_count == other.block_count
+    and every block in 0..@block_count { @at(block) == other.at(block) }
+}
+
 // How many of the blocks from `start` to `end` have the value.
 pub spec fn RangeMap.count(self, value: T, start: Int, end: Int) -> Int {
   decreases end - start
