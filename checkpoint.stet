@@ -10,12 +10,17 @@
 
 pub module
 
+part internal/checkpoint_proofs
+
 import ./device { BlockDevice, BlockSize, Geometry }
 import ./internal/block_io { Copier }
 import ./internal/blocks
 import ./internal/format
 import ./internal/journal { Journal }
-import ./internal/ledger { Demand, Ledger, Plan, Role, Transfer, occupied, spare_outside }
+import ./internal/ledger {
+  Demand, Ledger, Plan, Role, Transfer, adds_metadata, describes, is_metadata, is_recorded,
+  keeps_copies, occupied, plan_extends_history, protects, spare_outside,
+}
 import ./internal/problem
 import ./internal/range_map { Run }
 
@@ -36,6 +41,10 @@ pub unique type Checkpoint {
 }
   claim @journal.block_size == @geometry.block_size
   claim @ledger.roles.block_count == @geometry.block_count
+  // The journal has been given all that recovery needs to rebuild this ledger.
+  claim if @is_in_step { is_up_to_date(@journal, @ledger) }
+  // Every block that was in use keeps exactly one copy, from write to write.
+  claim every method { keeps_copies(old @ledger.roles, @ledger.roles) }
 
 pub data Usage {
   // Blocks whose original contents are being kept, and that a rollback would write.
@@ -53,6 +62,8 @@ pub data Usage {
 pub fn Checkpoint.begin(free: [Range]) -> Checkpoint fails Problem uses BlockDevice {
   claim (fails :device_failed) == block_io.has_failed()
   claim before BlockDevice.write { not block_io.has_failed() }
+
+  claim if succeeds { protects(result.ledger.roles, free) }
 
   geometry = BlockDevice.geometry()
   if free.any(range => range.end > geometry.block_count) { fail Problem.out_of_range }
@@ -270,6 +281,11 @@ fn borrow_first_block(edit ledger: Ledger, block_size: BlockSize) -> (Plan, Size
     at_first.at(block) is some(:original | :spare)
   }
 
+  claim keeps_copies(old ledger.roles, ledger.roles)
+  claim if succeeds {
+    every block: Size { is_metadata(ledger.roles, block) == (block == result.1) }
+  }
+
   claim if fails {
     fails :no_room(_)
   } else {
@@ -300,16 +316,28 @@ fn Checkpoint.stand_in(self) -> Size { @journal.header.stand_in }
 fn Checkpoint.move_aside(edit self, range: Range) {
   spec in_the_way = occupied(old @ledger.roles, range.start, range.end)
 
+  proved require not @is_in_step and is_up_to_date(@journal, @ledger)
   proved require in_the_way + @journal.pages_added(1 + in_the_way)
     <= spare_outside(@ledger.roles, range)
 
   claim if block_io.has_failed() { fails :device_failed } else { succeeds }
   claim before BlockDevice.write { not block_io.has_failed() }
-  claim if succeeds { Journal.publish returned _ }
+  claim if succeeds {
+    Journal.publish returned _ and is_up_to_date(@journal, @ledger)
+  }
 
   plan = @ledger.vacate(range)
+  proof plan_extends_history(plan, old @ledger.roles, @ledger.roles, range, @journal.records)
   for transfer in plan.transfers { @copier.run(transfer) }
-  for block in plan.displaced { @journal.relocate(block, @ledger.allocate_metadata()) }
+  for done, block in plan.displaced {
+    invariant describes(@journal.records + plan.changes, @ledger.roles)
+    invariant every each: Size {
+      unlisted(@journal, @ledger, each) == -plan.displaced[done..].count_of(each)
+    }
+
+    @journal.relocate(block, @ledger.allocate_metadata())
+  }
+
   record(plan.changes, edit @journal, edit @ledger)
   @compact_journal()
 }
@@ -320,7 +348,18 @@ fn record(changes: [Run<Role>], edit log: Journal, edit ledger: Ledger) {
 
   claim if block_io.has_failed() { fails :device_failed } else { succeeds }
   claim before BlockDevice.write { not block_io.has_failed() }
-  claim if succeeds { Journal.publish returned _ }
+  claim if succeeds {
+    Journal.publish returned _ and log.records == old log.records + changes
+  }
+
+  claim if succeeds {
+    every block: Size {
+      unlisted(log, ledger, block) == unlisted(old log, old ledger, block)
+    }
+  }
+
+  claim adds_metadata(old ledger.roles, ledger.roles)
+  claim keeps_copies(old ledger.roles, ledger.roles)
 
   log.append(changes, ledger.allocate_pages(log.growth(changes.size)))
   log.publish()
@@ -329,8 +368,11 @@ fn record(changes: [Run<Role>], edit log: Journal, edit ledger: Ledger) {
 // Replaces a long history with the range map that it led to. The old journal is needed until the
 // new one is complete, so this is put off if there's no room for both.
 fn Checkpoint.compact_journal(edit self) {
+  proved require not @is_in_step and is_up_to_date(@journal, @ledger)
+
   claim if block_io.has_failed() { fails :device_failed } else { succeeds }
   claim before BlockDevice.write { not block_io.has_failed() }
+  claim if succeeds { is_up_to_date(@journal, @ledger) }
 
   run_count = @ledger.roles.run_count()
   if not @journal.is_bloated(run_count) { return }
@@ -338,7 +380,14 @@ fn Checkpoint.compact_journal(edit self) {
 
   old_pages = @journal.restart()
   record(@ledger.snapshot(), edit @journal, edit @ledger)
-  for block in old_pages { @ledger.release_metadata(block) }
+  for done, block in old_pages {
+    invariant describes(@journal.records, @ledger.roles)
+    invariant every each: Size {
+      unlisted(@journal, @ledger, each) == old_pages[done..].count_of(each)
+    }
+
+    @ledger.release_metadata(block)
+  }
 }
 
 fn Checkpoint.write_through(self, start: Size, contents: [u8]) {

@@ -20,8 +20,13 @@ pub type Journal {
   last_page: List<u8>,
   // Block 0. Its later sectors are left as they were, in case the first header never lands.
   first_block: List<u8>,
+  // What has been loaded and appended. That the pages hold just this is only tested.
+  pub readonly records: ProofOnly<List<Run<Role>>> = proof_only([]),
 }
   claim @pages.size == pages_filled(@header.record_count, @block_size)
+
+// Every block that the journal takes from the free space.
+pub spec fn Journal.blocks(self) -> [Size] { @pages + [@header.stand_in] }
 
 // Returns an empty journal. It copies block 0 to its stand-in, and doesn't yet touch block 0
 // itself.
@@ -49,7 +54,9 @@ pub fn Journal.load(
   header: Header,
 ) -> (Journal, List<Run<Role>>) {
   claim if succeeds {
-    result.0.block_size == geometry.block_size and result.0.header == header
+    result.0.block_size == geometry.block_size
+      and result.0.header == header
+      and result.0.records == result.1
   }
 
   block_size = geometry.block_size
@@ -67,7 +74,16 @@ pub fn Journal.load(
   if checksum != header.records_checksum { fail Problem.damaged }
   last = chain.last() else fail Problem.damaged
   pages = chain.map(page => page.block)
-  (Journal { block_size, header, pages, last_page: last.contents, first_block }, records)
+  loaded = Journal {
+    block_size,
+    header,
+    pages,
+    last_page: last.contents,
+    first_block,
+    records: proof_only(records),
+  }
+
+  (loaded, records)
 }
 
 data Page { block: Size, contents: List<u8> }
@@ -119,8 +135,11 @@ pub fn Journal.append(edit self, records: [Run<Role>], new_pages: [Size]) {
 
   claim if block_io.has_failed() { fails :device_failed } else { succeeds }
   claim before BlockDevice.write { not block_io.has_failed() }
-  claim if succeeds { @pages == old @pages + new_pages }
+  claim if succeeds {
+    @pages == old @pages + new_pages and @records == old @records + records
+  }
 
+  @records = proof_only(@records + records)
   per_page = records_per_page(@block_size)
   var started = 0
   for index, record in records {
@@ -159,14 +178,23 @@ pub fn Journal.is_bloated(self, run_count: Size) -> Bool {
 // next `publish`.
 pub fn Journal.restart(edit self) -> List<Size> {
   @header = Header { ..@header, last_page: 0, record_count: 0, records_checksum: 0 }
+  @records = proof_only([])
   replace(edit @pages, [])
 }
 
 // Moves a page, or block 0's stand-in. The old block has to stay as it is until the next `publish`.
 pub fn Journal.relocate(edit self, from: Size, to: Size) {
+  proved require @blocks().count_of(from) > 0
+
   claim if block_io.has_failed() { fails :device_failed } else { succeeds }
   claim before BlockDevice.write { not block_io.has_failed() }
   claim @header.record_count == old @header.record_count
+  claim if succeeds {
+    every block: Size {
+      @blocks().count_of(block)
+        == (old self).blocks().count_of(block) - Int(block == from) + Int(block == to)
+    }
+  }
 
   block_io.write(to, block_io.read_block(from, @block_size))
   if from == @header.stand_in {

@@ -27,9 +27,15 @@ fn reload() -> (Journal, List<Run<Role>>) {
   Journal.load(geometry, first_block, header)
 }
 
+// A Journal has no `==`, because `records` exists only in proofs.
+fn fields(journal: Journal) -> (Size, Header, List<Size>, List<u8>, List<u8>) {
+  Journal { block_size, header, pages, last_page, first_block, records: _ } = journal
+  (block_size, header, pages, last_page, first_block)
+}
+
 test "published records survive a power cut, and later ones don't count" (seed: Int) {
   var journal = three_pages()
-  expect reload().0 == journal
+  expect fields(reload().0) == fields(journal)
   expect journal.growth(20) == 0 and journal.growth(21) == 1
 
   journal.append(numbered(100, 130), [13])
@@ -44,7 +50,7 @@ test "pages can move in any order, with or without a new header" (seed: Int) {
   if each(true, false) {
     journal.publish()
     for block in moved { expect BlockDevice.write(block, [0; 1024]) == :done }
-    expect reload().0 == journal
+    expect fields(reload().0) == fields(journal)
   }
 
   BlockDevice.cut_power(seed)

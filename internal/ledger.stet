@@ -56,6 +56,22 @@ fn Plan.add_transfer(edit self, next: Transfer) {
   }
 }
 
+fn Plan.displace(edit self, range: Range) {
+  claim @displaced.size == old @displaced.size + range.size()
+  claim every block: Size {
+    @displaced.count_of(block) == (old @displaced).count_of(block) + Int(range.has(block))
+  }
+
+  for next in range.start..range.end {
+    invariant every block: Size {
+      @displaced.count_of(block)
+        == (old @displaced).count_of(block) + Int(range.start <= block < next)
+    }
+
+    @displaced.push(next)
+  }
+}
+
 fn Plan.assign(edit self, edit roles: RangeMap<Role>, range: Range, role: Role) {
   proved require role is not :metadata
 
@@ -80,11 +96,7 @@ pub type Ledger {
   claim @ceiling <= @roles.block_count
   claim every block in @ceiling..@roles.block_count { @roles.at(block) != :spare }
   // Every block that was in use keeps exactly one copy, whatever is done to the ledger.
-  claim every pub method {
-    every free: List<Range> {
-      if protects(old @roles, free) { protects(@roles, free) }
-    }
-  }
+  claim every pub method { keeps_copies(old @roles, @roles) }
 
 pub fn Ledger.new(take roles: RangeMap<Role>) -> Ledger {
   claim identical(result.roles, roles)
@@ -221,12 +233,12 @@ pub fn Ledger.vacate(edit self, range: Range) -> Plan {
 
   claim is_safe(result, old @roles, @roles, range)
 
-  // Its changes bring a journal up to date.
-  claim every history: List<Run<Role>> {
-    if describes(history, old @roles) { describes(history + result.changes, @roles) }
-  } by {
-    plan_extends_history(result, old @roles, @roles, range, history)
+  claim every block: Size {
+    result.displaced.count_of(block) == Int(range.has(block) and is_metadata(old @roles, block))
   }
+
+  // Replaying its changes gives the same map.
+  claim result.leads(old @roles, @roles)
 
   // It takes one spare block for each block in the way, once the metadata has been moved too.
   claim @spare_count - result.displaced.size
@@ -248,6 +260,11 @@ pub fn Ledger.vacate(edit self, range: Range) -> Plan {
     invariant @spare_count - plan.displaced.size == spare_outside(old @roles, range) - moved
     invariant plan.changes.size <= 1 + moved and plan.leads(old @roles, @roles)
 
+    invariant every block: Size {
+      plan.displaced.count_of(block)
+        == Int(range.start <= block < reached and is_metadata(old @roles, block))
+    }
+
     // The plan is safe at every step, and covers the runs that are done.
     invariant is_safe(plan, old @roles, @roles, range)
     invariant every block: Int {
@@ -262,7 +279,7 @@ pub fn Ledger.vacate(edit self, range: Range) -> Plan {
         @saved_count += run.range.size()
       }
       :backup(shift) => @hide(run.range, run.range.start + shift, edit plan)
-      :metadata => for block in run.range.start..run.range.end { plan.displaced.push(block) }
+      :metadata => plan.displace(run.range)
       :spare | :changed => {}
     }
   }
@@ -295,14 +312,32 @@ pub fn Ledger.allocate_metadata(edit self) -> Size {
 pub fn Ledger.allocate_pages(edit self, count: Size) -> List<Size> {
   proved require count <= @spare_count
 
-  claim result.size == count
+  claim result.size == count and adds_metadata(old @roles, @roles)
+  claim every block: Size {
+    result.count_of(block) == Int(is_metadata(@roles, block) and not is_metadata(old @roles, block))
+  }
 
   var blocks = List<Size>()
-  for _ in 0..count { blocks.push(@allocate_metadata()) }
+  for _ in 0..count {
+    invariant adds_metadata(old @roles, @roles)
+    invariant every block: Size {
+      blocks.count_of(block)
+        == Int(is_metadata(@roles, block) and not is_metadata(old @roles, block))
+    }
+
+    blocks.push(@allocate_metadata())
+  }
+
   blocks
 }
 
 pub fn Ledger.release_metadata(edit self, block: Size) {
+  proved require is_metadata(@roles, block)
+
+  claim every each in 0..@roles.block_count {
+    @roles.at(each) == if each == block { some(Role.spare) } else { (old @roles).at(each) }
+  }
+
   if @roles.get(block) is not :metadata { panic("only metadata is released") }
   @roles.set(Range.single(block), :spare)
   @spare_count += 1

@@ -36,6 +36,12 @@ pub spec fn protects(roles: RangeMap<Role>, free: [Range]) -> Bool {
     }
 }
 
+pub spec fn keeps_copies(before: RangeMap<Role>, after: RangeMap<Role>) -> Bool {
+  every free: List<Range> {
+    if protects(before, free) { protects(after, free) }
+  }
+}
+
 spec fn is_kept(roles: RangeMap<Role>, home: Int) -> Bool {
   any block in 0..roles.block_count { home_of(roles, block) == home }
 }
@@ -63,8 +69,18 @@ pub spec fn describes(changes: [Run<Role>], roles: RangeMap<Role>) -> Bool {
 
 // Whether the list has each metadata block once, and no other block.
 pub spec fn lists_metadata(blocks: [Size], roles: RangeMap<Role>) -> Bool {
-  every block: Size {
-    blocks.count_of(block) == Int(block < roles.block_count and roles.at(block) == :metadata)
+  every block: Size { blocks.count_of(block) == Int(is_metadata(roles, block)) }
+}
+
+pub spec fn is_metadata(roles: RangeMap<Role>, block: Int) -> Bool {
+  block < roles.block_count and roles.at(block) == :metadata
+}
+
+// Whether the only change is that some spare blocks now hold metadata.
+pub spec fn adds_metadata(before: RangeMap<Role>, after: RangeMap<Role>) -> Bool {
+  every block in 0..before.block_count {
+    after.at(block) == before.at(block)
+      or (before.at(block) == :spare and after.at(block) == :metadata)
   }
 }
 
@@ -271,7 +287,7 @@ proof fn later_changes_win(earlier: [Run<Role>], later: [Run<Role>], block: Int)
   if later.size > 0 { later_changes_win(earlier, later[..later.size - 1], block) }
 }
 
-proof fn plan_extends_history(
+pub proof fn plan_extends_history(
   plan: Plan,
   before: RangeMap<Role>,
   after: RangeMap<Role>,
