@@ -111,21 +111,21 @@ pub spec fn is_homeward(transfer: Transfer, roles: RangeMap<Role>) -> Bool {
     }
 }
 
-spec fn Transfer.writes(self, block: Int) -> Bool { @to <= block < @to + @from.size() }
+pub spec fn Transfer.writes(self, block: Int) -> Bool { @to <= block < @to + @from.size() }
 
-spec fn Transfer.copies(self, source: Int, target: Int) -> Bool {
+pub spec fn Transfer.copies(self, source: Int, target: Int) -> Bool {
   @from.start <= source < @from.end and target - @to == source - @from.start
 }
 
-spec fn Plan.reads(self, block: Int) -> Bool {
+pub spec fn Plan.reads(self, block: Int) -> Bool {
   any transfer in @transfers { transfer.from.start <= block < transfer.from.end }
 }
 
-spec fn Plan.writes(self, block: Int) -> Bool {
+pub spec fn Plan.writes(self, block: Int) -> Bool {
   any transfer in @transfers { transfer.writes(block) }
 }
 
-spec fn Plan.copies(self, from: Int, to: Int) -> Bool {
+pub spec fn Plan.copies(self, from: Int, to: Int) -> Bool {
   any transfer in @transfers { transfer.copies(from, to) }
 }
 

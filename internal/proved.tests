@@ -1,0 +1,14 @@
+// The proof is about calls that return, so this shows that a call which takes each step does.
+test "an update whose copies are chased across the free space is undone" {
+  steps: List<Step> = [
+    :add_page(-1),
+    :write(Range(0, 2), -2),
+    :write(Range(5, 7), -3),
+    :release_page(7),
+    :write(Range(0, 8), -4),
+    :write(Range(2, 3), -5),
+  ]
+
+  expect update_and_roll_back([10, 11, 12, 0, 0, 0, 0, 0], [Range(3, 8)], steps)
+    == [10, 11, 12, 10, 11, -3, -3, 12]
+}
