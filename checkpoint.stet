@@ -18,8 +18,8 @@ import ./internal/blocks
 import ./internal/format
 import ./internal/journal { Journal }
 import ./internal/ledger {
-  Demand, Ledger, Plan, Role, Transfer, adds_metadata, describes, is_metadata, is_recorded,
-  keeps_copies, occupied, plan_extends_history, protects, spare_outside,
+  Demand, Ledger, Plan, Role, Transfer, adds_metadata, describes, is_homeward, is_metadata,
+  is_recorded, keeps_copies, occupied, plan_extends_history, protects, spare_outside,
 }
 import ./internal/problem
 import ./internal/range_map { Run }
@@ -64,6 +64,7 @@ pub fn Checkpoint.begin(free: [Range]) -> Checkpoint fails Problem uses BlockDev
   claim before BlockDevice.write { not block_io.has_failed() }
 
   claim if succeeds { protects(result.ledger.roles, free) }
+  claim before record { has_made_copies() }
 
   geometry = BlockDevice.geometry()
   if free.any(range => range.end > geometry.block_count) { fail Problem.out_of_range }
@@ -73,7 +74,7 @@ pub fn Checkpoint.begin(free: [Range]) -> Checkpoint fails Problem uses BlockDev
 
   var ledger = Ledger.with_free(geometry.block_count, free), copier = Copier(geometry.block_size)
   (plan, stand_in) = borrow_first_block(edit ledger, geometry.block_size)
-  for transfer in plan.transfers { copier.run(transfer) }
+  copier.run_all(plan.transfers)
 
   var log = Journal.create(geometry, first_block, stand_in)
   record(ledger.snapshot(), edit log, edit ledger)
@@ -189,7 +190,11 @@ pub fn Checkpoint.write(edit self, start: Size, contents: [u8]) fails Problem us
   }
 
   @is_in_step = false
-  if is_first_write { @move_aside(range) }
+  if is_first_write {
+    @move_aside(range)
+    @compact_journal()
+  }
+
   @write_through(start, contents)
   @is_in_step = true
 }
@@ -224,9 +229,27 @@ pub fn Checkpoint.roll_back(take self) fails Problem uses BlockDevice {
   claim (fails :device_failed) == block_io.has_failed()
   claim before BlockDevice.write { not block_io.has_failed() }
 
+  // It only copies backups to their homes, and has copied them all before the header goes.
+  claim before Checkpoint.restore(_, transfer) {
+    is_homeward(transfer, old @ledger.roles) and Journal.start_rollback returned _
+  }
+
+  claim before journal.close {
+    every block in 0..old @geometry.block_count {
+      (old @ledger).roles.at(block) is not some(:backup(_))
+        or any Checkpoint.restore(_, transfer) returned _ { transfer.from.has(block) }
+    }
+  }
+
   @check_in_step()
   @journal.start_rollback()
-  for transfer in @ledger.rollback_transfers() { @restore(transfer) }
+  transfers = @ledger.rollback_transfers()
+  for done, transfer in transfers {
+    invariant every each in transfers[..done] { Checkpoint.restore(_, each) returned _ }
+
+    @restore(transfer)
+  }
+
   journal.close(@stand_in(), @geometry.block_size)
 }
 
@@ -326,9 +349,12 @@ fn Checkpoint.move_aside(edit self, range: Range) {
     Journal.publish returned _ and is_up_to_date(@journal, @ledger)
   }
 
+  // The journal never mentions a copy that hasn't been made.
+  claim before record { has_made_copies() }
+
   plan = @ledger.vacate(range)
   proof plan_extends_history(plan, old @ledger.roles, @ledger.roles, range, @journal.records)
-  for transfer in plan.transfers { @copier.run(transfer) }
+  @copier.run_all(plan.transfers)
   for done, block in plan.displaced {
     invariant describes(@journal.records + plan.changes, @ledger.roles)
     invariant every each: Size {
@@ -339,7 +365,6 @@ fn Checkpoint.move_aside(edit self, range: Range) {
   }
 
   record(plan.changes, edit @journal, edit @ledger)
-  @compact_journal()
 }
 
 // Adds changes to the journal and publishes them. Any new pages come from the free space.

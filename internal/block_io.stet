@@ -76,3 +76,11 @@ pub fn Copier.run(edit self, transfer: Transfer) {
     write(transfer.to + done, piece)
   }
 }
+
+pub fn Copier.run_all(edit self, transfers: [Transfer]) {
+  claim if succeeds {
+    every transfer in transfers { Copier.run(_, transfer) returned _ }
+  }
+
+  for transfer in transfers { @run(transfer) }
+}

@@ -10,3 +10,9 @@ spec fn is_up_to_date(log: Journal, ledger: Ledger) -> Bool {
 spec fn unlisted(log: Journal, ledger: Ledger, block: Size) -> Int {
   Int(is_metadata(ledger.roles, block)) - log.blocks().count_of(block)
 }
+
+spec fn has_made_copies() -> Bool {
+  every Ledger.vacate returned plan {
+    every transfer in plan.transfers { Copier.run(_, transfer) returned _ }
+  }
+}

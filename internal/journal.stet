@@ -24,6 +24,8 @@ pub type Journal {
   pub readonly records: ProofOnly<List<Run<Role>>> = proof_only([]),
 }
   claim @pages.size == pages_filled(@header.record_count, @block_size)
+  claim @last_page.size == @block_size
+  claim @pages.is_empty() or @pages.last() == @header.last_page
 
 // Every block that the journal takes from the free space.
 pub spec fn Journal.blocks(self) -> [Size] { @pages + [@header.stand_in] }
@@ -90,8 +92,18 @@ data Page { block: Size, contents: List<u8> }
 
 // Follows the links back from the header, and returns the pages oldest first.
 fn read_chain(geometry: Geometry, header: Header) -> List<Page> {
+  claim if succeeds and result.last() is some(page) {
+    page.block == header.last_page and page.contents.size == geometry.block_size
+  }
+
   var chain = List<Page>(), visited = Set<Size>(), link = u64(header.last_page)
   for _ in 0..pages_for(header.record_count, geometry.block_size) {
+    invariant if chain.first() is some(page) {
+      page.block == header.last_page
+    } else {
+      link == header.last_page
+    }
+
     block = Size.of(link) else fail Problem.damaged
     if block >= geometry.block_count or not visited.add(block) { fail Problem.damaged }
 
@@ -137,6 +149,10 @@ pub fn Journal.append(edit self, records: [Run<Role>], new_pages: [Size]) {
   claim before BlockDevice.write { not block_io.has_failed() }
   claim if succeeds {
     @pages == old @pages + new_pages and @records == old @records + records
+  }
+
+  claim before block_io.write(to, contents) {
+    contents.size == old @block_size and (old @pages + new_pages).has(to)
   }
 
   @records = proof_only(@records + records)
@@ -188,6 +204,10 @@ pub fn Journal.relocate(edit self, from: Size, to: Size) {
 
   claim if block_io.has_failed() { fails :device_failed } else { succeeds }
   claim before BlockDevice.write { not block_io.has_failed() }
+  claim before block_io.write(start, contents) {
+    contents.size == old @block_size and (start == to or (old @pages).has(start))
+  }
+
   claim @header.record_count == old @header.record_count
   claim if succeeds {
     every block: Size {
