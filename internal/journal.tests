@@ -72,3 +72,14 @@ test "a link that loops, leaves the disk or names another block is noticed" {
   expect BlockDevice.write(11, page) == :done
   expect reload() fails :damaged
 }
+
+test "a chain that loops is followed only once, however long the header says it is" {
+  header = Header { ..three_pages().header, record_count: 40_000 }
+  var page = block_io.read_block(10, 1024)
+  page.store_le64(0, 12)
+  expect BlockDevice.write(10, page) == :done
+
+  BlockDevice.traffic.blocks_read = 0
+  expect Journal.load(geometry, page, header) fails :damaged
+  expect BlockDevice.traffic.blocks_read == 3
+}

@@ -26,6 +26,12 @@ test "neighboring hiding places move together, wherever their blocks came from" 
   expect ledger.vacate(Range(96, 100)).transfers == [Transfer { from: Range(96, 100), to: 92 }]
 }
 
+test "a rollback writes in the disk's order" {
+  var ledger = half_free()
+  for block in [30, 10, 40, 20] { _ = ledger.vacate(Range.single(block)) }
+  expect ledger.rollback_transfers().map(transfer => transfer.to) == [10, 20, 30, 40]
+}
+
 test "metadata that's in the way is reported" {
   var ledger = half_free()
   expect ledger.allocate_metadata() == 99

@@ -78,6 +78,15 @@ test "a run that's longer than the copy buffer is saved whole" {
   }
 }
 
+test "a block can be larger than the usual copy buffer" {
+  with BlockDevice = stamped_disk(8, 513 * 512) {
+    var volume = Checkpoint.begin([Range(3, 8)])
+    volume.write(0, stamped(100, 3))
+    volume.roll_back()
+    expect is_as_new(Range(0, 3))
+  }
+}
+
 test "a checkpoint needs three free blocks, and touches nothing without them" {
   expect Checkpoint.begin([Range(7, 9)]) fails :no_room(Shortage { needed: 3, available: 2 })
   expect BlockDevice.traffic.blocks_written == 0

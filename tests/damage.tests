@@ -1,7 +1,10 @@
 // What recovery makes of a disk that something else has changed.
 
+import crc
 import ../checkpoint { Checkpoint, Range }
-import ../device { BlockDevice }
+import ../device { BlockDevice, sector_size }
+import ../internal/format { Header }
+import ../internal/range_map { Run }
 import ./helpers { on_disk, stamped, stamped_disk }
 
 with BlockDevice = stamped_disk(100)
@@ -10,6 +13,15 @@ fn flip_bit(block: Size, at: Size) {
   var contents = on_disk(block)
   contents[at] ^= 1
   expect BlockDevice.write(block, contents) == :done
+}
+
+// Changes the header, and gives it a checksum that matches.
+fn forge_header(change: fn(edit Header)) {
+  var contents = on_disk(0)
+  var header = format.decode_header(contents) else panic("a checkpoint is open")
+  change(edit header)
+  contents[..sector_size].copy_from(format.encode_header(header))
+  expect BlockDevice.write(0, contents) == :done
 }
 
 // Blocks 99 and 98 hold block 0's backup and stand-in.
@@ -35,6 +47,34 @@ test "a checkpoint isn't opened on a disk of another shape" {
     expect BlockDevice.write(0, header) == :done
     expect checkpoint.recover() fails :wrong_geometry
   }
+
+  with BlockDevice = stamped_disk(100, 1024) {
+    expect BlockDevice.write(0, header + header) == :done
+    expect checkpoint.recover() fails :wrong_geometry
+  }
+}
+
+test "a stand-in that's the header itself, or is off the disk, is never used" {
+  _ = Checkpoint.begin([Range(60, 100)])
+  stand_in = each(0, 100)
+  forge_header((edit header) => header.stand_in = stand_in)
+  expect checkpoint.recover() fails :damaged
+  expect checkpoint.force_commit() fails :damaged
+}
+
+test "a journal that calls the header's block spare is refused" {
+  _ = Checkpoint.begin([Range(60, 100)])
+  record = format.encode_record(Run { range: Range(0, 100), value: :spare })
+  var page = on_disk(first_page)
+  page[format.link_size..][..record.size].copy_from(record)
+  expect BlockDevice.write(first_page, page) == :done
+
+  forge_header((edit header) => {
+    header.record_count = 1
+    header.records_checksum = crc.crc32c(0, record)
+  })
+
+  expect checkpoint.recover() fails :damaged
 }
 
 test "a volume whose journal is damaged can still be committed" {
