@@ -322,6 +322,7 @@ fn borrow_first_block(edit ledger: Ledger, block_size: BlockSize) -> (Plan, Size
   plan = ledger.vacate(Range.single(0))
   stand_in = ledger.allocate_metadata()
 
+  // Only block 0 and the free blocks take records, so the pages never outnumber the spare blocks.
   proof {
     ledger.roles.counts_cover(:original, at_first, :spare, 1, at_first.block_count)
     ledger.roles.counts_add(:original, 0, 1, at_first.block_count)

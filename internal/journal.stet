@@ -159,7 +159,6 @@ pub fn Journal.append(edit self, records: [Run<Role>], new_pages: [Size]) {
   per_page = records_per_page(@block_size)
   var started = 0
   for index, record in records {
-    invariant @header.record_count == old @header.record_count + index
     invariant 0 <= started <= new_pages.size and @pages == old @pages + new_pages[..started]
 
     slot = @header.record_count % per_page

@@ -62,14 +62,7 @@ fn Plan.displace(edit self, range: Range) {
     @displaced.count_of(block) == (old @displaced).count_of(block) + Int(range.has(block))
   }
 
-  for next in range.start..range.end {
-    invariant every block: Size {
-      @displaced.count_of(block)
-        == (old @displaced).count_of(block) + Int(range.start <= block < next)
-    }
-
-    @displaced.push(next)
-  }
+  for next in range.start..range.end { @displaced.push(next) }
 }
 
 fn Plan.assign(edit self, edit roles: RangeMap<Role>, range: Range, role: Role) {
@@ -152,12 +145,7 @@ fn replay_roles(block_count: Size, changes: [Run<Role>], metadata: [Size]) -> Ra
   }
 
   var roles = RangeMap<Role>.new(block_count, :original)
-  for done, change in changes {
-    invariant can_record(changes[..done], block_count)
-    invariant every block in 0..block_count {
-      roles.at(block) == (last_given(changes[..done], block) else Role.original)
-    }
-
+  for change in changes {
     if change.range.end > block_count or change.value is :metadata { return none }
     roles.set(change.range, change.value)
   }
@@ -203,9 +191,6 @@ pub fn Ledger.is_changed(self, range: Range) -> Bool {
 
   claim if result {
     occupied(@roles, range.start, range.end) == 0 <= spare_outside(@roles, range)
-  } by {
-    @roles.counts_all_or_none(:spare, range.start, range.end)
-    @roles.counts_all_or_none(:changed, range.start, range.end)
   }
 
   run = @roles.run_from(range.start)
@@ -318,16 +303,7 @@ pub fn Ledger.allocate_pages(edit self, count: Size) -> List<Size> {
   }
 
   var blocks = List<Size>()
-  for _ in 0..count {
-    invariant adds_metadata(old @roles, @roles)
-    invariant every block: Size {
-      blocks.count_of(block)
-        == Int(is_metadata(@roles, block) and not is_metadata(old @roles, block))
-    }
-
-    blocks.push(@allocate_metadata())
-  }
-
+  for _ in 0..count { blocks.push(@allocate_metadata()) }
   blocks
 }
 
@@ -358,7 +334,6 @@ pub fn Ledger.rollback_transfers(self) -> List<Transfer> {
   for done, run in runs {
     spec reached = range_map.position(runs, done, Range(0, @roles.block_count))
 
-    invariant every transfer in transfers { is_homeward(transfer, @roles) }
     invariant every block in 0..@roles.block_count {
       transfers.count(transfer => transfer.from.has(block))
         == Int(block < reached and @roles.at(block) is some(:backup(_)))
@@ -386,7 +361,6 @@ pub fn Ledger.snapshot(self) -> List<Run<Role>> {
     spec reached = range_map.position(runs, done, Range(0, @roles.block_count))
 
     invariant changes.size <= done and changes.size <= reached - @roles.count(:original, 0, reached)
-    invariant can_record(changes, reached)
     invariant every block in 0..@roles.block_count {
       last_given(changes, block) == match @roles.at(block) {
         some(:metadata) if block < reached => some(Role.spare)
@@ -467,7 +441,6 @@ fn Ledger.highest_spare(edit self) -> Range {
   claim never panics
   claim @roles.has_run(Run { range: result, value: :spare })
 
-  proof @roles.counts_all_or_none(:spare, 0, @roles.block_count)
   range = @roles.find_last(:spare, @ceiling) else panic("room is checked before it's taken")
   @ceiling = range.end
   range

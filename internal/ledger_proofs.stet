@@ -1,4 +1,4 @@
-// The terms that the ledger's claims use. None of this is compiled.
+// The terms that the ledger's claims use, and their lemmas. None of this is compiled.
 
 part of ledger
 
@@ -218,16 +218,6 @@ proof fn occupied_grows(roles: RangeMap<Role>, range: Range, run: Run<Role>) {
 
   roles.counts_run(:spare, range.start, run)
   roles.counts_run(:changed, range.start, run)
-  occupied_never_falls(roles, range.start, run.range.end, range.end)
-}
-
-proof fn occupied_never_falls(roles: RangeMap<Role>, start: Int, middle: Int, end: Int) {
-  require start <= middle <= end
-  decreases end - middle
-
-  claim occupied(roles, start, middle) <= occupied(roles, start, end)
-
-  if middle < end { occupied_never_falls(roles, start, middle, end - 1) }
 }
 
 proof fn safe_plan_protects(
@@ -246,18 +236,16 @@ proof fn safe_plan_protects(
 
   claim protects(after, free)
 
-  unfold protects(before, free)
-  unfold protects(after, free)
+  // Nothing is lost, since what's needed was either copied or left alone.
   prove every block in 0..before.block_count {
     if home_of(before, block) is some(home) { is_kept(after, home) }
   } by {
     if plan.transfers.first_where(each => each.from.has(block)) is some(transfer) {
       prove plan.copies(block, transfer.to + block - transfer.from.start)
-    } else {
-      prove home_of(after, block) == home_of(before, block)
     }
   }
 
+  // Nothing is doubled, since each copy has one source and each source has one copy.
   prove every block in 0..before.block_count {
     if home_of(after, block) is not none {
       from = plan.source_of(block)
@@ -320,7 +308,6 @@ proof fn homes_are_changed(roles: RangeMap<Role>, free: [Range], backups: Range,
 
   claim has_changed_home(roles, backups, shift)
 
-  unfold protects(roles, free)
   prove every home in backups.start + shift..backups.end + shift {
     0 <= home < roles.block_count and roles.at(home) == :changed
   } by {

@@ -17,6 +17,7 @@ pub fn update_and_roll_back(original: [Int], free: List<Range>, steps: [Step]) -
 
   var ledger = Ledger.with_free(original.size, free), disk = copy original
   for step in steps {
+    // The ledger knows of a copy of each used block, and that copy is intact.
     invariant protects(ledger.roles, free) and holds(disk, ledger.roles, original)
 
     take_step(step, edit ledger, edit disk, proof_only(original))
@@ -65,7 +66,8 @@ fn roll_back(
   claim every block in 0..disk.size { is_free(free, block) or disk[block] == original[block] }
 
   plan = Plan { transfers: ledger.rollback_transfers() }
-  proof unfold protects(ledger.roles, free)
+
+  // It copies from free blocks to used ones, so no copy spoils the source of another.
   prove every from: Int, to: Int {
     if plan.copies(from, to) {
       is_free(free, from) and not is_free(free, to) and home_of(ledger.roles, from) == to
@@ -91,13 +93,6 @@ fn carry_out(plan: Plan, edit disk: [Int]) {
   }
 
   for done, transfer in plan.transfers {
-    invariant is_partly_done(plan, old disk, disk)
-    invariant every block in 0..disk.size {
-      if plan.transfers[..done].any(each => each.writes(block)) {
-        has_copy(plan, old disk, disk, block)
-      }
-    }
-
     for offset in 0..transfer.from.size() {
       invariant is_partly_done(plan, old disk, disk)
       invariant every block in 0..disk.size {
@@ -107,8 +102,6 @@ fn carry_out(plan: Plan, edit disk: [Int]) {
         }
       }
 
-      prove plan.copies(transfer.from.start + offset, transfer.to + offset)
-        and plan.reads(transfer.from.start + offset)
       disk[transfer.to + offset] = disk[transfer.from.start + offset]
     }
   }

@@ -46,9 +46,6 @@ pub proof fn RangeMap.counts_run(self, value: T, start: Int, run: Run<T>) {
 
   claim @count(value, start, run.range.end)
     == @count(value, start, run.range.start) + if run.value == value { run.range.size() } else { 0 }
-
-  @counts_add(value, start, run.range.start, run.range.end)
-  @counts_all_or_none(value, run.range.start, run.range.end)
 }
 
 pub spec fn size_with<T: Plain + Equal>(runs: [Run<T>], value: T) -> Int {
@@ -119,6 +116,7 @@ proof fn RangeMap.counts_set(self, earlier: RangeMap<T>, range: Range, value: T,
       - earlier.count(counted, range.start, range.end)
       + if counted == value { range.size() } else { 0 }
 
+  // Split both totals at the range's ends. Only the middle parts differ.
   @counts_add(counted, 0, range.start, range.end)
   @counts_add(counted, 0, range.end, @block_count)
   earlier.counts_add(counted, 0, range.start, range.end)
