@@ -79,8 +79,15 @@ pub fn RangeMap.set(edit self, range: Range, value: T) {
   prove every key in 1..@block_count {
     if @starts.has(key) { is_edge(@starts, key) }
   } by {
+    // A key that's left is at one end of the range, or was an edge already.
     prove is_set_at(old @starts, @starts, range, value, key - 1)
     prove is_set_at(old @starts, @starts, range, value, key)
+    prove not (range.start < key < range.end)
+    prove if key == range.start { is_edge(@starts, key) }
+    prove if key == range.end { is_edge(@starts, key) }
+    prove if key < range.start or key > range.end {
+      (old @starts).has(key) and is_edge(old @starts, key)
+    }
   }
 }
 
@@ -100,10 +107,13 @@ pub fn RangeMap.runs_in(self, range: Range) -> List<Run<T>> {
   require range.end <= @block_count
 
   claim every run in result { @has_run(run) and range.covers(run.range) }
-  claim every block in range.start..range.end { result.any(run => run.range.has(block)) }
   claim result.size <= @run_count()
   claim position(result, 0, range) == range.start
   claim every index, run in result { run.range.end == position(result, index + 1, range) }
+  claim every block in range.start..range.end { result.any(run => run.range.has(block)) } by {
+    runs_cover(result, result.size, range, block)
+  }
+
   claim every value: T {
     size_with(result, value) == @count(value, range.start, range.end)
   } by {
@@ -115,8 +125,10 @@ pub fn RangeMap.runs_in(self, range: Range) -> List<Run<T>> {
   for entry in @starts.iter().less_than(range.end).descending() {
     invariant range.start <= end <= range.end
     invariant end == range.start or identical(_rest.entries(), @below(end))
-    invariant every block in end..range.end { runs.any(run => run.range.has(block)) }
     invariant runs.size + _rest.entries().size <= @run_count()
+
+    // The runs are found last first, and each ends where the one before it starts.
+    invariant every run in runs { @has_run(run) and range.covers(run.range) }
     invariant end == position(runs, runs.size - 1, range)
     invariant every index, run in runs { run.range.end == position(runs, index - 1, range) }
 
@@ -127,7 +139,13 @@ pub fn RangeMap.runs_in(self, range: Range) -> List<Run<T>> {
     end = start
   }
 
+  proof @walk_ends_at_zero(end)  // So the runs reach back to the range's start.
+  spec backward = runs
   runs.reverse()
+  prove every index in 0..=runs.size {
+    position(runs, index, range) == position(backward, runs.size - 1 - index, range)
+  }
+
   runs
 }
 
@@ -150,6 +168,7 @@ pub fn RangeMap.find_last(self, value: T, limit: Size) -> Range? {
     end = entry.key
   }
 
+  proof @walk_ends_at_zero(end)  // So every block below the limit was seen.
   none
 }
 

@@ -31,6 +31,15 @@ pub spec fn position<T: Plain + Equal>(runs: [Run<T>], done: Int, range: Range) 
   if 0 <= done < runs.size { runs[done].range.start } else { range.end }
 }
 
+proof fn runs_cover<T: Plain + Equal>(runs: [Run<T>], done: Int, range: Range, block: Int) {
+  require 0 <= done <= runs.size, position(runs, 0, range) <= block < position(runs, done, range)
+  require every index, run in runs { run.range.end == position(runs, index + 1, range) }
+
+  claim runs.any(run => run.range.has(block))
+
+  if block < position(runs, done - 1, range) { runs_cover(runs, done - 1, range, block) }
+}
+
 pub proof fn RangeMap.counts_add(self, value: T, start: Int, middle: Int, end: Int) {
   require start <= middle <= end
   decreases end - middle
@@ -150,6 +159,15 @@ proof fn RangeMap.last_entry_is_run(self, entry: Entry<Int, T>, end: Size) {
   }
 
   is_one_run(@starts, entry.key, end)
+}
+
+proof fn RangeMap.walk_ends_at_zero(self, end: Size) {
+  claim end == 0 or @below(end).size > 0
+
+  // Block 0 is a key, and is below any other end.
+  @starts.is_ascending_when_valid()
+  first = sorted.index_of(@starts.entries(), 0)
+  sorted.neighbors_are_nearest(@starts.entries(), sorted.WrappedKey<Int> { key: end }, first)
 }
 
 spec fn value_at<T: Plain + Equal>(starts: SortedMap<Int, T>, block: Int) -> T? {
