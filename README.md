@@ -69,20 +69,51 @@ bench/main.stet overwrites 1 GiB of a simulated 1 TiB disk. Most of the time is 
 
 ## What's proved
 
-- The plan for a write copies exactly the blocks in its way that the map marks as original or as a
-  backup. Each copy goes to a spare block outside the write, and is marked with the right home. No
-  other block outside the write changes its role.
-- Setting a range in the map changes those blocks and no others.
+**Rollback**
+- From `begin` and through every write, the map has exactly one place for the contents of each block
+  that was in use, and none for a block that was free.
+- The plan for a write copies exactly the blocks in its way that rollback needs, each to a spare
+  block outside the write. Those copies are all made before the journal mentions them, and the write
+  doesn't go ahead until a header has been written and flushed.
+- A rollback's list of copies takes each backup to its home, once, and has nothing else. It goes
+  through all of that list before it ends the checkpoint.
+- Carrying out any series of plans, and then that list, restores every block that was in use. This
+  is proved of the real planning code, on a disk whose blocks are numbers (internal/proved.stet).
+
+**Room**
+- `spare_blocks` is the number of spare blocks in the map.
+- A write is refused if what's in its way won't fit in the spare blocks outside it. It's never
+  refused for room if those blocks and their journal records would fit, or if it's a rewrite.
+- A `begin` or a write that passes its check never runs out of spare blocks partway.
 - A refused write writes nothing, and leaves the checkpoint as it was.
-- A first write to a range doesn't go ahead until a header has been written and flushed. A handle
-  whose write met a disk error refuses further writes.
-- A commit makes at most two reads, two writes and two flushes, and only writes block 0.
+
+**The map and its journal**
+- Setting a range in the map changes those blocks and no others, and merges equal neighbors.
+- After each call that succeeds, the records that the journal has been given, along with its list of
+  its own blocks, describe the map exactly. Replaying such a record gives the same map again.
+- Extending the journal or moving its blocks only writes to its own pages and its new blocks.
 - A header or a record reads back as it was written, and no bytes make their decoders panic.
+
+**The disk**
+- A call fails with `device_failed` exactly when the disk reports an error, and writes nothing after
+  that error. A handle whose write met one refuses further writes.
+- A copy writes all of its destination and nothing else, with what it read from the same offset in
+  its source.
+- A commit makes at most two reads, two writes and two flushes, and only writes block 0. That block
+  gets the stand-in's contents, and the rest of it is flushed before the header's sector is replaced.
 
 ## What's only tested
 
-That those parts add up to a correct rollback or commit is tested, against a model that copies the
-whole disk (tests/model.tests). So is the count of free space, and hence when a write is refused.
-Recovery is tested by failing the disk at each step of a begin, a write, a commit and a rollback,
-and then cutting the power so that blocks tear (tests/crashes.tests). Other indexes and sums are
-checked at run time. The header and the journal have checksums, but saved blocks don't.
+The proofs stop at the requests that are sent to the disk. None says what a real disk holds after
+them, or after a power cut. So these are tested:
+- That a read, a commit and a rollback give the right bytes, including block 0's by way of its
+  stand-in. They're compared with a model that copies the whole disk, and so is `saved_blocks`
+  (tests/model.tests).
+- That the journal's pages give back the records that it was given (internal/journal.tests), and
+  that damage to them is noticed (tests/damage.tests).
+- Recovery. The disk fails at each step of a begin, a write, a commit and a rollback, either once or
+  for good, and then the power is cut so that blocks tear (tests/crashes.tests).
+- That `begin` asks for no more than three free blocks (tests/room.tests).
+
+Other indexes and sums are checked at run time. The header and the journal have checksums, but saved
+blocks don't.
