@@ -220,6 +220,8 @@ pub fn Checkpoint.commit(take self) fails Problem uses BlockDevice {
     start == 0 and contents.size == old @geometry.block_size
   }
 
+  claim if succeeds { journal.close(@stand_in(), _) returned _ }
+
   @check_in_step()
   journal.close(@stand_in(), @geometry.block_size)
 }
@@ -254,6 +256,8 @@ pub fn Checkpoint.roll_back(take self) fails Problem uses BlockDevice {
 }
 
 pub fn Checkpoint.usage(self) -> Usage {
+  claim result.spare_blocks == @ledger.roles.total(:spare)
+
   Usage {
     saved_blocks: @ledger.saved_count,
     metadata_blocks: @journal.pages.size + 1,
@@ -426,6 +430,8 @@ fn Checkpoint.write_through(self, start: Size, contents: [u8]) {
 
 // Block 0 goes to its stand-in, because the header has to last until everything else is back.
 fn Checkpoint.restore(edit self, transfer: Transfer) {
+  claim if succeeds and transfer.to > 0 { Copier.run(_, transfer) returned _ }
+
   if transfer.to > 0 { return @copier.run(transfer) }
 
   Range { start, end } = transfer.from
