@@ -40,6 +40,13 @@ test "a damaged header or journal is reported" {
   expect checkpoint.recover() fails :damaged
 }
 
+test "a header whose signature is damaged isn't taken for the volume's own block 0" {
+  var volume = Checkpoint.begin([Range(60, 100)])
+  volume.write(10, stamped(100))
+  flip_bit(0, 3)
+  expect checkpoint.recover() fails :damaged
+}
+
 test "a checkpoint isn't opened on a disk of another shape" {
   _ = Checkpoint.begin([Range(60, 100)])
   header = on_disk(0)
