@@ -5,13 +5,14 @@ import ../checkpoint { Checkpoint, Range }
 import ../device { BlockDevice, sector_size }
 import ../internal/format { Header }
 import ../internal/range_map { Run }
+import ../simulated_disk { Traffic }
 import ./helpers { on_disk, stamped, stamped_disk }
 
 with BlockDevice = stamped_disk(100)
 
-fn flip_bit(block: Size, at: Size) {
+fn flip_bit(block: Size, at: Size, bit: Size = 0) {
   var contents = on_disk(block)
-  contents[at] ^= 1
+  contents[at] ^= 1 << bit
   expect BlockDevice.write(block, contents) == :done
 }
 
@@ -45,6 +46,30 @@ test "a header whose signature is damaged isn't taken for the volume's own block
   volume.write(10, stamped(100))
   flip_bit(0, 3)
   expect checkpoint.recover() fails :damaged
+}
+
+test "every call that looks for a header notices a wrong bit anywhere in it, and writes nothing" {
+  _ = Checkpoint.begin([Range(60, 100)])
+  BlockDevice.traffic = Traffic {}
+  at = each(0..65)
+  for bit in 0..8 {
+    flip_bit(0, at, bit)
+    expect checkpoint.recover() fails :damaged
+    expect checkpoint.force_commit() fails :damaged
+    expect Checkpoint.begin([Range(60, 100)]) fails :already_open
+    flip_bit(0, at, bit)
+  }
+
+  expect BlockDevice.traffic.blocks_written == 16  // These are the flips.
+}
+
+test "whatever is committed to block 0 is never taken for a checkpoint, damaged or not" {
+  var volume = Checkpoint.begin([Range(60, 100)]), near_header = on_disk(0)
+  near_header[each(0, 15, 16, 64)] ^= each(0, 1)
+  near_header[each(1, 17)] ^= each(0, 1)
+  volume.write(0, near_header) catch :reserved_signature {}
+  volume.commit()
+  expect checkpoint.recover() is :no_checkpoint
 }
 
 test "a checkpoint isn't opened on a disk of another shape" {
