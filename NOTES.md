@@ -28,7 +28,7 @@
 - A free block may hold anything until it's written, and again after a rollback. Copies of old data
   aren't wiped from free space when the checkpoint ends.
 - A write to block 0 that starts with `undo-checkpoint1` is refused, as it would later be taken for
-  a header.
+  a header. So is one that holds a header with other bytes in place of those 16.
 - A block is any multiple of 512 bytes. A write that's interrupted may land in part, sector by
   sector, as on a bare disk.
 - An interrupted commit is either complete or still open. A rollback that has begun to restore

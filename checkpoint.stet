@@ -70,7 +70,7 @@ pub fn Checkpoint.begin(free: [Range]) -> Checkpoint fails Problem uses BlockDev
   if free.any(range => range.end > geometry.block_count) { fail Problem.out_of_range }
 
   first_block = read_first_block(geometry)
-  if format.has_signature(first_block) { fail Problem.already_open }
+  if format.is_header(first_block) { fail Problem.already_open }
 
   var ledger = Ledger.with_free(geometry.block_count, free), copier = Copier(geometry.block_size)
   (plan, stand_in) = borrow_first_block(edit ledger, geometry.block_size)
@@ -180,7 +180,7 @@ pub fn Checkpoint.write(edit self, start: Size, contents: [u8]) fails Problem us
   @check_in_step()
   range = covered_blocks(@geometry, start, contents.size)
   if range.is_empty() { return }
-  if start == 0 and format.has_signature(contents) { fail Problem.reserved_signature }
+  if start == 0 and format.is_header(contents) { fail Problem.reserved_signature }
 
   is_first_write = not @ledger.is_changed(range)
   if is_first_write {
@@ -273,7 +273,7 @@ fn read_first_block(geometry: Geometry) -> List<u8> {
 }
 
 fn find_header(first_block: [u8], geometry: Geometry) -> format.Header? {
-  if not format.has_signature(first_block) { return none }
+  if not format.is_header(first_block) { return none }
   header = format.decode_header(first_block) else fail Problem.damaged
   if header.block_size != geometry.block_size or header.block_count != geometry.block_count {
     fail Problem.wrong_geometry

@@ -35,7 +35,14 @@ pub data Header {
   is_rolling_back: Bool,
 }
 
-pub fn has_signature(block: [u8]) -> Bool { block.starts_with(signature) }
+fn has_signature(block: [u8]) -> Bool { block.starts_with(signature) }
+
+// Tells a header, even a damaged one, from the volume's own block 0. Either it has the signature,
+// or that's all that is wrong with it.
+pub fn is_header(block: [u8]) -> Bool {
+  has_signature(block)
+    or decode_header(concat([signature, block[signature.size..sector_size]])) is not none
+}
 
 pub fn encode_header(header: Header) -> [u8; sector_size] {
   claim decode_header(result) == header

@@ -7,7 +7,7 @@ pub type Problem =
   | no_room(Shortage)
   | out_of_range
   | partial_block
-  // Block 0 can't start with a header's signature, or it would later be taken for a checkpoint.
+  // Block 0 can't look like a header, or it would later be taken for a checkpoint.
   | reserved_signature
   | already_open
   | device_failed
@@ -25,7 +25,7 @@ Problem is Shown {
         "too few free blocks to roll back: {shortage.needed} needed, {shortage.available} available"
       :out_of_range => "the blocks pass the end of the disk"
       :partial_block => "the buffer isn't a whole number of blocks"
-      :reserved_signature => "block 0 can't start with a checkpoint's signature"
+      :reserved_signature => "block 0 can't look like a checkpoint's header"
       :already_open => "the disk already has an open checkpoint"
       :device_failed => "the disk failed"
       :needs_recovery => "the disk failed earlier, so the checkpoint has to be recovered"
