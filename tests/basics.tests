@@ -143,6 +143,18 @@ test "the journal stays small when many writes merge into a few ranges" {
   }
 }
 
+test "a write over a long journal doesn't wait for the disk once for each page" {
+  with BlockDevice = stamped_disk(4200) {
+    scattered = List.filled_by(2000, index => Range.single(1 + 2 * index))
+    var volume = Checkpoint.begin(scattered + [Range(4000, 4200)])
+    expect volume.usage().metadata_blocks == 102
+
+    BlockDevice.traffic = Traffic {}
+    volume.write(4000, stamped(100, 200))
+    expect BlockDevice.traffic.flushes == 3
+  }
+}
+
 test "requests have to be whole blocks that are on the disk" {
   expect Checkpoint.begin([Range(60, 101)]) fails :out_of_range
 
