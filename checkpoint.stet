@@ -173,6 +173,10 @@ pub fn Checkpoint.write(edit self, start: Size, contents: [u8]) fails Problem us
     Ledger.is_changed returned true or Journal.publish returned _
   }
 
+  // However large it is, it waits for the disk once to move the journal, twice to extend it and
+  // twice to compact it.
+  claim BlockDevice.flush.calls.size <= 5
+
   // After a disk error, this handle writes nothing more.
   claim if fails :device_failed { not @is_in_step }
   claim if not old @is_in_step { fails :needs_recovery }
@@ -354,6 +358,8 @@ fn Checkpoint.move_aside(edit self, range: Range) {
     Journal.publish returned _ and is_up_to_date(@journal, @ledger)
   }
 
+  claim BlockDevice.flush.calls.size <= 3
+
   // The journal never mentions a copy that hasn't been made.
   claim before record { has_made_copies() }
 
@@ -390,6 +396,7 @@ fn record(changes: [Run<Role>], edit log: Journal, edit ledger: Ledger) {
 
   claim adds_metadata(old ledger.roles, ledger.roles)
   claim keeps_copies(old ledger.roles, ledger.roles)
+  claim BlockDevice.flush.calls.size <= 2
 
   log.append(changes, ledger.allocate_pages(log.growth(changes.size)))
   log.publish()
@@ -403,6 +410,7 @@ fn Checkpoint.compact_journal(edit self) {
   claim if block_io.has_failed() { fails :device_failed } else { succeeds }
   claim before BlockDevice.write { not block_io.has_failed() }
   claim if succeeds { is_up_to_date(@journal, @ledger) }
+  claim BlockDevice.flush.calls.size <= 2
 
   run_count = @ledger.roles.run_count()
   if not @journal.is_bloated(run_count) { return }

@@ -78,6 +78,7 @@ pub fn Copier.run(edit self, transfer: Transfer) {
 }
 
 pub fn Copier.run_all(edit self, transfers: [Transfer]) {
+  claim BlockDevice.flush never called
   claim if succeeds {
     every transfer in transfers { Copier.run(_, transfer) returned _ }
   }
