@@ -366,14 +366,9 @@ fn Checkpoint.move_aside(edit self, range: Range) {
   plan = @ledger.vacate(range)
   proof plan_extends_history(plan, old @ledger.roles, @ledger.roles, range, @journal.records)
   @copier.run_all(plan.transfers)
-  for done, block in plan.displaced {
-    invariant describes(@journal.records + plan.changes, @ledger.roles)
-    invariant every each: Size {
-      unlisted(@journal, @ledger, each) == -plan.displaced[done..].count_of(each)
-    }
-
-    @journal.relocate(block, @ledger.allocate_metadata())
-  }
+  @journal.relocate(plan.displaced, @ledger.allocate_pages(plan.displaced.size))
+  prove describes(@journal.records + plan.changes, @ledger.roles)
+  prove every block: Size { unlisted(@journal, @ledger, block) == 0 }
 
   record(plan.changes, edit @journal, edit @ledger)
 }

@@ -197,17 +197,52 @@ pub fn Journal.restart(edit self) -> List<Size> {
   replace(edit @pages, [])
 }
 
-// Moves a page, or block 0's stand-in. The old block has to stay as it is until the next `publish`.
-pub fn Journal.relocate(edit self, from: Size, to: Size) {
-  proved require @blocks().count_of(from) > 0
+// Moves each block of `from`, which is a page or block 0's stand-in, to its match in `to`. The old
+// blocks have to stay as they are until the next `publish`.
+pub fn Journal.relocate(edit self, from: [Size], to: [Size]) {
+  proved require to.size == from.size
+  proved require every block: Size { from.count_of(block) <= @blocks().count_of(block) }
 
   claim if block_io.has_failed() { fails :device_failed } else { succeeds }
   claim before BlockDevice.write { not block_io.has_failed() }
   claim before block_io.write(start, contents) {
-    contents.size == old @block_size and (start == to or (old @pages).has(start))
+    contents.size == old @block_size and (to.has(start) or (old @pages).has(start))
   }
 
+  claim BlockDevice.flush.calls.size <= 1
   claim @header.record_count == old @header.record_count
+  claim if succeeds {
+    every block: Size {
+      @blocks().count_of(block)
+        == (old self).blocks().count_of(block) - from.count_of(block) + to.count_of(block)
+    }
+  }
+
+  var stale_links = List<Size>()
+  for done, block in from {
+    invariant every each: Size {
+      @blocks().count_of(each)
+        == (old self).blocks().count_of(each)
+          - from[..done].count_of(each)
+          + to[..done].count_of(each)
+    }
+
+    invariant every page in @pages { to.has(page) or (old @pages).has(page) }
+
+    if @move_block(block, to[done]) is some(next) { stale_links.push(next) }
+  }
+
+  // A link takes effect without a new header, so the pages that they name have to be flushed first.
+  // Until then each copy has the link that it had, so any mix of old and new links is a whole
+  // chain.
+  if not stale_links.is_empty() { block_io.flush() }
+  for index in stale_links { @relink(@pages[index], @pages[index - 1]) }
+}
+
+// Returns the position of the page that still links to the old block, if one does.
+fn Journal.move_block(edit self, from: Size, to: Size) -> Size? {
+  proved require @blocks().count_of(from) > 0
+
   claim if succeeds {
     every block: Size {
       @blocks().count_of(block)
@@ -218,18 +253,17 @@ pub fn Journal.relocate(edit self, from: Size, to: Size) {
   block_io.write(to, block_io.read_block(from, @block_size))
   if from == @header.stand_in {
     @header.stand_in = to
-    return
+    return none
   }
 
   index = @pages.find(from) else panic("a metadata block is a page or the stand-in")
   @pages[index] = to
-  if @pages.get(index + 1) is some(next) { @relink(next, to) } else { @header.last_page = to }
+  if index + 1 < @pages.size { return index + 1 }
+  @header.last_page = to
+  none
 }
 
-// A link takes effect without a new header, so the page that it names has to be flushed first.
 fn Journal.relink(edit self, page: Size, previous: Size) {
-  block_io.flush()
-
   var contents = block_io.read_block(page, @block_size)
   contents.store_le64(0, u64(previous))
   block_io.write(page, contents)

@@ -45,8 +45,8 @@ test "published records survive a power cut, and later ones don't count" (seed: 
 
 test "pages can move in any order, with or without a new header" (seed: Int) {
   var journal = three_pages()
-  moved = each([10].list(), [11].list(), [12].list(), [10, 11, 12].list(), [12, 11, 10].list())
-  for block in moved { journal.relocate(block, block + 10) }
+  moved: List<Size> = each([10], [11], [12], [10, 11], [10, 11, 12], [12, 11, 10], [11, 10, 12])
+  for batch in moved.chunks(each(1, 3)) { journal.relocate(batch, batch.map(block => block + 10)) }
   if each(true, false) {
     journal.publish()
     for block in moved { expect BlockDevice.write(block, [0; 1024]) == :done }

@@ -298,6 +298,7 @@ pub fn Ledger.allocate_pages(edit self, count: Size) -> List<Size> {
   proved require count <= @spare_count
 
   claim result.size == count and adds_metadata(old @roles, @roles)
+  claim @spare_count == old @spare_count - count
   claim every block: Size {
     result.count_of(block) == Int(is_metadata(@roles, block) and not is_metadata(old @roles, block))
   }

@@ -169,7 +169,7 @@ test "a write over the whole journal and many hiding places can stop anywhere" {
   for block in 4..120 by 2 { volume.write(block, stamped(102)) }
   expect volume.usage().metadata_blocks == 4
 
-  _ = interrupt_write(edit volume, 160, stamped(103, 40), operations: 27)
+  _ = interrupt_write(edit volume, 160, stamped(103, 40), operations: 26)
   BlockDevice.cut_power(each(0..8))
   volume = reopened()
   expect in_volume(volume, 0) == stamped(100)
