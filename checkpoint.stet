@@ -157,8 +157,17 @@ pub fn Checkpoint.write(edit self, start: Size, contents: [u8]) fails Problem us
     room = spare_outside(old @ledger.roles, covered)
     (fails or in_the_way <= room)
       and if fails :no_room(_) {
-        in_the_way + journal.pages_filled(1 + in_the_way, @geometry.block_size) > room
+        in_the_way + (old @journal).pages_added(1 + in_the_way) > room
       }
+  }
+
+  // Room apart, it only refuses a bad request, a header for block 0, or a handle that's out of
+  // step.
+  claim if fails and old @is_in_step {
+    fails :device_failed
+      or fails :no_room(_)
+      or covered_blocks(old @geometry, start, contents.size) failed
+      or (start == 0 and format.is_header returned true)
   }
 
   // Rewriting blocks never runs out of room.
@@ -217,6 +226,7 @@ pub fn Checkpoint.flush(edit self) fails Problem uses BlockDevice {
 pub fn Checkpoint.commit(take self) fails Problem uses BlockDevice {
   claim (fails :device_failed) == block_io.has_failed()
   claim before BlockDevice.write { not block_io.has_failed() }
+  claim fails == (block_io.has_failed() or not @is_in_step)
 
   claim BlockDevice.read.calls.size <= 2 and BlockDevice.write.calls.size <= 2
   claim BlockDevice.flush.calls.size <= 2
@@ -234,6 +244,7 @@ pub fn Checkpoint.commit(take self) fails Problem uses BlockDevice {
 pub fn Checkpoint.roll_back(take self) fails Problem uses BlockDevice {
   claim (fails :device_failed) == block_io.has_failed()
   claim before BlockDevice.write { not block_io.has_failed() }
+  claim fails == (block_io.has_failed() or not old @is_in_step)
 
   // It only copies backups to their homes, and has copied them all before the header goes.
   claim before Checkpoint.restore(_, transfer) {
@@ -287,6 +298,14 @@ fn find_header(first_block: [u8], geometry: Geometry) -> format.Header? {
 }
 
 fn covered_blocks(geometry: Geometry, start: Size, byte_count: Size) -> Range {
+  claim succeeds
+    == (byte_count % geometry.block_size == 0
+      and byte_count <= (geometry.block_count - start) * geometry.block_size)
+
+  claim if succeeds {
+    result.start == start and result.size() * geometry.block_size == byte_count
+  }
+
   if byte_count % geometry.block_size != 0 { fail Problem.partial_block }
   end = start + byte_count / geometry.block_size
   if end > geometry.block_count { fail Problem.out_of_range }
