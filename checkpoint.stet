@@ -177,6 +177,11 @@ pub fn Checkpoint.write(edit self, start: Size, contents: [u8]) fails Problem us
     }
   }
 
+  // One that's accepted is passed on as it was given.
+  claim if succeeds and not contents.is_empty() {
+    Checkpoint.write_through(_, start, contents) returned _
+  }
+
   // The first write to a block waits for the journal.
   claim before Checkpoint.write_through {
     Ledger.is_changed returned true or Journal.publish returned _
@@ -377,6 +382,7 @@ fn Checkpoint.move_aside(edit self, range: Range) {
     Journal.publish returned _ and is_up_to_date(@journal, @ledger)
   }
 
+  claim is_vacated(@ledger, range.start, range.end)
   claim BlockDevice.flush.calls.size <= 3
 
   // The journal never mentions a copy that hasn't been made.
@@ -424,6 +430,7 @@ fn Checkpoint.compact_journal(edit self) {
   claim if block_io.has_failed() { fails :device_failed } else { succeeds }
   claim before BlockDevice.write { not block_io.has_failed() }
   claim if succeeds { is_up_to_date(@journal, @ledger) }
+  claim keeps_changed(old @ledger, @ledger)
   claim BlockDevice.flush.calls.size <= 2
 
   run_count = @ledger.roles.run_count()
@@ -433,7 +440,7 @@ fn Checkpoint.compact_journal(edit self) {
   old_pages = @journal.restart()
   record(@ledger.snapshot(), edit @journal, edit @ledger)
   for done, block in old_pages {
-    invariant describes(@journal.records, @ledger.roles)
+    invariant describes(@journal.records, @ledger.roles) and keeps_changed(old @ledger, @ledger)
     invariant every each: Size {
       unlisted(@journal, @ledger, each) == old_pages[done..].count_of(each)
     }
@@ -443,6 +450,14 @@ fn Checkpoint.compact_journal(edit self) {
 }
 
 fn Checkpoint.write_through(self, start: Size, contents: [u8]) {
+  proved require is_vacated(@ledger, start, start + contents.size / @geometry.block_size)
+
+  // The caller's bytes never land on the header, the journal or a block that rollback needs.
+  claim before BlockDevice.write(to, bytes) {
+    (to == @stand_in() and bytes.size == @geometry.block_size)
+      or (to > 0 and is_vacated(@ledger, to, to + bytes.size / @geometry.block_size))
+  }
+
   if start > 0 { return block_io.write(start, contents) }
 
   size = @geometry.block_size

@@ -11,6 +11,17 @@ spec fn unlisted(log: Journal, ledger: Ledger, block: Size) -> Int {
   Int(is_metadata(ledger.roles, block)) - log.blocks().count_of(block)
 }
 
+// Whether these blocks have been handed to the file system, so that nothing in them is needed.
+spec fn is_vacated(ledger: Ledger, start: Int, end: Int) -> Bool {
+  every block in start..end { ledger.roles.at(block) == :changed }
+}
+
+spec fn keeps_changed(before: Ledger, after: Ledger) -> Bool {
+  every block in 0..before.roles.block_count {
+    if before.roles.at(block) == :changed { after.roles.at(block) == :changed }
+  }
+}
+
 spec fn has_made_copies() -> Bool {
   every Ledger.vacate returned plan {
     every transfer in plan.transfers { Copier.run(_, transfer) returned _ }
