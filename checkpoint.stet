@@ -220,6 +220,7 @@ pub fn Checkpoint.write(edit self, start: Size, contents: [u8]) fails Problem us
 // Makes the writes so far survive a power cut.
 pub fn Checkpoint.flush(edit self) fails Problem uses BlockDevice {
   claim (fails :device_failed) == block_io.has_failed()
+  claim if succeeds { BlockDevice.flush returned :done }
 
   @check_in_step()
   @is_in_step = false
@@ -262,6 +263,8 @@ pub fn Checkpoint.roll_back(take self) fails Problem uses BlockDevice {
         or any Checkpoint.restore(_, transfer) returned _ { transfer.from.has(block) }
     }
   }
+
+  claim if succeeds { journal.close((old self).stand_in(), _) returned _ }
 
   @check_in_step()
   @journal.start_rollback()
@@ -468,6 +471,14 @@ fn Checkpoint.write_through(self, start: Size, contents: [u8]) {
 // Block 0 goes to its stand-in, because the header has to last until everything else is back.
 fn Checkpoint.restore(edit self, transfer: Transfer) {
   claim if succeeds and transfer.to > 0 { Copier.run(_, transfer) returned _ }
+  claim if succeeds and transfer.to == 0 {
+    every from in transfer.from.start..transfer.from.end {
+      home = from - transfer.from.start
+      any Copier.run(_, made) returned _ {
+        made.copies(from, if home == 0 { @stand_in() } else { home })
+      }
+    }
+  }
 
   if transfer.to > 0 { return @copier.run(transfer) }
 

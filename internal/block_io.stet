@@ -20,6 +20,10 @@ pub spec fn is_flushed() -> Bool {
 }
 
 pub fn read(start: Size, edit into: [u8]) {
+  claim if succeeds {
+    any BlockDevice.read(from, filled) returned :done { from == start and filled == into }
+  }
+
   if BlockDevice.read(start, edit into) is not :done { fail Problem.device_failed }
 }
 
@@ -32,6 +36,10 @@ pub fn read_block(block: Size, block_size: BlockSize) -> List<u8> {
 }
 
 pub fn write(start: Size, contents: [u8]) {
+  // Other claims name this call, and rely on it to be the device's.
+  claim before BlockDevice.write(to, bytes) { to == start and bytes == contents }
+  claim if succeeds { BlockDevice.write returned :done }
+
   if BlockDevice.write(start, contents) is not :done { fail Problem.device_failed }
 }
 

@@ -275,6 +275,10 @@ pub fn Journal.publish(edit self) {
   claim if block_io.has_failed() { fails :device_failed } else { succeeds }
   claim before BlockDevice.write { not block_io.has_failed() }
   claim before BlockDevice.write { BlockDevice.flush returned :done }
+  claim before BlockDevice.write(start, contents) {
+    start == 0 and contents[..sector_size] == format.encode_header(old @header)
+  }
+
   claim if succeeds { BlockDevice.write returned :done }
   claim if succeeds { block_io.is_flushed() }
 
@@ -286,6 +290,9 @@ pub fn Journal.publish(edit self) {
 
 // Records that a rollback has begun, so that a half-restored volume is never used or committed.
 pub fn Journal.start_rollback(edit self) {
+  claim before Journal.publish(published) { published.header.is_rolling_back }
+  claim if succeeds { Journal.publish returned _ }
+
   @header.is_rolling_back = true
   @publish()
 }
