@@ -455,6 +455,9 @@ fn Checkpoint.compact_journal(edit self) {
 fn Checkpoint.write_through(self, start: Size, contents: [u8]) {
   proved require is_vacated(@ledger, start, start + contents.size / @geometry.block_size)
 
+  claim if block_io.has_failed() { fails :device_failed } else { succeeds }
+  claim before BlockDevice.write { not block_io.has_failed() }
+
   // The caller's bytes never land on the header, the journal or a block that rollback needs.
   claim before BlockDevice.write(to, bytes) {
     (to == @stand_in() and bytes.size == @geometry.block_size)
@@ -470,6 +473,8 @@ fn Checkpoint.write_through(self, start: Size, contents: [u8]) {
 
 // Block 0 goes to its stand-in, because the header has to last until everything else is back.
 fn Checkpoint.restore(edit self, transfer: Transfer) {
+  claim if block_io.has_failed() { fails :device_failed } else { succeeds }
+  claim before BlockDevice.write { not block_io.has_failed() }
   claim if succeeds and transfer.to > 0 { Copier.run(_, transfer) returned _ }
   claim if succeeds and transfer.to == 0 {
     every from in transfer.from.start..transfer.from.end {

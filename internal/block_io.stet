@@ -20,6 +20,7 @@ pub spec fn is_flushed() -> Bool {
 }
 
 pub fn read(start: Size, edit into: [u8]) {
+  claim if has_failed() { fails :device_failed } else { succeeds }
   claim if succeeds {
     any BlockDevice.read(from, filled) returned :done { from == start and filled == into }
   }
@@ -36,6 +37,9 @@ pub fn read_block(block: Size, block_size: BlockSize) -> List<u8> {
 }
 
 pub fn write(start: Size, contents: [u8]) {
+  claim if has_failed() { fails :device_failed } else { succeeds }
+  claim before BlockDevice.write { not has_failed() }
+
   // Other claims name this call, and rely on it to be the device's.
   claim before BlockDevice.write(to, bytes) { to == start and bytes == contents }
   claim if succeeds { BlockDevice.write returned :done }

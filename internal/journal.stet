@@ -290,6 +290,8 @@ pub fn Journal.publish(edit self) {
 
 // Records that a rollback has begun, so that a half-restored volume is never used or committed.
 pub fn Journal.start_rollback(edit self) {
+  claim if block_io.has_failed() { fails :device_failed } else { succeeds }
+  claim before BlockDevice.write { not block_io.has_failed() }
   claim before Journal.publish(published) { published.header.is_rolling_back }
   claim if succeeds { Journal.publish returned _ }
 
@@ -300,6 +302,9 @@ pub fn Journal.start_rollback(edit self) {
 // Ends the checkpoint by giving block 0 back to the volume. The sector with the header goes last,
 // since a write that tore after replacing it would leave nothing to finish the job from.
 pub fn close(stand_in: Size, block_size: BlockSize) {
+  claim if block_io.has_failed() { fails :device_failed } else { succeeds }
+  claim before BlockDevice.write { not block_io.has_failed() }
+
   // Both writes have the volume's later sectors. The first keeps the header, and is flushed before
   // the second replaces it.
   claim before BlockDevice.write(_, bytes) {
