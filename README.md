@@ -56,8 +56,8 @@ port in device.stet. internal/problem.stet lists the failures.
 One range map gives every block a role: original, changed, spare, backup or metadata
 (internal/ledger.stet). Its changes go in a journal, whose pages also live in free space and move
 when that's wanted (internal/journal.stet). A first write to a range makes its copies, extends the
-journal, flushes, replaces the header and flushes again. So write in large pieces where you can.
-Later writes go straight to the disk.
+journal, flushes, replaces the header and flushes again. Moving the journal takes one more flush,
+and compacting it two. So write in large pieces where you can. Later writes go straight to the disk.
 
 bench/main.stet overwrites 1 GiB of a simulated 1 TiB disk. Most of the time is the simulation's.
 
@@ -75,15 +75,21 @@ bench/main.stet overwrites 1 GiB of a simulated 1 TiB disk. Most of the time is 
 - The plan for a write copies exactly the blocks in its way that rollback needs, each to a spare
   block outside the write. Those copies are all made before the journal mentions them, and the write
   doesn't go ahead until a header has been written and flushed.
-- A rollback's list of copies takes each backup to its home, once, and has nothing else. It goes
-  through all of that list before it ends the checkpoint.
+- A write's own bytes only go to block 0's stand-in, or to blocks that hold neither the checkpoint's
+  records nor anything that rollback needs.
+- A rollback's list of copies takes each backup to its home, once, and has nothing else. It marks
+  the header first, and goes through all of that list before it ends the checkpoint.
 - Carrying out any series of plans, and then that list, restores every block that was in use. This
   is proved of the real planning code, on a disk whose blocks are numbers (internal/proved.stet).
 
 **Room**
 - `spare_blocks` is the number of spare blocks in the map.
 - A write is refused if what's in its way won't fit in the spare blocks outside it. It's never
-  refused for room if those blocks and their journal records would fit, or if it's a rewrite.
+  refused for room if it's a rewrite, or if those blocks would fit along with a journal record for
+  each of them and one for the write.
+- Room and disk errors apart, a write is only refused for a partial block, for passing the disk's
+  end, or for putting what looks like a header in block 0. A commit or a rollback is never refused.
+  (What looks like a header is only tested.)
 - A `begin` or a write that passes its check never runs out of spare blocks partway.
 - A refused write writes nothing, and leaves the checkpoint as it was.
 
@@ -96,7 +102,8 @@ bench/main.stet overwrites 1 GiB of a simulated 1 TiB disk. Most of the time is 
 
 **The disk**
 - A call fails with `device_failed` exactly when the disk reports an error, and writes nothing after
-  that error. A handle whose write met one refuses further writes.
+  that error. A handle whose write met one refuses further writes, commits and rollbacks.
+- A write flushes at most five times, however large it is. A `flush` that succeeds has flushed.
 - A copy writes all of its destination and nothing else, with what it read from the same offset in
   its source.
 - A commit makes at most two reads, two writes and two flushes, and only writes block 0. That block
@@ -110,10 +117,11 @@ them, or after a power cut. So these are tested:
   stand-in. They're compared with a model that copies the whole disk, and so is `saved_blocks`
   (tests/model.tests).
 - That the journal's pages give back the records that it was given (internal/journal.tests), and
-  that damage to them is noticed (tests/damage.tests).
+  that damage to them, or a wrong bit in the header, is noticed (tests/damage.tests).
 - Recovery. The disk fails at each step of a begin, a write, a commit and a rollback, either once or
-  for good, and then the power is cut so that blocks tear (tests/crashes.tests).
+  for good, and then the power is cut so that blocks tear (tests/crashes.tests). Whole updates also
+  run on a disk whose failed writes may land in part (tests/unreliable.tests).
 - That `begin` asks for no more than three free blocks (tests/room.tests).
 
 Other indexes and sums are checked at run time. The header and the journal have checksums, but saved
-blocks don't.
+blocks don't. A rollback can't get past a block that fails for good. NOTES.md has these limits.

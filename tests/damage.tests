@@ -78,6 +78,7 @@ test "a checkpoint isn't opened on a disk of another shape" {
   with BlockDevice = stamped_disk(101) {
     expect BlockDevice.write(0, header) == :done
     expect checkpoint.recover() fails :wrong_geometry
+    expect checkpoint.force_commit() fails :wrong_geometry
   }
 
   with BlockDevice = stamped_disk(100, 1024) {
