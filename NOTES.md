@@ -1,28 +1,14 @@
 # Notes
 
 ## Open questions
-- **Must a checkpoint outlive a restart?** SPEC.md doesn't say. A failed update often ends in one,
-  so it does, and its range map is kept in the free space too.
-- **How is it found again, with no spare partition?** It borrows block 0 for a header, and keeps
-  that block's contents in a free block. So the volume can only be used through this package until
-  the checkpoint ends.
-- **Can the update give space back?** SPEC.md has no such call, so it can't. A free block that was
-  written once stays the file system's until the checkpoint ends.
 - **What should a rollback do about a block that fails for good?** Today it stops there on every
   try, so rule 5 isn't met on such a disk. Later blocks stay unrestored, block 0 isn't given back,
   and `force_commit` is refused. A separate call could restore the rest and list what it couldn't.
-- **Should it survive a disk that changes its data?** SPEC.md doesn't say. A damaged saved block is
-  restored as it is, with no error. A damaged header is reported but leaves no way to end the
-  checkpoint, and one that's wholly overwritten looks like no checkpoint. Checksums would cost the
-  map an entry for each saved block, and a second header needs another fixed place.
 - **Should a handle check that it still matches the disk?** It doesn't. One that's used after another
   handle has ended the checkpoint, or on another disk, overwrites data with no error. Checking the
   header would cost a read in each call, including rewrites.
 - **Should a checkpoint survive a move to a larger disk?** It can't be recovered or committed there.
   Ignoring the added blocks would be easy, but the size is all that ties a header to its disk.
-- **Should room be held back for compacting the journal?** None is, so a write that takes the last
-  spare blocks can leave a long journal that's mostly out of date. Later writes are then refused,
-  though they'd fit if it were compacted. Holding room back would refuse that write instead.
 
 ## Rules that must always hold
 1. Rolling back gives me every block that was in use at the checkpoint, exactly as it was.
@@ -34,6 +20,15 @@
    only what changed.
 
 ## Other rules
+- A checkpoint outlives a restart. It borrows block 0 for its header, so the volume can only be used
+  through this package until it ends.
+- An update can't give space back. A free block that was written once stays the file system's until
+  the checkpoint ends.
+- No room is held back for compacting the journal. A write that takes the last spare blocks can leave
+  a long one, and later writes are then refused though they'd fit if it were compacted.
+- Surviving a disk that silently changes data isn't promised. Saved blocks have no checksums, so a
+  damaged one is restored as it is. Damage to the header or the journal is reported. The header has
+  no second copy, and one that's wholly overwritten looks like no checkpoint.
 - The checkpoint's own blocks count against the free space. Beginning takes one for block 0's
   stand-in, one for its backup if it's in use, and at least one for the journal. The journal's
   out-of-date records count too, until it's compacted, which takes room for a second copy.
