@@ -59,3 +59,30 @@ pub fn reopened() -> Checkpoint {
   :open(volume) = checkpoint.recover() else panic("the checkpoint was lost")
   volume
 }
+
+// A small update, for a disk of 100 blocks.
+pub fn sample_update() -> Checkpoint {
+  var volume = Checkpoint.begin([Range(60, 100)])
+  volume.write(5, stamped(100))
+  volume.write(10, stamped(101, 4))
+  volume.write(20, stamped(102))
+  volume
+}
+
+// Whether the sample update has been undone, and its checkpoint has ended.
+pub fn is_restored() -> Bool { is_as_new(Range(0, 60)) and checkpoint.recover() is :no_checkpoint }
+
+// Returns a new disk that starts with as much of this one as fits.
+pub fn copied_disk(block_count: Size) -> SimulatedDisk {
+  geometry = BlockDevice.geometry()
+  var contents = stamped(255, min(block_count, geometry.block_count))
+  expect BlockDevice.read(0, edit contents) == :done
+
+  var disk = stamped_disk(block_count, geometry.block_size)
+  with BlockDevice = edit disk {
+    expect BlockDevice.write(0, contents) == :done and BlockDevice.flush() == :done
+  }
+
+  disk.traffic = Traffic {}
+  disk
+}
