@@ -3,7 +3,8 @@
 import ../checkpoint { Range }
 import ../device { BlockDevice }
 import ./helpers {
-  copied_disk, is_as_new, is_restored, reopened, sample_update, stamped, stamped_disk,
+  copied_disk, in_volume, is_as_new, is_restored, on_disk, reopened, sample_update, stamped,
+  stamped_disk,
 }
 
 with BlockDevice = stamped_disk(100)
@@ -20,4 +21,48 @@ test "an update carries on, and rolls back, on a larger disk" {
     reopened().roll_back()
     expect is_restored() and is_as_new(Range(100, 120))
   }
+}
+
+type Added = Int where 1 <= it <= 40
+type Start = Int where 0 <= it < 110
+type Count = Int where 1 <= it <= 12
+type Writes = List<(Start, Count)> where it.size <= 12
+type Ending = commit | force_commit | roll_back | interrupted_rollback
+
+// Carries on with the update, and returns each call's answer and then the first 100 blocks.
+fn finish_update(writes: Writes, ending: Ending) -> (List<Text>, List<List<u8>>) {
+  var volume = reopened(), answers = List<Text>()
+  for (start, count) in writes {
+    volume.write(start, stamped(200 + start, count)) catch problem { answers.push("{problem}") }
+    _ = in_volume(volume, start, count) catch problem { answers.push("{problem}") }
+    answers.push("{volume.geometry} {volume.usage()}")
+  }
+
+  match ending {
+    :commit => volume.commit()
+    :force_commit => checkpoint.force_commit()
+    :roll_back => volume.roll_back()
+    :interrupted_rollback => {
+      BlockDevice.fail_once_after(7)
+      expect volume.roll_back() fails :device_failed
+      expect checkpoint.recover() is :rolled_back
+    }
+  }
+
+  (answers, List.filled_by(100, block => on_disk(block)))
+}
+
+test "added blocks make no difference to an update, and are never touched" (
+  added: Added,
+  writes: Writes,
+  ending: Ending,
+) {
+  _ = sample_update()
+  moved = with BlockDevice = copied_disk(100 + added) {
+    outcome = finish_update(writes, ending)
+    expect is_as_new(Range(100, 100 + added))
+    outcome
+  }
+
+  expect moved == finish_update(writes, ending)
 }
