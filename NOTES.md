@@ -7,8 +7,6 @@
 - **Should a handle check that it still matches the disk?** It doesn't. One that's used after another
   handle has ended the checkpoint, or on another disk, overwrites data with no error. Checking the
   header would cost a read in each call, including rewrites.
-- **Should a checkpoint survive a move to a larger disk?** It can't be recovered or committed there.
-  Ignoring the added blocks would be easy, but the size is all that ties a header to its disk.
 
 ## Rules that must always hold
 1. Rolling back gives me every block that was in use at the checkpoint, exactly as it was.
@@ -44,4 +42,6 @@
   sector, as on a bare disk.
 - An interrupted commit is either complete or still open. A rollback that has begun to restore
   blocks can only be finished.
-- A checkpoint isn't recovered or committed if the disk's block size or count has changed.
+- A checkpoint can move to a disk with the same block size and more blocks. Until it ends, the volume
+  keeps its old size, and the added blocks are `out_of_range` and never touched. A disk with fewer
+  blocks, or another block size, is `wrong_geometry`.

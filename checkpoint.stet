@@ -32,6 +32,7 @@ pub type Shortage = problem.Shortage
 // that disk has to go through it. It borrows block 0 for its header, and keeps what the volume has
 // there in a free block, the stand-in.
 pub unique type Checkpoint {
+  // The disk's shape when the checkpoint was taken. Blocks that were added since aren't used.
   pub readonly geometry: Geometry,
   ledger: Ledger,
   journal: Journal,
@@ -94,10 +95,11 @@ pub fn recover() -> Recovery fails Problem uses BlockDevice {
   claim (fails :device_failed) == block_io.has_failed()
   claim before BlockDevice.write { not block_io.has_failed() }
 
-  geometry = BlockDevice.geometry()
-  first_block = read_first_block(geometry)
-  header = find_header(first_block, geometry) else return :no_checkpoint
+  disk = BlockDevice.geometry()
+  first_block = read_first_block(disk)
+  header = find_header(first_block, disk) else return :no_checkpoint
 
+  geometry = Geometry { ..disk, block_count: header.block_count }
   (log, changes) = Journal.load(geometry, first_block, header)
   metadata = log.pages + [header.stand_in]
   ledger = Ledger.replay(geometry.block_count, changes, metadata) else fail Problem.damaged
@@ -118,9 +120,7 @@ pub fn force_commit() fails Problem uses BlockDevice {
 
   geometry = BlockDevice.geometry()
   header = find_header(read_first_block(geometry), geometry) else return
-  if header.is_rolling_back or not 0 < header.stand_in < geometry.block_count {
-    fail Problem.damaged
-  }
+  if header.is_rolling_back or not 0 < header.stand_in < header.block_count { fail Problem.damaged }
 
   journal.close(header.stand_in, geometry.block_size)
 }
@@ -295,13 +295,11 @@ fn read_first_block(geometry: Geometry) -> List<u8> {
   block_io.read_block(0, geometry.block_size)
 }
 
-fn find_header(first_block: [u8], geometry: Geometry) -> format.Header? {
+fn find_header(first_block: [u8], disk: Geometry) -> format.Header? {
   if not format.is_header(first_block) { return none }
   header = format.decode_header(first_block) else fail Problem.damaged
-  if header.block_size != geometry.block_size or header.block_count != geometry.block_count {
-    fail Problem.wrong_geometry
-  }
-
+  if not header.fits(disk) { fail Problem.wrong_geometry }
+  if header.block_count == 0 { fail Problem.damaged }
   header
 }
 

@@ -12,7 +12,7 @@
 //      0  start           8  end            16  a backup's shift      24  the role's tag
 
 import crc
-import ../device { sector_size }
+import ../device { Geometry, sector_size }
 import ./blocks { Range }
 import ./ledger { Role }
 import ./range_map { Run }
@@ -33,6 +33,11 @@ pub data Header {
   // The CRC-32C of all the records. It leaves out the links, so that pages can move.
   records_checksum: u32,
   is_rolling_back: Bool,
+}
+
+// Whether the disk has all of the volume's blocks. It may have more.
+pub fn Header.fits(self, disk: Geometry) -> Bool {
+  @block_size == disk.block_size and @block_count <= disk.block_count
 }
 
 fn has_signature(block: [u8]) -> Bool { block.starts_with(signature) }

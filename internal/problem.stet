@@ -15,7 +15,7 @@ pub type Problem =
   | needs_recovery
   // The checkpoint's header or journal doesn't hold what was written there.
   | damaged
-  // The checkpoint was taken on a disk with another block size or count.
+  // The checkpoint was taken on a disk with another block size, or with more blocks.
   | wrong_geometry
 
 Problem is Shown {
@@ -30,7 +30,7 @@ Problem is Shown {
       :device_failed => "the disk failed"
       :needs_recovery => "the disk failed earlier, so the checkpoint has to be recovered"
       :damaged => "the checkpoint's records are damaged"
-      :wrong_geometry => "the checkpoint is for a disk with another block size or count"
+      :wrong_geometry => "the checkpoint is for a disk with another block size or more blocks"
     }
   }
 }

@@ -6,7 +6,7 @@ import ../device { BlockDevice, sector_size }
 import ../internal/format { Header }
 import ../internal/range_map { Run }
 import ../simulated_disk { Traffic }
-import ./helpers { on_disk, stamped, stamped_disk }
+import ./helpers { copied_disk, on_disk, stamped, stamped_disk }
 
 with BlockDevice = stamped_disk(100)
 
@@ -72,16 +72,16 @@ test "whatever is committed to block 0 is never taken for a checkpoint, damaged 
   expect checkpoint.recover() is :no_checkpoint
 }
 
-test "a checkpoint isn't opened on a disk of another shape" {
+test "a checkpoint isn't opened on a smaller disk, or one with another block size" {
   _ = Checkpoint.begin([Range(60, 100)])
   header = on_disk(0)
-  with BlockDevice = stamped_disk(101) {
+  with BlockDevice = stamped_disk(99) {
     expect BlockDevice.write(0, header) == :done
     expect checkpoint.recover() fails :wrong_geometry
     expect checkpoint.force_commit() fails :wrong_geometry
   }
 
-  with BlockDevice = stamped_disk(100, 1024) {
+  with BlockDevice = stamped_disk(each(100, 120), 1024) {
     expect BlockDevice.write(0, header + header) == :done
     expect checkpoint.recover() fails :wrong_geometry
   }
@@ -91,6 +91,32 @@ test "a stand-in that's the header itself, or is off the disk, is never used" {
   _ = Checkpoint.begin([Range(60, 100)])
   stand_in = each(0, 100)
   forge_header((edit header) => header.stand_in = stand_in)
+  expect checkpoint.recover() fails :damaged
+  expect checkpoint.force_commit() fails :damaged
+}
+
+test "a header that names one of a larger disk's added blocks is refused" {
+  _ = Checkpoint.begin([Range(60, 100)])
+  with BlockDevice = copied_disk(120) {
+    expect BlockDevice.write(100, on_disk(first_page)) == :done
+    forge_header((edit header) => header.last_page = 100)
+    expect checkpoint.recover() fails :damaged
+
+    forge_header((edit header) => header = Header {
+      ..header,
+      last_page: first_page,
+      stand_in: 100,
+    })
+
+    expect checkpoint.recover() fails :damaged
+    expect checkpoint.force_commit() fails :damaged
+  }
+}
+
+test "a header whose volume is too small for its own records is refused" {
+  _ = Checkpoint.begin([Range(60, 100)])
+  block_count = each(0, 1, 98)
+  forge_header((edit header) => header.block_count = block_count)
   expect checkpoint.recover() fails :damaged
   expect checkpoint.force_commit() fails :damaged
 }

@@ -70,7 +70,9 @@ pub fn sample_update() -> Checkpoint {
 }
 
 // Whether the sample update has been undone, and its checkpoint has ended.
-pub fn is_restored() -> Bool { is_as_new(Range(0, 60)) and checkpoint.recover() is :no_checkpoint }
+pub fn is_restored() -> Bool {
+  is_as_new(Range(0, 60)) and checkpoint.recover() is :no_checkpoint
+}
 
 // Returns a new disk that starts with as much of this one as fits.
 pub fn copied_disk(block_count: Size) -> SimulatedDisk {
