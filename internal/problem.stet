@@ -13,6 +13,8 @@ pub type Problem =
   | device_failed
   // The device failed during an earlier call, so this handle may not match the disk.
   | needs_recovery
+  // Something else has changed or ended this handle's checkpoint, or this isn't its disk.
+  | stale_handle
   // The checkpoint's header or journal doesn't hold what was written there.
   | damaged
   // The checkpoint was taken on a disk with another block size, or with more blocks.
@@ -29,6 +31,7 @@ Problem is Shown {
       :already_open => "the disk already has an open checkpoint"
       :device_failed => "the disk failed"
       :needs_recovery => "the disk failed earlier, so the checkpoint has to be recovered"
+      :stale_handle => "the handle no longer matches the disk's checkpoint"
       :damaged => "the checkpoint's records are damaged"
       :wrong_geometry => "the checkpoint is for a disk with another block size or more blocks"
     }

@@ -6,15 +6,9 @@ import ../device { BlockDevice, sector_size }
 import ../internal/format { Header }
 import ../internal/range_map { Run }
 import ../simulated_disk { Traffic }
-import ./helpers { copied_disk, on_disk, stamped, stamped_disk }
+import ./helpers { copied_disk, flip_bit, on_disk, stamped, stamped_disk }
 
 with BlockDevice = stamped_disk(100)
-
-fn flip_bit(block: Size, at: Size, bit: Size = 0) {
-  var contents = on_disk(block)
-  contents[at] ^= 1 << bit
-  expect BlockDevice.write(block, contents) == :done
-}
 
 // Changes the header, and gives it a checksum that matches.
 fn forge_header(change: fn(edit Header)) {

@@ -41,6 +41,12 @@ pub fn on_disk(block: Size) -> List<u8> {
   contents
 }
 
+pub fn flip_bit(block: Size, at: Size, bit: Size = 0) {
+  var contents = on_disk(block)
+  contents[at] ^= 1 << bit
+  expect BlockDevice.write(block, contents) == :done
+}
+
 pub fn in_volume(volume: Checkpoint, start: Size, count: Size = 1) -> List<u8> {
   var contents = stamped(255, count)
   volume.read(start, edit contents)

@@ -3,7 +3,7 @@
 import ../checkpoint { Checkpoint, Range }
 import ../device { BlockDevice }
 import ../simulated_disk { Traffic }
-import ./helpers { is_restored, on_disk, reopened, sample_update, stamped, stamped_disk }
+import ./helpers { in_volume, is_restored, on_disk, reopened, sample_update, stamped, stamped_disk }
 
 with BlockDevice = stamped_disk(100)
 
@@ -22,5 +22,69 @@ test "a handle can't lose a block that another has saved" {
   first.write(40, stamped(104)) catch _ {}
 
   reopened().roll_back()
+  expect is_restored()
+}
+
+type Block = Int where 0 <= it < 100
+type Call = write(Block) | read_first_block | commit | roll_back
+
+fn expect_stale(take volume: Checkpoint, call: Call) {
+  BlockDevice.traffic = Traffic {}
+  match call {
+    :write(block) => expect volume.write(block, stamped(105)) fails :stale_handle
+    :read_first_block => expect in_volume(volume, 0, 2) fails :stale_handle
+    :commit => expect volume.commit() fails :stale_handle
+    :roll_back => expect volume.roll_back() fails :stale_handle
+  }
+
+  expect BlockDevice.traffic.blocks_written == 0 and BlockDevice.traffic.blocks_read <= 1
+}
+
+// What something else can do while the checkpoint is open, and then to end it.
+type Meddling = write(Block) | read(Block) | cut_power
+type Meddlings = List<Meddling> where it.size <= 20
+type Ending = commit | force_commit | roll_back | begin_rollback | begin_another
+
+fn end_elsewhere(ending: Ending) {
+  other = reopened()
+  match ending {
+    :commit => other.commit()
+    :force_commit => checkpoint.force_commit()
+    :roll_back => other.roll_back()
+    :begin_rollback => {
+      BlockDevice.fail_once_after(7)
+      expect other.roll_back() fails :device_failed
+    }
+    :begin_another => {
+      other.commit()
+      _ = Checkpoint.begin([Range(60, 100)])
+    }
+  }
+}
+
+test "a handle is refused exactly when something else has changed its checkpoint" (
+  meddlings: Meddlings,
+  ending: Ending?,
+  call: Call,
+) {
+  var first = sample_update(), is_stale = ending is not none
+  for meddling in meddlings {
+    var other = reopened()
+    match meddling {
+      :write(block) => {
+        other.write(block, stamped(103))
+        if block is not (0 | 5 | 10..=13 | 20) { is_stale = true }
+      }
+      :read(block) => _ = in_volume(other, block)
+      :cut_power => BlockDevice.cut_power(meddlings.size)
+    }
+  }
+
+  if ending is some(how) { end_elsewhere(how) }
+  if is_stale { return expect_stale(first, call) }
+
+  first.write(0, stamped(104, 2))
+  expect in_volume(first, 0, 2) == stamped(104, 2)
+  first.roll_back()
   expect is_restored()
 }
