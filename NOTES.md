@@ -4,9 +4,10 @@
 - **What should a rollback do about a block that fails for good?** Today it stops there on every
   try, so rule 5 isn't met on such a disk. Later blocks stay unrestored, block 0 isn't given back,
   and `force_commit` is refused. A separate call could restore the rest and list what it couldn't.
-- **Should a handle check that it still matches the disk?** It doesn't. One that's used after another
-  handle has ended the checkpoint, or on another disk, overwrites data with no error. Checking the
-  header would cost a read in each call, including rewrites.
+- **Whose is a header that's damaged past recognition?** Mere damage mustn't make a handle stale, but
+  a stale handle's disk can be damaged too, and rule 7 comes first. So a damaged header counts as the
+  handle's own if its checksum is intact, or at most four bytes are wrong. With worse damage the
+  handle gets `stale_handle`, even if nothing else has used the checkpoint.
 
 ## Rules that must always hold
 1. Rolling back gives me every block that was in use at the checkpoint, exactly as it was.
@@ -16,6 +17,7 @@
 5. A power cut or a disk error, at any moment, costs me neither the rollback nor a flushed write.
 6. Committing takes the same few disk operations however much I wrote, and rolling back touches
    only what changed.
+7. A stale handle never changes the disk.
 
 ## Other rules
 - A checkpoint outlives a restart. It borrows block 0 for its header, so the volume can only be used
@@ -45,3 +47,8 @@
 - A checkpoint can move to a disk with the same block size and more blocks. Until it ends, the volume
   keeps its old size, and the added blocks are `out_of_range` and never touched. A disk with fewer
   blocks, or another block size, is `wrong_geometry`.
+- A handle is stale once something else has ended its checkpoint, begun rolling it back or made a
+  first write under it, and on a disk with another checkpoint or none, or one that it doesn't fit.
+  Its writes, commit, rollback and reads of block 0 fail with `stale_handle`, at the cost of one
+  block read each. Checkpoints with identical headers aren't told apart.
+- A write reports `stale_handle` ahead of any problem but `needs_recovery`, even if it's empty.

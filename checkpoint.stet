@@ -31,6 +31,10 @@ pub type Shortage = problem.Shortage
 // An open checkpoint of the disk that provides BlockDevice. Until it ends, every read and write of
 // that disk has to go through it. It borrows block 0 for its header, and keeps what the volume has
 // there in a free block, the stand-in.
+//
+// A handle is stale once something else has ended its checkpoint, begun rolling it back or made a
+// first write under it. Its writes, commit, rollback and reads of block 0 then fail with
+// `stale_handle`.
 pub unique type Checkpoint {
   // The disk's shape when the checkpoint was taken. Blocks that were added since aren't used.
   pub readonly geometry: Geometry,
@@ -90,7 +94,7 @@ pub type Recovery =
   | rolled_back
 
 // Looks for a checkpoint on the disk. Call it at each start, before the volume is used, and after
-// any call that fails with `device_failed`. An earlier handle mustn't be used again.
+// any call that fails with `device_failed`. This alone doesn't make an earlier handle stale.
 pub fn recover() -> Recovery fails Problem uses BlockDevice {
   claim (fails :device_failed) == block_io.has_failed()
   claim before BlockDevice.write { not block_io.has_failed() }
@@ -133,6 +137,7 @@ pub fn Checkpoint.read(self, start: Size, edit into: [u8]) fails Problem uses Bl
   @check_in_step()
   range = covered_blocks(@geometry, start, into.size)
   if range.is_empty() { return }
+  if start == 0 { @journal.check_current() }
 
   block_io.read(start, edit into)
   if start == 0 {
@@ -161,11 +166,12 @@ pub fn Checkpoint.write(edit self, start: Size, contents: [u8]) fails Problem us
       }
   }
 
-  // Room apart, it only refuses a bad request, a header for block 0, or a handle that's out of
-  // step.
+  // Room apart, it only refuses a bad request, a header for block 0, or a handle that's stale
+  // or out of step.
   claim if fails and old @is_in_step {
     fails :device_failed
       or fails :no_room(_)
+      or Journal.check_current failed :stale_handle
       or covered_blocks(old @geometry, start, contents.size) failed
       or (start == 0 and format.is_header returned true)
   }
@@ -196,6 +202,11 @@ pub fn Checkpoint.write(edit self, start: Size, contents: [u8]) fails Problem us
   claim if not old @is_in_step { fails :needs_recovery }
 
   @check_in_step()
+  @journal.check_current() catch :device_failed {
+    @is_in_step = false
+    fail Problem.device_failed
+  }
+
   range = covered_blocks(@geometry, start, contents.size)
   if range.is_empty() { return }
   if start == 0 and format.is_header(contents) { fail Problem.reserved_signature }
@@ -232,9 +243,10 @@ pub fn Checkpoint.flush(edit self) fails Problem uses BlockDevice {
 pub fn Checkpoint.commit(take self) fails Problem uses BlockDevice {
   claim (fails :device_failed) == block_io.has_failed()
   claim before BlockDevice.write { not block_io.has_failed() }
-  claim fails == (block_io.has_failed() or not @is_in_step)
+  claim fails
+    == (block_io.has_failed() or not @is_in_step or Journal.check_current failed :stale_handle)
 
-  claim BlockDevice.read.calls.size <= 2 and BlockDevice.write.calls.size <= 2
+  claim BlockDevice.read.calls.size <= 3 and BlockDevice.write.calls.size <= 2
   claim BlockDevice.flush.calls.size <= 2
   claim before BlockDevice.write(start, contents) {
     start == 0 and contents.size == old @geometry.block_size
@@ -243,6 +255,7 @@ pub fn Checkpoint.commit(take self) fails Problem uses BlockDevice {
   claim if succeeds { journal.close(@stand_in(), _) returned _ }
 
   @check_in_step()
+  @journal.check_current()
   journal.close(@stand_in(), @geometry.block_size)
 }
 
@@ -250,7 +263,8 @@ pub fn Checkpoint.commit(take self) fails Problem uses BlockDevice {
 pub fn Checkpoint.roll_back(take self) fails Problem uses BlockDevice {
   claim (fails :device_failed) == block_io.has_failed()
   claim before BlockDevice.write { not block_io.has_failed() }
-  claim fails == (block_io.has_failed() or not old @is_in_step)
+  claim fails
+    == (block_io.has_failed() or not old @is_in_step or Journal.check_current failed :stale_handle)
 
   // It only copies backups to their homes, and has copied them all before the header goes.
   claim before Checkpoint.restore(_, transfer) {
@@ -267,6 +281,7 @@ pub fn Checkpoint.roll_back(take self) fails Problem uses BlockDevice {
   claim if succeeds { journal.close((old self).stand_in(), _) returned _ }
 
   @check_in_step()
+  @journal.check_current()
   @journal.start_rollback()
   transfers = @ledger.rollback_transfers()
   for done, transfer in transfers {

@@ -19,6 +19,7 @@ import ./range_map { Run }
 
 const signature = "undo-checkpoint1"
 const checksum_at = 61
+const header_size = checksum_at + 4
 
 pub const link_size = 8
 pub const record_size = 25
@@ -47,6 +48,24 @@ fn has_signature(block: [u8]) -> Bool { block.starts_with(signature) }
 pub fn is_header(block: [u8]) -> Bool {
   has_signature(block)
     or decode_header(concat([signature, block[signature.size..sector_size]])) is not none
+}
+
+// Whether the block holds this header, perhaps damaged, and not another one or none.
+pub fn holds_header(block: [u8], header: Header) -> Bool {
+  if decode_header(block) is some(found) { return found == header }
+  if not is_header(block) { return false }
+  if block.load_le32(checksum_at) == encode_header(header).load_le32(checksum_at) { return true }
+
+  // Another header would differ in a field as well as in its checksum's four bytes. The one that
+  // begins a rollback is the nearest, and damage could undo its one changed bit.
+  wrong = wrong_bytes(block, header)
+  wrong <= 4 and wrong < wrong_bytes(block, Header { ..header, is_rolling_back: true })
+}
+
+fn wrong_bytes(block: [u8], header: Header) -> Size {
+  var count = 0
+  for at, byte in encode_header(header)[..header_size] { count += Int(block[at] != byte) }
+  count
 }
 
 pub fn encode_header(header: Header) -> [u8; sector_size] {

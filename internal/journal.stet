@@ -288,6 +288,18 @@ pub fn Journal.publish(edit self) {
   block_io.flush()
 }
 
+// Fails unless the disk still has the header that this journal last published or loaded. Each first
+// write changes that header, and so does a rollback or a commit.
+pub fn Journal.check_current(self) {
+  claim (fails :device_failed) == block_io.has_failed()
+  claim if fails { fails :device_failed or fails :stale_handle }
+
+  if not @header.fits(BlockDevice.geometry()) { fail Problem.stale_handle }
+  if not format.holds_header(block_io.read_block(0, @block_size), @header) {
+    fail Problem.stale_handle
+  }
+}
+
 // Records that a rollback has begun, so that a half-restored volume is never used or committed.
 pub fn Journal.start_rollback(edit self) {
   claim if block_io.has_failed() { fails :device_failed } else { succeeds }

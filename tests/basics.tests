@@ -38,12 +38,12 @@ test "committing keeps what was written" {
   expect is_as_new(Range(2, 60))
 }
 
-test "a second write to a block goes straight to the disk" {
+test "a second write to a block only checks the header first" {
   var volume = Checkpoint.begin([free])
   volume.write(10, stamped(100, 3))
   BlockDevice.traffic = Traffic {}
   volume.write(11, stamped(101, 2))
-  expect BlockDevice.traffic == Traffic { blocks_written: 2 }
+  expect BlockDevice.traffic == Traffic { blocks_read: 1, blocks_written: 2 }
 }
 
 test "the last spare block can be used, and then only rewrites are accepted" {
@@ -57,7 +57,7 @@ test "the last spare block can be used, and then only rewrites are accepted" {
     available: 0,
   })
 
-  expect BlockDevice.traffic == Traffic {}
+  expect BlockDevice.traffic == Traffic { blocks_read: 1 }
 
   volume.write(1, stamped(102, spare))
   volume.roll_back()
@@ -117,7 +117,7 @@ test "committing costs the same however much was written" {
 
   BlockDevice.traffic = Traffic {}
   volume.commit()
-  expect BlockDevice.traffic == Traffic { blocks_read: 2, blocks_written: 2, flushes: 2 }
+  expect BlockDevice.traffic == Traffic { blocks_read: 3, blocks_written: 2, flushes: 2 }
 }
 
 test "rolling back copies each overwritten block once, and no free block" {
@@ -128,7 +128,7 @@ test "rolling back copies each overwritten block once, and no free block" {
   BlockDevice.traffic = Traffic {}
   volume.roll_back()
   expect BlockDevice.traffic
-    == Traffic { blocks_read: count + 3, blocks_written: count + 4, flushes: 4 }
+    == Traffic { blocks_read: count + 4, blocks_written: count + 4, flushes: 4 }
 }
 
 test "the journal stays small when many writes merge into a few ranges" {
@@ -168,7 +168,7 @@ test "requests have to be whole blocks that are on the disk" {
 
 test "after a disk error, the handle can't be used" {
   var volume = Checkpoint.begin([free])
-  BlockDevice.fail_after(1)
+  BlockDevice.fail_after(each(0..3))
   expect volume.write(5, stamped(100)) fails :device_failed
 
   BlockDevice.repair()

@@ -55,7 +55,7 @@ test "an interrupted begin leaves the volume as it was" {
 
 test "an interrupted commit is either complete or can still be rolled back" {
   volume = updated()
-  break_disk_after(each(0..6))
+  break_disk_after(each(0..7))
   expect volume.commit() fails :device_failed
 
   BlockDevice.cut_power(each(0..16))
@@ -70,7 +70,7 @@ test "an interrupted commit is either complete or can still be rolled back" {
 
 test "an interrupted rollback is finished, and never leaves a half-restored volume open" {
   volume = updated()
-  break_disk_after(each(0..15))
+  break_disk_after(each(0..16))
   expect volume.roll_back() fails :device_failed
 
   seed = each(0..4)
@@ -98,7 +98,7 @@ test "an interrupted rollback is finished, and never leaves a half-restored volu
 
 test "recovery says when it has finished a rollback" {
   volume = updated()
-  BlockDevice.fail_after(7)
+  BlockDevice.fail_after(8)
   expect volume.roll_back() fails :device_failed
 
   BlockDevice.cut_power(each(0..4))
@@ -108,7 +108,7 @@ test "recovery says when it has finished a rollback" {
 
 test "a disk error during a read is reported, and the read can be tried again" {
   volume = updated()
-  BlockDevice.fail_once_after(each(0..2))
+  BlockDevice.fail_once_after(each(0..3))
   expect in_volume(volume, 0, 3) fails :device_failed
   expect in_volume(volume, 0, 3) == stamped(100, 3)
 }
@@ -141,7 +141,7 @@ test "an interrupted force_commit can be repeated" {
 
 test "a new checkpoint doesn't trample one whose end was never flushed" {
   volume = updated()
-  BlockDevice.fail_after(5)
+  BlockDevice.fail_after(6)
   expect volume.commit() fails :device_failed
 
   break_disk_after(each(0..8))
@@ -153,7 +153,7 @@ test "a new checkpoint doesn't trample one whose end was never flushed" {
 
 test "a header that was never flushed isn't trusted" {
   var volume = Checkpoint.begin([free])
-  break_disk_after(each(0..7))
+  break_disk_after(each(0..8))
   expect volume.write(5, stamped(100)) fails :device_failed
 
   BlockDevice.repair()
@@ -169,7 +169,7 @@ test "a write over the whole journal and many hiding places can stop anywhere" {
   for block in 4..120 by 2 { volume.write(block, stamped(102)) }
   expect volume.usage().metadata_blocks == 4
 
-  _ = interrupt_write(edit volume, 160, stamped(103, 40), operations: 26)
+  _ = interrupt_write(edit volume, 160, stamped(103, 40), operations: 27)
   BlockDevice.cut_power(each(0..8))
   volume = reopened()
   expect in_volume(volume, 0) == stamped(100)
@@ -183,7 +183,7 @@ test "a write that compacts the journal can stop anywhere" {
   volume.flush()
   expect volume.usage().metadata_blocks == 3
 
-  is_finished = interrupt_write(edit volume, 108, stamped(100), operations: 9)
+  is_finished = interrupt_write(edit volume, 108, stamped(100), operations: 10)
   if is_finished { expect volume.usage().metadata_blocks == 2 }
 
   BlockDevice.cut_power(each(0..16))
@@ -198,7 +198,7 @@ test "the old journal's blocks can be reused as soon as it's compacted" {
   var volume = Checkpoint.begin([free])
   for block in 60..=108 { volume.write(block, stamped(100)) }
 
-  break_disk_after(each(0..8))
+  break_disk_after(each(0..9))
   expect volume.write(1, stamped(101, 10)) fails :device_failed
   BlockDevice.cut_power(each(0..4))
   reopened().roll_back()
@@ -215,8 +215,8 @@ test "a long update with many failures loses neither a flushed write nor the rol
   for stamp in 100..250 {
     start = rng.below(size)
     end = min(start + 1 + rng.below(3), size)
-    if rng.chance(0.3) { BlockDevice.fail_after(rng.below(14)) }
-    if rng.chance(0.2) { BlockDevice.fail_once_after(rng.below(14)) }
+    if rng.chance(0.3) { BlockDevice.fail_after(rng.below(15)) }
+    if rng.chance(0.2) { BlockDevice.fail_once_after(rng.below(15)) }
 
     {
       volume.write(start, stamped(stamp, end - start))

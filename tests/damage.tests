@@ -141,7 +141,7 @@ test "a volume whose journal is damaged can still be committed" {
 
 test "a half-restored volume can't be committed" {
   volume = Checkpoint.begin([Range(60, 100)])
-  BlockDevice.fail_after(4)
+  BlockDevice.fail_after(5)
   expect volume.roll_back() fails :device_failed
 
   BlockDevice.repair()

@@ -43,7 +43,7 @@ fn write_both(edit volume: Checkpoint, edit model: Model, range: Range, stamp: S
   volume.write(range.start, contents) catch :no_room(_) {
     // These writes are short, so they'd add one block of bookkeeping at most.
     expect model.room_after(range) < before.metadata_blocks + 1
-    expect BlockDevice.traffic == Traffic {} and volume.usage() == before
+    expect BlockDevice.traffic == Traffic { blocks_read: 1 } and volume.usage() == before
     return
   }
 

@@ -3,27 +3,12 @@
 import ../checkpoint { Checkpoint, Range }
 import ../device { BlockDevice }
 import ../simulated_disk { Traffic }
-import ./helpers { in_volume, is_restored, on_disk, reopened, sample_update, stamped, stamped_disk }
+import ./helpers {
+  copied_disk, flip_bit, in_volume, is_restored, on_disk, reopened, sample_update, stamped,
+  stamped_disk,
+}
 
 with BlockDevice = stamped_disk(100)
-
-test "a handle can't undo an update that another has committed" {
-  first = sample_update()
-  reopened().commit()
-  expect BlockDevice.write(60, stamped(103, 40)) == :done
-
-  first.roll_back() catch _ {}
-  expect on_disk(5) == stamped(100)
-}
-
-test "a handle can't lose a block that another has saved" {
-  var first = sample_update(), second = reopened()
-  second.write(30, stamped(103))
-  first.write(40, stamped(104)) catch _ {}
-
-  reopened().roll_back()
-  expect is_restored()
-}
 
 type Block = Int where 0 <= it < 100
 type Call = write(Block) | read_first_block | commit | roll_back
@@ -38,6 +23,92 @@ fn expect_stale(take volume: Checkpoint, call: Call) {
   }
 
   expect BlockDevice.traffic.blocks_written == 0 and BlockDevice.traffic.blocks_read <= 1
+}
+
+fn each_call() -> Call {
+  each(Call.roll_back, :commit, :write(0), :write(5), :write(30), :read_first_block)
+}
+
+test "a handle can't undo an update that another has committed" {
+  first = sample_update()
+  reopened().commit()
+  expect BlockDevice.write(60, stamped(103, 40)) == :done
+
+  expect_stale(first, each_call())
+  expect on_disk(5) == stamped(100)
+}
+
+test "a handle can't lose a block that another has saved" {
+  var first = sample_update(), second = reopened()
+  second.write(30, stamped(103))
+  expect first.write(40, stamped(104)) fails :stale_handle
+
+  reopened().roll_back()
+  expect is_restored()
+}
+
+test "a stale handle says so before it finds anything else wrong with a write" {
+  var first = sample_update()
+  reopened().commit()
+  expect first.write(59, stamped(103, each(0, 41, 42))) fails :stale_handle
+}
+
+test "a handle is stale on a disk with another checkpoint or none, whatever its shape" {
+  first = sample_update()
+  with BlockDevice = stamped_disk(each(10, 100, 120), each(512, 1024)) {
+    if each(true, false) { _ = Checkpoint.begin([Range(5, 10)]) }
+    expect_stale(first, each_call())
+  }
+}
+
+test "a handle works on a larger copy of its disk, but not on a smaller one" {
+  first = sample_update()
+  if each(true, false) {
+    with BlockDevice = copied_disk(99) { expect_stale(first, each_call()) }
+  } else {
+    with BlockDevice = copied_disk(120) {
+      first.roll_back()
+      expect is_restored()
+    }
+  }
+}
+
+test "neither recovery nor a wrong bit in the header makes a handle stale" {
+  first = sample_update()
+  _ = reopened()
+  flip_bit(0, each(0..65))
+  first.roll_back()
+  expect is_restored()
+}
+
+test "a handle outlives damage to all of the header's fields, or to all of its checksum" {
+  first = sample_update()
+  damage = each(Range(16, 61), Range(61, 65), Range(59, 63))
+  for at in damage.start..damage.end { flip_bit(0, at) }
+  first.roll_back()
+  expect is_restored()
+}
+
+test "a wrong bit in the header doesn't revive a stale handle" {
+  first = sample_update()
+  if each(true, false) {
+    end_elsewhere(each(Ending.begin_rollback, :begin_another))
+  } else {
+    var second = reopened()
+    second.write(30, stamped(103))
+  }
+
+  flip_bit(0, each(0..65))
+  expect_stale(first, :commit)
+}
+
+test "a committed block 0 that resembles the header doesn't revive a stale handle" {
+  first = sample_update()
+  var second = reopened(), near_header = on_disk(0)
+  for at in [0, 16] { near_header[at] ^= 1 }
+  second.write(0, near_header)
+  second.commit()
+  expect_stale(first, each_call())
 }
 
 // What something else can do while the checkpoint is open, and then to end it.
