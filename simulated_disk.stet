@@ -19,6 +19,8 @@ pub shared type SimulatedDisk {
   unflushed: List<Overwritten> = [],
   operations_left: Size? = none,
   fails_once: Bool = false,
+  unreadable: Set<Int> = Set(),
+  unwritable: Set<Int> = Set(),
   pub traffic: Traffic = Traffic {},
 }
 
@@ -37,11 +39,23 @@ pub fn SimulatedDisk.fail_once_after(edit self, operations: Size) {
   @fails_once = true
 }
 
-// Ends the failures. Nothing is lost, and what wasn't flushed still isn't.
+// Ends the failures that those two start. Nothing is lost, and what wasn't flushed still isn't.
 pub fn SimulatedDisk.repair(edit self) { @operations_left = none }
 
-// Cuts the power and brings the disk back in working order. The seed decides, for each sector,
-// which of its writes since the last flush survives, if any does.
+// Fails every read that includes this block, even after a power cut, until `repair_block`.
+pub fn SimulatedDisk.make_unreadable(edit self, block: Size) { @unreadable.add(block) }
+
+// Does the same for writes. One that includes this block changes no block at all.
+pub fn SimulatedDisk.make_unwritable(edit self, block: Size) { @unwritable.add(block) }
+
+// Makes a block readable and writable again. It still holds what it did.
+pub fn SimulatedDisk.repair_block(edit self, block: Size) {
+  _ = @unreadable.swap_remove(block)
+  _ = @unwritable.swap_remove(block)
+}
+
+// Cuts the power and brings the disk back in working order, but for its bad blocks. The seed
+// decides, for each sector, which of its writes since the last flush survives, if any does.
 pub fn SimulatedDisk.cut_power(edit self, seed: Int) {
   var rng = random.new(seed)
   while @unflushed.pop() is some(write) {
@@ -62,7 +76,7 @@ pub SimulatedDisk is BlockDevice {
 
   fn read(edit self, start: Size, edit into: [u8]) -> BlockDevice.read {
     count = @count_blocks(start, into.size)
-    if not @start_operation() { return :failed }
+    if not @start_operation() or includes_any(start, count, @unreadable) { return :failed }
 
     size = @shape.block_size
     for index in 0..count {
@@ -76,7 +90,7 @@ pub SimulatedDisk is BlockDevice {
 
   fn write(edit self, start: Size, contents: [u8]) -> BlockDevice.write {
     count = @count_blocks(start, contents.size)
-    if not @start_operation() { return :failed }
+    if not @start_operation() or includes_any(start, count, @unwritable) { return :failed }
 
     size = @shape.block_size
     for index in 0..count {
@@ -103,6 +117,14 @@ fn SimulatedDisk.count_blocks(self, start: Size, byte_count: Size) -> Size {
   if byte_count % @shape.block_size != 0 { panic("the request covers part of a block") }
   if start + count > @shape.block_count { panic("the request passes the end of the disk") }
   count
+}
+
+fn includes_any(start: Size, count: Size, blocks: Set<Int>) -> Bool {
+  for block in start..start + count {
+    if blocks.has(block) { return true }
+  }
+
+  false
 }
 
 // Returns false if the operation has to fail.

@@ -45,3 +45,20 @@ test "it can fail just once" {
   BlockDevice.fail_after(0)
   expect write(0, 4) == :failed and write(0, 4) == :failed
 }
+
+test "a bad block fails each request that includes it, even after a power cut" {
+  expect write(5, 1) == :done and write(8, 1) == :done and BlockDevice.flush() == :done
+  BlockDevice.make_unreadable(5)
+  BlockDevice.make_unwritable(8)
+  BlockDevice.repair()
+  BlockDevice.cut_power(1)
+
+  var three = [u8(2); 3 * 1024], offset = each(0..3)
+  expect BlockDevice.read(5 - offset, edit three) == :failed
+  expect BlockDevice.write(8 - offset, three) == :failed
+  expect [sectors(4), sectors(6), sectors(7), sectors(9)] == [(0, 0); 4] and sectors(8) == (1, 1)
+  expect write(5, 3) == :done and write(7, 3) == :done and write(9, 3) == :done
+
+  for block in [5, 8] { BlockDevice.repair_block(block) }
+  expect sectors(5) == (3, 3) and write(8, 3) == :done
+}
