@@ -129,6 +129,21 @@ pub fn force_commit() fails Problem uses BlockDevice {
   journal.close(header.stand_in, geometry.block_size)
 }
 
+pub type ForcedRollback =
+  | no_checkpoint
+  // These blocks were lost. The ranges are sorted and merged, and there may be none.
+  | rolled_back(List<Range>)
+
+pub fn force_roll_back() -> ForcedRollback fails Problem uses BlockDevice {
+  match recover() {
+    :no_checkpoint => return :no_checkpoint
+    :open(volume) => volume.roll_back()
+    :rolled_back => {}
+  }
+
+  :rolled_back([])
+}
+
 // Fills `into` with whole blocks, from block `start` on. A free block that hasn't been written
 // since the checkpoint may hold anything, and may change from one read to the next.
 pub fn Checkpoint.read(self, start: Size, edit into: [u8]) fails Problem uses BlockDevice {

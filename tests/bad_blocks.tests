@@ -1,8 +1,10 @@
 // Rolls back on a disk with blocks that fail for good.
 
-import ../checkpoint { Range }
+import random
+import ../checkpoint { Checkpoint, Range }
 import ../device { BlockDevice }
-import ./helpers { is_as_new, sample_update, stamped_disk }
+import ../internal/format
+import ./helpers { first_stamp, is_as_new, on_disk, sample_update, stamped, stamped_disk }
 
 with BlockDevice = stamped_disk(100)
 
@@ -14,6 +16,20 @@ fn is_restored_but_for(lost: [Range]) -> Bool {
   checkpoint.recover() is :no_checkpoint
 }
 
+fn stand_in() -> Size {
+  format.decode_header(on_disk(0))?.stand_in else panic("a checkpoint is open")
+}
+
+// Finds a block's copy by its contents, without asking the checkpoint.
+fn find_copy(home: Size) -> Size? {
+  original = stamped(first_stamp(home))
+  for block in 60..100 {
+    if on_disk(block) == original and block != stand_in() { return block }
+  }
+
+  none
+}
+
 test "a block that can't be written doesn't strand the others" {
   volume = sample_update()
   BlockDevice.make_unwritable(11)
@@ -22,4 +38,56 @@ test "a block that can't be written doesn't strand the others" {
   expect checkpoint.force_commit() fails :damaged
 
   expect is_restored_but_for([Range(11, 12)])
+}
+
+// Anything else is the header, or is or was a page of the journal.
+fn is_stamped(contents: [u8]) -> Bool {
+  Size.of(contents.load_le64(0)) is some(stamp) and contents == stamped(stamp)
+}
+
+test "a forced rollback loses exactly the blocks whose copy or home is bad" (
+  seed: Int,
+  has_begun: Bool,
+) {
+  var rng = random.new(seed), volume = Checkpoint.begin([Range(60, 100)])
+  for stamp in 100..110 {
+    volume.write(rng.below(96), stamped(stamp, 1 + rng.below(5))) catch :no_room(_) {}
+    if rng.chance(0.1) { volume.write(0, stamped(stamp)) }
+  }
+
+  if has_begun {
+    BlockDevice.fail_after(rng.below(11))
+    expect volume.roll_back() fails :device_failed
+  }
+
+  BlockDevice.cut_power(seed)
+  before = List.filled_by(100, block => on_disk(block))
+  copies = List.filled_by(60, home => find_copy(home))
+  own_first_block = stand_in()
+
+  rate = F64(rng.below(6)) / 10.0
+  unreadable = before.map(contents => is_stamped(contents) and rng.chance(rate))
+  unwritable = List.filled_by(100, block => block > 0 and rng.chance(rate))
+  for block in 0..100 {
+    if unreadable[block] { BlockDevice.make_unreadable(block) }
+    if unwritable[block] { BlockDevice.make_unwritable(block) }
+  }
+
+  :rolled_back(lost) = checkpoint.force_roll_back() else panic("the checkpoint was lost")
+  for index, range in lost {
+    expect range.start < range.end <= 60 and (index == 0 or lost[index - 1].end < range.start)
+  }
+
+  BlockDevice.cut_power(seed)
+  for block in 0..100 { BlockDevice.repair_block(block) }
+  expect is_restored_but_for(lost)
+  for home, place in copies {
+    is_lost = place is some(block) and (unreadable[block] or unwritable[home])
+    expect lost.any(range => range.has(home)) == is_lost
+    if is_lost and home > 0 { expect on_disk(home) == before[home] }
+    if is_lost and home == 0 {
+      zeros = List.filled(512, u8(0))
+      expect on_disk(0) == if unreadable[own_first_block] { zeros } else { before[own_first_block] }
+    }
+  }
 }
