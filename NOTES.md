@@ -1,20 +1,25 @@
 # Notes
 
 ## Open questions
-- **What should a rollback do about a block that fails for good?** Today it stops there on every
-  try, so rule 5 isn't met on such a disk. Later blocks stay unrestored, block 0 isn't given back,
-  and `force_commit` is refused. A separate call could restore the rest and list what it couldn't.
+- **Must the list of lost blocks outlive a power cut?** It can't with the calls as they are. If the
+  power goes, or the disk stops for good, just as `force_roll_back` gives block 0 back, the rollback
+  is complete but the next call finds no checkpoint, and nobody learns what was lost. Closing that
+  gap would take a second call, to end the checkpoint once the caller has the list.
 - **Whose is a header that's damaged past recognition?** Mere damage mustn't make a handle stale, but
   a stale handle's disk can be damaged too, and rule 7 comes first. So a damaged header counts as the
   handle's own if its checksum is intact, or at most four bytes are wrong. With worse damage the
   handle gets `stale_handle`, even if nothing else has used the checkpoint.
 
 ## Rules that must always hold
-1. Rolling back gives me every block that was in use at the checkpoint, exactly as it was.
+1. Rolling back gives me every block that was in use at the checkpoint, exactly as it was. After a
+   forced rollback, each is either exactly as it was or listed as lost, and no block is listed whose
+   copy and home both work.
 2. I read back what I wrote, while the checkpoint is open and after I commit it.
 3. A write that would make rollback impossible is refused, and a refused write changes nothing.
 4. My free space isn't wasted: a block that was free is never saved, and a used one only once.
-5. A power cut or a disk error, at any moment, costs me neither the rollback nor a flushed write.
+5. A power cut or a passing disk error, at any moment, costs me neither the rollback nor a flushed
+   write. A block that fails for good costs me only what it holds or should hold, and
+   `force_roll_back` restores the rest, so long as block 0 works and the journal can be read.
 6. Committing takes the same few disk operations however much I wrote, and rolling back touches
    only what changed.
 7. A stale handle never changes the disk.
@@ -52,3 +57,14 @@
   Its writes, commit, rollback and reads of block 0 fail with `stale_handle`, at the cost of one
   block read each. Checkpoints with identical headers aren't told apart.
 - A write reports `stale_handle` ahead of any problem but `needs_recovery`, even if it's empty.
+- `roll_back` and `recover` stop at a bad block. `force_roll_back` goes on, whether or not a rollback
+  has begun, and returns the lost blocks as sorted, merged ranges. With no checkpoint it says so, and
+  writes nothing.
+- A block is lost only when reading its copy, or writing its home, fails three times for that block
+  alone. If its copy is unreadable, its home is left alone.
+- A forced rollback always gives block 0 back. If its copy is unreadable, it's lost, and gets the
+  stand-in's contents, or zeros if those are unreadable too. One that was free gets the same, but
+  isn't listed. A bad stand-in alone loses nothing.
+- One failure to read the header or the journal, to write block 0 or to flush stops a forced rollback
+  with `device_failed`, and it can be called again. It reports `damaged` and `wrong_geometry` as
+  `recover` does.

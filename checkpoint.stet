@@ -22,7 +22,7 @@ import ./internal/ledger {
   is_recorded, keeps_copies, occupied, plan_extends_history, protects, spare_outside,
 }
 import ./internal/problem
-import ./internal/range_map { Run }
+import ./internal/range_map { RangeMap, Run }
 
 pub type Range = blocks.Range
 pub type Problem = problem.Problem
@@ -99,9 +99,17 @@ pub fn recover() -> Recovery fails Problem uses BlockDevice {
   claim (fails :device_failed) == block_io.has_failed()
   claim before BlockDevice.write { not block_io.has_failed() }
 
+  volume = load() else return :no_checkpoint
+  if not volume.journal.header.is_rolling_back { return :open(volume) }
+  volume.roll_back()
+  :rolled_back
+}
+
+// Reads the disk's checkpoint, if it has one, whether or not its rollback has begun.
+fn load() -> Checkpoint? {
   disk = BlockDevice.geometry()
   first_block = read_first_block(disk)
-  header = find_header(first_block, disk) else return :no_checkpoint
+  header = try find_header(first_block, disk)
 
   geometry = Geometry { ..disk, block_count: header.block_count }
   (log, changes) = Journal.load(geometry, first_block, header)
@@ -109,10 +117,7 @@ pub fn recover() -> Recovery fails Problem uses BlockDevice {
   ledger = Ledger.replay(geometry.block_count, changes, metadata) else fail Problem.damaged
   if not ledger.is_changed(Range.single(0)) { fail Problem.damaged }
 
-  volume = Checkpoint { geometry, ledger, journal: log, copier: Copier(geometry.block_size) }
-  if not header.is_rolling_back { return :open(volume) }
-  volume.roll_back()
-  :rolled_back
+  Checkpoint { geometry, ledger, journal: log, copier: Copier(geometry.block_size) }
 }
 
 // The way out when `recover` fails with `damaged`: commits without reading the journal, so that the
@@ -134,14 +139,12 @@ pub type ForcedRollback =
   // These blocks were lost. The ranges are sorted and merged, and there may be none.
   | rolled_back(List<Range>)
 
+// The way out when a bad block stops a rollback: restores all that it can, and ends the checkpoint.
+// A block is lost if three tries to read its copy fail, or three tries to write it. It still needs
+// the header, the journal, block 0 and flushes to work, and can be called again if they don't.
 pub fn force_roll_back() -> ForcedRollback fails Problem uses BlockDevice {
-  match recover() {
-    :no_checkpoint => return :no_checkpoint
-    :open(volume) => volume.roll_back()
-    :rolled_back => {}
-  }
-
-  :rolled_back([])
+  volume = load() else return :no_checkpoint
+  :rolled_back(volume.salvage())
 }
 
 // Fills `into` with whole blocks, from block `start` on. A free block that hasn't been written
@@ -518,4 +521,27 @@ fn Checkpoint.restore(edit self, transfer: Transfer) {
   Range { start, end } = transfer.from
   @copier.run(Transfer { from: Range.single(start), to: @stand_in() })
   @copier.run(Transfer { from: Range(start + 1, end), to: 1 })
+}
+
+// Rolls back past any bad blocks, and returns the ones that were lost. Block 0 waits in memory for
+// the header to go, since its stand-in may be one of the bad ones.
+fn Checkpoint.salvage(take self) -> List<Range> {
+  Geometry { block_size, block_count } = @geometry
+  @journal.start_rollback()
+
+  var lost = RangeMap<Bool>.new(block_count, false), first_block: List<u8>? = none
+  for transfer in @ledger.rollback_transfers() {
+    if transfer.to > 0 {
+      @copier.salvage(transfer, edit lost)
+    } else {
+      Range { start, end } = transfer.from
+      first_block = block_io.salvage_block(start, block_size)
+      if first_block is none { lost.set(Range.single(0), true) }
+      @copier.salvage(Transfer { from: Range(start + 1, end), to: 1 }, edit lost)
+    }
+  }
+
+  contents = first_block else block_io.salvage_block(@stand_in(), block_size)
+  @journal.force_close(contents else List.filled(block_size, u8(0)))
+  lost.runs().filter(run => run.value).map(run => run.range)
 }

@@ -1,11 +1,16 @@
 // The device's operations, as calls that fail when it does.
 
 import ../device { BlockDevice, BlockSize }
+import ./blocks { Range }
 import ./ledger { Transfer }
 import ./problem { Problem }
+import ./range_map { RangeMap }
 
 // Long runs are copied in pieces that stay in the processor's cache.
 const copy_buffer_size = 256 * 1024
+
+// A forced rollback gives up on a block after this many failures of that block alone.
+const max_tries = 3
 
 // Whether the device has refused any operation so far in this call.
 pub spec fn has_failed() -> Bool {
@@ -96,4 +101,52 @@ pub fn Copier.run_all(edit self, transfers: [Transfer]) {
   }
 
   for transfer in transfers { @run(transfer) }
+}
+
+// Copies what it can of the transfer, and marks the rest of its destination as lost.
+pub fn Copier.salvage(edit self, transfer: Transfer, edit lost: RangeMap<Bool>) {
+  capacity = @buffer.size / @block_size
+  for done in 0..transfer.from.size() by capacity {
+    from = Range(transfer.from.start + done, transfer.from.end).first_blocks(capacity)
+    @salvage_piece(Transfer { from, to: transfer.to + done }, edit lost)
+  }
+}
+
+// Tries the whole piece, and then a block at a time. What was read is never read again, since a
+// write that failed may already have spoiled its destination.
+fn Copier.salvage_piece(edit self, piece: Transfer, edit lost: RangeMap<Bool>) {
+  size = @block_size
+  count = piece.from.size()
+  edit whole = @buffer[..count * size]
+  is_read = count > 1 and try_read(piece.from.start, edit whole, tries: 1)
+  if is_read and try_write(piece.to, whole, tries: 1) { return }
+
+  for index in 0..count {
+    edit block = whole[index * size..(index + 1) * size]
+    has_contents = is_read or try_read(piece.from.start + index, edit block, max_tries)
+    is_copied = has_contents and try_write(piece.to + index, block, max_tries)
+    if not is_copied { lost.set(Range.single(piece.to + index), true) }
+  }
+}
+
+// Returns none if the block can't be read.
+pub fn salvage_block(block: Size, block_size: BlockSize) -> List<u8>? {
+  var contents = List.filled(block_size, u8(0))
+  if try_read(block, edit contents, max_tries) { contents } else { none }
+}
+
+fn try_read(start: Size, edit into: [u8], tries: Size) -> Bool {
+  for _ in 0..tries {
+    if BlockDevice.read(start, edit into) is :done { return true }
+  }
+
+  false
+}
+
+fn try_write(start: Size, contents: [u8], tries: Size) -> Bool {
+  for _ in 0..tries {
+    if BlockDevice.write(start, contents) is :done { return true }
+  }
+
+  false
 }

@@ -343,3 +343,19 @@ pub fn close(stand_in: Size, block_size: BlockSize) {
   block_io.write(0, contents)
   block_io.flush()
 }
+
+// Ends the checkpoint as `close` does, but with these contents for block 0. If that fails, it tries
+// to put the header back, so that the next forced rollback can still say which blocks were lost.
+pub fn Journal.force_close(self, contents: [u8]) {
+  with_header = concat([@first_block[..sector_size], contents[sector_size..]])
+  block_io.write(0, with_header)
+  block_io.flush()
+  {
+    block_io.write(0, contents)
+    block_io.flush()
+  } catch problem {
+    block_io.write(0, with_header)
+    block_io.flush()
+    fail problem
+  }
+}

@@ -6,6 +6,8 @@ import ../device { BlockDevice }
 import ../internal/format
 import ./helpers { first_stamp, is_as_new, on_disk, sample_update, stamped, stamped_disk }
 
+const zeros = List.filled(512, u8(0))
+
 with BlockDevice = stamped_disk(100)
 
 fn is_restored_but_for(lost: [Range]) -> Bool {
@@ -16,9 +18,17 @@ fn is_restored_but_for(lost: [Range]) -> Bool {
   checkpoint.recover() is :no_checkpoint
 }
 
-fn stand_in() -> Size {
-  format.decode_header(on_disk(0))?.stand_in else panic("a checkpoint is open")
+fn expect_to_lose(take lost: List<Range>) {
+  expect checkpoint.force_roll_back() == :rolled_back(lost)
+  BlockDevice.cut_power(1)
+  expect is_restored_but_for(lost)
 }
+
+fn header() -> format.Header {
+  format.decode_header(on_disk(0)) else panic("a checkpoint is open")
+}
+
+fn stand_in() -> Size { header().stand_in }
 
 // Finds a block's copy by its contents, without asking the checkpoint.
 fn find_copy(home: Size) -> Size? {
@@ -30,6 +40,8 @@ fn find_copy(home: Size) -> Size? {
   none
 }
 
+fn copy_of(home: Size) -> Size { find_copy(home) else panic("the block was saved") }
+
 test "a block that can't be written doesn't strand the others" {
   volume = sample_update()
   BlockDevice.make_unwritable(11)
@@ -37,7 +49,64 @@ test "a block that can't be written doesn't strand the others" {
   expect checkpoint.recover() fails :device_failed
   expect checkpoint.force_commit() fails :damaged
 
-  expect is_restored_but_for([Range(11, 12)])
+  expect_to_lose([Range(11, 12)])
+  BlockDevice.traffic.blocks_written = 0
+  expect checkpoint.force_roll_back() == :no_checkpoint and BlockDevice.traffic.blocks_written == 0
+}
+
+test "a block whose copy can't be read is left alone" {
+  _ = sample_update()
+  for block in [copy_of(5), copy_of(12)] { BlockDevice.make_unreadable(block) }
+  BlockDevice.make_unwritable(13)
+
+  expect_to_lose([Range(5, 6), Range(12, 14)])
+  expect on_disk(5) == stamped(100) and on_disk(12) == stamped(101)
+}
+
+test "block 0 comes from its copy, or else from its stand-in, or else is zeros" {
+  var volume = sample_update()
+  volume.write(0, stamped(103))
+  (is_copy_bad, is_stand_in_bad) = (each(false, true), each(false, true))
+  if is_copy_bad { BlockDevice.make_unreadable(copy_of(0)) }
+  if is_stand_in_bad {
+    BlockDevice.make_unreadable(stand_in())
+    BlockDevice.make_unwritable(stand_in())
+  }
+
+  if not is_copy_bad { return expect_to_lose([]) }
+  expect_to_lose([Range(0, 1)])
+  expect on_disk(0) == if is_stand_in_bad { zeros } else { stamped(103) }
+}
+
+test "a block 0 that was free is given back, and is never lost" {
+  _ = Checkpoint.begin([Range(0, 1), Range(60, 100)])
+  BlockDevice.make_unreadable(stand_in())
+  expect checkpoint.force_roll_back() == :rolled_back([]) and on_disk(0) == zeros
+}
+
+test "lost blocks merge across the pieces of a long run" {
+  with BlockDevice = stamped_disk(400, 4096) {
+    var volume = Checkpoint.begin([Range(200, 400)])
+    volume.write(3, stamped(100, 150))
+    for block in [66, 67, 152] { BlockDevice.make_unwritable(block) }  // A piece is 64 blocks.
+
+    expect checkpoint.force_roll_back() == :rolled_back([Range(66, 68), Range(152, 153)])
+    expect is_as_new(Range(0, 66)) and is_as_new(Range(68, 152)) and is_as_new(Range(153, 200))
+  }
+}
+
+test "a forced rollback needs the header, the journal and block 0, and can be tried again" {
+  _ = sample_update()
+  block = each(0, header().last_page)
+  if block == 0 and each(true, false) {
+    BlockDevice.make_unwritable(block)
+  } else {
+    BlockDevice.make_unreadable(block)
+  }
+
+  expect checkpoint.force_roll_back() fails :device_failed
+  BlockDevice.repair_block(block)
+  expect_to_lose([])
 }
 
 // Anything else is the header, or is or was a page of the journal.
@@ -86,7 +155,6 @@ test "a forced rollback loses exactly the blocks whose copy or home is bad" (
     expect lost.any(range => range.has(home)) == is_lost
     if is_lost and home > 0 { expect on_disk(home) == before[home] }
     if is_lost and home == 0 {
-      zeros = List.filled(512, u8(0))
       expect on_disk(0) == if unreadable[own_first_block] { zeros } else { before[own_first_block] }
     }
   }
