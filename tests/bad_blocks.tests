@@ -109,6 +109,57 @@ test "a forced rollback needs the header, the journal and block 0, and can be tr
   expect_to_lose([])
 }
 
+// Fails the first few reads that include one block, and the first few writes that include another.
+// A read that fails leaves rubbish in its buffer.
+type FlakyBlocks { source: Size, bad_reads: Size, home: Size, bad_writes: Size }
+
+FlakyBlocks is BlockDevice {
+  forward geometry, flush
+
+  fn read(edit self, start: Size, edit into: [u8]) -> BlockDevice.read {
+    if @bad_reads == 0 or not start <= @source < start + into.size / 512 {
+      return BlockDevice.read(start, edit into)
+    }
+
+    @bad_reads -= 1
+    into.fill(0xee)
+    :failed
+  }
+
+  fn write(edit self, start: Size, contents: [u8]) -> BlockDevice.write {
+    if @bad_writes == 0 or not start <= @home < start + contents.size / 512 {
+      return BlockDevice.write(start, contents)
+    }
+
+    @bad_writes -= 1
+    :failed
+  }
+}
+
+test "a block that fails twice isn't lost" {
+  _ = sample_update()
+  home = each(0, 5, 12)
+  bad_writes = if home == 0 { 0 } else { each(0, 2) }
+  with BlockDevice = FlakyBlocks { source: copy_of(home), bad_reads: 2, home, bad_writes } {
+    expect checkpoint.force_roll_back() == :rolled_back([])
+  }
+
+  expect is_restored_but_for([])
+}
+
+test "a block is lost at its own third failure, and one that it shares doesn't count" {
+  _ = sample_update()
+  (home, failures_to_lose) = each((5, 3), (12, 4))  // Block 12 is first tried with its neighbors.
+  failures = failures_to_lose - each(0, 1)
+  (bad_reads, bad_writes) = each((failures, 0), (0, failures))
+  lost: List<Range> = if failures == failures_to_lose { [Range.single(home)] } else { [] }
+  with BlockDevice = FlakyBlocks { source: copy_of(home), bad_reads, home, bad_writes } {
+    expect checkpoint.force_roll_back() == :rolled_back(lost)
+  }
+
+  expect is_restored_but_for(lost)
+}
+
 // Anything else is the header, or is or was a page of the journal.
 fn is_stamped(contents: [u8]) -> Bool {
   Size.of(contents.load_le64(0)) is some(stamp) and contents == stamped(stamp)

@@ -139,6 +139,52 @@ test "an interrupted force_commit can be repeated" {
   expect on_disk(0) == stamped(100) and on_disk(40) == stamped(101)
 }
 
+test "an interrupted forced rollback can be repeated" {
+  _ = updated()
+  BlockDevice.make_unwritable(1)
+  operations = 19
+  allowed = each(0..=operations)
+  BlockDevice.fail_after(allowed)
+  if allowed == operations {
+    expect checkpoint.force_roll_back() succeeds
+    return
+  }
+
+  expect checkpoint.force_roll_back() fails :device_failed
+
+  // Only the last flush comes after the header has gone.
+  BlockDevice.cut_power(each(0..16))
+  outcome = checkpoint.force_roll_back()
+  expect outcome == :rolled_back([Range(1, 2)])
+    or (outcome == :no_checkpoint and allowed == operations - 1)
+  expect is_as_new(Range(0, 1)) and is_as_new(Range(2, 60))
+}
+
+test "one disk error, even in the last flush, doesn't hide what a forced rollback lost" {
+  _ = updated()
+  BlockDevice.make_unwritable(1)
+  BlockDevice.fail_once_after(each(0..19))
+  outcome = checkpoint.force_roll_back() catch :device_failed {
+    if each(true, false) { BlockDevice.cut_power(each(0..8)) }
+    checkpoint.force_roll_back()
+  }
+
+  expect outcome == :rolled_back([Range(1, 2)])
+  expect is_as_new(Range(0, 1)) and is_as_new(Range(2, 60))
+}
+
+test "a volume that a forced rollback has half restored can only be rolled back" {
+  _ = updated()
+  BlockDevice.fail_after(9)
+  expect checkpoint.force_roll_back() fails :device_failed
+
+  BlockDevice.repair()
+  expect is_as_new(Range(1, 3)) and on_disk(40) == stamped(101)
+  BlockDevice.cut_power(each(0..4))
+  expect checkpoint.force_commit() fails :damaged
+  expect checkpoint.recover() is :rolled_back and is_as_new(used)
+}
+
 test "a new checkpoint doesn't trample one whose end was never flushed" {
   volume = updated()
   BlockDevice.fail_after(6)

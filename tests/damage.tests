@@ -33,6 +33,7 @@ test "a damaged header or journal is reported" {
   _ = Checkpoint.begin([Range(60, 100)])
   flip_bit(each(0, first_page), 20)
   expect checkpoint.recover() fails :damaged
+  expect checkpoint.force_roll_back() fails :damaged
 }
 
 test "a header whose signature is damaged isn't taken for the volume's own block 0" {
@@ -40,6 +41,7 @@ test "a header whose signature is damaged isn't taken for the volume's own block
   volume.write(10, stamped(100))
   flip_bit(0, 3)
   expect checkpoint.recover() fails :damaged
+  expect checkpoint.force_roll_back() fails :damaged
 }
 
 test "every call that looks for a header notices a wrong bit anywhere in it, and writes nothing" {
@@ -49,6 +51,7 @@ test "every call that looks for a header notices a wrong bit anywhere in it, and
   for bit in 0..8 {
     flip_bit(0, at, bit)
     expect checkpoint.recover() fails :damaged
+    expect checkpoint.force_roll_back() fails :damaged
     expect checkpoint.force_commit() fails :damaged
     expect Checkpoint.begin([Range(60, 100)]) fails :already_open
     flip_bit(0, at, bit)
@@ -72,12 +75,14 @@ test "a checkpoint isn't opened on a smaller disk, or one with another block siz
   with BlockDevice = stamped_disk(99) {
     expect BlockDevice.write(0, header) == :done
     expect checkpoint.recover() fails :wrong_geometry
+    expect checkpoint.force_roll_back() fails :wrong_geometry
     expect checkpoint.force_commit() fails :wrong_geometry
   }
 
   with BlockDevice = stamped_disk(each(100, 120), 1024) {
     expect BlockDevice.write(0, header + header) == :done
     expect checkpoint.recover() fails :wrong_geometry
+    expect checkpoint.force_roll_back() fails :wrong_geometry
   }
 }
 
@@ -86,6 +91,7 @@ test "a stand-in that's the header itself, or is off the disk, is never used" {
   stand_in = each(0, 100)
   forge_header((edit header) => header.stand_in = stand_in)
   expect checkpoint.recover() fails :damaged
+  expect checkpoint.force_roll_back() fails :damaged
   expect checkpoint.force_commit() fails :damaged
 }
 
@@ -95,6 +101,7 @@ test "a header that names one of a larger disk's added blocks is refused" {
     expect BlockDevice.write(100, on_disk(first_page)) == :done
     forge_header((edit header) => header.last_page = 100)
     expect checkpoint.recover() fails :damaged
+    expect checkpoint.force_roll_back() fails :damaged
 
     forge_header((edit header) => header = Header {
       ..header,
@@ -103,6 +110,7 @@ test "a header that names one of a larger disk's added blocks is refused" {
     })
 
     expect checkpoint.recover() fails :damaged
+    expect checkpoint.force_roll_back() fails :damaged
     expect checkpoint.force_commit() fails :damaged
   }
 }
@@ -112,6 +120,7 @@ test "a header whose volume is too small for its own records is refused" {
   block_count = each(0, 1, 98)
   forge_header((edit header) => header.block_count = block_count)
   expect checkpoint.recover() fails :damaged
+  expect checkpoint.force_roll_back() fails :damaged
   expect checkpoint.force_commit() fails :damaged
 }
 
@@ -128,6 +137,7 @@ test "a journal that calls the header's block spare is refused" {
   })
 
   expect checkpoint.recover() fails :damaged
+  expect checkpoint.force_roll_back() fails :damaged
 }
 
 test "a volume whose journal is damaged can still be committed" {

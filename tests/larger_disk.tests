@@ -23,11 +23,21 @@ test "an update carries on, and rolls back, on a larger disk" {
   }
 }
 
+test "an update can't be ended on a smaller disk" {
+  _ = sample_update()
+  with BlockDevice = copied_disk(99) {
+    expect checkpoint.recover() fails :wrong_geometry
+    expect checkpoint.force_commit() fails :wrong_geometry
+    expect checkpoint.force_roll_back() fails :wrong_geometry
+    expect BlockDevice.traffic.blocks_written == 0
+  }
+}
+
 type Added = Int where 1 <= it <= 40
 type Start = Int where 0 <= it < 110
 type Count = Int where 1 <= it <= 12
 type Writes = List<(Start, Count)> where it.size <= 12
-type Ending = commit | force_commit | roll_back | interrupted_rollback
+type Ending = commit | force_commit | roll_back | force_roll_back | interrupted_rollback
 
 // Carries on with the update, and returns each call's answer and then the first 100 blocks.
 fn finish_update(writes: Writes, ending: Ending) -> (List<Text>, List<List<u8>>) {
@@ -42,6 +52,7 @@ fn finish_update(writes: Writes, ending: Ending) -> (List<Text>, List<List<u8>>)
     :commit => volume.commit()
     :force_commit => checkpoint.force_commit()
     :roll_back => volume.roll_back()
+    :force_roll_back => expect checkpoint.force_roll_back() == :rolled_back([])
     :interrupted_rollback => {
       BlockDevice.fail_once_after(7)
       expect volume.roll_back() fails :device_failed

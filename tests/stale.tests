@@ -114,7 +114,7 @@ test "a committed block 0 that resembles the header doesn't revive a stale handl
 // What something else can do while the checkpoint is open, and then to end it.
 type Meddling = write(Block) | read(Block) | cut_power
 type Meddlings = List<Meddling> where it.size <= 20
-type Ending = commit | force_commit | roll_back | begin_rollback | begin_another
+type Ending = commit | force_commit | roll_back | force_roll_back | begin_rollback | begin_another
 
 fn end_elsewhere(ending: Ending) {
   other = reopened()
@@ -122,6 +122,7 @@ fn end_elsewhere(ending: Ending) {
     :commit => other.commit()
     :force_commit => checkpoint.force_commit()
     :roll_back => other.roll_back()
+    :force_roll_back => _ = checkpoint.force_roll_back()
     :begin_rollback => {
       BlockDevice.fail_once_after(7)
       expect other.roll_back() fails :device_failed
