@@ -16,7 +16,7 @@ import ./device { BlockDevice, BlockSize, Geometry }
 import ./internal/block_io { Copier }
 import ./internal/blocks
 import ./internal/format
-import ./internal/journal { Journal }
+import ./internal/journal { Journal, has_seen_header }
 import ./internal/ledger {
   Demand, Ledger, Plan, Role, Transfer, adds_metadata, describes, is_homeward, is_metadata,
   is_recorded, keeps_copies, occupied, plan_extends_history, protects, spare_outside,
@@ -151,6 +151,7 @@ pub fn force_roll_back() -> ForcedRollback fails Problem uses BlockDevice {
 // since the checkpoint may hold anything, and may change from one read to the next.
 pub fn Checkpoint.read(self, start: Size, edit into: [u8]) fails Problem uses BlockDevice {
   claim (fails :device_failed) == block_io.has_failed()
+  claim if succeeds and start == 0 and not into.is_empty() { has_seen_header(@journal.header) }
 
   @check_in_step()
   range = covered_blocks(@geometry, start, into.size)
@@ -168,6 +169,7 @@ pub fn Checkpoint.read(self, start: Size, edit into: [u8]) fails Problem uses Bl
 pub fn Checkpoint.write(edit self, start: Size, contents: [u8]) fails Problem uses BlockDevice {
   claim (fails :device_failed) == block_io.has_failed()
   claim before BlockDevice.write { not block_io.has_failed() }
+  claim before BlockDevice.write { has_seen_header(old @journal.header) }
 
   // A write that's refused, for whatever reason, changes nothing.
   claim if fails and not (fails :device_failed) {
@@ -261,6 +263,7 @@ pub fn Checkpoint.flush(edit self) fails Problem uses BlockDevice {
 pub fn Checkpoint.commit(take self) fails Problem uses BlockDevice {
   claim (fails :device_failed) == block_io.has_failed()
   claim before BlockDevice.write { not block_io.has_failed() }
+  claim before BlockDevice.write { has_seen_header(old @journal.header) }
   claim fails
     == (block_io.has_failed() or not @is_in_step or Journal.check_current failed :stale_handle)
 
@@ -281,6 +284,7 @@ pub fn Checkpoint.commit(take self) fails Problem uses BlockDevice {
 pub fn Checkpoint.roll_back(take self) fails Problem uses BlockDevice {
   claim (fails :device_failed) == block_io.has_failed()
   claim before BlockDevice.write { not block_io.has_failed() }
+  claim before BlockDevice.write { has_seen_header(old @journal.header) }
   claim fails
     == (block_io.has_failed() or not old @is_in_step or Journal.check_current failed :stale_handle)
 
@@ -329,6 +333,11 @@ fn read_first_block(geometry: Geometry) -> List<u8> {
 }
 
 fn find_header(first_block: [u8], disk: Geometry) -> format.Header? {
+  claim if format.decode_header(first_block) is some(found) {
+    (fails :wrong_geometry)
+      == (disk.block_size != found.block_size or disk.block_count < found.block_count)
+  }
+
   if not format.is_header(first_block) { return none }
   header = format.decode_header(first_block) else fail Problem.damaged
   if not header.fits(disk) { fail Problem.wrong_geometry }

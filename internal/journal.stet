@@ -288,11 +288,32 @@ pub fn Journal.publish(edit self) {
   block_io.flush()
 }
 
+// Whether this call has read block 0, and found there either this very header or a damaged one.
+pub spec fn has_seen_header(header: Header) -> Bool {
+  any block_io.read_block(block, _) returned contents {
+    block == 0
+      and contents.size >= sector_size
+      and format.is_header(contents)
+      and (format.decode_header(contents) else header) == header
+  }
+}
+
 // Fails unless the disk still has the header that this journal last published or loaded. Each first
 // write changes that header, and so does a rollback or a commit.
 pub fn Journal.check_current(self) {
   claim (fails :device_failed) == block_io.has_failed()
   claim if fails { fails :device_failed or fails :stale_handle }
+  claim if succeeds { has_seen_header(@header) }
+
+  // It isn't refused while its own header is on a disk that's large enough.
+  claim if fails :stale_handle {
+    (any BlockDevice.geometry returned disk {
+      disk.block_size != @header.block_size or disk.block_count < @header.block_count
+    })
+      or any block_io.read_block(block, _) returned contents {
+        block == 0 and format.decode_header(contents) != @header
+      }
+  }
 
   if not @header.fits(BlockDevice.geometry()) { fail Problem.stale_handle }
   if not format.holds_header(block_io.read_block(0, @block_size), @header) {
