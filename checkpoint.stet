@@ -6,7 +6,8 @@
 //       if update_worked { volume.commit() } else { volume.roll_back() }
 //     }
 //
-// Each call that uses the disk claims to report any disk error, and to write nothing after it.
+// Each call that uses the disk claims to report any disk error, and to write nothing after it. The
+// exception is `force_roll_back`, whose job is to get past them.
 
 pub module
 
@@ -143,6 +144,9 @@ pub type ForcedRollback =
 // A block is lost if three tries to read its copy fail, or three tries to write it. It still needs
 // the header, the journal, block 0 and flushes to work, and can be called again if they don't.
 pub fn force_roll_back() -> ForcedRollback fails Problem uses BlockDevice {
+  claim if succeeds and result is :no_checkpoint { BlockDevice.write never called }
+  claim if fails and not (fails :device_failed) { BlockDevice.write never called }
+
   volume = load() else return :no_checkpoint
   :rolled_back(volume.salvage())
 }
@@ -535,11 +539,31 @@ fn Checkpoint.restore(edit self, transfer: Transfer) {
 // Rolls back past any bad blocks, and returns the ones that were lost. Block 0 waits in memory for
 // the header to go, since its stand-in may be one of the bad ones.
 fn Checkpoint.salvage(take self) -> List<Range> {
+  claim if fails { fails :device_failed }
+  claim before Copier.salvage { Journal.start_rollback returned _ }
+  claim if succeeds { Journal.force_close returned _ }
+
+  // It only copies backups to their homes, and has tried them all before the header goes.
+  claim before Copier.salvage(_, transfer, _) {
+    transfer.to > 0 and (transfer.from.is_empty() or is_homeward(transfer, old @ledger.roles))
+  }
+
+  claim before Journal.force_close {
+    every block in 0..old @geometry.block_count {
+      (old @ledger).roles.at(block) is not some(:backup(_)) or has_tried(block)
+    }
+  }
+
   Geometry { block_size, block_count } = @geometry
   @journal.start_rollback()
 
   var lost = RangeMap<Bool>.new(block_count, false), first_block: List<u8>? = none
-  for transfer in @ledger.rollback_transfers() {
+  transfers = @ledger.rollback_transfers()
+  for done, transfer in transfers {
+    invariant every each in transfers[..done] {
+      every block in each.from.start..each.from.end { has_tried(block) }
+    }
+
     if transfer.to > 0 {
       @copier.salvage(transfer, edit lost)
     } else {

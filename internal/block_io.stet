@@ -103,18 +103,58 @@ pub fn Copier.run_all(edit self, transfers: [Transfer]) {
   for transfer in transfers { @run(transfer) }
 }
 
+// Whether a write that included this block has succeeded in this call.
+spec fn has_written(block: Int, block_size: BlockSize) -> Bool {
+  any try_write(to, contents, _) returned true { to <= block < to + contents.size / block_size }
+}
+
+// Whether three tries to read just `from` have failed in this call, or three to write just `to`.
+spec fn has_given_up(from: Int, to: Int, block_size: BlockSize) -> Bool {
+  (any try_read(start, into, tries) returned false {
+    start == from and into.size == block_size and tries == 3
+  })
+    or any try_write(start, contents, tries) returned false {
+      start == to and contents.size == block_size and tries == 3
+    }
+}
+
+// Whether each block up to `end` was written or marked as lost, and only marked after three tries.
+spec fn has_salvaged(
+  transfer: Transfer,
+  end: Int,
+  before: RangeMap<Bool>,
+  after: RangeMap<Bool>,
+  block_size: BlockSize,
+) -> Bool {
+  (every block in transfer.to..end { has_written(block, block_size) or after.at(block) != false })
+    and every block in 0..before.block_count {
+      after.at(block) == before.at(block)
+        or (transfer.to <= block < end
+          and after.at(block) == true
+          and has_given_up(transfer.from.start + block - transfer.to, block, block_size))
+    }
+}
+
 // Copies what it can of the transfer, and marks the rest of its destination as lost.
 pub fn Copier.salvage(edit self, transfer: Transfer, edit lost: RangeMap<Bool>) {
+  claim has_salvaged(transfer, transfer.to + transfer.from.size(), old lost, lost, @block_size)
+
   capacity = @buffer.size / @block_size
-  for done in 0..transfer.from.size() by capacity {
+  var done = 0
+  while done < transfer.from.size() {
+    invariant has_salvaged(transfer, transfer.to + done, old lost, lost, @block_size)
+
     from = Range(transfer.from.start + done, transfer.from.end).first_blocks(capacity)
     @salvage_piece(Transfer { from, to: transfer.to + done }, edit lost)
+    done += from.size()
   }
 }
 
 // Tries the whole piece, and then a block at a time. What was read is never read again, since a
 // write that failed may already have spoiled its destination.
 fn Copier.salvage_piece(edit self, piece: Transfer, edit lost: RangeMap<Bool>) {
+  claim has_salvaged(piece, piece.to + piece.from.size(), old lost, lost, @block_size)
+
   size = @block_size
   count = piece.from.size()
   edit whole = @buffer[..count * size]
@@ -122,6 +162,8 @@ fn Copier.salvage_piece(edit self, piece: Transfer, edit lost: RangeMap<Bool>) {
   if is_read and try_write(piece.to, whole, tries: 1) { return }
 
   for index in 0..count {
+    invariant has_salvaged(piece, piece.to + index, old lost, lost, size)
+
     edit block = whole[index * size..(index + 1) * size]
     has_contents = is_read or try_read(piece.from.start + index, edit block, max_tries)
     is_copied = has_contents and try_write(piece.to + index, block, max_tries)
@@ -136,6 +178,10 @@ pub fn salvage_block(block: Size, block_size: BlockSize) -> List<u8>? {
 }
 
 fn try_read(start: Size, edit into: [u8], tries: Size) -> Bool {
+  claim before BlockDevice.read(from, _) { from == start }
+  claim result == (BlockDevice.read returned :done)
+  claim result or BlockDevice.read.calls.size == tries
+
   for _ in 0..tries {
     if BlockDevice.read(start, edit into) is :done { return true }
   }
@@ -144,6 +190,10 @@ fn try_read(start: Size, edit into: [u8], tries: Size) -> Bool {
 }
 
 fn try_write(start: Size, contents: [u8], tries: Size) -> Bool {
+  claim before BlockDevice.write(to, bytes) { to == start and bytes == contents }
+  claim result == (BlockDevice.write returned :done)
+  claim result or BlockDevice.write.calls.size == tries
+
   for _ in 0..tries {
     if BlockDevice.write(start, contents) is :done { return true }
   }

@@ -368,6 +368,11 @@ pub fn close(stand_in: Size, block_size: BlockSize) {
 // Ends the checkpoint as `close` does, but with these contents for block 0. If that fails, it tries
 // to put the header back, so that the next forced rollback can still say which blocks were lost.
 pub fn Journal.force_close(self, contents: [u8]) {
+  claim if block_io.has_failed() { fails :device_failed } else { succeeds }
+  claim if succeeds {
+    last block_io.write(0, contents) returned _ and block_io.is_flushed()
+  }
+
   with_header = concat([@first_block[..sector_size], contents[sector_size..]])
   block_io.write(0, with_header)
   block_io.flush()
