@@ -78,6 +78,17 @@ test "block 0 comes from its copy, or else from its stand-in, or else is zeros" 
   expect on_disk(0) == if is_stand_in_bad { zeros } else { stamped(103) }
 }
 
+test "block 0's neighbors are restored when they're saved in one run with it" {
+  var volume = Checkpoint.begin([Range(60, 100)])
+  volume.write(20, stamped(100, 5))
+  volume.write(99, stamped(101))  // This moves block 0's backup to where there's room after it.
+  volume.write(0, stamped(102, 4))
+  expect copy_of(3) == copy_of(0) + 3
+
+  for block in [copy_of(0), copy_of(1)] { BlockDevice.make_unreadable(block) }
+  expect_to_lose([Range(0, 2)])
+}
+
 test "a block 0 that was free is given back, and is never lost" {
   _ = Checkpoint.begin([Range(0, 1), Range(60, 100)])
   BlockDevice.make_unreadable(stand_in())
