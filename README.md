@@ -46,10 +46,24 @@ fn main() {
 | `usage()` | Counts the saved and spare blocks. |
 | `checkpoint.recover()` | Reopens a checkpoint after a restart or a `device_failed`, or finishes an interrupted rollback. |
 | `checkpoint.force_commit()` | Keeps the writes when the journal is too damaged to recover. |
+| `checkpoint.force_roll_back()` | Restores all that it can when a bad block stops a rollback. It returns `:rolled_back(lost)`, with the ranges that it couldn't restore, or `:no_checkpoint`. |
 
 **While a checkpoint is open, all reads and writes have to go through its one handle.** It borrows
 block 0 for a header, and keeps the volume's block 0 elsewhere. For a disk of your own, provide the
 port in device.stet. internal/problem.stet lists the failures.
+
+If something else ends the checkpoint, begins to roll it back or makes a first write under it, the
+handle is stale. Its writes, commit, rollback and reads of block 0 then fail with `stale_handle`.
+**It only goes by the header, so checkpoints with identical headers aren't told apart.** Those include
+a copy of the disk, and a later checkpoint with the same free space and writes to the same blocks.
+Nor can it see another handle's write that failed before it changed the header, though that may have
+moved the journal. So after a `device_failed`, recover, and drop every earlier handle.
+
+An open checkpoint can be copied to a disk with more blocks. The volume keeps its old size until the
+checkpoint ends.
+
+To rehearse bad blocks, call the simulated disk's `make_unreadable(block)` or
+`make_unwritable(block)`. They last through power cuts, until `repair_block(block)`.
 
 ## How it works
 
@@ -57,7 +71,8 @@ One range map gives every block a role: original, changed, spare, backup or meta
 (internal/ledger.stet). Its changes go in a journal, whose pages also live in free space and move
 when that's wanted (internal/journal.stet). A first write to a range makes its copies, extends the
 journal, flushes, replaces the header and flushes again. Moving the journal takes one more flush,
-and compacting it two. So write in large pieces where you can. Later writes go straight to the disk.
+and compacting it two. So write in large pieces where you can. Later writes only read the header,
+and then go straight to the disk.
 
 bench/main.stet overwrites 1 GiB of a simulated 1 TiB disk. Most of the time is the simulation's.
 
@@ -82,14 +97,28 @@ bench/main.stet overwrites 1 GiB of a simulated 1 TiB disk. Most of the time is 
 - Carrying out any series of plans, and then that list, restores every block that was in use. This
   is proved of the real planning code, on a disk whose blocks are numbers (internal/proved.stet).
 
+**Forced rollback**
+- It marks the header before it copies, only asks for copies from backups to their homes, and tries
+  every backup before it ends the checkpoint.
+- Each block of such a copy is either written or marked as lost. It's only marked after three
+  failures to read its backup alone, or three to write its home alone. (Block 0, the bytes that are
+  written and the list that's made from the marks are only tested.)
+- It writes nothing if it reports no checkpoint, `damaged` or `wrong_geometry`.
+
+**Stale handles**
+- A write, a commit or a rollback writes nothing until it has read block 0, and found the handle's
+  own header or a damaged one. A read of block 0 doesn't succeed without that. (Whose a damaged header
+  is, and that other handles' changes show in the header, are only tested.)
+- A handle isn't stale while its own header is on a disk with its block size and enough blocks.
+
 **Room**
 - `spare_blocks` is the number of spare blocks in the map.
 - A write is refused if what's in its way won't fit in the spare blocks outside it. It's never
   refused for room if it's a rewrite, or if those blocks would fit along with a journal record for
   each of them and one for the write.
-- Room and disk errors apart, a write is only refused for a partial block, for passing the disk's
-  end, or for putting what looks like a header in block 0. A commit or a rollback is never refused.
-  (What looks like a header is only tested.)
+- Room, disk errors and stale handles apart, a write is only refused for a partial block, for passing
+  the volume's end, or for putting what looks like a header in block 0. A commit or a rollback is
+  never refused. (What looks like a header is only tested.)
 - A `begin` or a write that passes its check never runs out of spare blocks partway.
 - A refused write writes nothing, and leaves the checkpoint as it was.
 
@@ -101,12 +130,15 @@ bench/main.stet overwrites 1 GiB of a simulated 1 TiB disk. Most of the time is 
 - A header or a record reads back as it was written, and no bytes make their decoders panic.
 
 **The disk**
-- A call fails with `device_failed` exactly when the disk reports an error, and writes nothing after
-  that error. A handle whose write met one refuses further writes, commits and rollbacks.
+- Each call but `force_roll_back` fails with `device_failed` exactly when the disk reports an error,
+  and writes nothing after that error. A handle whose write met one refuses further writes, commits
+  and rollbacks.
+- A sound header is refused as `wrong_geometry` exactly when the disk has another block size or fewer
+  blocks.
 - A write flushes at most five times, however large it is. A `flush` that succeeds has flushed.
 - A copy writes all of its destination and nothing else, with what it read from the same offset in
   its source.
-- A commit makes at most two reads, two writes and two flushes, and only writes block 0. That block
+- A commit makes at most three reads, two writes and two flushes, and only writes block 0. That block
   gets the stand-in's contents, and the rest of it is flushed before the header's sector is replaced.
 
 ## What's only tested
@@ -121,7 +153,12 @@ them, or after a power cut. So these are tested:
 - Recovery. The disk fails at each step of a begin, a write, a commit and a rollback, either once or
   for good, and then the power is cut so that blocks tear (tests/crashes.tests). Whole updates also
   run on a disk whose failed writes may land in part (tests/unreliable.tests).
+- That a forced rollback lists exactly the blocks whose copy or home is bad, and restores the rest
+  (tests/bad_blocks.tests). It can be repeated after a failure at any step (tests/crashes.tests).
+- That a handle is refused exactly when it's stale (tests/stale.tests).
+- That a larger disk's added blocks change nothing, and are left alone (tests/larger_disk.tests).
 - That `begin` asks for no more than three free blocks (tests/room.tests).
 
 Other indexes and sums are checked at run time. The header and the journal have checksums, but saved
-blocks don't. A rollback can't get past a block that fails for good. NOTES.md has these limits.
+blocks don't. Even a forced rollback needs block 0 and the journal, and a power cut at its very end
+can lose its list of lost blocks. NOTES.md has these limits.

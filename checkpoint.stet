@@ -95,7 +95,8 @@ pub type Recovery =
   | rolled_back
 
 // Looks for a checkpoint on the disk. Call it at each start, before the volume is used, and after
-// any call that fails with `device_failed`. This alone doesn't make an earlier handle stale.
+// any call that fails with `device_failed`. This alone doesn't make an earlier handle stale, but
+// none should be used after such a failure.
 pub fn recover() -> Recovery fails Problem uses BlockDevice {
   claim (fails :device_failed) == block_io.has_failed()
   claim before BlockDevice.write { not block_io.has_failed() }
