@@ -9,6 +9,10 @@
   a stale handle's disk can be damaged too, and rule 7 comes first. So a damaged header counts as the
   handle's own if its checksum is intact, or at most four bytes are wrong. With worse damage the
   handle gets `stale_handle`, even if nothing else has used the checkpoint.
+- **Should another handle's failed write make a handle stale?** One that fails while it's moving the
+  journal leaves an identical header, so it doesn't. The earlier handle can then overwrite the moved
+  page, and `recover` reports `damaged`. So rule 5 relies on every handle being dropped after a
+  `device_failed`. Noticing this would take a counter in the header, and a write for each such move.
 
 ## Rules that must always hold
 1. Rolling back gives me every block that was in use at the checkpoint, exactly as it was. After a
