@@ -1,38 +1,42 @@
 # Notes
 
 ## Open questions
-- **Must the list of lost blocks outlive a power cut?** It can't with the calls as they are. If the
-  power goes, or the disk stops for good, just as `force_roll_back` gives block 0 back, the rollback
-  is complete but the next call finds no checkpoint, and nobody learns what was lost. Closing that
-  gap would take a second call, to end the checkpoint once the caller has the list.
-- **Whose is a header that's damaged past recognition?** Mere damage mustn't make a handle stale, but
-  a stale handle's disk can be damaged too, and rule 7 comes first. So a damaged header counts as the
-  handle's own if its checksum is intact, or at most four bytes are wrong. With worse damage the
-  handle gets `stale_handle`, even if nothing else has used the checkpoint.
-- **Should another handle's failed write make a handle stale?** One that fails while it's moving the
-  journal leaves an identical header, so it doesn't. The earlier handle can then overwrite the moved
-  page, and `recover` reports `damaged`. So rule 5 relies on every handle being dropped after a
-  `device_failed`. Noticing this would take a counter in the header, and a write for each such move.
+None.
 
 ## Rules that must always hold
-1. Rolling back gives me every block that was in use at the checkpoint, exactly as it was. After a
-   forced rollback, each is either exactly as it was or listed as lost, and no block is listed whose
-   copy and home both work.
-2. I read back what I wrote, while the checkpoint is open and after I commit it.
+1. Whatever I write or discard, rolling back gives me every block that was in use at the checkpoint,
+   exactly as it was. After a forced rollback, each is either exactly as it was or listed as lost,
+   and no block is listed whose copy and home both work.
+2. I read back what I wrote, while the checkpoint is open and after I commit it, unless a discard
+   has given that block back since, or was interrupted in doing so.
 3. A write that would make rollback impossible is refused, and a refused write changes nothing.
 4. My free space isn't wasted: a block that was free is never saved, and a used one only once.
 5. A power cut or a passing disk error, at any moment, costs me neither the rollback nor a flushed
-   write. A block that fails for good costs me only what it holds or should hold, and
-   `force_roll_back` restores the rest, so long as block 0 works and the journal can be read.
+   write, nor a discard that has returned. A block that fails for good costs me only what it holds
+   or should hold, and `force_roll_back` restores the rest, so long as block 0 works and the journal
+   can be read.
 6. Committing takes the same few disk operations however much I wrote, and rolling back touches
    only what changed.
 7. A stale handle never changes the disk.
+8. A discard never fails for lack of room.
 
 ## Other rules
 - A checkpoint outlives a restart. It borrows block 0 for its header, so the volume can only be used
   through this package until it ends.
-- An update can't give space back. A free block that was written once stays the file system's until
-  the checkpoint ends.
+- A discard gives back each block in its ranges that was free at the checkpoint, and has been written
+  since then and since it was last given back, except block 0. It ignores every other block, and
+  returns how many it gave back. This holds after a restart, and for an earlier version's checkpoint.
+- A block that's given back is spare. It may hold anything until it's written again, even after a
+  commit, and that write is a first write.
+- Overwriting a used block takes its room until the checkpoint ends, even if it's discarded.
+- A discard raises spare and metadata blocks together by the number that it returns. It never lowers
+  the spare blocks, and never changes or copies the saved ones. Writing and discarding the same
+  blocks over and over doesn't use up the room.
+- A discard flushes at most five times, and a small one is quick however large the map is. One that
+  gives nothing back writes and flushes nothing.
+- An interrupted discard has given back all of its blocks or none. Either way they may hold anything.
+- A discard is `out_of_range`, and changes nothing, if any range passes the volume's end, even an
+  empty one.
 - No room is held back for compacting the journal. A write that takes the last spare blocks can leave
   a long one, and later writes are then refused though they'd fit if it were compacted.
 - Surviving a disk that silently changes data isn't promised. Saved blocks have no checksums, so a
@@ -56,11 +60,17 @@
 - A checkpoint can move to a disk with the same block size and more blocks. Until it ends, the volume
   keeps its old size, and the added blocks are `out_of_range` and never touched. A disk with fewer
   blocks, or another block size, is `wrong_geometry`.
-- A handle is stale once something else has ended its checkpoint, begun rolling it back or made a
-  first write under it, and on a disk with another checkpoint or none, or one that it doesn't fit.
-  Its writes, commit, rollback and reads of block 0 fail with `stale_handle`, at the cost of one
-  block read each. Checkpoints with identical headers aren't told apart.
-- A write reports `stale_handle` ahead of any problem but `needs_recovery`, even if it's empty.
+- A handle is stale once something else has ended its checkpoint, begun rolling it back, made a first
+  write under it or given a block back, and on a disk with another checkpoint or none, or one that it
+  doesn't fit. It stays stale even if the map comes back to what it was. Its writes, discards, commit,
+  rollback and reads of block 0 fail with `stale_handle`, at the cost of one block read each.
+  Checkpoints with identical headers aren't told apart.
+- A header that's damaged past recognition makes a handle stale. A damaged one is still the handle's
+  own if its checksums are intact, or at most four bytes are wrong.
+- Every handle has to be dropped after a `device_failed`, and rule 5 relies on that. Another handle's
+  failed write or discard can change the disk and leave the header as it was.
+- A write or a discard reports `stale_handle` ahead of any problem but `needs_recovery`, even if it's
+  empty.
 - `roll_back` and `recover` stop at a bad block. `force_roll_back` goes on, whether or not a rollback
   has begun, and returns the lost blocks as sorted, merged ranges. With no checkpoint it says so, and
   writes nothing.
@@ -72,3 +82,5 @@
 - One failure to read the header or the journal, to write block 0 or to flush stops a forced rollback
   with `device_failed`, and it can be called again. It reports `damaged` and `wrong_geometry` as
   `recover` does.
+- A power cut at a forced rollback's very end can lose its list of lost blocks. The rollback is then
+  complete, and the next call finds no checkpoint.
