@@ -8,9 +8,9 @@ import ./range_map { RangeMap, Run }
 pub type Role =
   // In use at the checkpoint, and not written since.
   | original
-  // Written since the checkpoint, so later writes need no care.
+  // Written since the checkpoint and not given back, so later writes need no care.
   | changed
-  // Free at the checkpoint, and still holding nothing.
+  // Free at the checkpoint, and holding nothing now.
   | spare
   // A hiding place. Adding the number to it gives the block that it was saved from, so consecutive
   // copies of consecutive blocks are one run.
@@ -80,6 +80,9 @@ pub type Ledger {
   pub readonly roles: RangeMap<Role>,
   pub readonly spare_count: Size,
   pub readonly saved_count: Size,
+  // The changed blocks that were free at the checkpoint. The roles only tell that by a search of
+  // all the backups, as these are the changed blocks that have none.
+  returnable: RangeMap<Bool>,
   // No block at or above this is spare, so searches start here.
   ceiling: Size,
   // The block after the latest hiding place.
@@ -98,7 +101,22 @@ pub fn Ledger.new(take roles: RangeMap<Role>) -> Ledger {
   runs = roles.runs()
   spare_count = range_map.blocks_with(runs, :spare)
   saved_count = runs.sum(run => if run.value is :backup(_) { run.range.size() } else { 0 })
-  Ledger { roles, spare_count, saved_count, ceiling: end, next_place: end }
+  returnable = find_returnable(runs, end)
+  Ledger { roles, spare_count, saved_count, returnable, ceiling: end, next_place: end }
+}
+
+fn find_returnable(runs: [Run<Role>], block_count: Size) -> RangeMap<Bool> {
+  var returnable = RangeMap<Bool>.new(block_count, false)
+  for run in runs {
+    if run.value is :changed { returnable.set(run.range, true) }
+  }
+
+  for run in runs {
+    :backup(shift) = run.value else continue
+    returnable.set(Range(run.range.start + shift, run.range.end + shift), false)
+  }
+
+  returnable
 }
 
 // Returns the ledger at the moment of a checkpoint. The ranges may overlap, and be in any order.
@@ -132,8 +150,8 @@ pub fn Ledger.replay(block_count: Size, changes: [Run<Role>], metadata: [Size]) 
     }
   }
 
-  ledger = Ledger(try replay_roles(block_count, changes, metadata))
-  if ledger.has_stray_backup() { none } else { ledger }
+  roles = try replay_roles(block_count, changes, metadata)
+  if has_stray_backup(roles) { none } else { Ledger(roles) }
 }
 
 fn replay_roles(block_count: Size, changes: [Run<Role>], metadata: [Size]) -> RangeMap<Role>? {
@@ -161,21 +179,22 @@ fn replay_roles(block_count: Size, changes: [Run<Role>], metadata: [Size]) -> Ra
 }
 
 // Returns true if some backup's home is off the disk, or was never written.
-fn Ledger.has_stray_backup(self) -> Bool {
+fn has_stray_backup(roles: RangeMap<Role>) -> Bool {
   claim every free: List<Range> {
-    if protects(@roles, free) { not result }
+    if protects(roles, free) { not result }
   }
 
-  for run in @roles.runs() {
+  for run in roles.runs() {
     :backup(shift) = run.value else continue
     prove every free: List<Range> {
-      if protects(@roles, free) { has_changed_home(@roles, run.range, shift) }
+      if protects(roles, free) { has_changed_home(roles, run.range, shift) }
     } by {
-      homes_are_changed(@roles, free, run.range, shift)
+      homes_are_changed(roles, free, run.range, shift)
     }
 
-    if shift < -run.range.start or shift > @roles.block_count - run.range.end { return true }
-    if not @is_changed(Range(run.range.start + shift, run.range.end + shift)) { return true }
+    if shift < -run.range.start or shift > roles.block_count - run.range.end { return true }
+    home = roles.run_from(run.range.start + shift)
+    if home.value is not :changed or home.range.size() < run.range.size() { return true }
   }
 
   false
@@ -267,6 +286,8 @@ pub fn Ledger.vacate(edit self, range: Range) -> Plan {
       :metadata => plan.displace(run.range)
       :spare | :changed => {}
     }
+
+    if run.value is :spare | :backup(_) | :metadata { @returnable.set(run.range, true) }
   }
 
   prove every free: List<Range> {
@@ -276,6 +297,25 @@ pub fn Ledger.vacate(edit self, range: Range) -> Plan {
   }
 
   plan
+}
+
+// Makes spare each block of the ranges that was free at the checkpoint and has been written, and
+// returns those changes. Block 0 is left out, since the header is there.
+pub fn Ledger.give_back(edit self, ranges: [Range]) -> List<Run<Role>> {
+  var changes = List<Run<Role>>()
+  for range in ranges {
+    for run in @returnable.runs_in(Range(max(range.start, 1), max(range.end, 1))) {
+      if not run.value { continue }
+
+      @returnable.set(run.range, false)
+      @roles.set(run.range, :spare)
+      @spare_count += run.range.size()
+      @ceiling = max(@ceiling, run.range.end)
+      changes.push(Run { range: run.range, value: :spare })
+    }
+  }
+
+  changes
 }
 
 // Sets aside the highest spare block, which leaves the run that copies are filling in one piece.

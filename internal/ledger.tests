@@ -45,6 +45,38 @@ test "a long file that's overwritten a block at a time takes a few runs" {
   expect ledger.roles.run_count() == 15
 }
 
+fn given_back(edit ledger: Ledger, ranges: [Range]) -> List<Range> {
+  ledger.give_back(ranges).map(change => change.range)
+}
+
+test "only written blocks that were free are given back, even by a ledger that was replayed" {
+  var ledger = half_free()
+  _ = ledger.vacate(Range(45, 55))   // These are one run, of which the first half was in use.
+  _ = ledger.vacate(Range(98, 100))  // These held copies.
+  if each(true, false) {
+    ledger = Ledger.replay(100, ledger.snapshot(), []) else panic("sound")
+  }
+
+  expect given_back(edit ledger, [Range(52, 100), Range(7, 7), Range(0, 54)])
+    == [Range(52, 55), Range(98, 100), Range(50, 52)]
+  expect ledger.spare_count == 45 and ledger.saved_count == 5
+  expect given_back(edit ledger, [Range(0, 100)]).is_empty()
+}
+
+test "block 0 isn't given back, even if it was free" {
+  var ledger = Ledger.with_free(100, [Range(0, 10)])
+  _ = ledger.vacate(Range(0, 3))
+  expect given_back(edit ledger, [Range(0, 0), Range(0, 1), Range(0, 100)]) == [Range(1, 3)]
+}
+
+test "a block that's given back can hide a copy" {
+  var ledger = half_free()
+  _ = ledger.vacate(Range(60, 100))
+  _ = ledger.vacate(Range(10, 20))
+  _ = ledger.give_back([Range(70, 71)])
+  expect ledger.vacate(Range(30, 31)).transfers == [Transfer { from: Range(30, 31), to: 70 }]
+}
+
 test "changes that make no sense aren't replayed" {
   start = half_free().snapshot()
   expect Ledger.replay(100, start, [99])?.spare_count == 49
