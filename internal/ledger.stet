@@ -83,14 +83,16 @@ pub type Ledger {
   // The changed blocks that were free at the checkpoint. The roles only tell that by a search of
   // all the backups, as these are the changed blocks that have none.
   returnable: RangeMap<Bool>,
-  // No block at or above this is spare, so searches start here.
-  ceiling: Size,
+  // False where a search has found no spare block, so that the next one needn't look there again.
+  may_be_spare: RangeMap<Bool>,
   // The block after the latest hiding place.
   next_place: Size,
 }
   claim @spare_count == @roles.total(:spare)
-  claim @ceiling <= @roles.block_count
-  claim every block in @ceiling..@roles.block_count { @roles.at(block) != :spare }
+  claim @may_be_spare.block_count == @roles.block_count
+  claim every block in 0..@roles.block_count {
+    if @roles.at(block) == :spare { @may_be_spare.at(block) == true }
+  }
   // Every block that was in use keeps exactly one copy, whatever is done to the ledger.
   claim every pub method { keeps_copies(old @roles, @roles) }
 
@@ -102,7 +104,8 @@ pub fn Ledger.new(take roles: RangeMap<Role>) -> Ledger {
   spare_count = range_map.blocks_with(runs, :spare)
   saved_count = runs.sum(run => if run.value is :backup(_) { run.range.size() } else { 0 })
   returnable = find_returnable(runs, end)
-  Ledger { roles, spare_count, saved_count, returnable, ceiling: end, next_place: end }
+  may_be_spare = RangeMap<Bool>.new(end, true)
+  Ledger { roles, spare_count, saved_count, returnable, may_be_spare, next_place: end }
 }
 
 fn find_returnable(runs: [Run<Role>], block_count: Size) -> RangeMap<Bool> {
@@ -310,7 +313,7 @@ pub fn Ledger.give_back(edit self, ranges: [Range]) -> List<Run<Role>> {
       @returnable.set(run.range, false)
       @roles.set(run.range, :spare)
       @spare_count += run.range.size()
-      @ceiling = max(@ceiling, run.range.end)
+      @may_be_spare.set(run.range, true)
       changes.push(Run { range: run.range, value: :spare })
     }
   }
@@ -358,7 +361,7 @@ pub fn Ledger.release_metadata(edit self, block: Size) {
   if @roles.get(block) is not :metadata { panic("only metadata is released") }
   @roles.set(Range.single(block), :spare)
   @spare_count += 1
-  @ceiling = max(@ceiling, block + 1)
+  @may_be_spare.set(Range.single(block), true)
 }
 
 // Returns the copies that put every saved block back, in the order of their destinations. They
@@ -482,7 +485,11 @@ fn Ledger.highest_spare(edit self) -> Range {
   claim never panics
   claim @roles.has_run(Run { range: result, value: :spare })
 
-  range = @roles.find_last(:spare, @ceiling) else panic("room is checked before it's taken")
-  @ceiling = range.end
-  range
+  everywhere = Range(0, @roles.block_count)
+  loop {
+    stretch = @may_be_spare.find_last(true, everywhere) else panic("room is checked first")
+    found = @roles.find_last(:spare, stretch)
+    @may_be_spare.set(Range(found?.end else stretch.start, stretch.end), false)
+    if found is some(range) { return range }
+  }
 }

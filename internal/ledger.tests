@@ -77,6 +77,17 @@ test "a block that's given back can hide a copy" {
   expect ledger.vacate(Range(30, 31)).transfers == [Transfer { from: Range(30, 31), to: 70 }]
 }
 
+test "a search for a spare block doesn't go over the same runs again after a discard" {
+  var ledger = Ledger.with_free(100, [Range(10, 20), Range(90, 100)])
+  _ = ledger.vacate(Range(90, 100))
+  expect ledger.allocate_metadata() == 19
+
+  _ = ledger.give_back([Range(95, 96)])
+  expect ledger.may_be_spare.runs().filter(run => run.value).map(run => run.range)
+    == [Range(0, 20), Range(95, 96)]
+  expect ledger.allocate_pages(2) == [95, 18]
+}
+
 test "changes that make no sense aren't replayed" {
   start = half_free().snapshot()
   expect Ledger.replay(100, start, [99])?.spare_count == 49

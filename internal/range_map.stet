@@ -151,24 +151,28 @@ pub fn RangeMap.runs_in(self, range: Range) -> List<Run<T>> {
 
 pub fn RangeMap.runs(self) -> List<Run<T>> { @runs_in(Range(0, @block_count)) }
 
-// Returns the last run of `value` among the blocks below `limit`. It visits each run in between.
-pub fn RangeMap.find_last(self, value: T, limit: Size) -> Range? {
-  require limit <= @block_count
+// Returns the last run of `value` in `range`, cut to fit it. It visits each run after that one.
+pub fn RangeMap.find_last(self, value: T, range: Range) -> Range? {
+  require range.end <= @block_count
 
-  claim if result is some(range) { @has_run(Run { range, value }) }
-  claim every block in (result?.end else 0)..limit { @at(block) != value }
+  claim if result is some(found) {
+    @has_run(Run { range: found, value }) and range.covers(found)
+  }
 
-  var end = limit
-  for entry in @starts.iter().less_than(limit).descending() {
-    invariant end <= limit and identical(_rest.entries(), @below(end))
-    invariant every block in end..limit { @at(block) != value }
+  claim every block in (result?.end else range.start)..range.end { @at(block) != value }
 
+  var end = range.end
+  for entry in @starts.iter().less_than(range.end).descending() {
+    invariant end <= range.end and identical(_rest.entries(), @below(end))
+    invariant every block in end..range.end { @at(block) != value }
+
+    if end <= range.start { break }
     proof @last_entry_is_run(entry, end)
-    if entry.value == value { return Range(entry.key, end) }
+    if entry.value == value { return Range(max(entry.key, range.start), end) }
     end = entry.key
   }
 
-  proof @walk_ends_at_zero(end)  // So every block below the limit was seen.
+  proof @walk_ends_at_zero(end)  // So every block of the range was seen.
   none
 }
 

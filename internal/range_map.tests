@@ -27,8 +27,10 @@ test "it agrees with a list of every block" (strokes: List<(Edge, Edge, Color)>,
     expect map.runs() == plain_runs(colors, Range(0, size))
     expect map.run_count() == map.runs().size
     expect map.runs_in(between(a, b)) == plain_runs(colors, between(a, b))
-    expect map.find_last(color, a)
-      == plain_runs(colors, Range(0, a)).last_where(run => run.value == color)?.range
+    for range in [Range(0, a), between(a, b)] {
+      expect map.find_last(color, range)
+        == plain_runs(colors, range).last_where(run => run.value == color)?.range
+    }
   }
 
   for block in 0..size {
