@@ -2,9 +2,12 @@
 //
 // The header is the first sector of block 0, so that it's replaced whole or not at all:
 //
-//      0  signature      32  stand_in       56  records_checksum
-//     16  block_size     40  last_page      60  is_rolling_back
-//     24  block_count    48  record_count   61  the CRC-32C of the bytes before it
+//      0  signature      40  last_page          61  the CRC-32C of the bytes before it
+//     16  block_size     48  record_count       65  given_back
+//     24  block_count    56  records_checksum   73  a checksum of given_back
+//     32  stand_in       60  is_rolling_back
+//
+// Versions that had no discards write zeros in the last two fields, and don't read them.
 //
 // A page of the journal is one block. It has a link, which is the number of the previous page's
 // block, and then as many records as fit. A record gives a role to a range of blocks:
@@ -19,7 +22,9 @@ import ./range_map { Run }
 
 const signature = "undo-checkpoint1"
 const checksum_at = 61
-const header_size = checksum_at + 4
+const given_back_at = checksum_at + 4
+const count_checksum_at = given_back_at + 8
+const header_size = count_checksum_at + 8
 
 pub const link_size = 8
 pub const record_size = 25
@@ -34,6 +39,9 @@ pub data Header {
   // The CRC-32C of all the records. It leaves out the links, so that pages can move.
   records_checksum: u32,
   is_rolling_back: Bool,
+  // How many blocks discards have given back. It only rises, so a header never comes round again,
+  // though the map and the journal may.
+  given_back: Size = 0,
 }
 
 // Whether the disk has all of the volume's blocks. It may have more.
@@ -54,13 +62,20 @@ pub fn is_header(block: [u8]) -> Bool {
 pub fn holds_header(block: [u8], header: Header) -> Bool {
   if decode_header(block) is some(found) { return found == header }
   if not is_header(block) { return false }
-  if block.load_le32(checksum_at) == encode_header(header).load_le32(checksum_at) { return true }
+  if checksums(block) == checksums(encode_header(header)) { return true }
 
   // Another header would differ in a field as well as in its checksum's four bytes. The one that
   // begins a rollback is the nearest, and damage could undo its one changed bit.
   wrong = wrong_bytes(block, header)
   wrong <= 4 and wrong < wrong_bytes(block, Header { ..header, is_rolling_back: true })
 }
+
+fn checksums(block: [u8]) -> (u32, u64) {
+  (block.load_le32(checksum_at), block.load_le64(count_checksum_at))
+}
+
+// The factor is odd, so no two counts have the same checksum, and close ones differ in most bytes.
+fn count_checksum(count: u64) -> u64 { count *% 0x9e37_79b9_7f4a_7c15 }
 
 fn wrong_bytes(block: [u8], header: Header) -> Size {
   var count = 0
@@ -81,6 +96,8 @@ pub fn encode_header(header: Header) -> [u8; sector_size] {
   sector.store_le32(56, header.records_checksum)
   sector[60] = u8(header.is_rolling_back)
   sector.store_le32(checksum_at, crc.crc32c(0, sector[..checksum_at]))
+  sector.store_le64(given_back_at, u64(header.given_back))
+  sector.store_le64(count_checksum_at, count_checksum(u64(header.given_back)))
   sector
 }
 
@@ -90,6 +107,9 @@ pub fn decode_header(block: [u8]) -> Header? {
   if block.size < sector_size or not has_signature(block) { return none }
   if block.load_le32(checksum_at) != crc.crc32c(0, block[..checksum_at]) { return none }
 
+  given_back = block.load_le64(given_back_at)
+  if block.load_le64(count_checksum_at) != count_checksum(given_back) { return none }
+
   Header {
     block_size: try Size.of(block.load_le64(16)),
     block_count: try Size.of(block.load_le64(24)),
@@ -98,6 +118,7 @@ pub fn decode_header(block: [u8]) -> Header? {
     record_count: try Size.of(block.load_le64(48)),
     records_checksum: block.load_le32(56),
     is_rolling_back: block[60] != 0,
+    given_back: try Size.of(given_back),
   }
 }
 

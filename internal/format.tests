@@ -16,7 +16,7 @@ const sample = Header {
 
 test "a header with a damaged byte is refused" {
   var sector = encode_header(sample)
-  sector[each(0..checksum_at + 4)] ^= 0x10
+  sector[each(0..header_size)] ^= 0x10
   expect decode_header(sector) is none
 }
 
@@ -29,6 +29,23 @@ test "the layout doesn't change" {
   expect sector.starts_with("undo-checkpoint1")
   expect codec.hex(sector[16..40]) == "0010000000000000" + "e803000000000000" + "e603000000000000"
   expect codec.hex(sector[40..61]) == "e503000000000000" + "0300000000000000" + "efbeadde" + "01"
+  expect sector[65..].all(byte => byte == 0)
+
+  counted = encode_header(Header { ..sample, given_back: 1 })
+  expect counted[..65] == sector[..65]
+  expect codec.hex(counted[65..81]) == "0100000000000000" + "157c4a7fb979379e"
+}
+
+test "a wrong bit doesn't hide that two headers differ in the blocks that were given back" {
+  mine = Header { ..sample, is_rolling_back: false, given_back: each(0, 1, 255) }
+  theirs = Header { ..mine, given_back: mine.given_back + each(1, 2, 30, 256, 1 << 24) }
+  for at in 0..header_size {
+    for bit in 0..8 {
+      var sector = encode_header(theirs)
+      sector[at] ^= 1 << bit
+      expect holds_header(sector, theirs) and not holds_header(sector, mine)
+    }
+  }
 }
 
 test "a record with an unknown tag, a huge number or a backward range is refused" {

@@ -47,7 +47,7 @@ test "a header whose signature is damaged isn't taken for the volume's own block
 test "every call that looks for a header notices a wrong bit anywhere in it, and writes nothing" {
   _ = Checkpoint.begin([Range(60, 100)])
   BlockDevice.traffic = Traffic {}
-  at = each(0..65)
+  at = each(0..81)
   for bit in 0..8 {
     flip_bit(0, at, bit)
     expect checkpoint.recover() fails :damaged

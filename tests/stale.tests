@@ -76,7 +76,7 @@ test "a handle works on a larger copy of its disk, but not on a smaller one" {
 test "neither recovery nor a wrong bit in the header makes a handle stale" {
   first = sample_update()
   _ = reopened()
-  flip_bit(0, each(0..65))
+  flip_bit(0, each(0..81))
   first.roll_back()
   expect is_restored()
 }
@@ -98,7 +98,7 @@ test "a wrong bit in the header doesn't revive a stale handle" {
     second.write(30, stamped(103))
   }
 
-  flip_bit(0, each(0..65))
+  flip_bit(0, each(0..81))
   expect_stale(first, :commit)
 }
 
