@@ -33,9 +33,9 @@ pub type Shortage = problem.Shortage
 // that disk has to go through it. It borrows block 0 for its header, and keeps what the volume has
 // there in a free block, the stand-in.
 //
-// A handle is stale once something else has ended its checkpoint, begun rolling it back or made a
-// first write under it. Its writes, commit, rollback and reads of block 0 then fail with
-// `stale_handle`.
+// A handle is stale once something else has ended its checkpoint, begun rolling it back, made a
+// first write under it or given a block back. Its writes, discards, commit, rollback and reads of
+// block 0 then fail with `stale_handle`.
 pub unique type Checkpoint {
   // The disk's shape when the checkpoint was taken. Blocks that were added since aren't used.
   pub readonly geometry: Geometry,
@@ -57,7 +57,7 @@ pub data Usage {
   saved_blocks: Size,
   // Blocks that hold the journal and block 0's stand-in.
   metadata_blocks: Size,
-  // Free blocks that neither the file system nor the checkpoint has taken.
+  // Free blocks that neither the file system nor the checkpoint holds.
   spare_blocks: Size,
   // Entries in the range map.
   ranges: Size,
@@ -153,7 +153,8 @@ pub fn force_roll_back() -> ForcedRollback fails Problem uses BlockDevice {
 }
 
 // Fills `into` with whole blocks, from block `start` on. A free block that hasn't been written
-// since the checkpoint may hold anything, and may change from one read to the next.
+// since the checkpoint, or since it was given back, may hold anything, and may change from one read
+// to the next.
 pub fn Checkpoint.read(self, start: Size, edit into: [u8]) fails Problem uses BlockDevice {
   claim (fails :device_failed) == block_io.has_failed()
   claim if succeeds and start == 0 and not into.is_empty() { has_seen_header(@journal.header) }
@@ -226,12 +227,7 @@ pub fn Checkpoint.write(edit self, start: Size, contents: [u8]) fails Problem us
   claim if fails :device_failed { not @is_in_step }
   claim if not old @is_in_step { fails :needs_recovery }
 
-  @check_in_step()
-  @journal.check_current() catch :device_failed {
-    @is_in_step = false
-    fail Problem.device_failed
-  }
-
+  @check_can_change()
   range = covered_blocks(@geometry, start, contents.size)
   if range.is_empty() { return }
   if start == 0 and format.is_header(contents) { fail Problem.reserved_signature }
@@ -251,6 +247,28 @@ pub fn Checkpoint.write(edit self, start: Size, contents: [u8]) fails Problem us
 
   @write_through(start, contents)
   @is_in_step = true
+}
+
+// Says that the file system no longer needs these blocks, and returns how many were given back.
+// Those are the ones that were free at the checkpoint and have been written, apart from block 0.
+// They become spare, and the rest are ignored. The ranges may overlap, and be in any order.
+//
+// It's never refused for room. If it's interrupted, it has given back all of those blocks or none,
+// and either way they may hold anything.
+pub fn Checkpoint.discard(edit self, ranges: [Range]) -> Size fails Problem uses BlockDevice {
+  @check_can_change()
+  if ranges.any(range => range.end > @geometry.block_count) { fail Problem.out_of_range }
+
+  changes = @ledger.give_back(ranges)
+  if changes.is_empty() { return 0 }
+
+  // Each change gives back at least a block, so there's room for any pages that they take.
+  count = range_map.blocks_with(changes, :spare)
+  @is_in_step = false
+  @journal.count_given_back(count)
+  record(changes, edit @journal, edit @ledger)
+  @is_in_step = true
+  count
 }
 
 // Makes the writes so far survive a power cut.
@@ -367,6 +385,15 @@ fn covered_blocks(geometry: Geometry, start: Size, byte_count: Size) -> Range {
 
 fn Checkpoint.check_in_step(self) {
   if not @is_in_step { fail Problem.needs_recovery }
+}
+
+// Fails unless the handle is in step and isn't stale. A disk error puts it out of step.
+fn Checkpoint.check_can_change(edit self) {
+  @check_in_step()
+  @journal.check_current() catch :device_failed {
+    @is_in_step = false
+    fail Problem.device_failed
+  }
 }
 
 fn check_room(demand: Demand, new_metadata: Size) {

@@ -270,6 +270,9 @@ fn Journal.relink(edit self, page: Size, previous: Size) {
   if page == @header.last_page { @last_page = contents }
 }
 
+// Adds to the header's count of the blocks that discards have given back.
+pub fn Journal.count_given_back(edit self, count: Size) { @header.given_back += count }
+
 // Makes everything that was written so far durable, and then the header that refers to it.
 pub fn Journal.publish(edit self) {
   claim if block_io.has_failed() { fails :device_failed } else { succeeds }
@@ -299,7 +302,7 @@ pub spec fn has_seen_header(header: Header) -> Bool {
 }
 
 // Fails unless the disk still has the header that this journal last published or loaded. Each first
-// write changes that header, and so does a rollback or a commit.
+// write changes that header, and so does a discard that gives a block back, a rollback or a commit.
 pub fn Journal.check_current(self) {
   claim (fails :device_failed) == block_io.has_failed()
   claim if fails { fails :device_failed or fails :stale_handle }

@@ -94,3 +94,9 @@ pub fn copied_disk(block_count: Size) -> SimulatedDisk {
   disk.traffic = Traffic {}
   disk
 }
+
+// The free blocks that hold neither the file system's data nor a copy.
+pub fn room(volume: Checkpoint) -> Size {
+  usage = volume.usage()
+  usage.spare_blocks + usage.metadata_blocks
+}
