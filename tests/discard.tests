@@ -1,5 +1,6 @@
 // Gives space back during an update.
 
+import codec
 import ../checkpoint { Checkpoint, Range }
 import ../device { BlockDevice }
 import ../simulated_disk { Traffic }
@@ -140,4 +141,38 @@ test "a disk error is reported ahead of a range that passes the end" {
   var volume = Checkpoint.begin([free])
   BlockDevice.fail_once_after(0)
   expect volume.discard([Range(0, 101)]) fails :device_failed
+}
+
+fn write_hex(block: Size, pieces: [Str]) {
+  var contents = codec.from_hex(pieces.join("")) else panic("the pieces are hex")
+  contents.grow_to(512, 0)
+  expect BlockDevice.write(block, contents) == :done
+}
+
+test "a checkpoint from before there were discards can give blocks back" {
+  // This is the disk as that version left it, after a write of blocks 58 to 63.
+  for (block, home) in [(99, 0), (98, 0), (95, 58), (96, 59)] {
+    expect BlockDevice.write(block, on_disk(home)) == :done
+  }
+
+  expect BlockDevice.write(58, stamped(100, 6)) == :done
+  write_hex(0, [
+    "756e646f2d636865636b706f696e743100020000000000006400000000000000",
+    "6200000000000000610000000000000006000000000000009d4128e400e1244e7a",
+  ])
+  write_hex(97, [
+    "0000000000000000",
+    "00000000000000000100000000000000000000000000000063",
+    "3c000000000000006200000000000000000000000000000073",
+    "62000000000000006300000000000000000000000000000073",
+    "630000000000000064000000000000009dffffffffffffff62",
+    "3a000000000000004000000000000000000000000000000063",
+    "5f000000000000006100000000000000dbffffffffffffff62",
+  ])
+
+  var volume = reopened()
+  expect volume.discard([Range(0, 100)]) == 4 and room(volume) == 37
+  expect in_volume(volume, 58, 2) == stamped(100, 2)
+  after_power_cut().roll_back()
+  expect is_restored()
 }

@@ -4,19 +4,20 @@ import ../checkpoint { Checkpoint, Range }
 import ../device { BlockDevice }
 import ../simulated_disk { Traffic }
 import ./helpers {
-  copied_disk, flip_bit, in_volume, is_restored, on_disk, reopened, sample_update, stamped,
+  copied_disk, flip_bit, in_volume, is_restored, on_disk, reopened, room, sample_update, stamped,
   stamped_disk,
 }
 
 with BlockDevice = stamped_disk(100)
 
 type Block = Int where 0 <= it < 100
-type Call = write(Block) | read_first_block | commit | roll_back
+type Call = write(Block) | discard(Block) | read_first_block | commit | roll_back
 
 fn expect_stale(take volume: Checkpoint, call: Call) {
   BlockDevice.traffic = Traffic {}
   match call {
     :write(block) => expect volume.write(block, stamped(105)) fails :stale_handle
+    :discard(block) => expect volume.discard([Range(block, 100)]) fails :stale_handle
     :read_first_block => expect in_volume(volume, 0, 2) fails :stale_handle
     :commit => expect volume.commit() fails :stale_handle
     :roll_back => expect volume.roll_back() fails :stale_handle
@@ -26,7 +27,7 @@ fn expect_stale(take volume: Checkpoint, call: Call) {
 }
 
 fn each_call() -> Call {
-  each(Call.roll_back, :commit, :write(0), :write(5), :write(30), :read_first_block)
+  each(Call.roll_back, :commit, :write(0), :write(5), :write(30), :discard(0), :read_first_block)
 }
 
 test "a handle can't undo an update that another has committed" {
@@ -51,6 +52,46 @@ test "a stale handle says so before it finds anything else wrong with a write" {
   var first = sample_update()
   reopened().commit()
   expect first.write(59, stamped(103, each(0, 41, 42))) fails :stale_handle
+}
+
+test "a stale handle says so before it finds anything else wrong with a discard" {
+  var first = sample_update()
+  reopened().commit()
+  expect first.discard([Range(0, each(0, 101))]) fails :stale_handle
+  expect first.discard([]) fails :stale_handle
+}
+
+test "a discard makes other handles stale only if it gives a block back" {
+  var first = sample_update(), second = reopened()
+  expect second.discard([Range(0, 100)]) == 0
+  first.write(60, stamped(103))
+
+  second = reopened()
+  expect second.discard([Range(0, 100)]) == 1
+  expect_stale(first, each_call())
+}
+
+test "a handle stays stale when writes and discards lead back to its map" {
+  set_time_limit(120s)
+  var earlier: List<Checkpoint> = [Checkpoint.begin([Range(60, 100)])]
+  for _ in 0..200 {
+    var volume = reopened()
+    volume.write(60, stamped(100, 30))
+    expect volume.discard([Range(60, 90)]) == 30 and room(volume) == 39
+
+    BlockDevice.traffic = Traffic {}
+    contents = stamped(101)
+    for edit handle in earlier {
+      expect handle.write(60, contents) fails :stale_handle
+      expect handle.discard([Range(60, 90)]) fails :stale_handle
+    }
+
+    expect BlockDevice.traffic.blocks_written == 0
+    earlier.push(volume)
+  }
+
+  reopened().roll_back()
+  expect is_restored()
 }
 
 test "a handle is stale on a disk with another checkpoint or none, whatever its shape" {
@@ -112,7 +153,7 @@ test "a committed block 0 that resembles the header doesn't revive a stale handl
 }
 
 // What something else can do while the checkpoint is open, and then to end it.
-type Meddling = write(Block) | read(Block) | cut_power
+type Meddling = write(Block) | discard(Block) | read(Block) | cut_power
 type Meddlings = List<Meddling> where it.size <= 20
 type Ending = commit | force_commit | roll_back | force_roll_back | begin_rollback | begin_another
 
@@ -147,6 +188,8 @@ test "a handle is refused exactly when something else has changed its checkpoint
         other.write(block, stamped(103))
         if block is not (0 | 5 | 10..=13 | 20) { is_stale = true }
       }
+      // This can only give back what another meddling wrote, which made the handle stale already.
+      :discard(block) => _ = other.discard([Range(block, 100)])
       :read(block) => _ = in_volume(other, block)
       :cut_power => BlockDevice.cut_power(meddlings.size)
     }
