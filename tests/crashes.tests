@@ -5,7 +5,7 @@ import random
 import ../checkpoint { Checkpoint, Range }
 import ../device { BlockDevice, sector_size }
 import ./helpers {
-  Stamp, first_stamp, in_volume, is_as_new, on_disk, reopened, stamped, stamped_disk,
+  Stamp, first_stamp, in_volume, is_as_new, on_disk, reopened, room, stamped, stamped_disk,
 }
 
 const size = 200
@@ -248,6 +248,55 @@ test "the old journal's blocks can be reused as soon as it's compacted" {
   expect volume.write(1, stamped(101, 10)) fails :device_failed
   BlockDevice.cut_power(each(0..4))
   reopened().roll_back()
+  expect is_as_new(used)
+}
+
+// Breaks the disk at each of a discard's operations, or at none, and then cuts the power. It checks
+// that all `count` blocks were given back or none, and returns the recovered checkpoint.
+fn interrupt_discard(
+  take volume: Checkpoint,
+  ranges: [Range],
+  count: Size,
+  operations: Size,
+) -> Checkpoint {
+  volume.flush()
+  before = room(volume)
+  allowed = each(0..=operations)
+  break_disk_after(allowed)
+  if allowed < operations {
+    expect volume.discard(ranges) fails :device_failed
+  } else {
+    expect volume.discard(ranges) == count
+  }
+
+  BlockDevice.cut_power(each(0..8))
+  recovered = reopened()
+  expect room(recovered) == before + count or (room(recovered) == before and allowed < operations)
+  recovered
+}
+
+test "an interrupted discard gives back all of its blocks or none" {
+  with BlockDevice = stamped_disk(100, each(512, 1024)) {
+    var volume = Checkpoint.begin([Range(60, 100)])
+    volume.write(60, stamped(100, 10))
+    expect room(volume) == 29
+
+    volume = interrupt_discard(volume, [Range(60, 65), Range(66, 70)], count: 9, operations: 5)
+    expect in_volume(volume, 65) == stamped(100)
+    volume.roll_back()
+    expect is_as_new(used)
+  }
+}
+
+test "a discard whose journal goes in the blocks that it gives back can stop anywhere" {
+  var volume = Checkpoint.begin([free])
+  volume.write(60, stamped(100, 137))
+  expect volume.usage().spare_blocks == 0
+
+  evens = List.filled_by(69, index => Range.single(60 + 2 * index))
+  volume = interrupt_discard(volume, evens, count: 69, operations: 6)
+  for block in 61..196 by 2 { expect in_volume(volume, block) == stamped(100) }
+  volume.roll_back()
   expect is_as_new(used)
 }
 

@@ -4,7 +4,7 @@ import random
 import ../checkpoint { Checkpoint, Range }
 import ../device { BlockDevice }
 import ../simulated_disk { Traffic }
-import ./helpers { Stamp, first_stamp, in_volume, on_disk, reopened, stamped, stamped_disk }
+import ./helpers { Stamp, first_stamp, in_volume, on_disk, reopened, room, stamped, stamped_disk }
 
 const size = 240
 
@@ -25,6 +25,20 @@ fn Model.write(edit self, range: Range, stamp: Stamp) {
     @now[block] = stamp + block - range.start
     if @at_checkpoint[block] is not none { @overwritten.add(block) }
   }
+}
+
+// Returns how many blocks are given back.
+fn Model.discard(edit self, ranges: [Range]) -> Size {
+  var count = 0
+  for block in 1..size {
+    is_written_free_block = @at_checkpoint[block] is none and @now[block] is not none
+    if is_written_free_block and ranges.any(range => range.has(block)) {
+      @now[block] = none
+      count += 1
+    }
+  }
+
+  count
 }
 
 // How many free blocks would be left after a write, if bookkeeping took none.
@@ -50,6 +64,22 @@ fn write_both(edit volume: Checkpoint, edit model: Model, range: Range, stamp: S
   after = volume.usage()
   expect model.room_after(range) == after.spare_blocks + after.metadata_blocks
   model.write(range, stamp)
+}
+
+fn discard_both(edit volume: Checkpoint, edit model: Model, ranges: [Range]) {
+  before = volume.usage()
+  BlockDevice.traffic = Traffic {}
+  count = volume.discard(ranges)
+  expect count == model.discard(ranges)
+  expect room(volume) == model.room_after(Range(0, 0))
+  expect volume.usage().spare_blocks >= before.spare_blocks
+
+  // It only reads the header, so it copies nothing.
+  traffic = BlockDevice.traffic
+  expect traffic.blocks_read == 1 and traffic.flushes <= 5
+  if count == 0 {
+    expect traffic == Traffic { blocks_read: 1 } and volume.usage() == before
+  }
 }
 
 fn expect_same(volume: Checkpoint, model: Model) {
@@ -78,7 +108,9 @@ fn end_both(take volume: Checkpoint, model: Model, commits: Bool) {
   }
 }
 
-fn run_update(free: [Range], writes: [Range], commits: Bool) {
+type Step = write(Range) | discard(List<Range>)
+
+fn run_update(free: [Range], steps: [Step], commits: Bool) {
   // Borrowing block 0 counts as rewriting it.
   var model = Model(free)
   model.write(Range(0, 1), first_stamp(0))
@@ -88,8 +120,12 @@ fn run_update(free: [Range], writes: [Range], commits: Bool) {
     return
   }
 
-  for index, range in writes {
-    write_both(edit volume, edit model, range, 100 + index * size)
+  for index, step in steps {
+    match step {
+      :write(range) => write_both(edit volume, edit model, range, 100 + index * size)
+      :discard(ranges) => discard_both(edit volume, edit model, ranges)
+    }
+
     if index % 7 == 6 { restart(edit volume, index) }
     expect_same(volume, model)
   }
@@ -112,9 +148,26 @@ test "short updates agree with the model" (
 ) {
   for block_size in [512, 1536] {
     with BlockDevice = stamped_disk(size, block_size) {
-      run_update(to_ranges(free), to_ranges(writes), commits)
+      run_update(to_ranges(free), to_ranges(writes).map(range => Step.write(range)), commits)
     }
   }
+}
+
+type Spans = List<(Start, Count)> where it.size <= 4
+type Rounds = List<((Start, Count), Spans)> where it.size <= 16
+
+test "short updates with discards agree with the model" (
+  free: List<(Start, Count)>,
+  rounds: Rounds,
+  commits: Bool,
+) {
+  var steps = List<Step>()
+  for ((start, count), discarded) in rounds {
+    steps.push(:write(Range(start, start + count)))
+    steps.push(:discard(to_ranges(discarded)))
+  }
+
+  run_update(to_ranges(free), steps, commits)
 }
 
 fn random_ranges(edit rng: random.Rng, count: Size, longest: Size) -> List<Range> {
@@ -127,5 +180,16 @@ fn random_ranges(edit rng: random.Rng, count: Size, longest: Size) -> List<Range
 test "long updates that fill a fragmented disk agree with the model" (seed: Int, commits: Bool) {
   var rng = random.new(seed)
   free = random_ranges(edit rng, 70, 8)
-  run_update(free, random_ranges(edit rng, 120, 4), commits)
+  run_update(free, random_ranges(edit rng, 120, 4).map(range => Step.write(range)), commits)
+}
+
+test "long updates with discards agree with the model" (seed: Int, commits: Bool) {
+  var rng = random.new(seed), steps = List<Step>()
+  free = random_ranges(edit rng, 70, 8)
+  for range in random_ranges(edit rng, 120, 4) {
+    steps.push(:write(range))
+    if rng.chance(0.3) { steps.push(:discard(random_ranges(edit rng, 3, 12))) }
+  }
+
+  run_update(free, steps, commits)
 }

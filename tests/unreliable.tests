@@ -4,7 +4,7 @@
 import random
 import ../checkpoint { Checkpoint, Range, Recovery }
 import ../device { BlockDevice, Geometry, sector_size }
-import ./helpers { Stamp, first_stamp, on_disk, stamped }
+import ./helpers { Stamp, first_stamp, on_disk, room, stamped }
 
 const size = 200
 const block_size = 1024
@@ -110,7 +110,39 @@ fn is_allowed(contents: [u8], stamps: [Stamp]) -> Bool {
   true
 }
 
+// Discards the range, and lets the blocks that it should give back hold anything from now on.
+fn discard(edit volume: Checkpoint, range: Range, free: [Range], edit allowed: [List<Stamp>]) {
+  var known = 0
+  for block in max(range.start, 1)..range.end {
+    if free.any(each => each.has(block)) and not allowed[block].is_empty() {
+      allowed[block] = []
+      known += 1
+    }
+  }
+
+  // An interrupted write or discard may have left others that can be given back.
+  before = room(volume)
+  count = volume.discard([range]) catch :device_failed {
+    :open(again) = after_failure() else panic("the checkpoint was lost")
+    volume = again
+    expect room(volume) == before or room(volume) >= before + known
+    return
+  }
+
+  expect count >= known and room(volume) == before + count
+}
+
 test "an update can be committed or rolled back, whatever fails" (seed: Int, commits: Bool) {
+  set_time_limit(120s)
+  run_update(seed, commits, discards: false)
+}
+
+test "an update with discards can be too" (seed: Int, commits: Bool) {
+  set_time_limit(120s)
+  run_update(seed, commits, discards: true)
+}
+
+fn run_update(seed: Int, commits: Bool, discards: Bool) {
   var rng = random.new(seed)
   free = List.filled_by(70, _ => {
     start = rng.below(size)
@@ -131,6 +163,11 @@ test "an update can be committed or rolled back, whatever fails" (seed: Int, com
   BlockDevice.failure_rate = 0.02
   var volume = begun(free), allowed = copy at_checkpoint
   for stamp in 100..200 {
+    if discards and rng.chance(0.4) {
+      first = rng.below(size)
+      discard(edit volume, Range(first, size).first_blocks(30), free, edit allowed)
+    }
+
     // Every third write is a long one near the end of the disk, which is where the journal goes.
     start = if stamp % 3 == 0 { max(size - 1 - rng.below(stamp - 99), 0) } else { rng.below(size) }
     end = min(start + 1 + rng.below(if stamp % 3 == 0 { 12 } else { 2 }), size)
