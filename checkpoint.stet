@@ -114,9 +114,9 @@ fn load() -> Checkpoint? {
   header = try find_header(first_block, disk)
 
   geometry = Geometry { ..disk, block_count: header.block_count }
-  (log, changes) = Journal.load(geometry, first_block, header)
+  log = Journal.load(geometry, first_block, header)
   metadata = log.pages + [header.stand_in]
-  ledger = Ledger.replay(geometry.block_count, changes, metadata) else fail Problem.damaged
+  ledger = Ledger.replay(geometry.block_count, log.records, metadata) else fail Problem.damaged
   if not ledger.is_changed(Range.single(0)) { fail Problem.damaged }
 
   Checkpoint { geometry, ledger, journal: log, copier: Copier(geometry.block_size) }
@@ -512,8 +512,13 @@ fn Checkpoint.compact_journal(edit self) {
   if not @journal.is_bloated(run_count) { return }
   if journal.pages_for(run_count, @geometry.block_size) > @ledger.spare_count { return }
 
-  old_pages = @journal.restart()
-  record(@ledger.snapshot(), edit @journal, edit @ledger)
+  @replace_pages(0, @ledger.snapshot())
+}
+
+// Replaces all but the journal's first `kept` pages with these records, in new pages.
+fn Checkpoint.replace_pages(edit self, kept: Size, records: [Run<Role>]) {
+  old_pages = @journal.cut_back(kept)
+  record(records, edit @journal, edit @ledger)
   for done, block in old_pages {
     invariant describes(@journal.records, @ledger.roles) and keeps_changed(old @ledger, @ledger)
     invariant every each: Size {

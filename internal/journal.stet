@@ -17,12 +17,15 @@ pub type Journal {
   pub readonly header: Header,
   // The blocks that hold the pages, oldest first.
   pub readonly pages: List<Size>,
+  // For each page, the checksum of all the records before it.
+  checksums: List<u32>,
   last_page: List<u8>,
   // Block 0. Its later sectors are left as they were, in case the first header never lands.
   first_block: List<u8>,
   // What has been loaded and appended. That the pages hold just this is only tested.
-  pub readonly records: ProofOnly<List<Run<Role>>> = proof_only([]),
+  pub readonly records: List<Run<Role>>,
 }
+  claim @records.size == @header.record_count
   claim @pages.size == pages_filled(@header.record_count, @block_size)
   claim @last_page.size == @block_size
   claim @pages.is_empty() or @pages.last() == @header.last_page
@@ -46,25 +49,21 @@ pub fn Journal.create(geometry: Geometry, take first_block: List<u8>, stand_in: 
     is_rolling_back: false,
   }
 
-  Journal { block_size, header, pages: [], last_page: List.filled(block_size, u8(0)), first_block }
+  last_page = List.filled(block_size, u8(0))
+  Journal { block_size, header, pages: [], checksums: [], last_page, first_block, records: [] }
 }
 
-// Reads the journal that a header describes, and returns it with its records, oldest first.
-pub fn Journal.load(
-  geometry: Geometry,
-  take first_block: List<u8>,
-  header: Header,
-) -> (Journal, List<Run<Role>>) {
+// Reads the journal that a header describes.
+pub fn Journal.load(geometry: Geometry, take first_block: List<u8>, header: Header) -> Journal {
   claim if succeeds {
-    result.0.block_size == geometry.block_size
-      and result.0.header == header
-      and result.0.records == result.1
+    result.block_size == geometry.block_size and result.header == header
   }
 
   block_size = geometry.block_size
   chain = read_chain(geometry, header)
-  var records = List<Run<Role>>(), checksum: u32 = 0
+  var records = List<Run<Role>>(), checksums = List<u32>(), checksum: u32 = 0
   for page in chain {
+    checksums.push(checksum)
     count = min(records_per_page(block_size), header.record_count - records.size)
     bytes = page.contents[link_size..link_size + count * record_size]
     checksum = crc.crc32c(checksum, bytes)
@@ -76,16 +75,7 @@ pub fn Journal.load(
   if checksum != header.records_checksum { fail Problem.damaged }
   last = chain.last() else fail Problem.damaged
   pages = chain.map(page => page.block)
-  loaded = Journal {
-    block_size,
-    header,
-    pages,
-    last_page: last.contents,
-    first_block,
-    records: proof_only(records),
-  }
-
-  (loaded, records)
+  Journal { block_size, header, pages, checksums, last_page: last.contents, first_block, records }
 }
 
 data Page { block: Size, contents: List<u8> }
@@ -155,7 +145,7 @@ pub fn Journal.append(edit self, records: [Run<Role>], new_pages: [Size]) {
     contents.size == old @block_size and (old @pages + new_pages).has(to)
   }
 
-  @records = proof_only(@records + records)
+  @records.extend(records)
   per_page = records_per_page(@block_size)
   var started = 0
   for index, record in records {
@@ -170,6 +160,7 @@ pub fn Journal.append(edit self, records: [Run<Role>], new_pages: [Size]) {
       @last_page.store_le64(0, u64(@header.last_page))
       @header.last_page = block
       @pages.push(block)
+      @checksums.push(@header.records_checksum)
     }
 
     encoded = format.encode_record(record)
@@ -189,12 +180,19 @@ pub fn Journal.is_bloated(self, run_count: Size) -> Bool {
   @header.record_count > 2 * run_count + records_per_page(@block_size)
 }
 
-// Starts a new chain, and returns the old one's blocks. Those have to stay as they are until the
-// next `publish`.
-pub fn Journal.restart(edit self) -> List<Size> {
-  @header = Header { ..@header, last_page: 0, record_count: 0, records_checksum: 0 }
-  @records = proof_only([])
-  replace(edit @pages, [])
+// Cuts the chain back to its first `kept` pages, and returns the blocks of the others. Those have
+// to stay as they are until the next `publish`.
+pub fn Journal.cut_back(edit self, kept: Size) -> List<Size> {
+  require kept <= @pages.size
+
+  if kept == @pages.size { return [] }
+  dropped = @pages.split_off(kept)
+  @records.truncate(kept * records_per_page(@block_size))
+  @header.last_page = @pages.last() else 0
+  @header.record_count = @records.size
+  @header.records_checksum = @checksums[kept]
+  @checksums.truncate(kept)
+  dropped
 }
 
 // Moves each block of `from`, which is a page or block 0's stand-in, to its match in `to`. The old

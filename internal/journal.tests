@@ -21,26 +21,20 @@ fn three_pages() -> Journal {
   journal
 }
 
-fn reload() -> (Journal, List<Run<Role>>) {
+fn reload() -> Journal {
   first_block = block_io.read_block(0, 1024)
   header = format.decode_header(first_block) else panic("a header was published")
   Journal.load(geometry, first_block, header)
 }
 
-// A Journal has no `==`, because `records` exists only in proofs.
-fn fields(journal: Journal) -> (Size, Header, List<Size>, List<u8>, List<u8>) {
-  Journal { block_size, header, pages, last_page, first_block, records: _ } = journal
-  (block_size, header, pages, last_page, first_block)
-}
-
 test "published records survive a power cut, and later ones don't count" (seed: Int) {
   var journal = three_pages()
-  expect fields(reload().0) == fields(journal)
+  expect reload() == journal
   expect journal.growth(20) == 0 and journal.growth(21) == 1
 
   journal.append(numbered(100, 130), [13])
   BlockDevice.cut_power(seed)
-  expect reload().1 == numbered(0, 100)
+  expect reload().records == numbered(0, 100)
 }
 
 test "pages can move in any order, with or without a new header" (seed: Int) {
@@ -50,11 +44,28 @@ test "pages can move in any order, with or without a new header" (seed: Int) {
   if each(true, false) {
     journal.publish()
     for block in moved { expect BlockDevice.write(block, [0; 1024]) == :done }
-    expect fields(reload().0) == fields(journal)
+    expect reload() == journal
   }
 
   BlockDevice.cut_power(seed)
-  expect reload().1 == numbered(0, 100)
+  expect reload().records == numbered(0, 100)
+}
+
+test "the last pages can be replaced, which only counts once it's published" (seed: Int) {
+  var journal = three_pages()
+  if each(true, false) { journal = reload() }
+  kept = each(0..3)
+  expect journal.cut_back(kept) == [10, 11, 12][kept..]
+  journal.append(numbered(200, 250), [20, 21])
+
+  is_published = each(true, false)
+  if is_published { journal.publish() }
+  BlockDevice.cut_power(seed)
+  if is_published {
+    expect reload() == journal and journal.records == numbered(0, 40 * kept) + numbered(200, 250)
+  } else {
+    expect reload().records == numbered(0, 100)
+  }
 }
 
 test "a damaged record is noticed" {
