@@ -1,7 +1,10 @@
 # Notes
 
 ## Open questions
-None.
+- **Must a cycle of writes and discards fit again if it took the very last spare blocks?** It doesn't
+  always. A discard's own records stay in the journal, and take about two for each range in the
+  cycle (163 fit in a 4 KiB block). I took "doesn't use up the room" to mean that this cost doesn't
+  grow with the rounds. Ruling it out would mean refusing the first round's writes sooner.
 
 ## Rules that must always hold
 1. Whatever I write or discard, rolling back gives me every block that was in use at the checkpoint,
@@ -32,8 +35,9 @@ None.
 - A discard raises spare and metadata blocks together by the number that it returns. It never lowers
   the spare blocks, and never changes or copies the saved ones. Writing and discarding the same
   blocks over and over doesn't use up the room.
-- A discard flushes at most five times, and a small one is quick however large the map is. One that
-  gives nothing back writes and flushes nothing.
+- A discard flushes at most five times. One that gives nothing back writes and flushes nothing.
+- A small discard is quick however large the map is. Now and then one looks further back through the
+  journal, at up to six records for each block that has been given back so far.
 - An interrupted discard has given back all of its blocks or none. Either way they may hold anything.
 - A discard is `out_of_range`, and changes nothing, if any range passes the volume's end, even an
   empty one.

@@ -262,11 +262,11 @@ pub fn Checkpoint.discard(edit self, ranges: [Range]) -> Size fails Problem uses
   changes = @ledger.give_back(ranges)
   if changes.is_empty() { return 0 }
 
-  // Each change gives back at least a block, so there's room for any pages that they take.
   count = range_map.blocks_with(changes, :spare)
+  depth = search_depth(@journal.header.given_back, count)
   @is_in_step = false
   @journal.count_given_back(count)
-  record(changes, edit @journal, edit @ledger)
+  @record_discard(changes, depth)
   @is_in_step = true
   count
 }
@@ -495,6 +495,26 @@ fn record(changes: [Run<Role>], edit log: Journal, edit ledger: Ledger) {
 
   log.append(changes, ledger.allocate_pages(log.growth(changes.size)))
   log.publish()
+}
+
+// How many of the journal's latest records a discard of `count` blocks looks through.
+//
+// A block that's given back has taken up to three: for its write, for moving what it held, and for
+// its discard. Whenever the total passes a multiple of 2^n, this covers at least 2^n blocks' worth.
+// So it finds a cycle of any length, at a logarithmic cost for each block on average.
+fn search_depth(given_back: Size, count: Size) -> Size { 3 * (given_back ^ (given_back + count)) }
+
+// Records a discard's changes, and drops recent records that are out of date. Otherwise writes and
+// discards would fill the free space with their history, whenever it's too small for compaction.
+fn Checkpoint.record_discard(edit self, changes: [Run<Role>], depth: Size) {
+  spare = @ledger.spare_count
+  if @journal.shorter_ending(changes, depth, max_pages: spare) is some(ending)
+      and journal.pages_for(ending.records.size, @geometry.block_size) <= spare {
+    @replace_pages(ending.kept, ending.records)
+  } else {
+    // Each change has given back at least a block, so there's room for any pages that they take.
+    record(changes, edit @journal, edit @ledger)
+  }
 }
 
 // Replaces a long history with the range map that it led to. The old journal is needed until the

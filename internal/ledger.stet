@@ -181,6 +181,19 @@ fn replay_roles(block_count: Size, changes: [Run<Role>], metadata: [Size]) -> Ra
   roles
 }
 
+// Leaves out each change that later ones wholly override.
+pub fn drop_overridden(changes: [Run<Role>], block_count: Size) -> List<Run<Role>> {
+  var is_decided = RangeMap<Bool>.new(block_count, false), needed = List<Run<Role>>()
+  for change in reverse changes {
+    if is_decided.find_last(false, change.range) is none { continue }
+    is_decided.set(change.range, true)
+    needed.push(change)
+  }
+
+  needed.reverse()
+  needed
+}
+
 // Returns true if some backup's home is off the disk, or was never written.
 fn has_stray_backup(roles: RangeMap<Role>) -> Bool {
   claim every free: List<Range> {

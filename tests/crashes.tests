@@ -300,6 +300,18 @@ test "a discard whose journal goes in the blocks that it gives back can stop any
   expect is_as_new(used)
 }
 
+test "a discard that replaces several of the journal's pages can stop anywhere" {
+  var volume = updated()
+  for block in 60..180 by 2 { volume.write(block, stamped(102)) }
+  for block in 4..30 by 2 { volume.write(block, stamped(103)) }
+  expect volume.usage().metadata_blocks == 4
+
+  volume = interrupt_discard(volume, [Range(0, 170)], count: 55, operations: 7)
+  expect in_volume(volume, 0, 3) == stamped(100, 3) and in_volume(volume, 170) == stamped(102)
+  volume.roll_back()
+  expect is_as_new(used)
+}
+
 test "a long update with many failures loses neither a flushed write nor the rollback" (seed: Int) {
   var rng = random.new(seed), volume = Checkpoint.begin([free])
 

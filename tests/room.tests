@@ -1,5 +1,6 @@
 // Uses up free space that's in single blocks, where each copy takes a journal record of its own.
 
+import random
 import ../checkpoint { Checkpoint, Range, Shortage }
 import ../device { BlockDevice }
 import ../simulated_disk { Traffic }
@@ -66,4 +67,62 @@ test "a free block 0 needs no backup, and can't hold one" {
   expect Checkpoint.begin(first + scattered(count)) fails :no_room(shortage)
     and shortage == Shortage { needed: 2, available: count }
   expect Checkpoint.begin(first + scattered(2)).usage().spare_blocks == 0
+}
+
+test "the very last spare blocks can be written and discarded over and over" {
+  var volume = Checkpoint.begin([Range(360, 400)])
+  for _ in 0..100 {
+    volume.write(360, stamped(100, 37))
+    expect volume.discard([Range(360, 397)]) == 37
+    expect volume.usage().spare_blocks == 37
+  }
+}
+
+type Cycle = one_discard | many_discards | rewrite_each
+
+test "writes and discards don't use up the room, even if the journal can't be compacted" {
+  set_time_limit(120s)
+  with BlockDevice = stamped_disk(1400) {
+    var volume = Checkpoint.begin(scattered(600)), rng = random.new(1)
+    var blocks = scattered(each(1, 5, 30))
+    cycle = each(Cycle.all)
+    is_restarted = each(true, false)
+    for range in blocks { volume.write(range.start, stamped(100)) }
+    for range in scattered(600)[30..] {
+      if volume.usage().spare_blocks > 5 { volume.write(range.start, stamped(101)) }
+    }
+
+    // A second copy of the journal wouldn't fit, even after a discard.
+    expect volume.usage().metadata_blocks > 5 + blocks.size
+
+    // These rounds make 30 pages of records.
+    for _ in 0..300 / blocks.size {
+      if is_restarted { volume = reopened() }
+      rng.shuffle(edit blocks)
+      if cycle == :one_discard { expect volume.discard(blocks) == blocks.size }
+      if cycle == :many_discards {
+        for range in blocks { expect volume.discard([range]) == 1 }
+      }
+
+      for range in blocks {
+        if cycle == :rewrite_each { expect volume.discard([range]) == 1 }
+        expect volume.write(range.start, stamped(102)) succeeds
+      }
+    }
+
+    reopened().roll_back()
+    expect is_as_new(Range(0, 200))
+  }
+}
+
+test "a discard leaves alone the journal's pages that have nothing out of date" {
+  with BlockDevice = stamped_disk(1400) {
+    var volume = Checkpoint.begin(scattered(500) + [Range(1200, 1400)])
+    for _ in 0..20 {
+      volume.write(1200, stamped(100, 100))
+      BlockDevice.traffic = Traffic {}
+      expect volume.discard([Range(0, 1400)]) == 100
+      expect BlockDevice.traffic == Traffic { blocks_read: 1, blocks_written: 2, flushes: 2 }
+    }
+  }
 }
