@@ -1,4 +1,4 @@
-// Times 1 GiB updates on a simulated 1 TiB disk, and checks that each one rolls back.
+// Times large updates on a simulated 1 TiB disk, and checks that each one rolls back.
 
 import random
 import ../checkpoint { Checkpoint, Range }
@@ -58,10 +58,7 @@ fn run(title: Str, free: [Range], writes: [Range]) {
   report("no checkpoint", edit disk, edit since)
   var volume = with BlockDevice = edit disk { Checkpoint.begin(free) }
   report("begin", edit disk, edit since)
-  with BlockDevice = edit disk {
-    write_all(writes, 2, (start, contents) => volume.write(start, contents))
-  }
-
+  with BlockDevice = edit disk { write_to(edit volume, writes) }
   report("update", edit disk, edit since)
   found = with BlockDevice = edit disk { checkpoint.recover() }
   :open(recovered) = take found else panic("the checkpoint was lost")
@@ -75,6 +72,73 @@ fn run(title: Str, free: [Range], writes: [Range]) {
   }
 
   Console.print("  {usage}")
+}
+
+fn expect_discard(edit volume: Checkpoint, range: Range, count: Size) {
+  if volume.discard([range]) != count { panic("a discard gave back the wrong number of blocks") }
+}
+
+// Writes a block in each of the last 100,000 free ranges, and gives them back in several ways.
+fn run_discards(title: Str, free: [Range]) {
+  Console.print(title)
+  var scratch = free.last_items(100_000).map(range => range.last_blocks(1)), rng = random.new(1)
+  used = spaced(1, 30_000, 1, 500)
+  highest = scratch[scratch.size - 1]
+  rng.shuffle(edit scratch)
+
+  var disk = SimulatedDisk(Geometry { block_size, block_count }), since = Clock.monotonic()
+  var volume = with BlockDevice = edit disk {
+    write_all(used, 1, (start, contents) => {
+      if BlockDevice.write(start, contents) is not :done { panic("the disk failed") }
+    })
+
+    Checkpoint.begin(free)
+  }
+
+  report("begin", edit disk, edit since)
+  with BlockDevice = edit disk { write_to(edit volume, scratch) }
+  report("write", edit disk, edit since)
+  with BlockDevice = edit disk {
+    for index, range in scratch {
+      expect_discard(edit volume, range, 1)
+      if index % 10 == 9 { write_to(edit volume, [used[index / 10]]) }
+    }
+  }
+
+  report("one by one", edit disk, edit since)
+  with BlockDevice = edit disk { write_to(edit volume, scratch) }
+  report("write again", edit disk, edit since)
+
+  // The second copy of each pair has to go far below the block that was just given back.
+  with BlockDevice = edit disk {
+    for pair in used[10_000..].chunks(2) {
+      expect_discard(edit volume, highest, 1)
+      write_to(edit volume, pair)
+      write_to(edit volume, [highest])
+    }
+  }
+
+  report("the same one", edit disk, edit since)
+  with BlockDevice = edit disk {
+    expect_discard(edit volume, Range(0, block_count), scratch.size)
+  }
+
+  if disk.traffic.flushes > 5 { panic("a discard flushed too often") }
+  report("all at once", edit disk, edit since)
+
+  found = with BlockDevice = edit disk { checkpoint.recover() }
+  :open(recovered) = take found else panic("the checkpoint was lost")
+  if recovered.usage() != volume.usage() { panic("a discard was lost") }
+  with BlockDevice = edit disk {
+    recovered.roll_back()
+    check_version(used, 1)
+  }
+
+  Console.print("  {volume.usage()}")
+}
+
+fn write_to(edit volume: Checkpoint, ranges: [Range]) {
+  write_all(ranges, 2, (start, contents) => volume.write(start, contents))
 }
 
 // Returns `count` ranges of `size` blocks, which start `step` blocks apart.
@@ -93,4 +157,7 @@ fn main() {
 
   chase = spaced(block_count - 256, update_size / 256, 256, -256)
   run("Scattered, and then 1 GiB over the hiding places", open_space, scattered + chase)
+
+  run_discards("Discards, with a million free ranges", spaced(first_free, 1_000_000, 3, 100))
+  run_discards("The same, with one block in each range", spaced(first_free, 1_000_000, 1, 100))
 }
