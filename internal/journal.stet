@@ -184,21 +184,21 @@ pub fn Journal.is_bloated(self, run_count: Size) -> Bool {
 pub data Ending { kept: Size, records: List<Run<Role>> }
 
 // Returns an ending that has the effect of appending these changes, but fewer records, if it finds
-// one. It looks through the pages with the latest `depth` records, and at most `max_pages`.
+// one. It looks through the latest `depth` records, in no more than `max_pages` pages.
 pub fn Journal.shorter_ending(self, changes: [Run<Role>], depth: Size, max_pages: Size) -> Ending? {
   require max_pages > 0
 
   per_page = records_per_page(@block_size)
-  first = max(max(@records.size - depth, 0) / per_page, @pages.size - max_pages)
-  latest = @records[first * per_page..]
+  start = max(@records.size - depth, max(@pages.size - max_pages, 0) * per_page)
+  latest = @records[start..]
   needed = ledger.drop_overridden(latest + changes, @header.block_count)
   if needed.size == latest.size + changes.size { return none }
 
   // The pages before the first record that's dropped can stay as they are.
   var same = 0
   while same < min(needed.size, latest.size) and needed[same] == latest[same] { same += 1 }
-  untouched = same / per_page
-  Ending { kept: first + untouched, records: needed[untouched * per_page..] }
+  kept = (start + same) / per_page
+  Ending { kept, records: @records[kept * per_page..start + same] + needed[same..] }
 }
 
 // Cuts the chain back to its first `kept` pages, and returns the blocks of the others. Those have

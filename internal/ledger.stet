@@ -108,16 +108,24 @@ pub fn Ledger.new(take roles: RangeMap<Role>) -> Ledger {
   Ledger { roles, spare_count, saved_count, returnable, may_be_spare, next_place: end }
 }
 
+fn homes(runs: [Run<Role>]) -> List<Range> {
+  var found = List<Range>()
+  for run in runs {
+    :backup(shift) = run.value else continue
+    found.push(Range(run.range.start + shift, run.range.end + shift))
+  }
+
+  found.sort_by_int(home => home.start)
+  found
+}
+
 fn find_returnable(runs: [Run<Role>], block_count: Size) -> RangeMap<Bool> {
   var returnable = RangeMap<Bool>.new(block_count, false)
   for run in runs {
     if run.value is :changed { returnable.set(run.range, true) }
   }
 
-  for run in runs {
-    :backup(shift) = run.value else continue
-    returnable.set(Range(run.range.start + shift, run.range.end + shift), false)
-  }
+  for home in homes(runs) { returnable.set(home, false) }
 
   returnable
 }
