@@ -19,8 +19,9 @@ import ./internal/blocks
 import ./internal/format
 import ./internal/journal { Journal, has_seen_header }
 import ./internal/ledger {
-  Demand, Ledger, Plan, Role, Transfer, adds_metadata, describes, is_homeward, is_metadata,
-  is_recorded, keeps_copies, occupied, plan_extends_history, protects, spare_outside,
+  Demand, Ledger, Plan, Role, Transfer, adds_metadata, describes, discard_extends_history, is_free,
+  is_sound, is_homeward, is_metadata, is_recorded, keeps_copies, occupied, plan_extends_history,
+  spare_outside,
 }
 import ./internal/problem
 import ./internal/range_map { RangeMap, Run }
@@ -49,8 +50,8 @@ pub unique type Checkpoint {
   claim @ledger.roles.block_count == @geometry.block_count
   // The journal has been given all that recovery needs to rebuild this ledger.
   claim if @is_in_step { is_up_to_date(@journal, @ledger) }
-  // Every block that was in use keeps exactly one copy, from write to write.
-  claim every method { keeps_copies(old @ledger.roles, @ledger.roles) }
+  // Every block that was in use keeps exactly one copy, whatever is written or discarded.
+  claim every method { keeps_copies(old @ledger, @ledger) }
 
 pub data Usage {
   // Blocks whose original contents are being kept, and that a rollback would write.
@@ -69,7 +70,7 @@ pub fn Checkpoint.begin(free: [Range]) -> Checkpoint fails Problem uses BlockDev
   claim (fails :device_failed) == block_io.has_failed()
   claim before BlockDevice.write { not block_io.has_failed() }
 
-  claim if succeeds { protects(result.ledger.roles, free) }
+  claim if succeeds { is_sound(result.ledger, free) }
   claim before record { has_made_copies() }
 
   geometry = BlockDevice.geometry()
@@ -256,10 +257,65 @@ pub fn Checkpoint.write(edit self, start: Size, contents: [u8]) fails Problem us
 // It's never refused for room. If it's interrupted, it has given back all of those blocks or none,
 // and either way they may hold anything.
 pub fn Checkpoint.discard(edit self, ranges: [Range]) -> Size fails Problem uses BlockDevice {
+  claim (fails :device_failed) == block_io.has_failed()
+  claim before BlockDevice.write { not block_io.has_failed() }
+  claim before BlockDevice.write { has_seen_header(old @journal.header) }
+
+  // It's never refused for room, and one that's refused changes nothing.
+  claim fails
+    == (block_io.has_failed()
+      or not old @is_in_step
+      or Journal.check_current failed :stale_handle
+      or ranges.any(range => range.end > @geometry.block_count))
+
+  claim never fails :no_room(_)
+  claim if fails and not (fails :device_failed) {
+    BlockDevice.write never called and identical(self, old self)
+  }
+
+  // It gives back just the written blocks in the ranges that were free, and not block 0.
+  claim every free: List<Range> {
+    if succeeds and is_sound(old @ledger, free) {
+      every block in 0..@geometry.block_count {
+        was = (old @ledger).roles.at(block)
+        is_given = block > 0 and is_free(ranges, block) and is_free(free, block) and was == :changed
+        if is_given or was is some(:spare | :metadata) {
+          @ledger.roles.at(block) is some(:spare | :metadata)
+        } else {
+          @ledger.roles.at(block) == was
+        }
+      }
+    }
+  }
+
+  claim if succeeds {
+    @ledger.spare_count + @journal.pages.size
+        == old @ledger.spare_count + old @journal.pages.size + result
+      and @ledger.spare_count >= old @ledger.spare_count
+      and @ledger.saved_count == old @ledger.saved_count
+  }
+
+  // It publishes a header with a higher count, or else leaves the disk alone.
+  claim if succeeds {
+    @journal.header.given_back == old @journal.header.given_back + result
+  }
+
+  claim if succeeds and result > 0 { Journal.publish returned _ }
+  claim if succeeds and result == 0 {
+    BlockDevice.write never called and BlockDevice.flush never called
+  }
+
+  claim BlockDevice.flush.calls.size <= 2 and Copier.run never called
+
+  // After a disk error, this handle writes nothing more.
+  claim if fails :device_failed { not @is_in_step }
+  claim if not old @is_in_step { fails :needs_recovery }
+
   @check_can_change()
   if ranges.any(range => range.end > @geometry.block_count) { fail Problem.out_of_range }
 
   changes = @ledger.give_back(ranges)
+  proof discard_extends_history(changes, old @ledger, @ledger, @journal.records)
   if changes.is_empty() { return 0 }
 
   count = range_map.blocks_with(changes, :spare)
@@ -411,7 +467,7 @@ fn borrow_first_block(edit ledger: Ledger, block_size: BlockSize) -> (Plan, Size
     at_first.at(block) is some(:original | :spare)
   }
 
-  claim keeps_copies(old ledger.roles, ledger.roles)
+  claim keeps_copies(old ledger, ledger)
   claim if succeeds {
     every block: Size { is_metadata(ledger.roles, block) == (block == result.1) }
   }
@@ -489,8 +545,13 @@ fn record(changes: [Run<Role>], edit log: Journal, edit ledger: Ledger) {
     }
   }
 
+  claim if succeeds {
+    ledger.spare_count + log.pages.size == old ledger.spare_count + old log.pages.size
+      and log.pages.size == old log.pages.size + (old log).pages_added(changes.size)
+  }
+
   claim adds_metadata(old ledger.roles, ledger.roles)
-  claim keeps_copies(old ledger.roles, ledger.roles)
+  claim keeps_copies(old ledger, ledger)
   claim BlockDevice.flush.calls.size <= 2
 
   log.append(changes, ledger.allocate_pages(log.growth(changes.size)))
@@ -507,6 +568,27 @@ fn search_depth(given_back: Size, count: Size) -> Size { 3 * (given_back ^ (give
 // Records a discard's changes, and drops recent records that are out of date. Otherwise writes and
 // discards would fill the free space with their history, whenever it's too small for compaction.
 fn Checkpoint.record_discard(edit self, changes: [Run<Role>], depth: Size) {
+  proved require not @is_in_step and 0 < changes.size <= @ledger.spare_count
+  proved require is_recorded(
+    @ledger.roles,
+    @geometry.block_count,
+    @journal.records + changes,
+    @journal.blocks(),
+  )
+
+  claim if block_io.has_failed() { fails :device_failed } else { succeeds }
+  claim before BlockDevice.write { not block_io.has_failed() }
+  claim if succeeds {
+    Journal.publish returned _ and is_up_to_date(@journal, @ledger)
+  }
+
+  claim if succeeds { has_moved_metadata(old self, self) }
+  claim if succeeds {
+    @journal.pages.size <= old @journal.pages.size + changes.size
+  }
+
+  claim BlockDevice.flush.calls.size <= 2
+
   spare = @ledger.spare_count
   if @journal.shorter_ending(changes, depth, max_pages: spare) is some(ending)
       and journal.pages_for(ending.records.size, @geometry.block_size) <= spare {
@@ -537,10 +619,39 @@ fn Checkpoint.compact_journal(edit self) {
 
 // Replaces all but the journal's first `kept` pages with these records, in new pages.
 fn Checkpoint.replace_pages(edit self, kept: Size, records: [Run<Role>]) {
+  proved require not @is_in_step and kept <= @journal.pages.size
+  proved require journal.pages_filled(records.size, @geometry.block_size) <= @ledger.spare_count
+  proved require is_recorded(
+    @ledger.roles,
+    @geometry.block_count,
+    @journal.first_records(kept) + records,
+    @journal.blocks(),
+  )
+
+  claim if block_io.has_failed() { fails :device_failed } else { succeeds }
+  claim before BlockDevice.write { not block_io.has_failed() }
+  claim if succeeds {
+    Journal.publish returned _ and is_up_to_date(@journal, @ledger)
+  }
+
+  claim keeps_changed(old @ledger, @ledger)
+  claim if succeeds { has_moved_metadata(old self, self) }
+  claim if succeeds {
+    @journal.pages.size <= kept + journal.pages_filled(records.size, @geometry.block_size)
+  }
+
+  claim BlockDevice.flush.calls.size <= 2
+
   old_pages = @journal.cut_back(kept)
+  prove @journal.pages_added(records.size)
+    <= journal.pages_filled(records.size, @geometry.block_size)
   record(records, edit @journal, edit @ledger)
   for done, block in old_pages {
     invariant describes(@journal.records, @ledger.roles) and keeps_changed(old @ledger, @ledger)
+    invariant keeps_copies(old @ledger, @ledger) and only_metadata_differs(old @ledger, @ledger)
+    invariant @ledger.spare_count + @journal.pages.size + old_pages.size - done
+      == old @ledger.spare_count + old @journal.pages.size
+
     invariant every each: Size {
       unlisted(@journal, @ledger, each) == old_pages[done..].count_of(each)
     }

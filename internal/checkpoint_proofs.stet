@@ -22,6 +22,23 @@ spec fn keeps_changed(before: Ledger, after: Ledger) -> Bool {
   }
 }
 
+// Whether the only blocks with new roles have gone from spare to metadata, or back.
+spec fn only_metadata_differs(before: Ledger, after: Ledger) -> Bool {
+  after.saved_count == before.saved_count and every block in 0..before.roles.block_count {
+    after.roles.at(block) == before.roles.at(block)
+      or (before.roles.at(block) is some(:spare | :metadata)
+        and after.roles.at(block) is some(:spare | :metadata))
+  }
+}
+
+// Whether the journal has only taken spare blocks, or made some of its own spare.
+spec fn has_moved_metadata(before: Checkpoint, after: Checkpoint) -> Bool {
+  only_metadata_differs(before.ledger, after.ledger)
+    and after.ledger.spare_count + after.journal.pages.size
+      == before.ledger.spare_count + before.journal.pages.size
+    and after.journal.header.given_back == before.journal.header.given_back
+}
+
 spec fn has_made_copies() -> Bool {
   every Ledger.vacate returned plan {
     every transfer in plan.transfers { Copier.run(_, transfer) returned _ }

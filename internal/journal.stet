@@ -7,7 +7,7 @@ import crc
 import ../device { BlockDevice, BlockSize, Geometry, sector_size }
 import ./block_io
 import ./format { Header, link_size, record_size }
-import ./ledger { Role }
+import ./ledger { Role, shorter_history, stands_for }
 import ./problem { Problem }
 import ./range_map { Run }
 
@@ -62,12 +62,15 @@ pub fn Journal.load(geometry: Geometry, take first_block: List<u8>, header: Head
   block_size = geometry.block_size
   chain = read_chain(geometry, header)
   var records = List<Run<Role>>(), checksums = List<u32>(), checksum: u32 = 0
-  for page in chain {
+  for done, page in chain {
+    invariant records.size == min(done * records_per_page(block_size), header.record_count)
+
     checksums.push(checksum)
     count = min(records_per_page(block_size), header.record_count - records.size)
     bytes = page.contents[link_size..link_size + count * record_size]
     checksum = crc.crc32c(checksum, bytes)
-    for encoded in bytes.chunks(record_size) {
+    for slot in 0..count {
+      encoded = bytes[slot * record_size..][..record_size]
       records.push(format.decode_record(encoded) else fail Problem.damaged)
     }
   }
@@ -145,11 +148,11 @@ pub fn Journal.append(edit self, records: [Run<Role>], new_pages: [Size]) {
     contents.size == old @block_size and (old @pages + new_pages).has(to)
   }
 
-  @records.extend(records)
   per_page = records_per_page(@block_size)
   var started = 0
   for index, record in records {
     invariant 0 <= started <= new_pages.size and @pages == old @pages + new_pages[..started]
+    invariant @records == old @records + records[..index]
 
     slot = @header.record_count % per_page
     if slot == 0 {
@@ -166,6 +169,7 @@ pub fn Journal.append(edit self, records: [Run<Role>], new_pages: [Size]) {
     encoded = format.encode_record(record)
     at = link_size + slot * record_size
     @last_page[at..at + record_size].copy_from(encoded)
+    @records.push(record)
     @header.record_count += 1
     @header.records_checksum = crc.crc32c(@header.records_checksum, encoded)
 
@@ -180,6 +184,11 @@ pub fn Journal.is_bloated(self, run_count: Size) -> Bool {
   @header.record_count > 2 * run_count + records_per_page(@block_size)
 }
 
+// The records in the first `count` pages.
+pub spec fn Journal.first_records(self, count: Size) -> [Run<Role>] {
+  @records[..min(count * records_per_page(@block_size), @records.size)]
+}
+
 // Records to put after a journal's first `kept` pages, in place of the rest.
 pub data Ending { kept: Size, records: List<Run<Role>> }
 
@@ -187,6 +196,14 @@ pub data Ending { kept: Size, records: List<Run<Role>> }
 // one. It looks through the latest `depth` records, in no more than `max_pages` pages.
 pub fn Journal.shorter_ending(self, changes: [Run<Role>], depth: Size, max_pages: Size) -> Ending? {
   require max_pages > 0
+
+  claim if result is some(ending) {
+    ending.kept <= @pages.size
+      and stands_for(@first_records(ending.kept) + ending.records, @records + changes)
+      and @first_records(ending.kept).size == ending.kept * records_per_page(@block_size)
+      and ending.kept + pages_filled(ending.records.size, @block_size)
+        <= @pages.size + @pages_added(changes.size)
+  }
 
   per_page = records_per_page(@block_size)
   start = max(@records.size - depth, max(@pages.size - max_pages, 0) * per_page)
@@ -196,15 +213,28 @@ pub fn Journal.shorter_ending(self, changes: [Run<Role>], depth: Size, max_pages
 
   // The pages before the first record that's dropped can stay as they are.
   var same = 0
-  while same < min(needed.size, latest.size) and needed[same] == latest[same] { same += 1 }
+  while same < min(needed.size, latest.size) and needed[same] == latest[same] {
+    invariant 0 <= same <= min(needed.size, latest.size) and needed[..same] == latest[..same]
+
+    same += 1
+  }
+
   kept = (start + same) / per_page
-  Ending { kept, records: @records[kept * per_page..start + same] + needed[same..] }
+  records = @records[kept * per_page..start + same] + needed[same..]
+  proof shorter_history(@records[..start], needed, latest + changes)
+  prove @first_records(kept) + records == @records[..start] + needed
+  prove @records + changes == @records[..start] + (latest + changes)
+  Ending { kept, records }
 }
 
 // Cuts the chain back to its first `kept` pages, and returns the blocks of the others. Those have
 // to stay as they are until the next `publish`.
 pub fn Journal.cut_back(edit self, kept: Size) -> List<Size> {
   require kept <= @pages.size
+
+  claim @pages == (old @pages)[..kept] and result == (old @pages)[kept..]
+  claim @records == (old self).first_records(kept)
+  claim every count: Size { @pages_added(count) <= pages_filled(count, @block_size) }
 
   if kept == @pages.size { return [] }
   dropped = @pages.split_off(kept)

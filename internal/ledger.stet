@@ -89,28 +89,47 @@ pub type Ledger {
   next_place: Size,
 }
   claim @spare_count == @roles.total(:spare)
-  claim @may_be_spare.block_count == @roles.block_count
+  claim @returnable.block_count == @may_be_spare.block_count == @roles.block_count
+  claim every block in 0..@roles.block_count {
+    if @returnable.at(block) == true { @roles.at(block) == :changed }
+  }
   claim every block in 0..@roles.block_count {
     if @roles.at(block) == :spare { @may_be_spare.at(block) == true }
   }
   // Every block that was in use keeps exactly one copy, whatever is done to the ledger.
-  claim every pub method { keeps_copies(old @roles, @roles) }
+  claim every pub method { keeps_copies(old self, self) }
 
 pub fn Ledger.new(take roles: RangeMap<Role>) -> Ledger {
   claim identical(result.roles, roles)
+  claim every free: List<Range> {
+    if protects(roles, free) { is_sound(result, free) }
+  }
 
   end = roles.block_count
   runs = roles.runs()
   spare_count = range_map.blocks_with(runs, :spare)
   saved_count = runs.sum(run => if run.value is :backup(_) { run.range.size() } else { 0 })
   returnable = find_returnable(runs, end)
+  prove every free: List<Range>, block: Int {
+    if protects(roles, free) and 0 <= block < end and roles.at(block) == :changed {
+      is_home(runs, block) == not is_free(free, block)
+    }
+  } by {
+    homes_were_used(roles, runs, free, block)
+  }
+
   may_be_spare = RangeMap<Bool>.new(end, true)
   Ledger { roles, spare_count, saved_count, returnable, may_be_spare, next_place: end }
 }
 
+// Returns where the backups belong. They're sorted, since a large map is quicker to visit in order.
 fn homes(runs: [Run<Role>]) -> List<Range> {
+  claim every block: Int { is_free(result, block) == is_home(runs, block) }
+
   var found = List<Range>()
-  for run in runs {
+  for done, run in runs {
+    invariant every block: Int { is_free(found, block) == is_home(runs[..done], block) }
+
     :backup(shift) = run.value else continue
     found.push(Range(run.range.start + shift, run.range.end + shift))
   }
@@ -120,19 +139,35 @@ fn homes(runs: [Run<Role>]) -> List<Range> {
 }
 
 fn find_returnable(runs: [Run<Role>], block_count: Size) -> RangeMap<Bool> {
+  claim result.block_count == block_count
+  claim every block in 0..block_count {
+    result.at(block) == (has_changed_run(runs, block) and not is_home(runs, block))
+  }
+
   var returnable = RangeMap<Bool>.new(block_count, false)
-  for run in runs {
+  for done, run in runs {
+    invariant every block in 0..block_count {
+      returnable.at(block) == has_changed_run(runs[..done], block)
+    }
+
     if run.value is :changed { returnable.set(run.range, true) }
   }
 
-  for home in homes(runs) { returnable.set(home, false) }
+  saved = homes(runs)
+  for done, home in saved {
+    invariant every block in 0..block_count {
+      returnable.at(block) == (has_changed_run(runs, block) and not is_free(saved[..done], block))
+    }
+
+    returnable.set(home, false)
+  }
 
   returnable
 }
 
 // Returns the ledger at the moment of a checkpoint. The ranges may overlap, and be in any order.
 pub fn Ledger.with_free(block_count: Size, free: [Range]) -> Ledger {
-  claim result.roles.block_count == block_count and protects(result.roles, free)
+  claim result.roles.block_count == block_count and is_sound(result, free)
   claim every block in 0..block_count {
     result.roles.at(block) == if is_free(free, block) { Role.spare } else { Role.original }
   }
@@ -157,7 +192,7 @@ pub fn Ledger.replay(block_count: Size, changes: [Run<Role>], metadata: [Size]) 
   // The record of a sound ledger is never refused, and gives the same roles again.
   claim every was: RangeMap<Role>, free: List<Range> {
     if is_recorded(was, block_count, changes, metadata) and protects(was, free) {
-      result is some(ledger) and ledger.roles.agrees_with(was) and protects(ledger.roles, free)
+      result is some(ledger) and ledger.roles.agrees_with(was) and is_sound(ledger, free)
     }
   }
 
@@ -191,8 +226,19 @@ fn replay_roles(block_count: Size, changes: [Run<Role>], metadata: [Size]) -> Ra
 
 // Leaves out each change that later ones wholly override.
 pub fn drop_overridden(changes: [Run<Role>], block_count: Size) -> List<Run<Role>> {
+  claim stands_for(result, changes) and result.size <= changes.size
+
   var is_decided = RangeMap<Bool>.new(block_count, false), needed = List<Run<Role>>()
-  for change in reverse changes {
+  for at, change in reverse changes {
+    invariant stands_for(needed.reversed(), changes[at..]) and needed.size <= changes.size - at
+    invariant every block in 0..block_count {
+      is_decided.at(block) == (last_given(changes[at..], block) is not none)
+    }
+
+    proof one_more_before(change, changes[at + 1..])
+    proof one_more_before(change, needed.reversed())
+    prove changes[at..] == [change] + changes[at + 1..]
+    prove (needed + [change]).reversed() == [change] + needed.reversed()
     if is_decided.find_last(false, change.range) is none { continue }
     is_decided.set(change.range, true)
     needed.push(change)
@@ -293,6 +339,13 @@ pub fn Ledger.vacate(edit self, range: Range) -> Plan {
         == Int(range.start <= block < reached and is_metadata(old @roles, block))
     }
 
+    invariant every block in 0..@roles.block_count {
+      @returnable.at(block)
+        == ((old @returnable).at(block) == true
+          or (range.start <= block < reached
+            and (old @roles).at(block) is some(:spare | :backup(_) | :metadata)))
+    }
+
     // The plan is safe at every step, and covers the runs that are done.
     invariant is_safe(plan, old @roles, @roles, range)
     invariant every block: Int {
@@ -315,8 +368,9 @@ pub fn Ledger.vacate(edit self, range: Range) -> Plan {
   }
 
   prove every free: List<Range> {
-    if protects(old @roles, free) { protects(@roles, free) }
+    if is_sound(old self, free) { is_sound(self, free) }
   } by {
+    others_were_free(old @roles, free)
     safe_plan_protects(plan, old @roles, @roles, range, free)
   }
 
@@ -326,17 +380,45 @@ pub fn Ledger.vacate(edit self, range: Range) -> Plan {
 // Makes spare each block of the ranges that was free at the checkpoint and has been written, and
 // returns those changes. Block 0 is left out, since the header is there.
 pub fn Ledger.give_back(edit self, ranges: [Range]) -> List<Run<Role>> {
+  claim has_given_back(old self, self, result)
+  claim every block in 0..@roles.block_count {
+    (last_given(result, block) is not none) == (old self).gives_back(ranges, block)
+  }
+
   var changes = List<Run<Role>>()
-  for range in ranges {
-    for run in @returnable.runs_in(Range(max(range.start, 1), max(range.end, 1))) {
+  for done, range in ranges {
+    invariant has_given_back(old self, self, changes)
+    invariant every block in 0..@roles.block_count {
+      (last_given(changes, block) is not none) == (old self).gives_back(ranges[..done], block)
+    }
+
+    searched = Range(max(range.start, 1), max(range.end, 1))
+    runs = @returnable.runs_in(searched)
+    spec at_first = @returnable
+    for passed, run in runs {
+      spec reached = range_map.position(runs, passed, searched)
+
+      invariant has_given_back(old self, self, changes)
+      invariant every block in 0..@roles.block_count {
+        @returnable.at(block)
+          == (at_first.at(block) == true and not searched.start <= block < reached)
+      }
+
       if not run.value { continue }
 
+      proof @roles.counts_all_or_none(:spare, run.range.start, run.range.end)
       @returnable.set(run.range, false)
       @roles.set(run.range, :spare)
       @spare_count += run.range.size()
       @may_be_spare.set(run.range, true)
       changes.push(Run { range: run.range, value: :spare })
     }
+  }
+
+  prove every free: List<Range> {
+    if is_sound(old self, free) { is_sound(self, free) }
+  } by {
+    spares_protect(old @roles, @roles, free)
   }
 
   changes
@@ -503,14 +585,28 @@ fn Ledger.choose_place(edit self, wanted: Size) -> Range {
 fn Ledger.highest_spare(edit self) -> Range {
   proved require @spare_count > 0
 
-  claim never panics
   claim @roles.has_run(Run { range: result, value: :spare })
 
-  everywhere = Range(0, @roles.block_count)
+  range = @find_highest_spare()
+  @may_be_spare.set(Range(range.end, @roles.block_count), false)
+  range
+}
+
+fn Ledger.find_highest_spare(self) -> Range {
+  proved require @spare_count > 0
+
+  claim never panics
+  claim @roles.has_run(Run { range: result, value: :spare })
+  claim every block in result.end..@roles.block_count { @roles.at(block) != :spare }
+
+  proof @roles.counts_all_or_none(:spare, 0, @roles.block_count)
+  var end = @roles.block_count
   loop {
-    stretch = @may_be_spare.find_last(true, everywhere) else panic("room is checked first")
-    found = @roles.find_last(:spare, stretch)
-    @may_be_spare.set(Range(found?.end else stretch.start, stretch.end), false)
-    if found is some(range) { return range }
+    invariant end <= @roles.block_count
+    invariant every block in end..@roles.block_count { @roles.at(block) != :spare }
+
+    stretch = @may_be_spare.find_last(true, Range(0, end)) else panic("room is checked first")
+    if @roles.find_last(:spare, stretch) is some(range) { return range }
+    end = stretch.start
   }
 }

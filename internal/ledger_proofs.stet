@@ -36,9 +36,53 @@ pub spec fn protects(roles: RangeMap<Role>, free: [Range]) -> Bool {
     }
 }
 
-pub spec fn keeps_copies(before: RangeMap<Role>, after: RangeMap<Role>) -> Bool {
+// Whether the ledger protects the used blocks, and knows which of the changed ones were free.
+pub spec fn is_sound(ledger: Ledger, free: [Range]) -> Bool {
+  protects(ledger.roles, free) and every block in 0..ledger.roles.block_count {
+    ledger.returnable.at(block) == (ledger.roles.at(block) == :changed and is_free(free, block))
+  }
+}
+
+pub spec fn keeps_copies(before: Ledger, after: Ledger) -> Bool {
   every free: List<Range> {
-    if protects(before, free) { protects(after, free) }
+    if is_sound(before, free) { is_sound(after, free) }
+  }
+}
+
+// Whether a discard of these ranges gives the block back.
+pub spec fn Ledger.gives_back(self, ranges: [Range], block: Int) -> Bool {
+  block > 0 and is_free(ranges, block) and @returnable.at(block) == true
+}
+
+// Whether these changes, and no others, have made returnable blocks spare. Each has at least one.
+pub spec fn has_given_back(before: Ledger, after: Ledger, changes: [Run<Role>]) -> Bool {
+  after.roles.block_count == before.roles.block_count
+    and after.saved_count == before.saved_count
+    and after.spare_count == before.spare_count + range_map.size_with(changes, :spare)
+    and changes.size <= range_map.size_with(changes, :spare)
+    and can_record(changes, before.roles.block_count)
+    and every block in 0..before.roles.block_count {
+      if last_given(changes, block) is some(role) {
+        role == :spare
+          and before.returnable.at(block) == true
+          and after.returnable.at(block) == false
+          and after.roles.at(block) == :spare
+      } else {
+        after.returnable.at(block) == before.returnable.at(block)
+          and after.roles.at(block) == before.roles.at(block)
+      }
+    }
+}
+
+spec fn has_changed_run(runs: [Run<Role>], block: Int) -> Bool {
+  any run in runs {
+    run.value is :changed and run.range.start <= block < run.range.end
+  }
+}
+
+spec fn is_home(runs: [Run<Role>], block: Int) -> Bool {
+  any run in runs {
+    run.value is :backup(shift) and run.range.start + shift <= block < run.range.end + shift
   }
 }
 
@@ -65,6 +109,12 @@ pub spec fn describes(changes: [Run<Role>], roles: RangeMap<Role>) -> Bool {
     role = last_given(changes, block) else Role.original
     if roles.at(block) == :metadata { role == :spare } else { roles.at(block) == role }
   }
+}
+
+// Whether `fewer` has only changes that `all` has, and they give each block the same role.
+pub spec fn stands_for(fewer: [Run<Role>], all: [Run<Role>]) -> Bool {
+  (every change in fewer { all.has(change) })
+    and every block: Int { last_given(fewer, block) == last_given(all, block) }
 }
 
 // Whether the list has each metadata block once, and no other block.
@@ -275,6 +325,69 @@ proof fn later_changes_win(earlier: [Run<Role>], later: [Run<Role>], block: Int)
   if later.size > 0 { later_changes_win(earlier, later[..later.size - 1], block) }
 }
 
+// Part of a history can be replaced by changes that stand for it.
+pub proof fn shorter_history(earlier: [Run<Role>], fewer: [Run<Role>], all: [Run<Role>]) {
+  require stands_for(fewer, all)
+
+  claim stands_for(earlier + fewer, earlier + all)
+
+  prove every block: Int {
+    last_given(earlier + fewer, block) == last_given(earlier + all, block)
+  } by {
+    later_changes_win(earlier, fewer, block)
+    later_changes_win(earlier, all, block)
+  }
+}
+
+proof fn one_more_before(first: Run<Role>, later: [Run<Role>]) {
+  claim every block: Int {
+    last_given([first] + later, block)
+      == (last_given(later, block)
+        else if first.range.start <= block < first.range.end { some(first.value) } else { none })
+  } by {
+    later_changes_win([first], later, block)
+  }
+}
+
+// Making spare some changed blocks that were free costs no used block its copy.
+proof fn spares_protect(before: RangeMap<Role>, after: RangeMap<Role>, free: [Range]) {
+  require protects(before, free), after.block_count == before.block_count
+  require every block in 0..before.block_count {
+    after.at(block) == before.at(block)
+      or (is_free(free, block) and before.at(block) == :changed and after.at(block) == :spare)
+  }
+
+  claim protects(after, free)
+
+  prove every block in 0..before.block_count { home_of(after, block) == home_of(before, block) }
+}
+
+// The changed blocks that have no backup are the ones that were free.
+proof fn homes_were_used(roles: RangeMap<Role>, runs: [Run<Role>], free: [Range], block: Int) {
+  require protects(roles, free), 0 <= block < roles.block_count, roles.at(block) == :changed
+  require every run in runs { roles.has_run(run) }
+  require every each in 0..roles.block_count { runs.any(run => run.range.has(each)) }
+
+  claim is_home(runs, block) == not is_free(free, block)
+
+  prove every run in runs {
+    if run.value is :backup(shift) and run.range.start + shift <= block < run.range.end + shift {
+      home_of(roles, block - shift) == block
+    }
+  }
+
+  prove is_home(runs, block) == is_kept(roles, block)
+}
+
+// Only a block that's still original was in use and needs a first write.
+proof fn others_were_free(roles: RangeMap<Role>, free: [Range]) {
+  require protects(roles, free)
+
+  claim every block in 0..roles.block_count {
+    roles.at(block) == :changed or is_free(free, block) == (roles.at(block) != :original)
+  }
+}
+
 pub proof fn plan_extends_history(
   plan: Plan,
   before: RangeMap<Role>,
@@ -291,6 +404,24 @@ pub proof fn plan_extends_history(
       == (last_given(plan.changes, block) else last_given(history, block))
   } by {
     later_changes_win(history, plan.changes, block)
+  }
+}
+
+pub proof fn discard_extends_history(
+  changes: [Run<Role>],
+  before: Ledger,
+  after: Ledger,
+  history: [Run<Role>],
+) {
+  require has_given_back(before, after, changes), describes(history, before.roles)
+
+  claim describes(history + changes, after.roles)
+
+  prove every block in 0..after.roles.block_count {
+    last_given(history + changes, block)
+      == (last_given(changes, block) else last_given(history, block))
+  } by {
+    later_changes_win(history, changes, block)
   }
 }
 

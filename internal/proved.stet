@@ -2,11 +2,11 @@
 // blocks are numbers. Only proofs and tests use this.
 
 import ./blocks { Range }
-import ./ledger { Ledger, Plan, Role, Transfer, home_of, is_free, keeps_copies, protects }
+import ./ledger { Ledger, Plan, Role, Transfer, home_of, is_free, is_sound, keeps_copies, protects }
 import ./range_map { RangeMap }
 
 // What a checkpoint does with its ledger. A step that's off the disk or has no room is skipped.
-pub type Step = write(Range, Int) | add_page(Int) | release_page(Size)
+pub type Step = write(Range, Int) | discard(List<Range>) | add_page(Int) | release_page(Size)
 
 pub fn update_and_roll_back(original: [Int], free: List<Range>, steps: [Step]) -> List<Int> {
   require free.all(range => range.end <= original.size)
@@ -18,7 +18,7 @@ pub fn update_and_roll_back(original: [Int], free: List<Range>, steps: [Step]) -
   var ledger = Ledger.with_free(original.size, free), disk = copy original
   for step in steps {
     // The ledger knows of a copy of each used block, and that copy is intact.
-    invariant protects(ledger.roles, free) and holds(disk, ledger.roles, original)
+    invariant is_sound(ledger, free) and holds(disk, ledger.roles, original)
 
     take_step(step, edit ledger, edit disk, proof_only(original))
   }
@@ -37,7 +37,7 @@ spec fn holds(disk: [Int], roles: RangeMap<Role>, original: [Int]) -> Bool {
 fn take_step(step: Step, edit ledger: Ledger, edit disk: [Int], original: ProofOnly<List<Int>>) {
   proved require holds(disk, ledger.roles, original)
 
-  claim holds(disk, ledger.roles, original) and keeps_copies(old ledger.roles, ledger.roles)
+  claim holds(disk, ledger.roles, original) and keeps_copies(old ledger, ledger)
 
   match step {
     :write(range, contents) => {
@@ -47,6 +47,9 @@ fn take_step(step: Step, edit ledger: Ledger, edit disk: [Int], original: ProofO
 
       carry_out(ledger.vacate(range), edit disk)
       disk[range.start..range.end].fill(contents)
+    }
+    :discard(ranges) => if ranges.all(range => range.end <= disk.size) {
+      _ = ledger.give_back(ranges)
     }
     :add_page(contents) => if ledger.spare_count > 0 { disk[ledger.allocate_metadata()] = contents }
     :release_page(block) => if block < disk.size and ledger.roles.get(block) is :metadata {

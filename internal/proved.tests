@@ -12,3 +12,15 @@ test "an update whose copies are chased across the free space is undone" {
   expect update_and_roll_back([10, 11, 12, 0, 0, 0, 0, 0], [Range(3, 8)], steps)
     == [10, 11, 12, 10, 11, -3, -3, 12]
 }
+
+test "an update whose copies go in the blocks that it gave back is undone" {
+  steps: List<Step> = [
+    :write(Range(1, 2), -1),
+    :write(Range(3, 5), -2),
+    :discard([Range(0, 6)]),
+    :write(Range(2, 3), -3),
+  ]
+
+  expect update_and_roll_back([10, 11, 12, 0, 0, 0], [Range(3, 6)], steps)
+    == [10, 11, 12, -2, 12, 11]
+}
