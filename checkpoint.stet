@@ -295,6 +295,12 @@ pub fn Checkpoint.discard(edit self, ranges: [Range]) -> Size fails Problem uses
       and @ledger.saved_count == old @ledger.saved_count
   }
 
+  // It never writes over a saved block, or a block that the file system keeps.
+  claim before block_io.write(to, contents) {
+    is_journal_write(old @ledger, to, contents.size, old @geometry.block_size)
+      or (contents.size == old @geometry.block_size and (old @ledger).gives_back(ranges, to))
+  }
+
   // It publishes a header with a higher count, or else leaves the disk alone.
   claim if succeeds {
     @journal.header.given_back == old @journal.header.given_back + result
@@ -550,6 +556,13 @@ fn record(changes: [Run<Role>], edit log: Journal, edit ledger: Ledger) {
       and log.pages.size == old log.pages.size + (old log).pages_added(changes.size)
   }
 
+  claim before block_io.write(to, contents) {
+    contents.size == old log.block_size
+      and (to == 0
+        or (old log.pages).has(to)
+        or (to < old ledger.roles.block_count and (old ledger.roles).at(to) == :spare))
+  }
+
   claim adds_metadata(old ledger.roles, ledger.roles)
   claim keeps_copies(old ledger, ledger)
   claim BlockDevice.flush.calls.size <= 2
@@ -585,6 +598,10 @@ fn Checkpoint.record_discard(edit self, changes: [Run<Role>], depth: Size) {
   claim if succeeds { has_moved_metadata(old self, self) }
   claim if succeeds {
     @journal.pages.size <= old @journal.pages.size + changes.size
+  }
+
+  claim before block_io.write(to, contents) {
+    is_journal_write(old @ledger, to, contents.size, old @geometry.block_size)
   }
 
   claim BlockDevice.flush.calls.size <= 2
@@ -632,6 +649,10 @@ fn Checkpoint.replace_pages(edit self, kept: Size, records: [Run<Role>]) {
   claim before BlockDevice.write { not block_io.has_failed() }
   claim if succeeds {
     Journal.publish returned _ and is_up_to_date(@journal, @ledger)
+  }
+
+  claim before block_io.write(to, contents) {
+    is_journal_write(old @ledger, to, contents.size, old @geometry.block_size)
   }
 
   claim keeps_changed(old @ledger, @ledger)

@@ -39,6 +39,13 @@ spec fn has_moved_metadata(before: Checkpoint, after: Checkpoint) -> Bool {
     and after.journal.header.given_back == before.journal.header.given_back
 }
 
+// Whether a write is of one block, which is the header's, the checkpoint's own or a spare one.
+spec fn is_journal_write(ledger: Ledger, to: Int, byte_count: Int, block_size: Int) -> Bool {
+  byte_count == block_size
+    and to < ledger.roles.block_count
+    and (to == 0 or ledger.roles.at(to) is some(:spare | :metadata))
+}
+
 spec fn has_made_copies() -> Bool {
   every Ledger.vacate returned plan {
     every transfer in plan.transfers { Copier.run(_, transfer) returned _ }

@@ -27,7 +27,7 @@ pub type Journal {
 }
   claim @records.size == @header.record_count
   claim @pages.size == pages_filled(@header.record_count, @block_size)
-  claim @last_page.size == @block_size
+  claim @last_page.size == @first_block.size == @block_size
   claim @pages.is_empty() or @pages.last() == @header.last_page
 
 // Every block that the journal takes from the free space.
@@ -36,6 +36,8 @@ pub spec fn Journal.blocks(self) -> [Size] { @pages + [@header.stand_in] }
 // Returns an empty journal. It copies block 0 to its stand-in, and doesn't yet touch block 0
 // itself.
 pub fn Journal.create(geometry: Geometry, take first_block: List<u8>, stand_in: Size) -> Journal {
+  proved require first_block.size == geometry.block_size
+
   block_io.write(stand_in, first_block)
 
   Geometry { block_size, block_count } = geometry
@@ -55,6 +57,8 @@ pub fn Journal.create(geometry: Geometry, take first_block: List<u8>, stand_in: 
 
 // Reads the journal that a header describes.
 pub fn Journal.load(geometry: Geometry, take first_block: List<u8>, header: Header) -> Journal {
+  proved require first_block.size == geometry.block_size
+
   claim if succeeds {
     result.block_size == geometry.block_size and result.header == header
   }

@@ -418,7 +418,7 @@ pub fn Ledger.give_back(edit self, ranges: [Range]) -> List<Run<Role>> {
   prove every free: List<Range> {
     if is_sound(old self, free) { is_sound(self, free) }
   } by {
-    spares_protect(old @roles, @roles, free)
+    idle_blocks_protect(old @roles, @roles, free)
   }
 
   changes
@@ -437,6 +437,12 @@ pub fn Ledger.allocate_metadata(edit self) -> Size {
   block = @highest_spare().end - 1
   @roles.set(Range.single(block), :metadata)
   @spare_count -= 1
+  prove every free: List<Range> {
+    if is_sound(old self, free) { is_sound(self, free) }
+  } by {
+    idle_blocks_protect(old @roles, @roles, free)
+  }
+
   block
 }
 
@@ -465,6 +471,11 @@ pub fn Ledger.release_metadata(edit self, block: Size) {
   @roles.set(Range.single(block), :spare)
   @spare_count += 1
   @may_be_spare.set(Range.single(block), true)
+  prove every free: List<Range> {
+    if is_sound(old self, free) { is_sound(self, free) }
+  } by {
+    idle_blocks_protect(old @roles, @roles, free)
+  }
 }
 
 // Returns the copies that put every saved block back, in the order of their destinations. They

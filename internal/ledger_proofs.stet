@@ -349,12 +349,14 @@ proof fn one_more_before(first: Run<Role>, later: [Run<Role>]) {
   }
 }
 
-// Making spare some changed blocks that were free costs no used block its copy.
-proof fn spares_protect(before: RangeMap<Role>, after: RangeMap<Role>, free: [Range]) {
+// Free blocks that hold no copy can become spare or metadata, and no used block loses its copy.
+proof fn idle_blocks_protect(before: RangeMap<Role>, after: RangeMap<Role>, free: [Range]) {
   require protects(before, free), after.block_count == before.block_count
   require every block in 0..before.block_count {
     after.at(block) == before.at(block)
-      or (is_free(free, block) and before.at(block) == :changed and after.at(block) == :spare)
+      or (after.at(block) is some(:spare | :metadata)
+        and (before.at(block) is some(:spare | :metadata)
+          or (before.at(block) == :changed and is_free(free, block))))
   }
 
   claim protects(after, free)

@@ -169,13 +169,10 @@ pub fn RangeMap.find_last(self, value: T, range: Range) -> Range? {
     if end <= range.start { return none }
     proof @last_entry_is_run(entry, end)
     if entry.value == value { return Range(max(entry.key, range.start), end) }
-    prove every block in entry.key..end { @at(block) != value }
     end = entry.key
   }
 
-  proof @walk_ends_at_zero(end)  // So every block of the range was seen.
-  prove end == 0
-  prove every block in range.start..range.end { @at(block) != value }
+  prove end == 0 by { @walk_ends_at_zero(end) }  // So every block of the range was seen.
   none
 }
 
