@@ -2,9 +2,9 @@
 
 ## Open questions
 - **Must a cycle of writes and discards fit again if it took the very last spare blocks?** It doesn't
-  always. A discard's own records stay in the journal, and take about two for each range in the
-  cycle (163 fit in a 4 KiB block). I took "doesn't use up the room" to mean that this cost doesn't
-  grow with the rounds. Ruling it out would mean refusing the first round's writes sooner.
+  always. Repeating it leaves two or three more records in the journal for each of its ranges, and a
+  4 KiB block holds 163. I took "doesn't use up the room" to mean that this cost doesn't grow with
+  the rounds. Ruling it out would mean refusing the first round's writes sooner.
 
 ## Rules that must always hold
 1. Whatever I write or discard, rolling back gives me every block that was in use at the checkpoint,
@@ -52,7 +52,7 @@
 - A write needs room for a journal record for each block that it moves, even if they'd merge into
   fewer. So it can be refused a little early: by one block, plus 0.6% of its size with 4 KiB blocks.
   Even a write to free blocks is refused if its record won't fit.
-- Rewriting blocks that were already written since the checkpoint never runs out of room.
+- Rewriting blocks that were written since the checkpoint, and not given back, never runs out of room.
 - A free block may hold anything until it's written, and again after a rollback. Copies of old data
   aren't wiped from free space when the checkpoint ends.
 - A write to block 0 that starts with `undo-checkpoint1` is refused, as it would later be taken for

@@ -2,8 +2,9 @@
 
 Undo a failed update on a disk that has no room for a snapshot. You tell this package which blocks
 are free. Before a used block is first overwritten, it's copied into one of them, and if the file
-system then wants that block, the copy moves again. A write that leaves no room for this is refused.
-The checkpoint lives on the disk, so it survives restarts and power cuts.
+system then wants that block, the copy moves again. A write that leaves no room for this is refused,
+until a discard gives some back. The checkpoint lives on the disk, so it survives restarts and power
+cuts.
 
 This is what demo/main.stet prints, with a character for each block:
 
@@ -11,8 +12,9 @@ This is what demo/main.stet prints, with a character for each block:
     *kernel-v1+settings+photos...............*##  checkpoint taken
     *KERNEL-V2+settings+photos......kernel-v1*##  the old kernel is hidden in free space
     *KERNEL-V2+settings+photoskern..LOGSel-v1*##  part of it makes way for a new file
-    *KERNEL-V2+settings+photoskern..LOGSel-v1*##  refused: 8 blocks needed, 2 left
-    #kernel-v1+settings+photoskern..LOGSel-v1*##  rolled back after a power cut
+    *KERNEL-V2+settings+photoskern..LOGSel-v1*##  refused: 6 blocks needed, 2 left
+    *KERNEL-V2+settings+PHOTOSkernphoto*el-v1s##  it fits once the file's 4 blocks are discarded
+    #kernel-v1+settings+photoskernphoto*el-v1s##  rolled back after a power cut
 
 To run it: `stet build demo/main.stet -o tmp/demo && tmp/demo`
 
@@ -31,7 +33,15 @@ fn main() {
     if checkpoint.recover() is :open(unfinished) { unfinished.roll_back() }
 
     var volume = Checkpoint.begin([Range(600, 1000)])  // Blocks 600 to 999 are free.
-    volume.write(7, [u8(0xff); 4096]) catch :no_room(_) { return volume.roll_back() }
+    volume.write(600, List.filled(350 * 4096, u8(1)))  // A download takes most of them.
+
+    kernel = List.filled(100 * 4096, u8(2))
+    volume.write(7, kernel) catch :no_room(_) {
+      // Delete what's no longer needed, pass on the file system's free list, and try again.
+      _ = volume.discard([Range(600, 1000)])
+      volume.write(7, kernel) catch :no_room(_) { return volume.roll_back() }
+    }
+
     volume.commit()
   }
 }
@@ -41,6 +51,7 @@ fn main() {
 |-|-|
 | `Checkpoint.begin(free)` | Takes a checkpoint. |
 | `read(start, edit into)`, `write(start, contents)`, `flush()` | Use the volume, in whole blocks. |
+| `discard(ranges)` | Gives back space that the update no longer needs, and returns how many blocks that was. |
 | `commit()` | Keeps the writes. |
 | `roll_back()` | Restores every block that was in use. |
 | `usage()` | Counts the saved and spare blocks. |
@@ -52,12 +63,19 @@ fn main() {
 block 0 for a header, and keeps the volume's block 0 elsewhere. For a disk of your own, provide the
 port in device.stet. internal/problem.stet lists the failures.
 
-If something else ends the checkpoint, begins to roll it back or makes a first write under it, the
-handle is stale. Its writes, commit, rollback and reads of block 0 then fail with `stale_handle`.
+A discard gives back the blocks in its ranges that were free at the checkpoint and have been written
+since, apart from block 0. They may then hold anything until they're written again, even if the
+discard is interrupted. It ignores every other block, so you can pass the file system's whole free
+list, and it's never refused for room. **Overwriting a used block takes its room until the checkpoint
+ends,** and discarding that block doesn't bring the room back.
+
+If something else ends the checkpoint, begins to roll it back, makes a first write under it or gives
+a block back, the handle is stale. Its writes, discards, commit, rollback and reads of block 0 then
+fail with `stale_handle`. So they do if the header is damaged past recognition.
 **It only goes by the header, so checkpoints with identical headers aren't told apart.** Those include
 a copy of the disk, and a later checkpoint with the same free space and writes to the same blocks.
-Nor can it see another handle's write that failed before it changed the header, though that may have
-moved the journal. So after a `device_failed`, recover, and drop every earlier handle.
+Nor can it see another handle's write or discard that failed before it changed the header. **So after
+a `device_failed`, drop every handle, and recover.**
 
 An open checkpoint can be copied to a disk with more blocks. The volume keeps its old size until the
 checkpoint ends.
@@ -74,6 +92,12 @@ journal, flushes, replaces the header and flushes again. Moving the journal take
 and compacting it two. So write in large pieces where you can. Later writes only read the header,
 and then go straight to the disk.
 
+A discard records its blocks as spare in the same way, with two flushes. If the journal needs a page
+for that, it can take one of those blocks. The discard also drops recent records that are out of
+date, so the journal doesn't grow as the same blocks are written and discarded. For this a handle
+keeps the journal's records in memory, beside the map. The header counts the blocks that have been
+given back, so it never repeats.
+
 bench/main.stet overwrites 1 GiB of a simulated 1 TiB disk. Most of the time is the simulation's.
 
 | Writes | Update | Rollback | Ranges in the map | Metadata blocks |
@@ -82,11 +106,14 @@ bench/main.stet overwrites 1 GiB of a simulated 1 TiB disk. Most of the time is 
 | In order, 4 KiB each | 0.5 s | 0.4 s | 44 | 2 |
 | Scattered, 4 KiB each, with a million free ranges | 1.1 s | 0.9 s | 2,701,196 | 9,353 |
 
+With a million free ranges, it discards 100,000 scattered blocks one by one in about 3 s, or all at
+once in 0.5 s.
+
 ## What's proved
 
 **Rollback**
-- From `begin` and through every write, the map has exactly one place for the contents of each block
-  that was in use, and none for a block that was free.
+- From `begin` and through every write and discard, the map has exactly one place for the contents of
+  each block that was in use, and none for a block that was free.
 - The plan for a write copies exactly the blocks in its way that rollback needs, each to a spare
   block outside the write. Those copies are all made before the journal mentions them, and the write
   doesn't go ahead until a header has been written and flushed.
@@ -94,8 +121,21 @@ bench/main.stet overwrites 1 GiB of a simulated 1 TiB disk. Most of the time is 
   records nor anything that rollback needs.
 - A rollback's list of copies takes each backup to its home, once, and has nothing else. It marks
   the header first, and goes through all of that list before it ends the checkpoint.
-- Carrying out any series of plans, and then that list, restores every block that was in use. This
-  is proved of the real planning code, on a disk whose blocks are numbers (internal/proved.stet).
+- Carrying out any series of plans and discards, and then that list, restores every block that was in
+  use. This is proved of the real planning code, on a disk whose blocks are numbers
+  (internal/proved.stet).
+
+**Discard**
+- In the map, it gives back exactly the written blocks in its ranges that were free, apart from
+  block 0. No other block that the file system or a rollback needs changes its role. That holds for a
+  map that was replayed from its journal, too.
+- Spare and metadata blocks together rise by the number that it returns. The spare blocks never fall,
+  and the saved ones don't change.
+- It's never refused for room. Disk errors and handles that are stale or need recovery apart, it's
+  refused exactly when a range passes the volume's end. One that's refused changes nothing.
+- It only writes to block 0, the checkpoint's own blocks, spare ones and those that it gives back.
+- It flushes at most twice. If it returns 0, it has written and flushed nothing. Otherwise it has
+  written and flushed a header.
 
 **Forced rollback**
 - It marks the header before it copies, only asks for copies from backups to their homes, and tries
@@ -106,9 +146,9 @@ bench/main.stet overwrites 1 GiB of a simulated 1 TiB disk. Most of the time is 
 - It writes nothing if it reports no checkpoint, `damaged` or `wrong_geometry`.
 
 **Stale handles**
-- A write, a commit or a rollback writes nothing until it has read block 0, and found the handle's
-  own header or a damaged one. A read of block 0 doesn't succeed without that. (Whose a damaged header
-  is, and that other handles' changes show in the header, are only tested.)
+- A write, a discard, a commit or a rollback writes nothing until it has read block 0, and found the
+  handle's own header or a damaged one. A read of block 0 doesn't succeed without that. (Whose a
+  damaged header is, and that other handles' changes show in the header, are only tested.)
 - A handle isn't stale while its own header is on a disk with its block size and enough blocks.
 
 **Room**
@@ -131,8 +171,8 @@ bench/main.stet overwrites 1 GiB of a simulated 1 TiB disk. Most of the time is 
 
 **The disk**
 - Each call but `force_roll_back` fails with `device_failed` exactly when the disk reports an error,
-  and writes nothing after that error. A handle whose write met one refuses further writes, commits
-  and rollbacks.
+  and writes nothing after that error. A handle whose write or discard met one refuses further
+  writes, discards, commits and rollbacks.
 - A sound header is refused as `wrong_geometry` exactly when the disk has another block size or fewer
   blocks.
 - A write flushes at most five times, however large it is. A `flush` that succeeds has flushed.
@@ -150,9 +190,12 @@ them, or after a power cut. So these are tested:
   (tests/model.tests).
 - That the journal's pages give back the records that it was given (internal/journal.tests), and
   that damage to them, or a wrong bit in the header, is noticed (tests/damage.tests).
-- Recovery. The disk fails at each step of a begin, a write, a commit and a rollback, either once or
-  for good, and then the power is cut so that blocks tear (tests/crashes.tests). Whole updates also
-  run on a disk whose failed writes may land in part (tests/unreliable.tests).
+- Recovery, and that an interrupted discard gives back all of its blocks or none. The disk fails at
+  each step of a begin, a write, a discard, a commit and a rollback, either once or for good, and
+  then the power is cut so that blocks tear (tests/crashes.tests). Whole updates also run on a disk
+  whose failed writes may land in part (tests/unreliable.tests).
+- That writing and discarding the same blocks doesn't use up the room (tests/room.tests), and that a
+  checkpoint from before there were discards can give blocks back (tests/discard.tests).
 - That a forced rollback lists exactly the blocks whose copy or home is bad, and restores the rest
   (tests/bad_blocks.tests). It can be repeated after a failure at any step (tests/crashes.tests).
 - That a handle is refused exactly when it's stale (tests/stale.tests).

@@ -32,8 +32,13 @@ fn update() {
   volume.write(32, blocks_of("LOGS"))
   show("part of it makes way for a new file")
 
-  volume.write(11, blocks_of("SETTINGS")) catch :no_room(shortage) {
+  volume.write(20, blocks_of("PHOTOS")) catch :no_room(shortage) {
     show("refused: {shortage.needed} blocks needed, {shortage.available} left")
+
+    // The file system deletes the new file, and passes on its whole free list.
+    count = volume.discard([Range(26, 44)])
+    volume.write(20, blocks_of("PHOTOS"))
+    show("it fits once the file's {count} blocks are discarded")
   }
 
   volume.flush()

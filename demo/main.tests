@@ -9,7 +9,8 @@ test "the laptop gets its old kernel back" {
     "*kernel-v1+settings+photos...............*##  checkpoint taken",
     "*KERNEL-V2+settings+photos......kernel-v1*##  the old kernel is hidden in free space",
     "*KERNEL-V2+settings+photoskern..LOGSel-v1*##  part of it makes way for a new file",
-    "*KERNEL-V2+settings+photoskern..LOGSel-v1*##  refused: 8 blocks needed, 2 left",
-    "#kernel-v1+settings+photoskern..LOGSel-v1*##  rolled back after a power cut",
+    "*KERNEL-V2+settings+photoskern..LOGSel-v1*##  refused: 6 blocks needed, 2 left",
+    "*KERNEL-V2+settings+PHOTOSkernphoto*el-v1s##  it fits once the file's 4 blocks are discarded",
+    "#kernel-v1+settings+photoskernphoto*el-v1s##  rolled back after a power cut",
   ]
 }
