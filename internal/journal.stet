@@ -156,7 +156,6 @@ pub fn Journal.append(edit self, records: [Run<Role>], new_pages: [Size]) {
   var started = 0
   for index, record in records {
     invariant 0 <= started <= new_pages.size and @pages == old @pages + new_pages[..started]
-    invariant @records == old @records + records[..index]
 
     slot = @header.record_count % per_page
     if slot == 0 {
@@ -227,7 +226,6 @@ pub fn Journal.shorter_ending(self, changes: [Run<Role>], depth: Size, max_pages
   records = @records[kept * per_page..start + same] + needed[same..]
   proof shorter_history(@records[..start], needed, latest + changes)
   prove @first_records(kept) + records == @records[..start] + needed
-  prove @records + changes == @records[..start] + (latest + changes)
   Ending { kept, records }
 }
 

@@ -127,9 +127,7 @@ fn homes(runs: [Run<Role>]) -> List<Range> {
   claim every block: Int { is_free(result, block) == is_home(runs, block) }
 
   var found = List<Range>()
-  for done, run in runs {
-    invariant every block: Int { is_free(found, block) == is_home(runs[..done], block) }
-
+  for run in runs {
     :backup(shift) = run.value else continue
     found.push(Range(run.range.start + shift, run.range.end + shift))
   }
@@ -238,7 +236,6 @@ pub fn drop_overridden(changes: [Run<Role>], block_count: Size) -> List<Run<Role
     proof one_more_before(change, changes[at + 1..])
     proof one_more_before(change, needed.reversed())
     prove changes[at..] == [change] + changes[at + 1..]
-    prove (needed + [change]).reversed() == [change] + needed.reversed()
     if is_decided.find_last(false, change.range) is none { continue }
     is_decided.set(change.range, true)
     needed.push(change)
@@ -610,10 +607,8 @@ fn Ledger.find_highest_spare(self) -> Range {
   claim @roles.has_run(Run { range: result, value: :spare })
   claim every block in result.end..@roles.block_count { @roles.at(block) != :spare }
 
-  proof @roles.counts_all_or_none(:spare, 0, @roles.block_count)
   var end = @roles.block_count
   loop {
-    invariant end <= @roles.block_count
     invariant every block in end..@roles.block_count { @roles.at(block) != :spare }
 
     stretch = @may_be_spare.find_last(true, Range(0, end)) else panic("room is checked first")

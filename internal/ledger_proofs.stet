@@ -333,9 +333,6 @@ pub proof fn shorter_history(earlier: [Run<Role>], fewer: [Run<Role>], all: [Run
 
   prove every block: Int {
     last_given(earlier + fewer, block) == last_given(earlier + all, block)
-  } by {
-    later_changes_win(earlier, fewer, block)
-    later_changes_win(earlier, all, block)
   }
 }
 
@@ -344,8 +341,6 @@ proof fn one_more_before(first: Run<Role>, later: [Run<Role>]) {
     last_given([first] + later, block)
       == (last_given(later, block)
         else if first.range.start <= block < first.range.end { some(first.value) } else { none })
-  } by {
-    later_changes_win([first], later, block)
   }
 }
 
@@ -378,6 +373,7 @@ proof fn homes_were_used(roles: RangeMap<Role>, runs: [Run<Role>], free: [Range]
     }
   }
 
+  // A changed block doesn't hold its own old contents, so only a backup can keep them.
   prove is_home(runs, block) == is_kept(roles, block)
 }
 
