@@ -36,8 +36,8 @@
   the spare blocks, and never changes or copies the saved ones. Writing and discarding the same
   blocks over and over doesn't use up the room.
 - A discard flushes at most five times. One that gives nothing back writes and flushes nothing.
-- A small discard is quick however large the map is. Now and then one looks further back through the
-  journal, at up to six records for each block that has been given back so far.
+- A small discard is quick however large the map is. Only when the spare blocks are fewer than twice
+  the journal's does one now and then take longer, as it looks further back for room to reclaim.
 - An interrupted discard has given back all of its blocks or none. Either way they may hold anything.
 - A discard is `out_of_range`, and changes nothing, if any range passes the volume's end, even an
   empty one.

@@ -106,8 +106,8 @@ bench/main.stet overwrites 1 GiB of a simulated 1 TiB disk. Most of the time is 
 | In order, 4 KiB each | 0.5 s | 0.4 s | 44 | 2 |
 | Scattered, 4 KiB each, with a million free ranges | 1.1 s | 0.9 s | 2,701,196 | 9,353 |
 
-With a million free ranges, it discards 100,000 scattered blocks one by one in about 3 s, or all at
-once in 0.5 s.
+With a million free ranges, it discards 100,000 scattered blocks one by one in about 2 s, or all at
+once in 0.3 s.
 
 ## What's proved
 

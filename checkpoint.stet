@@ -324,9 +324,9 @@ pub fn Checkpoint.discard(edit self, ranges: [Range]) -> Size fails Problem uses
   proof discard_extends_history(changes, old @ledger, @ledger, @journal.records)
   if changes.is_empty() { return 0 }
 
-  count = range_map.blocks_with(changes, :spare)
-  depth = search_depth(@journal.header.given_back, count)
   @is_in_step = false
+  count = range_map.blocks_with(changes, :spare)
+  depth = @search_depth(count)
   @journal.count_given_back(count)
   @record_discard(changes, depth)
   @is_in_step = true
@@ -571,12 +571,21 @@ fn record(changes: [Run<Role>], edit log: Journal, edit ledger: Ledger) {
   log.publish()
 }
 
+// This many records can be searched in a few milliseconds.
+const quick_depth = 16_384
+
 // How many of the journal's latest records a discard of `count` blocks looks through.
 //
 // A block that's given back has taken up to three: for its write, for moving what it held, and for
 // its discard. Whenever the total passes a multiple of 2^n, this covers at least 2^n blocks' worth.
 // So it finds a cycle of any length, at a logarithmic cost for each block on average.
-fn search_depth(given_back: Size, count: Size) -> Size { 3 * (given_back ^ (given_back + count)) }
+// While there's room to compact the journal, the longest cycles are left to that.
+fn Checkpoint.search_depth(self, count: Size) -> Size {
+  total = @journal.header.given_back
+  depth = 3 * (total ^ (total + count))
+  can_compact = @ledger.spare_count >= 2 * @journal.pages.size
+  if can_compact { min(depth, 3 * count + quick_depth) } else { depth }
+}
 
 // Records a discard's changes, and drops recent records that are out of date. Otherwise writes and
 // discards would fill the free space with their history, whenever it's too small for compaction.

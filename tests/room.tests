@@ -2,8 +2,8 @@
 
 import random
 import ../checkpoint { Checkpoint, Range, Shortage }
-import ../device { BlockDevice }
-import ../simulated_disk { Traffic }
+import ../device { BlockDevice, Geometry }
+import ../simulated_disk { SimulatedDisk, Traffic }
 import ./helpers { is_as_new, reopened, stamped, stamped_disk }
 
 // A journal page holds 20 records.
@@ -124,5 +124,20 @@ test "a discard leaves alone the journal's pages that have nothing out of date" 
       expect volume.discard([Range(0, 1400)]) == 100
       expect BlockDevice.traffic == Traffic { blocks_read: 1, blocks_written: 2, flushes: 2 }
     }
+  }
+}
+
+test "a small discard doesn't go back over a long journal while there's room" {
+  set_time_limit(120s)
+  with BlockDevice = SimulatedDisk(Geometry { block_size: 512, block_count: 100_000 }) {
+    var volume = Checkpoint.begin([Range(10, 10_000), Range(50_000, 100_000)])
+    volume.write(10, stamped(100, 8192))
+    for block in 10_000..30_000 by 2 { volume.write(block, stamped(101)) }
+    expect volume.discard([Range(11, 8202)]) == 8191
+
+    // This takes the total to a power of two, and overrides a record from 1,000 pages back.
+    BlockDevice.traffic = Traffic {}
+    expect volume.discard([Range.single(10)]) == 1
+    expect BlockDevice.traffic.blocks_written == 2
   }
 }
