@@ -60,6 +60,8 @@ pub fn is_header(block: [u8]) -> Bool {
 
 // Whether the block holds this header, perhaps damaged, and not another one or none.
 pub fn holds_header(block: [u8], header: Header) -> Bool {
+  require block.size >= sector_size
+
   if decode_header(block) is some(found) { return found == header }
   if not is_header(block) { return false }
   if checksums(block) == checksums(encode_header(header)) { return true }
