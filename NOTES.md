@@ -1,10 +1,10 @@
 # Notes
 
 ## Open questions
-- **Must a cycle of writes and discards fit again if it took the very last spare blocks?** It doesn't
-  always. Repeating it leaves two or three more records in the journal for each of its ranges, and a
-  4 KiB block holds 163. I took "doesn't use up the room" to mean that this cost doesn't grow with
-  the rounds. Ruling it out would mean refusing the first round's writes sooner.
+- **Must a cycle of writes and discards fit again if it took the very last spare blocks?** It
+  doesn't always. Repeating it leaves two or three more records in the journal for each of its
+  ranges, and a 4 KiB block holds 163. I took "doesn't use up the room" to mean that this cost
+  doesn't grow with the rounds. Ruling it out would mean refusing the first round's writes sooner.
 
 ## Rules that must always hold
 1. Whatever I write or discard, rolling back gives me every block that was in use at the checkpoint,
@@ -26,9 +26,10 @@
 ## Other rules
 - A checkpoint outlives a restart. It borrows block 0 for its header, so the volume can only be used
   through this package until it ends.
-- A discard gives back each block in its ranges that was free at the checkpoint, and has been written
-  since then and since it was last given back, except block 0. It ignores every other block, and
-  returns how many it gave back. This holds after a restart, and for an earlier version's checkpoint.
+- A discard gives back each block in its ranges that was free at the checkpoint, and has been
+  written since then and since it was last given back, except block 0. It ignores every other block,
+  and returns how many it gave back. This holds after a restart, and for an earlier version's
+  checkpoint.
 - A block that's given back is spare. It may hold anything until it's written again, even after a
   commit, and that write is a first write.
 - Overwriting a used block takes its room until the checkpoint ends, even if it's discarded.
@@ -38,11 +39,12 @@
 - A discard flushes at most five times. One that gives nothing back writes and flushes nothing.
 - A small discard is quick however large the map is. Only when the spare blocks are fewer than twice
   the journal's does one now and then take longer, as it looks further back for room to reclaim.
-- An interrupted discard has given back all of its blocks or none. Either way they may hold anything.
+- An interrupted discard has given back all of its blocks or none. Either way they may hold
+  anything.
 - A discard is `out_of_range`, and changes nothing, if any range passes the volume's end, even an
   empty one.
-- No room is held back for compacting the journal. A write that takes the last spare blocks can leave
-  a long one, and later writes are then refused though they'd fit if it were compacted.
+- No room is held back for compacting the journal. A write that takes the last spare blocks can
+  leave a long one, and later writes are then refused though they'd fit if it were compacted.
 - Surviving a disk that silently changes data isn't promised. Saved blocks have no checksums, so a
   damaged one is restored as it is. Damage to the header or the journal is reported. The header has
   no second copy, and one that's wholly overwritten looks like no checkpoint.
@@ -52,7 +54,8 @@
 - A write needs room for a journal record for each block that it moves, even if they'd merge into
   fewer. So it can be refused a little early: by one block, plus 0.6% of its size with 4 KiB blocks.
   Even a write to free blocks is refused if its record won't fit.
-- Rewriting blocks that were written since the checkpoint, and not given back, never runs out of room.
+- Rewriting blocks that were written since the checkpoint, and not given back, never runs out of
+  room.
 - A free block may hold anything until it's written, and again after a rollback. Copies of old data
   aren't wiped from free space when the checkpoint ends.
 - A write to block 0 that starts with `undo-checkpoint1` is refused, as it would later be taken for
@@ -61,30 +64,30 @@
   sector, as on a bare disk.
 - An interrupted commit is either complete or still open. A rollback that has begun to restore
   blocks can only be finished.
-- A checkpoint can move to a disk with the same block size and more blocks. Until it ends, the volume
-  keeps its old size, and the added blocks are `out_of_range` and never touched. A disk with fewer
-  blocks, or another block size, is `wrong_geometry`.
-- A handle is stale once something else has ended its checkpoint, begun rolling it back, made a first
-  write under it or given a block back, and on a disk with another checkpoint or none, or one that it
-  doesn't fit. It stays stale even if the map comes back to what it was. Its writes, discards, commit,
-  rollback and reads of block 0 fail with `stale_handle`, at the cost of one block read each.
-  Checkpoints with identical headers aren't told apart.
+- A checkpoint can move to a disk with the same block size and more blocks. Until it ends, the
+  volume keeps its old size, and the added blocks are `out_of_range` and never touched. A disk with
+  fewer blocks, or another block size, is `wrong_geometry`.
+- A handle is stale once something else has ended its checkpoint, begun rolling it back, made a
+  first write under it or given a block back, and on a disk with another checkpoint or none, or one
+  that it doesn't fit. It stays stale even if the map comes back to what it was. Its writes,
+  discards, commit, rollback and reads of block 0 fail with `stale_handle`, at the cost of one block
+  read each. Checkpoints with identical headers aren't told apart.
 - A header that's damaged past recognition makes a handle stale. A damaged one is still the handle's
   own if its checksums are intact, or at most four bytes are wrong.
-- Every handle has to be dropped after a `device_failed`, and rule 5 relies on that. Another handle's
-  failed write or discard can change the disk and leave the header as it was.
-- A write or a discard reports `stale_handle` ahead of any problem but `needs_recovery`, even if it's
-  empty.
-- `roll_back` and `recover` stop at a bad block. `force_roll_back` goes on, whether or not a rollback
-  has begun, and returns the lost blocks as sorted, merged ranges. With no checkpoint it says so, and
-  writes nothing.
+- Every handle has to be dropped after a `device_failed`, and rule 5 relies on that. Another
+  handle's failed write or discard can change the disk and leave the header as it was.
+- A write or a discard reports `stale_handle` ahead of any problem but `needs_recovery`, even if
+  it's empty.
+- `roll_back` and `recover` stop at a bad block. `force_roll_back` goes on, whether or not a
+  rollback has begun, and returns the lost blocks as sorted, merged ranges. With no checkpoint it
+  says so, and writes nothing.
 - A block is lost only when reading its copy, or writing its home, fails three times for that block
   alone. If its copy is unreadable, its home is left alone.
 - A forced rollback always gives block 0 back. If its copy is unreadable, it's lost, and gets the
   stand-in's contents, or zeros if those are unreadable too. One that was free gets the same, but
   isn't listed. A bad stand-in alone loses nothing.
-- One failure to read the header or the journal, to write block 0 or to flush stops a forced rollback
-  with `device_failed`, and it can be called again. It reports `damaged` and `wrong_geometry` as
-  `recover` does.
+- One failure to read the header or the journal, to write block 0 or to flush stops a forced
+  rollback with `device_failed`, and it can be called again. It reports `damaged` and
+  `wrong_geometry` as `recover` does.
 - A power cut at a forced rollback's very end can lose its list of lost blocks. The rollback is then
   complete, and the next call finds no checkpoint.

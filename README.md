@@ -66,16 +66,16 @@ port in device.stet. internal/problem.stet lists the failures.
 A discard gives back the blocks in its ranges that were free at the checkpoint and have been written
 since, apart from block 0. They may then hold anything until they're written again, even if the
 discard is interrupted. It ignores every other block, so you can pass the file system's whole free
-list, and it's never refused for room. **Overwriting a used block takes its room until the checkpoint
-ends,** and discarding that block doesn't bring the room back.
+list, and it's never refused for room. **Overwriting a used block takes its room until the
+checkpoint ends,** and discarding that block doesn't bring the room back.
 
 If something else ends the checkpoint, begins to roll it back, makes a first write under it or gives
 a block back, the handle is stale. Its writes, discards, commit, rollback and reads of block 0 then
 fail with `stale_handle`. So they do if the header is damaged past recognition.
-**It only goes by the header, so checkpoints with identical headers aren't told apart.** Those include
-a copy of the disk, and a later checkpoint with the same free space and writes to the same blocks.
-Nor can it see another handle's write or discard that failed before it changed the header. **So after
-a `device_failed`, drop every handle, and recover.**
+**It only goes by the header, so checkpoints with identical headers aren't told apart.** Those
+include a copy of the disk, and a later checkpoint with the same free space and writes to the same
+blocks. Nor can it see another handle's write or discard that failed before it changed the header.
+**So after a `device_failed`, drop every handle, and recover.**
 
 An open checkpoint can be copied to a disk with more blocks. The volume keeps its old size until the
 checkpoint ends.
@@ -112,8 +112,8 @@ once in 0.3 s.
 ## What's proved
 
 **Rollback**
-- From `begin` and through every write and discard, the map has exactly one place for the contents of
-  each block that was in use, and none for a block that was free.
+- From `begin` and through every write and discard, the map has exactly one place for the contents
+  of each block that was in use, and none for a block that was free.
 - The plan for a write copies exactly the blocks in its way that rollback needs, each to a spare
   block outside the write. Those copies are all made before the journal mentions them, and the write
   doesn't go ahead until a header has been written and flushed.
@@ -121,16 +121,16 @@ once in 0.3 s.
   records nor anything that rollback needs.
 - A rollback's list of copies takes each backup to its home, once, and has nothing else. It marks
   the header first, and goes through all of that list before it ends the checkpoint.
-- Carrying out any series of plans and discards, and then that list, restores every block that was in
-  use. This is proved of the real planning code, on a disk whose blocks are numbers
+- Carrying out any series of plans and discards, and then that list, restores every block that was
+  in use. This is proved of the real planning code, on a disk whose blocks are numbers
   (internal/proved.stet).
 
 **Discard**
 - In the map, it gives back exactly the written blocks in its ranges that were free, apart from
-  block 0. No other block that the file system or a rollback needs changes its role. That holds for a
-  map that was replayed from its journal, too.
-- Spare and metadata blocks together rise by the number that it returns. The spare blocks never fall,
-  and the saved ones don't change.
+  block 0. No other block that the file system or a rollback needs changes its role. That holds for
+  a map that was replayed from its journal, too.
+- Spare and metadata blocks together rise by the number that it returns. The spare blocks never
+  fall, and the saved ones don't change.
 - It's never refused for room. Disk errors and handles that are stale or need recovery apart, it's
   refused exactly when a range passes the volume's end. One that's refused changes nothing.
 - It only writes to block 0, the checkpoint's own blocks, spare ones and those that it gives back.
@@ -156,9 +156,9 @@ once in 0.3 s.
 - A write is refused if what's in its way won't fit in the spare blocks outside it. It's never
   refused for room if it's a rewrite, or if those blocks would fit along with a journal record for
   each of them and one for the write.
-- Room, disk errors and stale handles apart, a write is only refused for a partial block, for passing
-  the volume's end, or for putting what looks like a header in block 0. A commit or a rollback is
-  never refused. (What looks like a header is only tested.)
+- Room, disk errors and stale handles apart, a write is only refused for a partial block, for
+  passing the volume's end, or for putting what looks like a header in block 0. A commit or a
+  rollback is never refused. (What looks like a header is only tested.)
 - A `begin` or a write that passes its check never runs out of spare blocks partway.
 - A refused write writes nothing, and leaves the checkpoint as it was.
 
@@ -173,13 +173,14 @@ once in 0.3 s.
 - Each call but `force_roll_back` fails with `device_failed` exactly when the disk reports an error,
   and writes nothing after that error. A handle whose write or discard met one refuses further
   writes, discards, commits and rollbacks.
-- A sound header is refused as `wrong_geometry` exactly when the disk has another block size or fewer
-  blocks.
+- A sound header is refused as `wrong_geometry` exactly when the disk has another block size or
+  fewer blocks.
 - A write flushes at most five times, however large it is. A `flush` that succeeds has flushed.
 - A copy writes all of its destination and nothing else, with what it read from the same offset in
   its source.
-- A commit makes at most three reads, two writes and two flushes, and only writes block 0. That block
-  gets the stand-in's contents, and the rest of it is flushed before the header's sector is replaced.
+- A commit makes at most three reads, two writes and two flushes, and only writes block 0. That
+  block gets the stand-in's contents, and the rest of it is flushed before the header's sector is
+  replaced.
 
 ## What's only tested
 

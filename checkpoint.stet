@@ -20,7 +20,7 @@ import ./internal/format
 import ./internal/journal { Journal, has_seen_header }
 import ./internal/ledger {
   Demand, Ledger, Plan, Role, Transfer, adds_metadata, describes, discard_extends_history, is_free,
-  is_sound, is_homeward, is_metadata, is_recorded, keeps_copies, occupied, plan_extends_history,
+  is_homeward, is_metadata, is_recorded, is_sound, keeps_copies, occupied, plan_extends_history,
   spare_outside,
 }
 import ./internal/problem
