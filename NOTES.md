@@ -1,19 +1,20 @@
 # Notes
 
 ## Open questions
-- **Must a cycle of writes and discards fit again if it took the very last spare blocks?** It
-  doesn't always. Repeating it leaves two or three more records in the journal for each of its
-  ranges, and a 4 KiB block holds 163. I took "doesn't use up the room" to mean that this cost
-  doesn't grow with the rounds. Ruling it out would mean refusing the first round's writes sooner.
+- **Should a free block be skipped if it happens to hold the bytes that are written to it?** It
+  isn't. A block that takes no room stays spare, so a copy or the journal could later overwrite it,
+  against rule 2. So only blocks that were in use at the checkpoint are skipped, and writing a free
+  block always takes room, even if it's zeros over zeros.
 
 ## Rules that must always hold
-1. Whatever I write or discard, rolling back gives me every block that was in use at the checkpoint,
-   exactly as it was. After a forced rollback, each is either exactly as it was or listed as lost,
-   and no block is listed whose copy and home both work.
+1. Whatever I write or discard, and whichever blocks are skipped, rolling back gives me every block
+   that was in use at the checkpoint, exactly as it was. After a forced rollback, each is either
+   exactly as it was or listed as lost, and no block is listed whose copy and home both work.
 2. I read back what I wrote, while the checkpoint is open and after I commit it, unless a discard
    has given that block back since, or was interrupted in doing so.
 3. A write that would make rollback impossible is refused, and a refused write changes nothing.
 4. My free space isn't wasted: a block that was free is never saved, and a used one only once.
+   Apart from block 0, a block is never saved unless I write different bytes to it.
 5. A power cut or a passing disk error, at any moment, costs me neither the rollback nor a flushed
    write, nor a discard that has returned. A block that fails for good costs me only what it holds
    or should hold, and `force_roll_back` restores the rest, so long as block 0 works and the journal
@@ -26,16 +27,30 @@
 ## Other rules
 - A checkpoint outlives a restart. It borrows block 0 for its header, so the volume can only be used
   through this package until it ends.
+- A write skips each block that was in use at the checkpoint, hasn't been saved, and already holds
+  all of the bytes that are being written to it. That block isn't written or saved, and takes no
+  room. A later write that changes it is its first write. This holds for an earlier version's
+  checkpoint too.
+- A write whose blocks are all skipped writes and flushes nothing, is never refused for room, and
+  makes no handle stale. It can still fail for any other reason.
+- Comparing costs one more read of each used block that hasn't been saved, even if the write is then
+  refused for room. If that read fails, the write is `device_failed`. A write flushes at most five
+  times, however its skipped blocks are scattered.
+- Rewrites aren't compared, and every write to block 0 is one. A saved block stays saved, even if
+  its old bytes are written back.
 - A discard gives back each block in its ranges that was free at the checkpoint, and has been
   written since then and since it was last given back, except block 0. It ignores every other block,
   and returns how many it gave back. This holds after a restart, and for an earlier version's
   checkpoint.
 - A block that's given back is spare. It may hold anything until it's written again, even after a
   commit, and that write is a first write.
-- Overwriting a used block takes its room until the checkpoint ends, even if it's discarded.
+- Changing a used block takes its room until the checkpoint ends, even if it's discarded.
 - A discard raises spare and metadata blocks together by the number that it returns. It never lowers
   the spare blocks, and never changes or copies the saved ones. Writing and discarding the same
   blocks over and over doesn't use up the room.
+- A cycle of writes and discards that took nearly all of the spare blocks can be refused when it's
+  repeated, as the journal keeps a few more records for each of its ranges. That cost doesn't grow
+  with the rounds.
 - A discard flushes at most five times. One that gives nothing back writes and flushes nothing.
 - A small discard is quick however large the map is. Only when the spare blocks are fewer than twice
   the journal's does one now and then take longer, as it looks further back for room to reclaim.
@@ -53,9 +68,10 @@
   out-of-date records count too, until it's compacted, which takes room for a second copy.
 - A write needs room for a journal record for each block that it moves, even if they'd merge into
   fewer. So it can be refused a little early: by one block, plus 0.6% of its size with 4 KiB blocks.
-  Even a write to free blocks is refused if its record won't fit.
+  It also needs a record for each stretch between skipped blocks that isn't all rewrites. Even a
+  write to free blocks is refused if its record won't fit.
 - Rewriting blocks that were written since the checkpoint, and not given back, never runs out of
-  room.
+  room, even with skipped blocks among them.
 - A free block may hold anything until it's written, and again after a rollback. Copies of old data
   aren't wiped from free space when the checkpoint ends.
 - A write to block 0 that starts with `undo-checkpoint1` is refused, as it would later be taken for
