@@ -185,8 +185,8 @@ pub fn Checkpoint.write(edit self, start: Size, contents: [u8]) fails Problem us
 
   // It's refused if what's in its way won't fit elsewhere, and never if its records would fit too.
   claim if covered_blocks(old @geometry, start, contents.size) returns covered {
-    in_the_way = occupied(old @ledger.roles, covered.start, covered.end)
-    room = spare_outside(old @ledger.roles, covered)
+    in_the_way = occupied(old @ledger.roles, [covered])
+    room = spare_outside(old @ledger.roles, [covered])
     (fails or in_the_way <= room)
       and if fails :no_room(_) {
         in_the_way + (old @journal).pages_added(1 + in_the_way) > room
@@ -236,13 +236,13 @@ pub fn Checkpoint.write(edit self, start: Size, contents: [u8]) fails Problem us
   is_first_write = not @ledger.is_changed(range)
   if is_first_write {
     // The write takes one record, and at worst each block that's moved takes another.
-    demand = @ledger.demand(range)
+    demand = @ledger.demand([range])
     check_room(demand, @journal.growth(1 + demand.blocks))
   }
 
   @is_in_step = false
   if is_first_write {
-    @move_aside(range)
+    @move_aside([range])
     @compact_journal()
   }
 
@@ -486,9 +486,9 @@ fn borrow_first_block(edit ledger: Ledger, block_size: BlockSize) -> (Plan, Size
   }
 
   // The stand-in takes a block. It, block 0 and block 0's backup may each add a record.
-  demand = ledger.demand(Range.single(0))
+  demand = ledger.demand([Range.single(0)])
   check_room(demand, 1 + journal.pages_for(ledger.snapshot().size + 3, block_size))
-  plan = ledger.vacate(Range.single(0))
+  plan = ledger.vacate([Range.single(0)])
   stand_in = ledger.allocate_metadata()
 
   // Only block 0 and the free blocks take records, so the pages never outnumber the spare blocks.
@@ -505,13 +505,14 @@ fn borrow_first_block(edit ledger: Ledger, block_size: BlockSize) -> (Plan, Size
 
 fn Checkpoint.stand_in(self) -> Size { @journal.header.stand_in }
 
-// Once this returns, nothing in the range is needed, even after a power cut.
-fn Checkpoint.move_aside(edit self, range: Range) {
-  spec in_the_way = occupied(old @ledger.roles, range.start, range.end)
+// Once this returns, nothing in the ranges is needed, even after a power cut.
+fn Checkpoint.move_aside(edit self, ranges: [Range]) {
+  spec in_the_way = occupied(old @ledger.roles, ranges)
 
   proved require not @is_in_step and is_up_to_date(@journal, @ledger)
-  proved require in_the_way + @journal.pages_added(1 + in_the_way)
-    <= spare_outside(@ledger.roles, range)
+  proved require blocks.is_ascending(ranges)
+  proved require in_the_way + @journal.pages_added(ranges.size + in_the_way)
+    <= spare_outside(@ledger.roles, ranges)
 
   claim if block_io.has_failed() { fails :device_failed } else { succeeds }
   claim before BlockDevice.write { not block_io.has_failed() }
@@ -519,14 +520,14 @@ fn Checkpoint.move_aside(edit self, range: Range) {
     Journal.publish returned _ and is_up_to_date(@journal, @ledger)
   }
 
-  claim is_vacated(@ledger, range.start, range.end)
+  claim every range in ranges { is_vacated(@ledger, range.start, range.end) }
   claim BlockDevice.flush.calls.size <= 3
 
   // The journal never mentions a copy that hasn't been made.
   claim before record { has_made_copies() }
 
-  plan = @ledger.vacate(range)
-  proof plan_extends_history(plan, old @ledger.roles, @ledger.roles, range, @journal.records)
+  plan = @ledger.vacate(ranges)
+  proof plan_extends_history(plan, old @ledger.roles, @ledger.roles, ranges, @journal.records)
   @copier.run_all(plan.transfers)
   @journal.relocate(plan.displaced, @ledger.allocate_pages(plan.displaced.size))
   prove describes(@journal.records + plan.changes, @ledger.roles)

@@ -24,3 +24,14 @@ pub fn Range.first_blocks(self, count: Size) -> Range { Range(@start, min(@start
 
 // Returns the last `count` blocks, or all of them if there are fewer.
 pub fn Range.last_blocks(self, count: Size) -> Range { Range(max(@end - count, @start), @end) }
+
+pub spec fn includes(ranges: [Range], block: Int) -> Bool {
+  any range in ranges { range.start <= block < range.end }
+}
+
+// Whether the ranges are in order, and don't overlap.
+pub spec fn is_ascending(ranges: [Range]) -> Bool {
+  every later in 0..ranges.size {
+    every earlier in 0..later { ranges[earlier].end <= ranges[later].start }
+  }
+}

@@ -2,8 +2,8 @@
 
 part ledger_proofs
 
-import ./blocks { Range }
-import ./range_map { RangeMap, Run }
+import ./blocks { Range, includes, is_ascending }
+import ./range_map { RangeMap, Run, has_block }
 
 pub type Role =
   // In use at the checkpoint, and not written since.
@@ -275,37 +275,37 @@ pub fn Ledger.is_changed(self, range: Range) -> Bool {
         and every block in range.start..range.end { @roles.at(block) == :changed })
   }
 
-  claim if result {
-    occupied(@roles, range.start, range.end) == 0 <= spare_outside(@roles, range)
-  }
-
   run = @roles.run_from(range.start)
   run.value is :changed and run.range.end >= range.end
 }
 
-pub fn Ledger.demand(self, range: Range) -> Demand {
-  claim result.blocks == occupied(@roles, range.start, range.end)
-  claim result.room == spare_outside(@roles, range)
+pub fn Ledger.demand(self, ranges: [Range]) -> Demand {
+  proved require is_ascending(ranges)
 
-  runs = @roles.runs_in(range)
+  claim result.blocks == occupied(@roles, ranges)
+  claim result.room == spare_outside(@roles, ranges)
+
+  runs = @roles.runs_in_each(ranges)
   spare = range_map.blocks_with(runs, :spare)
   changed = range_map.blocks_with(runs, :changed)
-  Demand { blocks: range.size() - spare - changed, room: @spare_count - spare }
+  size = ranges.sum(range => range.size())
+  Demand { blocks: size - spare - changed, room: @spare_count - spare }
 }
 
-// Hands a range to the file system, and finds other places for what rollback needs from it.
-pub fn Ledger.vacate(edit self, range: Range) -> Plan {
-  proved require occupied(@roles, range.start, range.end) <= spare_outside(@roles, range)
+// Hands ranges to the file system, and finds other places for what rollback needs from them.
+pub fn Ledger.vacate(edit self, ranges: [Range]) -> Plan {
+  proved require is_ascending(ranges) and occupied(@roles, ranges) <= spare_outside(@roles, ranges)
 
-  // It copies each block of the range that rollback needs, and so none that was free or is saved.
+  // It copies each of their blocks that rollback needs, and so none that was free or is saved.
   claim every block: Int {
-    result.reads(block) == (range.has(block) and home_of(old @roles, block) is not none)
+    result.reads(block) == (includes(ranges, block) and home_of(old @roles, block) is not none)
   }
 
-  claim is_safe(result, old @roles, @roles, range)
+  claim is_safe(result, old @roles, @roles, ranges)
 
   claim every block: Size {
-    result.displaced.count_of(block) == Int(range.has(block) and is_metadata(old @roles, block))
+    result.displaced.count_of(block)
+      == Int(includes(ranges, block) and is_metadata(old @roles, block))
   }
 
   // Replaying its changes gives the same map.
@@ -313,44 +313,42 @@ pub fn Ledger.vacate(edit self, range: Range) -> Plan {
 
   // It takes one spare block for each block in the way, once the metadata has been moved too.
   claim @spare_count - result.displaced.size
-    == spare_outside(old @roles, range) - occupied(old @roles, range.start, range.end)
+    == spare_outside(old @roles, ranges) - occupied(old @roles, ranges)
 
-  // The write takes one record, and at worst each block that's copied takes another.
-  claim result.changes.size <= 1 + occupied(old @roles, range.start, range.end)
+  // Each range takes one record, and at worst each block that's copied takes another.
+  claim result.changes.size <= ranges.size + occupied(old @roles, ranges)
 
   var plan = Plan {}
-  runs = @roles.runs_in(range)
+  runs = @roles.runs_in_each(ranges)
 
-  // This comes first, so that nothing is hidden in the range that's about to be written.
-  plan.assign(edit @roles, range, :changed)
+  // This comes first, so that nothing is hidden in a range that's about to be written.
+  for range in ranges { plan.assign(edit @roles, range, :changed) }
   @spare_count -= range_map.blocks_with(runs, :spare)
   for done, run in runs {
-    spec reached = range_map.position(runs, done, range)
-    spec moved = occupied(old @roles, range.start, reached)
+    spec moved = occupied_runs(runs[..done])
 
-    invariant @spare_count - plan.displaced.size == spare_outside(old @roles, range) - moved
-    invariant plan.changes.size <= 1 + moved and plan.leads(old @roles, @roles)
+    invariant @spare_count - plan.displaced.size == spare_outside(old @roles, ranges) - moved
+    invariant plan.changes.size <= ranges.size + moved and plan.leads(old @roles, @roles)
 
     invariant every block: Size {
       plan.displaced.count_of(block)
-        == Int(range.start <= block < reached and is_metadata(old @roles, block))
+        == Int(has_block(runs[..done], block) and is_metadata(old @roles, block))
     }
 
     invariant every block in 0..@roles.block_count {
       @returnable.at(block)
         == ((old @returnable).at(block) == true
-          or (range.start <= block < reached
+          or (has_block(runs[..done], block)
             and (old @roles).at(block) is some(:spare | :backup(_) | :metadata)))
     }
 
     // The plan is safe at every step, and covers the runs that are done.
-    invariant is_safe(plan, old @roles, @roles, range)
+    invariant is_safe(plan, old @roles, @roles, ranges)
     invariant every block: Int {
       plan.reads(block)
-        == (range.start <= block < reached and home_of(old @roles, block) is not none)
+        == (has_block(runs[..done], block) and home_of(old @roles, block) is not none)
     }
 
-    proof occupied_grows(old @roles, range, run)
     match run.value {
       :original => {
         @hide(run.range, run.range.start, edit plan)
@@ -368,7 +366,7 @@ pub fn Ledger.vacate(edit self, range: Range) -> Plan {
     if is_sound(old self, free) { is_sound(self, free) }
   } by {
     others_were_free(old @roles, free)
-    safe_plan_protects(plan, old @roles, @roles, range, free)
+    safe_plan_protects(plan, old @roles, @roles, ranges, free)
   }
 
   plan

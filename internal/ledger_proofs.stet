@@ -145,12 +145,18 @@ pub spec fn is_recorded(
 }
 
 // How many of these blocks hold something that has to be moved before they're written.
-pub spec fn occupied(roles: RangeMap<Role>, start: Int, end: Int) -> Int {
-  end - start - roles.count(:spare, start, end) - roles.count(:changed, start, end)
+pub spec fn occupied(roles: RangeMap<Role>, ranges: [Range]) -> Int {
+  ranges.sum(range => range.end - range.start)
+    - roles.count_in(:spare, ranges)
+    - roles.count_in(:changed, ranges)
 }
 
-pub spec fn spare_outside(roles: RangeMap<Role>, range: Range) -> Int {
-  roles.total(:spare) - roles.count(:spare, range.start, range.end)
+spec fn occupied_runs(runs: [Run<Role>]) -> Int {
+  runs.sum(run => if run.value is :spare | :changed { 0 } else { run.range.end - run.range.start })
+}
+
+pub spec fn spare_outside(roles: RangeMap<Role>, ranges: [Range]) -> Int {
+  roles.total(:spare) - roles.count_in(:spare, ranges)
 }
 
 // Whether each block that the transfer copies is a backup, and goes to its home.
@@ -192,17 +198,22 @@ spec fn Plan.leads(self, before: RangeMap<Role>, after: RangeMap<Role>) -> Bool 
   }
 }
 
-// Whether a plan, which changed the roles from `before` to `after`, clears `range` with no harm:
-// - Each copy goes to a spare block outside the range, and is recorded as belonging where its
+// Whether a plan, which changed the roles from `before` to `after`, clears `ranges` with no harm:
+// - Each copy goes to a spare block outside the ranges, and is recorded as belonging where its
 //   source did.
 // - No block is copied twice.
-// - Outside the range, only those blocks change their role.
-spec fn is_safe(plan: Plan, before: RangeMap<Role>, after: RangeMap<Role>, range: Range) -> Bool {
+// - Outside the ranges, only those blocks change their role.
+spec fn is_safe(
+  plan: Plan,
+  before: RangeMap<Role>,
+  after: RangeMap<Role>,
+  ranges: [Range],
+) -> Bool {
   after.block_count == before.block_count
     and (every from: Int, to: Int {
       if plan.copies(from, to) {
         0 <= to < before.block_count
-          and not (range.start <= to < range.end)
+          and not includes(ranges, to)
           and before.at(to) == :spare
           and home_of(after, to) is not none
           and home_of(after, to) == home_of(before, from)
@@ -210,7 +221,7 @@ spec fn is_safe(plan: Plan, before: RangeMap<Role>, after: RangeMap<Role>, range
     })
     and plan.copies_once()
     and every block in 0..before.block_count {
-      if range.start <= block < range.end {
+      if includes(ranges, block) {
         after.at(block) == :changed
       } else {
         after.at(block) == before.at(block)
@@ -257,31 +268,18 @@ spec fn has_hidden(
     }
 }
 
-// One step of counting a range's occupied blocks, a run at a time.
-proof fn occupied_grows(roles: RangeMap<Role>, range: Range, run: Run<Role>) {
-  require roles.has_run(run), range.covers(run.range)
-
-  claim occupied(roles, range.start, run.range.end) <= occupied(roles, range.start, range.end)
-  claim occupied(roles, range.start, run.range.end)
-    == occupied(roles, range.start, run.range.start)
-      + if run.value is :spare | :changed { 0 } else { run.range.size() }
-
-  roles.counts_run(:spare, range.start, run)
-  roles.counts_run(:changed, range.start, run)
-}
-
 proof fn safe_plan_protects(
   plan: Plan,
   before: RangeMap<Role>,
   after: RangeMap<Role>,
-  range: Range,
+  ranges: [Range],
   free: [Range],
 ) {
-  require range.end <= before.block_count,
-    is_safe(plan, before, after, range),
+  require ranges.all(range => range.end <= before.block_count),
+    is_safe(plan, before, after, ranges),
     protects(before, free)
   require every block: Int {
-    plan.reads(block) == (range.has(block) and home_of(before, block) is not none)
+    plan.reads(block) == (includes(ranges, block) and home_of(before, block) is not none)
   }
 
   claim protects(after, free)
@@ -301,7 +299,7 @@ proof fn safe_plan_protects(
       from = plan.source_of(block)
       0 <= from < before.block_count
         and home_of(before, from) == home_of(after, block)
-        and if range.start <= from < range.end { plan.copies(from, block) } else { from == block }
+        and if includes(ranges, from) { plan.copies(from, block) } else { from == block }
     }
   } by {
     prove if plan.writes(block) {
@@ -390,10 +388,12 @@ pub proof fn plan_extends_history(
   plan: Plan,
   before: RangeMap<Role>,
   after: RangeMap<Role>,
-  range: Range,
+  ranges: [Range],
   history: [Run<Role>],
 ) {
-  require is_safe(plan, before, after, range), plan.leads(before, after), describes(history, before)
+  require is_safe(plan, before, after, ranges),
+    plan.leads(before, after),
+    describes(history, before)
 
   claim describes(history + plan.changes, after)
 

@@ -42,10 +42,10 @@ fn take_step(step: Step, edit ledger: Ledger, edit disk: [Int], original: ProofO
   match step {
     :write(range, contents) => {
       if range.end > disk.size { return }
-      demand = ledger.demand(range)
+      demand = ledger.demand([range])
       if demand.blocks > demand.room { return }
 
-      carry_out(ledger.vacate(range), edit disk)
+      carry_out(ledger.vacate([range]), edit disk)
       disk[range.start..range.end].fill(contents)
     }
     :discard(ranges) => if ranges.all(range => range.end <= disk.size) {

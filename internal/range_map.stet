@@ -3,7 +3,7 @@
 part range_map_proofs
 
 import sorted { Entry, SortedMap }
-import ./blocks { Range }
+import ./blocks { Range, includes, is_ascending }
 
 pub data Run<T: Plain + Equal> { range: Range, value: T }
 
@@ -146,6 +146,20 @@ pub fn RangeMap.runs_in(self, range: Range) -> List<Run<T>> {
     position(runs, index, range) == position(backward, runs.size - 1 - index, range)
   }
 
+  runs
+}
+
+// Returns the runs of each range in turn.
+pub fn RangeMap.runs_in_each(self, ranges: [Range]) -> List<Run<T>> {
+  require ranges.all(range => range.end <= @block_count)
+
+  claim every run in result { @has_run(run) }
+  claim every block: Int { has_block(result, block) == includes(ranges, block) }
+  claim if is_ascending(ranges) { runs_ascend(result) }
+  claim every value: T { size_with(result, value) == @count_in(value, ranges) }
+
+  var runs = List<Run<T>>()
+  for range in ranges { runs.append(@runs_in(range)) }
   runs
 }
 

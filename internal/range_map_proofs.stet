@@ -26,6 +26,20 @@ pub spec fn RangeMap.count(self, value: T, start: Int, end: Int) -> Int {
 
 pub spec fn RangeMap.total(self, value: T) -> Int { @count(value, 0, @block_count) }
 
+pub spec fn RangeMap.count_in(self, value: T, ranges: [Range]) -> Int {
+  ranges.sum(range => @count(value, range.start, range.end))
+}
+
+pub spec fn has_block<T: Plain + Equal>(runs: [Run<T>], block: Int) -> Bool {
+  any run in runs { run.range.start <= block < run.range.end }
+}
+
+pub spec fn runs_ascend<T: Plain + Equal>(runs: [Run<T>]) -> Bool {
+  every later in 0..runs.size {
+    every earlier in 0..later { runs[earlier].range.end <= runs[later].range.start }
+  }
+}
+
 // Where a walk over the runs of `range` has got to, once `done` of them are behind it.
 pub spec fn position<T: Plain + Equal>(runs: [Run<T>], done: Int, range: Range) -> Int {
   if 0 <= done < runs.size { runs[done].range.start } else { range.end }
