@@ -16,6 +16,7 @@ part internal/checkpoint_proofs
 import ./device { BlockDevice, BlockSize, Geometry }
 import ./internal/block_io { Copier }
 import ./internal/blocks
+import ./internal/compare
 import ./internal/format
 import ./internal/journal { Journal, has_seen_header }
 import ./internal/ledger {
@@ -173,6 +174,9 @@ pub fn Checkpoint.read(self, start: Size, edit into: [u8]) fails Problem uses Bl
 
 // Writes whole blocks, from block `start` on, after moving aside whatever rollback needs. If
 // there's no room for that, it fails with `no_room` and changes nothing.
+//
+// It skips each block that was in use at the checkpoint, hasn't been saved, and already holds its
+// bytes. Those take no room, so an image can be written whole for the cost of what differs.
 pub fn Checkpoint.write(edit self, start: Size, contents: [u8]) fails Problem uses BlockDevice {
   claim (fails :device_failed) == block_io.has_failed()
   claim before BlockDevice.write { not block_io.has_failed() }
@@ -184,12 +188,13 @@ pub fn Checkpoint.write(edit self, start: Size, contents: [u8]) fails Problem us
   }
 
   // It's refused if what's in its way won't fit elsewhere, and never if its records would fit too.
-  claim if covered_blocks(old @geometry, start, contents.size) returns covered {
-    in_the_way = occupied(old @ledger.roles, [covered])
-    room = spare_outside(old @ledger.roles, [covered])
+  claim every compare.pieces_to_write returned pieces {
+    first_writes = pieces.filter(piece => not is_vacated(old @ledger, piece.start, piece.end))
+    in_the_way = occupied(old @ledger.roles, first_writes)
+    room = spare_outside(old @ledger.roles, first_writes)
     (fails or in_the_way <= room)
       and if fails :no_room(_) {
-        in_the_way + (old @journal).pages_added(1 + in_the_way) > room
+        in_the_way + (old @journal).pages_added(first_writes.size + in_the_way) > room
       }
   }
 
@@ -210,14 +215,23 @@ pub fn Checkpoint.write(edit self, start: Size, contents: [u8]) fails Problem us
     }
   }
 
-  // One that's accepted is passed on as it was given.
-  claim if succeeds and not contents.is_empty() {
-    Checkpoint.write_through(_, start, contents) returned _
+  // One that's accepted is passed on as it was given, but for the blocks that are skipped.
+  claim if succeeds {
+    after compare.pieces_to_write(_, range, _, size) returned pieces {
+      every piece in pieces {
+        Checkpoint.write_through(
+          _,
+          piece.start,
+          compare.part(contents, range, piece, size),
+        ) returned _
+      }
+    }
   }
 
   // The first write to a block waits for the journal.
-  claim before Checkpoint.write_through {
-    Ledger.is_changed returned true or Journal.publish returned _
+  claim before Checkpoint.write_through(_, to, bytes) {
+    is_vacated(old @ledger, to, to + bytes.size / old @geometry.block_size)
+      or Journal.publish returned _
   }
 
   // However large it is, it waits for the disk once to move the journal, twice to extend it and
@@ -233,20 +247,29 @@ pub fn Checkpoint.write(edit self, start: Size, contents: [u8]) fails Problem us
   if range.is_empty() { return }
   if start == 0 and format.is_header(contents) { fail Problem.reserved_signature }
 
-  is_first_write = not @ledger.is_changed(range)
-  if is_first_write {
-    // The write takes one record, and at worst each block that's moved takes another.
-    demand = @ledger.demand([range])
-    check_room(demand, @journal.growth(1 + demand.blocks))
+  size = @geometry.block_size
+  pieces = compare.pieces_to_write(@ledger.roles, range, contents, size) catch :device_failed {
+    @is_in_step = false
+    fail Problem.device_failed
+  }
+
+  first_writes = pieces.filter(piece => not @ledger.is_changed(piece))
+  if not first_writes.is_empty() {
+    // Each of these takes one record, and at worst each block that's moved takes another.
+    demand = @ledger.demand(first_writes)
+    check_room(demand, @journal.growth(first_writes.size + demand.blocks))
   }
 
   @is_in_step = false
-  if is_first_write {
-    @move_aside([range])
+  if not first_writes.is_empty() {
+    @move_aside(first_writes)
     @compact_journal()
   }
 
-  @write_through(start, contents)
+  for piece in pieces {
+    @write_through(piece.start, compare.part(contents, range, piece, size))
+  }
+
   @is_in_step = true
 }
 

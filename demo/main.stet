@@ -26,8 +26,9 @@ fn update() {
   var volume = Checkpoint.begin([Range(26, 44)])
   show("checkpoint taken")
 
-  volume.write(1, blocks_of("KERNEL-V2"))
-  show("the old kernel is hidden in free space")
+  // This image is larger than the free space, but the blocks that haven't changed are skipped.
+  volume.write(1, blocks_of("KERNEL_V2+settings+photos"))
+  show("a new image: only the old kernel needs hiding")
 
   volume.write(32, blocks_of("LOGS"))
   show("part of it makes way for a new file")

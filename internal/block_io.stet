@@ -6,8 +6,8 @@ import ./ledger { Transfer }
 import ./problem { Problem }
 import ./range_map { RangeMap }
 
-// Long runs are copied in pieces that stay in the processor's cache.
-const copy_buffer_size = 256 * 1024
+// Long runs are copied and compared in pieces that stay in the processor's cache.
+pub const buffer_size = 256 * 1024
 
 // A forced rollback gives up on a block after this many failures of that block alone.
 const max_tries = 3
@@ -60,7 +60,7 @@ pub fn flush() {
 pub type Copier { block_size: BlockSize, buffer: List<u8> }
 
 pub fn Copier.new(block_size: BlockSize) -> Copier {
-  Copier { block_size, buffer: List.filled(copy_buffer_size.round_up(block_size), u8(0)) }
+  Copier { block_size, buffer: List.filled(buffer_size.round_up(block_size), u8(0)) }
 }
 
 // The transfer's source and destination mustn't overlap.

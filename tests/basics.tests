@@ -52,12 +52,9 @@ test "the last spare block can be used, and then only rewrites are accepted" {
   for block in 1..=spare { volume.write(block, stamped(100)) }
 
   BlockDevice.traffic = Traffic {}
-  expect volume.write(each(59, 60, 99), stamped(101)) fails :no_room(Shortage {
-    needed: 1,
-    available: 0,
-  })
-
-  expect BlockDevice.traffic == Traffic { blocks_read: 1 }
+  (target, compared) = each((59, 1), (60, 0), (99, 0))
+  expect volume.write(target, stamped(101)) fails :no_room(Shortage { needed: 1, available: 0 })
+  expect BlockDevice.traffic == Traffic { blocks_read: 1 + compared }
 
   volume.write(1, stamped(102, spare))
   volume.roll_back()

@@ -34,6 +34,16 @@ pub fn stamped(stamp: Stamp, count: Size = 1) -> List<u8> {
   contents
 }
 
+// Returns what a new disk has in the range, but with `stamp` in the blocks that are listed.
+pub fn image(range: Range, differing: [Int] = [], stamp: Stamp = 100) -> List<u8> {
+  var contents = List<u8>()
+  for block in range.start..range.end {
+    contents.append(stamped(if differing.has(block) { stamp } else { first_stamp(block) }))
+  }
+
+  contents
+}
+
 // Reads a block straight from the disk.
 pub fn on_disk(block: Size) -> List<u8> {
   var contents = stamped(255)

@@ -27,6 +27,11 @@ fn Model.write(edit self, range: Range, stamp: Stamp) {
   }
 }
 
+// Whether the block was in use, and hasn't been saved.
+fn Model.is_original(self, block: Size) -> Bool {
+  @at_checkpoint[block] is not none and not @overwritten.has(block)
+}
+
 // Returns how many blocks are given back.
 fn Model.discard(edit self, ranges: [Range]) -> Size {
   var count = 0
@@ -52,12 +57,15 @@ fn write_both(edit volume: Checkpoint, edit model: Model, range: Range, stamp: S
   var contents = List<u8>()
   for index in 0..range.size() { contents.append(stamped(stamp + index)) }
 
+  var compared = 0
+  for block in range.start..range.end { compared += Int(model.is_original(block)) }
+
   before = volume.usage()
   BlockDevice.traffic = Traffic {}
   volume.write(range.start, contents) catch :no_room(_) {
     // These writes are short, so they'd add one block of bookkeeping at most.
     expect model.room_after(range) < before.metadata_blocks + 1
-    expect BlockDevice.traffic == Traffic { blocks_read: 1 } and volume.usage() == before
+    expect BlockDevice.traffic == Traffic { blocks_read: 1 + compared } and volume.usage() == before
     return
   }
 

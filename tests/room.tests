@@ -22,7 +22,7 @@ test "the largest write that's accepted fits, along with all of its records" {
   count = each(89, 90, 92)
   expect volume.write(1, stamped(100, count)) fails :no_room(shortage)
     and shortage == Shortage { needed: count + 4, available: 92 }
-  expect BlockDevice.traffic == Traffic { blocks_read: 1 }
+  expect BlockDevice.traffic == Traffic { blocks_read: 1 + count }
 
   volume.write(1, stamped(100, 88))
   expect volume.usage().spare_blocks == 0
