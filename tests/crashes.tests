@@ -5,7 +5,7 @@ import random
 import ../checkpoint { Checkpoint, Range }
 import ../device { BlockDevice, sector_size }
 import ./helpers {
-  Stamp, first_stamp, in_volume, is_as_new, on_disk, reopened, room, stamped, stamped_disk,
+  Stamp, first_stamp, image, in_volume, is_as_new, on_disk, reopened, room, stamped, stamped_disk,
 }
 
 const size = 200
@@ -221,6 +221,47 @@ test "a write over the whole journal and many hiding places can stop anywhere" {
   expect in_volume(volume, 0) == stamped(100)
   volume.roll_back()
   expect is_as_new(used)
+}
+
+test "a write that skips most of its blocks can stop anywhere" {
+  with BlockDevice = stamped_disk(100) {
+    var volume = Checkpoint.begin([Range(60, 100)])
+    var contents = image(Range(1, 60), differing: [10, 11])
+    contents[40 * 512 - 1] ^= 1
+    _ = interrupt_write(edit volume, 1, contents, operations: 12)
+
+    BlockDevice.cut_power(each(0..8))
+    volume = reopened()
+    for block in 0..60 {
+      held = in_volume(volume, block)
+      expect held == stamped(first_stamp(block))
+        or (block is 10 | 11 | 40 and held == contents[(block - 1) * 512..][..512])
+    }
+
+    volume.roll_back()
+    expect is_as_new(used)
+  }
+}
+
+test "a write that skips blocks between its hiding places and the journal can stop anywhere" {
+  // The checkpoint takes the highest free blocks, which have used ones between them.
+  gaps = List.filled_by(8, index => Range.single(184 + 2 * index))
+  var volume = Checkpoint.begin([Range(60, 100)] + gaps)
+  volume.write(5, stamped(100, 2))
+  volume.flush()
+
+  contents = image(Range(183, 200), differing: [185, 191])
+  is_finished = interrupt_write(edit volume, 183, contents, operations: 32)
+  BlockDevice.repair()
+  if is_finished { volume.flush() }
+
+  BlockDevice.cut_power(each(0..4))
+  volume = reopened()
+  expect in_volume(volume, 5, 2) == stamped(100, 2)
+  if is_finished { expect in_volume(volume, 183, 17) == contents }
+  volume.roll_back()
+  expect is_as_new(used)
+  for block in 183..200 by 2 { expect is_as_new(Range.single(block)) }
 }
 
 test "a write that compacts the journal can stop anywhere" {

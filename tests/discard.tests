@@ -5,7 +5,8 @@ import ../checkpoint { Checkpoint, Range }
 import ../device { BlockDevice }
 import ../simulated_disk { Traffic }
 import ./helpers {
-  copied_disk, first_stamp, in_volume, is_restored, on_disk, reopened, room, stamped, stamped_disk,
+  copied_disk, first_stamp, image, in_volume, is_restored, on_disk, reopened, room, stamped,
+  stamped_disk,
 }
 
 const free = Range(60, 100)
@@ -149,7 +150,7 @@ fn write_hex(block: Size, pieces: [Str]) {
   expect BlockDevice.write(block, contents) == :done
 }
 
-test "a checkpoint from before there were discards can give blocks back" {
+test "a checkpoint from before there were discards can give blocks back, and skip others" {
   // This is the disk as that version left it, after a write of blocks 58 to 63.
   for (block, home) in [(99, 0), (98, 0), (95, 58), (96, 59)] {
     expect BlockDevice.write(block, on_disk(home)) == :done
@@ -173,6 +174,9 @@ test "a checkpoint from before there were discards can give blocks back" {
   var volume = reopened()
   expect volume.discard([Range(0, 100)]) == 4 and room(volume) == 37
   expect in_volume(volume, 58, 2) == stamped(100, 2)
+
+  volume.write(1, image(Range(1, 58), differing: [30]))
+  expect room(volume) == 36
   after_power_cut().roll_back()
   expect is_restored()
 }

@@ -19,11 +19,12 @@ fn Model.new(free: [Range]) -> Model {
   Model { at_checkpoint: stamps, now: stamps }
 }
 
-// The blocks get consecutive stamps, from `stamp` up.
-fn Model.write(edit self, range: Range, stamp: Stamp) {
-  for block in range.start..range.end {
-    @now[block] = stamp + block - range.start
-    if @at_checkpoint[block] is not none { @overwritten.add(block) }
+// A block is overwritten the first time that it gets something else than it had.
+fn Model.write(edit self, start: Size, stamps: [Stamp]) {
+  for index, stamp in stamps {
+    block = start + index
+    @now[block] = stamp
+    if @at_checkpoint[block] is some(had) and had != stamp { @overwritten.add(block) }
   }
 }
 
@@ -46,32 +47,36 @@ fn Model.discard(edit self, ranges: [Range]) -> Size {
   count
 }
 
-// How many free blocks would be left after a write, if bookkeeping took none.
-fn Model.room_after(self, range: Range) -> Int {
-  var after = copy self
-  after.write(range, 0)
-  after.now.count(stamp => stamp is none) - after.overwritten.size
-}
+// How many free blocks would be left, if bookkeeping took none.
+fn Model.room(self) -> Int { @now.count(stamp => stamp is none) - @overwritten.size }
 
-fn write_both(edit volume: Checkpoint, edit model: Model, range: Range, stamp: Stamp) {
-  var contents = List<u8>()
-  for index in 0..range.size() { contents.append(stamped(stamp + index)) }
-
-  var compared = 0
-  for block in range.start..range.end { compared += Int(model.is_original(block)) }
+fn write_both(edit volume: Checkpoint, edit model: Model, start: Size, stamps: [Stamp]) {
+  var contents = List<u8>(), written = copy model, compared = 0, skipped = 0
+  written.write(start, stamps)
+  for index, stamp in stamps {
+    contents.append(stamped(stamp))
+    compared += Int(model.is_original(start + index))
+    skipped += Int(written.is_original(start + index))
+  }
 
   before = volume.usage()
   BlockDevice.traffic = Traffic {}
-  volume.write(range.start, contents) catch :no_room(_) {
+  volume.write(start, contents) catch :no_room(_) {
     // These writes are short, so they'd add one block of bookkeeping at most.
-    expect model.room_after(range) < before.metadata_blocks + 1
+    expect written.room() < min(before.metadata_blocks + 1, model.room())
     expect BlockDevice.traffic == Traffic { blocks_read: 1 + compared } and volume.usage() == before
     return
   }
 
-  after = volume.usage()
-  expect model.room_after(range) == after.spare_blocks + after.metadata_blocks
-  model.write(range, stamp)
+  expect written.room() == room(volume) and BlockDevice.traffic.flushes <= 5
+
+  // One that takes no room has only rewrites and skipped blocks.
+  if written.room() == model.room() {
+    expect BlockDevice.traffic
+      == Traffic { blocks_read: 1 + compared, blocks_written: stamps.size - skipped }
+  }
+
+  model = written
 }
 
 fn discard_both(edit volume: Checkpoint, edit model: Model, ranges: [Range]) {
@@ -79,7 +84,7 @@ fn discard_both(edit volume: Checkpoint, edit model: Model, ranges: [Range]) {
   BlockDevice.traffic = Traffic {}
   count = volume.discard(ranges)
   expect count == model.discard(ranges)
-  expect room(volume) == model.room_after(Range(0, 0))
+  expect room(volume) == model.room()
   expect volume.usage().spare_blocks >= before.spare_blocks
 
   // It only reads the header, so it copies nothing.
@@ -116,21 +121,38 @@ fn end_both(take volume: Checkpoint, model: Model, commits: Bool) {
   }
 }
 
-type Step = write(Range) | discard(List<Range>)
+// What a write has for a block: new bytes, what it holds now, or what it had at the checkpoint.
+type Version = new | current | original
+type Step = write(Size, List<Version>) | discard(List<Range>)
+
+fn all_new(range: Range) -> Step { :write(range.start, List.filled(range.size(), Version.new)) }
+
+// New blocks get stamps from `first_new` up.
+fn Model.stamps_for(self, start: Size, versions: [Version], first_new: Stamp) -> List<Stamp> {
+  List.filled_by(versions.size, index => match versions[index] {
+    :new => first_new + index
+    :current => @now[start + index] else first_stamp(start + index)
+    :original => first_stamp(start + index)
+  })
+}
 
 fn run_update(free: [Range], steps: [Step], commits: Bool) {
-  // Borrowing block 0 counts as rewriting it.
+  // Borrowing block 0 counts as overwriting it.
   var model = Model(free)
-  model.write(Range(0, 1), first_stamp(0))
+  model.now[0] = first_stamp(0)
+  if model.is_original(0) { model.overwritten.add(0) }
 
   var volume = Checkpoint.begin(free) catch :no_room(_) {
-    expect model.room_after(Range(0, 0)) < 2 and BlockDevice.traffic.blocks_written == 0
+    expect model.room() < 2 and BlockDevice.traffic.blocks_written == 0
     return
   }
 
   for index, step in steps {
     match step {
-      :write(range) => write_both(edit volume, edit model, range, 100 + index * size)
+      :write(start, versions) => {
+        stamps = model.stamps_for(start, versions, 100 + index * size)
+        write_both(edit volume, edit model, start, stamps)
+      }
       :discard(ranges) => discard_both(edit volume, edit model, ranges)
     }
 
@@ -156,7 +178,7 @@ test "short updates agree with the model" (
 ) {
   for block_size in [512, 1536] {
     with BlockDevice = stamped_disk(size, block_size) {
-      run_update(to_ranges(free), to_ranges(writes).map(range => Step.write(range)), commits)
+      run_update(to_ranges(free), to_ranges(writes).map(all_new), commits)
     }
   }
 }
@@ -171,7 +193,24 @@ test "short updates with discards agree with the model" (
 ) {
   var steps = List<Step>()
   for ((start, count), discarded) in rounds {
-    steps.push(:write(Range(start, start + count)))
+    steps.push(all_new(Range(start, start + count)))
+    steps.push(:discard(to_ranges(discarded)))
+  }
+
+  run_update(to_ranges(free), steps, commits)
+}
+
+type Versions = List<Version> where it.size <= 12
+type MixedRounds = List<(Start, Versions, Spans)> where it.size <= 16
+
+test "short updates with unchanged blocks agree with the model" (
+  free: List<(Start, Count)>,
+  rounds: MixedRounds,
+  commits: Bool,
+) {
+  var steps = List<Step>()
+  for (start, versions, discarded) in rounds {
+    steps.push(:write(start, versions))
     steps.push(:discard(to_ranges(discarded)))
   }
 
@@ -188,15 +227,27 @@ fn random_ranges(edit rng: random.Rng, count: Size, longest: Size) -> List<Range
 test "long updates that fill a fragmented disk agree with the model" (seed: Int, commits: Bool) {
   var rng = random.new(seed)
   free = random_ranges(edit rng, 70, 8)
-  run_update(free, random_ranges(edit rng, 120, 4).map(range => Step.write(range)), commits)
+  run_update(free, random_ranges(edit rng, 120, 4).map(all_new), commits)
 }
 
 test "long updates with discards agree with the model" (seed: Int, commits: Bool) {
   var rng = random.new(seed), steps = List<Step>()
   free = random_ranges(edit rng, 70, 8)
   for range in random_ranges(edit rng, 120, 4) {
-    steps.push(:write(range))
+    steps.push(all_new(range))
     if rng.chance(0.3) { steps.push(:discard(random_ranges(edit rng, 3, 12))) }
+  }
+
+  run_update(free, steps, commits)
+}
+
+test "long updates with unchanged blocks agree with the model" (seed: Int, commits: Bool) {
+  set_time_limit(120s)
+  var rng = random.new(seed), steps = List<Step>()
+  free = random_ranges(edit rng, 70, 8)
+  for range in random_ranges(edit rng, 100, 16) {
+    steps.push(:write(range.start, List.filled_by(range.size(), _ => Version.all[rng.below(3)])))
+    if rng.chance(0.5) { steps.push(:discard(random_ranges(edit rng, 3, 24))) }
   }
 
   run_update(free, steps, commits)

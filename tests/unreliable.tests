@@ -142,7 +142,12 @@ test "an update with discards can be too" (seed: Int, commits: Bool) {
   run_update(seed, commits, discards: true)
 }
 
-fn run_update(seed: Int, commits: Bool, discards: Bool) {
+test "so can one that writes many blocks as they were" (seed: Int, commits: Bool) {
+  set_time_limit(120s)
+  run_update(seed, commits, discards: true, writes_old_bytes: true)
+}
+
+fn run_update(seed: Int, commits: Bool, discards: Bool, writes_old_bytes: Bool = false) {
   var rng = random.new(seed)
   free = List.filled_by(70, _ => {
     start = rng.below(size)
@@ -171,17 +176,21 @@ fn run_update(seed: Int, commits: Bool, discards: Bool) {
     // Every third write is a long one near the end of the disk, which is where the journal goes.
     start = if stamp % 3 == 0 { max(size - 1 - rng.below(stamp - 99), 0) } else { rng.below(size) }
     end = min(start + 1 + rng.below(if stamp % 3 == 0 { 12 } else { 2 }), size)
+    written: List<Stamp> = List.filled_by(end - start, index => {
+      if writes_old_bytes and rng.chance(0.5) { first_stamp(start + index) } else { stamp }
+    })
+
     {
-      volume.write(start, stamped(stamp, end - start))
+      volume.write(start, written.flat_map(each => stamped(each)))
       volume.flush()
-      for block in start..end { allowed[block] = [stamp] }
+      for index, each in written { allowed[start + index] = [each] }
     } catch problem {
       if problem is :no_room(_) { continue }
       expect problem == :device_failed
       :open(again) = after_failure() else panic("the checkpoint was lost")
       volume = again
-      for edit stamps in allowed[start..end] {
-        if not stamps.is_empty() { stamps.push(stamp) }
+      for index, edit stamps in allowed[start..end] {
+        if not stamps.is_empty() { stamps.push(written[index]) }
       }
     }
   }
