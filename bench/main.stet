@@ -137,6 +137,44 @@ fn run_discards(title: Str, free: [Range]) {
   Console.print("  {volume.usage()}")
 }
 
+// Writes a 1,000 MiB image over one that differs in every tenth block, with 156 MiB free.
+fn run_image(title: Str) {
+  Console.print(title)
+  pieces = spaced(1, 1000, 256, 256)
+  var disk = SimulatedDisk(Geometry { block_size, block_count: 400_000 }), since = Clock.monotonic()
+  var volume = with BlockDevice = edit disk {
+    write_all(pieces, 1, (start, contents) => {
+      if BlockDevice.write(start, contents) is not :done { panic("the disk failed") }
+    })
+
+    Checkpoint.begin([Range(360_000, 400_000)])
+  }
+
+  report("begin", edit disk, edit since)
+  with BlockDevice = edit disk {
+    write_all(pieces, 1, (start, contents) => {
+      var image = copy contents
+      for block in start.round_up(10)..start + 256 by 10 {
+        image.store_le64((block - start) * block_size + 8, 2)
+      }
+
+      volume.write(start, image)
+    })
+  }
+
+  report("update", edit disk, edit since)
+  usage = volume.usage()
+  if usage.saved_blocks != 25_601 { panic("the wrong number of blocks was saved") }
+  with BlockDevice = edit disk {
+    check_version(spaced(10, 25_600, 1, 10), 2)
+    volume.roll_back()
+    check_version(pieces, 1)
+  }
+
+  report("roll back", edit disk, edit since)
+  Console.print("  {usage}")
+}
+
 fn write_to(edit volume: Checkpoint, ranges: [Range]) {
   write_all(ranges, 2, (start, contents) => volume.write(start, contents))
 }
@@ -157,6 +195,8 @@ fn main() {
 
   chase = spaced(block_count - 256, update_size / 256, 256, -256)
   run("Scattered, and then 1 GiB over the hiding places", open_space, scattered + chase)
+
+  run_image("An image in which a tenth of the blocks differ")
 
   run_discards("Discards, with a million free ranges", spaced(first_free, 1_000_000, 3, 100))
   run_discards("The same, with one block in each range", spaced(first_free, 1_000_000, 1, 100))
