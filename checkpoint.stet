@@ -247,6 +247,14 @@ pub fn Checkpoint.write(edit self, start: Size, contents: [u8]) fails Problem us
   if range.is_empty() { return }
   if start == 0 and format.is_header(contents) { fail Problem.reserved_signature }
 
+  // A rewrite has nothing to compare or move, so it's spared the lists below.
+  if @ledger.is_changed(range) {
+    @is_in_step = false
+    @write_through(start, contents)
+    @is_in_step = true
+    return
+  }
+
   size = @geometry.block_size
   pieces = compare.pieces_to_write(@ledger.roles, range, contents, size) catch :device_failed {
     @is_in_step = false
