@@ -29,6 +29,8 @@ pub spec fn includes(ranges: [Range], block: Int) -> Bool {
   any range in ranges { range.start <= block < range.end }
 }
 
+pub spec fn total_size(ranges: [Range]) -> Int { ranges.sum(range => range.end - range.start) }
+
 // Whether the ranges are in order, and don't overlap.
 pub spec fn is_ascending(ranges: [Range]) -> Bool {
   every later in 0..ranges.size {

@@ -2,7 +2,7 @@
 
 part ledger_proofs
 
-import ./blocks { Range, includes, is_ascending }
+import ./blocks { Range, includes, is_ascending, total_size }
 import ./range_map { RangeMap, Run, has_block }
 
 pub type Role =
@@ -74,6 +74,40 @@ fn Plan.assign(edit self, edit roles: RangeMap<Role>, range: Range, role: Role) 
 
   roles.set(range, role)
   @changes.push(Run { range, value: role })
+}
+
+// Gives the ranges to the file system, and returns a plan that records just that.
+fn mark_changed(edit roles: RangeMap<Role>, ranges: [Range]) -> Plan {
+  proved require is_ascending(ranges)
+
+  claim result.transfers.is_empty() and result.displaced.is_empty()
+  claim result.changes.size == ranges.size and result.leads(old roles, roles)
+  claim roles.total(:spare) == spare_outside(old roles, ranges)
+  claim every block in 0..roles.block_count {
+    roles.at(block)
+      == if includes(ranges, block) { some(Role.changed) } else { (old roles).at(block) }
+  }
+
+  var plan = Plan {}
+  for done, range in ranges {
+    invariant plan.changes.size == done and plan.leads(old roles, roles)
+    invariant roles.total(:spare) == spare_outside(old roles, ranges[..done])
+    invariant every block in 0..roles.block_count {
+      roles.at(block)
+        == if includes(ranges[..done], block) { some(Role.changed) } else { (old roles).at(block) }
+    }
+
+    prove if range.end <= roles.block_count {
+      roles.count(:spare, range.start, range.end)
+        == (old roles).count(:spare, range.start, range.end)
+    } by {
+      roles.counts_agree(old roles, :spare, range.start, range.end)
+    }
+
+    plan.assign(edit roles, range, :changed)
+  }
+
+  plan
 }
 
 pub type Ledger {
@@ -318,11 +352,11 @@ pub fn Ledger.vacate(edit self, ranges: [Range]) -> Plan {
   // Each range takes one record, and at worst each block that's copied takes another.
   claim result.changes.size <= ranges.size + occupied(old @roles, ranges)
 
-  var plan = Plan {}
   runs = @roles.runs_in_each(ranges)
+  proof occupied_is_the_rest(runs)
 
   // This comes first, so that nothing is hidden in a range that's about to be written.
-  for range in ranges { plan.assign(edit @roles, range, :changed) }
+  var plan = mark_changed(edit @roles, ranges)
   @spare_count -= range_map.blocks_with(runs, :spare)
   for done, run in runs {
     spec moved = occupied_runs(runs[..done])
@@ -347,6 +381,15 @@ pub fn Ledger.vacate(edit self, ranges: [Range]) -> Plan {
     invariant every block: Int {
       plan.reads(block)
         == (has_block(runs[..done], block) and home_of(old @roles, block) is not none)
+    }
+
+    prove moved + occupied_runs([run]) <= occupied_runs(runs)
+    prove every block in run.range.start..run.range.end {
+      includes(ranges, block) and not has_block(runs[..done], block)
+    }
+
+    prove every block: Int {
+      has_block(runs[..done + 1], block) == (has_block(runs[..done], block) or run.range.has(block))
     }
 
     match run.value {

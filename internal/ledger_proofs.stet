@@ -146,9 +146,7 @@ pub spec fn is_recorded(
 
 // How many of these blocks hold something that has to be moved before they're written.
 pub spec fn occupied(roles: RangeMap<Role>, ranges: [Range]) -> Int {
-  ranges.sum(range => range.end - range.start)
-    - roles.count_in(:spare, ranges)
-    - roles.count_in(:changed, ranges)
+  total_size(ranges) - roles.count_in(:spare, ranges) - roles.count_in(:changed, ranges)
 }
 
 spec fn occupied_runs(runs: [Run<Role>]) -> Int {
@@ -266,6 +264,16 @@ spec fn has_hidden(
           and before.at(block) == :spare
           and after.at(block) is some(:backup(_)))
     }
+}
+
+// The occupied runs are all those that are neither spare nor changed.
+proof fn occupied_is_the_rest(runs: [Run<Role>]) {
+  claim occupied_runs(runs)
+    == range_map.size_of(runs)
+      - range_map.size_with(runs, :spare)
+      - range_map.size_with(runs, :changed)
+
+  if runs.size > 0 { occupied_is_the_rest(runs[..runs.size - 1]) }
 }
 
 proof fn safe_plan_protects(

@@ -1,12 +1,13 @@
 // Shows that the ledger's plans add up to a correct rollback, by carrying them out on a disk whose
 // blocks are numbers. Only proofs and tests use this.
 
-import ./blocks { Range }
+import ./blocks { Range, is_ascending }
 import ./ledger { Ledger, Plan, Role, Transfer, home_of, is_free, is_sound, keeps_copies, protects }
 import ./range_map { RangeMap }
 
-// What a checkpoint does with its ledger. A step that's off the disk or has no room is skipped.
-pub type Step = write(Range, Int) | discard(List<Range>) | add_page(Int) | release_page(Size)
+// What a checkpoint does with its ledger. A write has the pieces that are left once any blocks
+// have been skipped. A step that's off the disk, out of order or has no room does nothing.
+pub type Step = write(List<Range>, Int) | discard(List<Range>) | add_page(Int) | release_page(Size)
 
 pub fn update_and_roll_back(original: [Int], free: List<Range>, steps: [Step]) -> List<Int> {
   require free.all(range => range.end <= original.size)
@@ -40,13 +41,17 @@ fn take_step(step: Step, edit ledger: Ledger, edit disk: [Int], original: ProofO
   claim holds(disk, ledger.roles, original) and keeps_copies(old ledger, ledger)
 
   match step {
-    :write(range, contents) => {
-      if range.end > disk.size { return }
-      demand = ledger.demand([range])
+    :write(pieces, contents) => {
+      if pieces.any(piece => piece.end > disk.size) or not are_in_order(pieces) { return }
+      demand = ledger.demand(pieces)
       if demand.blocks > demand.room { return }
 
-      carry_out(ledger.vacate([range]), edit disk)
-      disk[range.start..range.end].fill(contents)
+      carry_out(ledger.vacate(pieces), edit disk)
+      for piece in pieces {
+        invariant holds(disk, ledger.roles, original)
+
+        disk[piece.start..piece.end].fill(contents)
+      }
     }
     :discard(ranges) => if ranges.all(range => range.end <= disk.size) {
       _ = ledger.give_back(ranges)
@@ -55,6 +60,14 @@ fn take_step(step: Step, edit ledger: Ledger, edit disk: [Int], original: ProofO
     :release_page(block) => if block < disk.size and ledger.roles.get(block) is :metadata {
       ledger.release_metadata(block)
     }
+  }
+}
+
+fn are_in_order(ranges: [Range]) -> Bool {
+  claim result == is_ascending(ranges)
+
+  every later in 0..ranges.size {
+    every earlier in 0..later { ranges[earlier].end <= ranges[later].start }
   }
 }
 

@@ -3,7 +3,7 @@
 part range_map_proofs
 
 import sorted { Entry, SortedMap }
-import ./blocks { Range, includes, is_ascending }
+import ./blocks { Range, includes, is_ascending, total_size }
 
 pub data Run<T: Plain + Equal> { range: Range, value: T }
 
@@ -157,9 +157,26 @@ pub fn RangeMap.runs_in_each(self, ranges: [Range]) -> List<Run<T>> {
   claim every block: Int { has_block(result, block) == includes(ranges, block) }
   claim if is_ascending(ranges) { runs_ascend(result) }
   claim every value: T { size_with(result, value) == @count_in(value, ranges) }
+  claim size_of(result) == total_size(ranges)
 
   var runs = List<Run<T>>()
-  for range in ranges { runs.append(@runs_in(range)) }
+  for done, range in ranges {
+    invariant every run in runs { @has_run(run) }
+    invariant every block: Int { has_block(runs, block) == includes(ranges[..done], block) }
+    invariant if is_ascending(ranges) {
+      runs_ascend(runs) and every run in runs {
+        every later in ranges[done..] { run.range.end <= later.start }
+      }
+    }
+
+    invariant every value: T { size_with(runs, value) == @count_in(value, ranges[..done]) }
+    invariant size_of(runs) == total_size(ranges[..done])
+
+    more = @runs_in(range)
+    proof runs_fill(more, more.size, range)
+    runs.append(more)
+  }
+
   runs
 }
 

@@ -54,6 +54,18 @@ proof fn runs_cover<T: Plain + Equal>(runs: [Run<T>], done: Int, range: Range, b
   if block < position(runs, done - 1, range) { runs_cover(runs, done - 1, range, block) }
 }
 
+// Runs that follow one another are in order, and their sizes add up to the distance that they go.
+proof fn runs_fill<T: Plain + Equal>(runs: [Run<T>], done: Int, range: Range) {
+  require 0 <= done <= runs.size, position(runs, 0, range) == range.start
+  require every index, run in runs { run.range.end == position(runs, index + 1, range) }
+
+  claim size_of(runs[..done]) == position(runs, done, range) - range.start
+  claim runs_ascend(runs[..done])
+  claim every run in runs[..done] { run.range.end <= position(runs, done, range) }
+
+  if done > 0 { runs_fill(runs, done - 1, range) }
+}
+
 pub proof fn RangeMap.counts_add(self, value: T, start: Int, middle: Int, end: Int) {
   require start <= middle <= end
   decreases end - middle
@@ -69,6 +81,10 @@ pub proof fn RangeMap.counts_run(self, value: T, start: Int, run: Run<T>) {
 
   claim @count(value, start, run.range.end)
     == @count(value, start, run.range.start) + if run.value == value { run.range.size() } else { 0 }
+}
+
+pub spec fn size_of<T: Plain + Equal>(runs: [Run<T>]) -> Int {
+  runs.sum(run => run.range.end - run.range.start)
 }
 
 pub spec fn size_with<T: Plain + Equal>(runs: [Run<T>], value: T) -> Int {
@@ -118,7 +134,7 @@ pub proof fn RangeMap.counts_cover(
   if start < end { @counts_cover(value, other, other_value, start, end - 1) }
 }
 
-proof fn RangeMap.counts_agree(self, other: RangeMap<T>, value: T, start: Int, end: Int) {
+pub proof fn RangeMap.counts_agree(self, other: RangeMap<T>, value: T, start: Int, end: Int) {
   require every block in start..end { @at(block) == other.at(block) }
   decreases end - start
 
