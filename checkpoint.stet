@@ -15,14 +15,14 @@ part internal/checkpoint_proofs
 
 import ./device { BlockDevice, BlockSize, Geometry }
 import ./internal/block_io { Copier }
-import ./internal/blocks
-import ./internal/compare
+import ./internal/blocks { includes, is_ascending }
+import ./internal/compare { has_compared }
 import ./internal/format
 import ./internal/journal { Journal, has_seen_header }
 import ./internal/ledger {
   Demand, Ledger, Plan, Role, Transfer, adds_metadata, describes, discard_extends_history, is_free,
-  is_homeward, is_metadata, is_recorded, is_sound, keeps_copies, occupied, plan_extends_history,
-  spare_outside,
+  is_homeward, is_metadata, is_recorded, is_rewrite, is_sound, keeps_copies, occupied,
+  plan_extends_history, spare_outside,
 }
 import ./internal/problem
 import ./internal/range_map { RangeMap, Run }
@@ -178,6 +178,9 @@ pub fn Checkpoint.read(self, start: Size, edit into: [u8]) fails Problem uses Bl
 // It skips each block that was in use at the checkpoint, hasn't been saved, and already holds its
 // bytes. Those take no room, so an image can be written whole for the cost of what differs.
 pub fn Checkpoint.write(edit self, start: Size, contents: [u8]) fails Problem uses BlockDevice {
+  spec block_size = old @geometry.block_size
+  spec end = start + contents.size / block_size
+
   claim (fails :device_failed) == block_io.has_failed()
   claim before BlockDevice.write { not block_io.has_failed() }
   claim before BlockDevice.write { has_seen_header(old @journal.header) }
@@ -188,14 +191,20 @@ pub fn Checkpoint.write(edit self, start: Size, contents: [u8]) fails Problem us
   }
 
   // It's refused if what's in its way won't fit elsewhere, and never if its records would fit too.
-  claim every compare.pieces_to_write returned pieces {
-    first_writes = pieces.filter(piece => not is_vacated(old @ledger, piece.start, piece.end))
-    in_the_way = occupied(old @ledger.roles, first_writes)
-    room = spare_outside(old @ledger.roles, first_writes)
-    (fails or in_the_way <= room)
-      and if fails :no_room(_) {
-        in_the_way + (old @journal).pages_added(first_writes.size + in_the_way) > room
-      }
+  // Only the pieces that aren't skipped count.
+  claim if succeeds {
+    every compare.pieces_to_write returned pieces {
+      fits(old @ledger, first_writes_of(old @ledger, pieces))
+    }
+  }
+
+  claim if fails :no_room(_) {
+    any compare.pieces_to_write(roles, range, bytes, _) returned pieces {
+      identical(roles, old @ledger.roles)
+        and range.start == start
+        and bytes == contents
+        and not fits_with_records(old @ledger, old @journal, first_writes_of(old @ledger, pieces))
+    }
   }
 
   // Room apart, it only refuses a bad request, a header for block 0, or a handle that's stale
@@ -208,30 +217,58 @@ pub fn Checkpoint.write(edit self, start: Size, contents: [u8]) fails Problem us
       or (start == 0 and format.is_header returned true)
   }
 
-  // Rewriting blocks never runs out of room.
+  // Rewriting blocks never runs out of room, and nor does skipping them.
   claim if fails :no_room(_) {
-    any block in start..start + contents.size / @geometry.block_size {
-      (old @ledger).roles.at(block) != :changed
+    any block in start..end {
+      was = (old @ledger).roles.at(block)
+      was != :changed
+        and (was != :original or has_compared(block, contents, block - start, block_size, false))
     }
   }
 
-  // One that's accepted is passed on as it was given, but for the blocks that are skipped.
+  // An original block is only saved if it was read and found to differ, and only skipped if it was
+  // found to be the same. No other block is skipped.
   claim if succeeds {
-    after compare.pieces_to_write(_, range, _, size) returned pieces {
-      every piece in pieces {
-        Checkpoint.write_through(
-          _,
-          piece.start,
-          compare.part(contents, range, piece, size),
-        ) returned _
+    every block in 0..@geometry.block_count {
+      was = (old @ledger).roles.at(block)
+      now = @ledger.roles.at(block)
+      if not start <= block < end {
+        was != :original or now == :original
+      } else if was == :original {
+        now is some(:original | :changed)
+          and has_compared(block, contents, block - start, block_size, now == :original)
+      } else {
+        now == :changed
+      }
+    }
+  }
+
+  // Even one that goes on to fail never plans to save a block that wasn't found to differ.
+  claim before Ledger.vacate(_, ranges) {
+    every block: Int {
+      if includes(ranges, block) and (old @ledger).roles.at(block) == :original {
+        has_compared(block, contents, block - start, block_size, false)
+      }
+    }
+  }
+
+  // One that skips all of its blocks leaves the disk alone.
+  claim if succeeds and every block in start..end { @ledger.roles.at(block) == :original } {
+    BlockDevice.write never called and BlockDevice.flush never called and identical(self, old self)
+  }
+
+  // One that's accepted is passed on as it was given, but for the blocks that are skipped.
+  claim if succeeds and not contents.is_empty() {
+    any Checkpoint.write_pieces(_, pieces, range, bytes) returned _ {
+      range.start == start and bytes == contents and every block in start..end {
+        includes(pieces, block) == (@ledger.roles.at(block) == :changed)
       }
     }
   }
 
   // The first write to a block waits for the journal.
-  claim before Checkpoint.write_through(_, to, bytes) {
-    is_vacated(old @ledger, to, to + bytes.size / old @geometry.block_size)
-      or Journal.publish returned _
+  claim before Checkpoint.write_pieces(_, pieces, _, _) {
+    Journal.publish returned _ or every piece in pieces { is_rewrite(old @ledger.roles, piece) }
   }
 
   // However large it is, it waits for the disk once to move the journal, twice to extend it and
@@ -247,13 +284,8 @@ pub fn Checkpoint.write(edit self, start: Size, contents: [u8]) fails Problem us
   if range.is_empty() { return }
   if start == 0 and format.is_header(contents) { fail Problem.reserved_signature }
 
-  // A rewrite has nothing to compare or move, so it's spared the lists below.
-  if @ledger.is_changed(range) {
-    @is_in_step = false
-    @write_through(start, contents)
-    @is_in_step = true
-    return
-  }
+  // A rewrite has nothing to compare or move.
+  if @ledger.is_changed(range) { return @write_pieces([range], range, contents) }
 
   size = @geometry.block_size
   pieces = compare.pieces_to_write(@ledger.roles, range, contents, size) catch :device_failed {
@@ -261,24 +293,34 @@ pub fn Checkpoint.write(edit self, start: Size, contents: [u8]) fails Problem us
     fail Problem.device_failed
   }
 
-  first_writes = pieces.filter(piece => not @ledger.is_changed(piece))
+  prove range.end == end
+  prove every block: Int {
+    if includes(pieces, block) { start <= block < end }
+  }
+
+  first_writes = @ledger.without_rewrites(pieces)
   if not first_writes.is_empty() {
-    // Each of these takes one record, and at worst each block that's moved takes another.
-    demand = @ledger.demand(first_writes)
-    check_room(demand, @journal.growth(first_writes.size + demand.blocks))
+    prove any block in start..end {
+      includes(pieces, block) and @ledger.roles.at(block) != :changed
+    }
+
+    @check_room_for(first_writes)
+    @clear_way(first_writes)
   }
 
-  @is_in_step = false
-  if not first_writes.is_empty() {
-    @move_aside(first_writes)
-    @compact_journal()
+  prove every block in start..range.end {
+    includes(pieces, block) or @ledger.roles.at(block) == :original
   }
 
-  for piece in pieces {
-    @write_through(piece.start, compare.part(contents, range, piece, size))
+  prove every block in start..range.end {
+    includes(pieces, block) == (@ledger.roles.at(block) == :changed)
   }
 
-  @is_in_step = true
+  prove if pieces.first() is some(piece) {
+    start <= piece.start < end and @ledger.roles.at(piece.start) == :changed
+  }
+
+  @write_pieces(pieces, range, contents)
 }
 
 // Says that the file system no longer needs these blocks, and returns how many were given back.
@@ -536,14 +578,45 @@ fn borrow_first_block(edit ledger: Ledger, block_size: BlockSize) -> (Plan, Size
 
 fn Checkpoint.stand_in(self) -> Size { @journal.header.stand_in }
 
+// Fails unless there's room to move aside whatever rollback needs from these pieces of a write.
+fn Checkpoint.check_room_for(self, pieces: [Range]) {
+  proved require is_ascending(pieces)
+
+  claim fails == not fits_with_records(@ledger, @journal, pieces)
+  claim if fails { fails :no_room(_) } else { fits(@ledger, pieces) }
+
+  // Each piece takes one record, and at worst each block that's moved takes another.
+  demand = @ledger.demand(pieces)
+  check_room(demand, @journal.growth(pieces.size + demand.blocks))
+}
+
+// Gets the disk ready for these pieces of a write.
+fn Checkpoint.clear_way(edit self, pieces: [Range]) {
+  proved require @is_in_step and is_ascending(pieces)
+  proved require every piece in pieces { piece.end <= @geometry.block_count }
+  proved require fits_with_records(@ledger, @journal, pieces)
+
+  claim if block_io.has_failed() { fails :device_failed } else { succeeds }
+  claim before BlockDevice.write { not block_io.has_failed() }
+  claim @is_in_step == succeeds
+  claim if succeeds { Journal.publish returned _ }
+  claim if succeeds {
+    has_vacated(@ledger, pieces) and keeps_changed(old @ledger, @ledger)
+  }
+
+  claim if succeeds { keeps_original(old @ledger, @ledger, pieces) }
+  claim BlockDevice.flush.calls.size <= 5
+
+  @is_in_step = false
+  @move_aside(pieces)
+  @compact_journal()
+  @is_in_step = true
+}
+
 // Once this returns, nothing in the ranges is needed, even after a power cut.
 fn Checkpoint.move_aside(edit self, ranges: [Range]) {
-  spec in_the_way = occupied(old @ledger.roles, ranges)
-
   proved require not @is_in_step and is_up_to_date(@journal, @ledger)
-  proved require blocks.is_ascending(ranges)
-  proved require in_the_way + @journal.pages_added(ranges.size + in_the_way)
-    <= spare_outside(@ledger.roles, ranges)
+  proved require is_ascending(ranges) and fits_with_records(@ledger, @journal, ranges)
 
   claim if block_io.has_failed() { fails :device_failed } else { succeeds }
   claim before BlockDevice.write { not block_io.has_failed() }
@@ -551,7 +624,12 @@ fn Checkpoint.move_aside(edit self, ranges: [Range]) {
     Journal.publish returned _ and is_up_to_date(@journal, @ledger)
   }
 
-  claim every range in ranges { is_vacated(@ledger, range.start, range.end) }
+  claim not @is_in_step
+  claim has_vacated(@ledger, ranges)
+  claim if succeeds {
+    keeps_changed(old @ledger, @ledger) and keeps_original(old @ledger, @ledger, ranges)
+  }
+
   claim BlockDevice.flush.calls.size <= 3
 
   // The journal never mentions a copy that hasn't been made.
@@ -666,6 +744,7 @@ fn Checkpoint.compact_journal(edit self) {
   claim before BlockDevice.write { not block_io.has_failed() }
   claim if succeeds { is_up_to_date(@journal, @ledger) }
   claim keeps_changed(old @ledger, @ledger)
+  claim if succeeds { only_metadata_differs(old @ledger, @ledger) }
   claim BlockDevice.flush.calls.size <= 2
 
   run_count = @ledger.roles.run_count()
@@ -720,6 +799,32 @@ fn Checkpoint.replace_pages(edit self, kept: Size, records: [Run<Role>]) {
 
     @ledger.release_metadata(block)
   }
+}
+
+// Writes these pieces of `range`, whose way has been cleared, from the contents for all of it.
+fn Checkpoint.write_pieces(edit self, pieces: [Range], range: Range, contents: [u8]) {
+  proved require @is_in_step
+  proved require has_vacated(@ledger, pieces)
+
+  claim if block_io.has_failed() { fails :device_failed } else { succeeds }
+  claim before BlockDevice.write { not block_io.has_failed() }
+  claim identical(self, Checkpoint { ..old self, is_in_step: succeeds })
+  claim BlockDevice.flush never called
+  claim if pieces.is_empty() { BlockDevice.write never called }
+  claim if succeeds {
+    every piece in pieces {
+      any Checkpoint.write_through(_, to, bytes) returned _ {
+        to == piece.start and bytes == compare.part(contents, range, piece, @geometry.block_size)
+      }
+    }
+  }
+
+  @is_in_step = false
+  for piece in pieces {
+    @write_through(piece.start, compare.part(contents, range, piece, @geometry.block_size))
+  }
+
+  @is_in_step = true
 }
 
 fn Checkpoint.write_through(self, start: Size, contents: [u8]) {

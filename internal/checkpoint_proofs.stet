@@ -16,9 +16,40 @@ spec fn is_vacated(ledger: Ledger, start: Int, end: Int) -> Bool {
   every block in start..end { ledger.roles.at(block) == :changed }
 }
 
+spec fn has_vacated(ledger: Ledger, ranges: [Range]) -> Bool {
+  every block: Int {
+    if includes(ranges, block) { ledger.roles.at(block) == :changed }
+  }
+}
+
 spec fn keeps_changed(before: Ledger, after: Ledger) -> Bool {
   every block in 0..before.roles.block_count {
     if before.roles.at(block) == :changed { after.roles.at(block) == :changed }
+  }
+}
+
+// The pieces of a write that have a block which hasn't been written yet.
+spec fn first_writes_of(ledger: Ledger, pieces: [Range]) -> [Range] {
+  pieces.filter(piece => not is_rewrite(ledger.roles, piece))
+}
+
+// Whether what's in the way of these ranges would fit in the spare blocks outside them.
+spec fn fits(ledger: Ledger, ranges: [Range]) -> Bool {
+  occupied(ledger.roles, ranges) <= spare_outside(ledger.roles, ranges)
+}
+
+// Whether it would fit along with a record for each block, and one for each range.
+spec fn fits_with_records(ledger: Ledger, log: Journal, ranges: [Range]) -> Bool {
+  in_the_way = occupied(ledger.roles, ranges)
+  in_the_way + log.pages_added(ranges.size + in_the_way) <= spare_outside(ledger.roles, ranges)
+}
+
+// Whether each original block outside these ranges is still original.
+spec fn keeps_original(before: Ledger, after: Ledger, ranges: [Range]) -> Bool {
+  every block in 0..before.roles.block_count {
+    if before.roles.at(block) == :original and not includes(ranges, block) {
+      after.roles.at(block) == :original
+    }
   }
 }
 

@@ -303,14 +303,38 @@ fn has_stray_backup(roles: RangeMap<Role>) -> Bool {
 
 // Returns true if every block of the range has been written already.
 pub fn Ledger.is_changed(self, range: Range) -> Bool {
-  claim if not range.is_empty() {
-    result
-      == (range.end <= @roles.block_count
-        and every block in range.start..range.end { @roles.at(block) == :changed })
-  }
+  claim if not range.is_empty() { result == is_rewrite(@roles, range) }
 
   run = @roles.run_from(range.start)
   run.value is :changed and run.range.end >= range.end
+}
+
+// Leaves out the pieces that have nothing but blocks which have been written already.
+pub fn Ledger.without_rewrites(self, pieces: [Range]) -> List<Range> {
+  proved require is_ascending(pieces) and every piece in pieces { piece.start < piece.end }
+
+  claim result == pieces.filter(piece => not is_rewrite(@roles, piece))
+  claim is_ascending(result)
+  claim every block: Int {
+    if includes(result, block) {
+      includes(pieces, block)
+    } else {
+      not includes(pieces, block) or @roles.at(block) == :changed
+    }
+  }
+
+  var kept = List<Range>()
+  for done, piece in pieces {
+    invariant kept == pieces[..done].filter(each => not is_rewrite(@roles, each))
+    invariant is_ascending(kept)
+    invariant every each in kept {
+      every later in pieces[done..] { each.end <= later.start }
+    }
+
+    if not @is_changed(piece) { kept.push(piece) }
+  }
+
+  kept
 }
 
 pub fn Ledger.demand(self, ranges: [Range]) -> Demand {

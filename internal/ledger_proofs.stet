@@ -144,6 +144,11 @@ pub spec fn is_recorded(
   roles.block_count == block_count and describes(changes, roles) and lists_metadata(metadata, roles)
 }
 
+pub spec fn is_rewrite(roles: RangeMap<Role>, range: Range) -> Bool {
+  range.end <= roles.block_count
+    and every block in range.start..range.end { roles.at(block) == :changed }
+}
+
 // How many of these blocks hold something that has to be moved before they're written.
 pub spec fn occupied(roles: RangeMap<Role>, ranges: [Range]) -> Int {
   total_size(ranges) - roles.count_in(:spare, ranges) - roles.count_in(:changed, ranges)
