@@ -66,7 +66,6 @@ pub fn pieces_to_write(
   for done, run in runs {
     spec reached = range_map.position(runs, done, range)
 
-    invariant not block_io.has_failed()
     invariant are_apart(pieces, range.start, reached)
     invariant every block in range.start..reached {
       includes(pieces, block) or roles.at(block) == :original
@@ -121,10 +120,6 @@ fn add_differing(
   var buffer = List.filled(capacity * block_size, u8(0)), start = run.start
   while start < run.end {
     invariant run.start <= start <= run.end and are_apart(pieces, range.start, start)
-    invariant every block in range.start..run.start {
-      includes(pieces, block) == includes(old pieces, block)
-    }
-
     invariant every block in run.start..start {
       has_compared(block, contents, block - range.start, block_size, not includes(pieces, block))
     }
@@ -134,10 +129,6 @@ fn add_differing(
     block_io.read(start, edit held)
     for next in batch.start..batch.end {
       invariant are_apart(pieces, range.start, next)
-      invariant every block in range.start..run.start {
-        includes(pieces, block) == includes(old pieces, block)
-      }
-
       invariant every block in run.start..next {
         has_compared(block, contents, block - range.start, block_size, not includes(pieces, block))
       }

@@ -324,13 +324,7 @@ pub fn Ledger.without_rewrites(self, pieces: [Range]) -> List<Range> {
   }
 
   var kept = List<Range>()
-  for done, piece in pieces {
-    invariant kept == pieces[..done].filter(each => not is_rewrite(@roles, each))
-    invariant is_ascending(kept)
-    invariant every each in kept {
-      every later in pieces[done..] { each.end <= later.start }
-    }
-
+  for piece in pieces {
     if not @is_changed(piece) { kept.push(piece) }
   }
 

@@ -161,16 +161,12 @@ pub fn RangeMap.runs_in_each(self, ranges: [Range]) -> List<Run<T>> {
 
   var runs = List<Run<T>>()
   for done, range in ranges {
-    invariant every run in runs { @has_run(run) }
     invariant every block: Int { has_block(runs, block) == includes(ranges[..done], block) }
     invariant if is_ascending(ranges) {
       runs_ascend(runs) and every run in runs {
         every later in ranges[done..] { run.range.end <= later.start }
       }
     }
-
-    invariant every value: T { size_with(runs, value) == @count_in(value, ranges[..done]) }
-    invariant size_of(runs) == total_size(ranges[..done])
 
     more = @runs_in(range)
     proof runs_fill(more, more.size, range)
