@@ -1,10 +1,11 @@
 # checkpoint
 
 Undo a failed update on a disk that has no room for a snapshot. You tell this package which blocks
-are free. Before a used block is first overwritten, it's copied into one of them, and if the file
-system then wants that block, the copy moves again. A write that leaves no room for this is refused,
-until a discard gives some back. The checkpoint lives on the disk, so it survives restarts and power
-cuts.
+are free. Before a used block is first changed, it's copied into one of them, and if the file system
+then wants that block, the copy moves again. A write that leaves no room for this is refused, until
+a discard gives some back. Used blocks that already hold what's being written are skipped, so a
+whole image only takes room for what differs. The checkpoint lives on the disk, so it survives
+restarts and power cuts.
 
 This is what demo/main.stet prints, with a character for each block:
 
@@ -50,7 +51,7 @@ fn main() {
 | Call | What it does |
 |-|-|
 | `Checkpoint.begin(free)` | Takes a checkpoint. |
-| `read(start, edit into)`, `write(start, contents)`, `flush()` | Use the volume, in whole blocks. |
+| `read(start, edit into)`, `write(start, contents)`, `flush()` | Use the volume, in whole blocks. A write skips the used blocks that it wouldn't change. |
 | `discard(ranges)` | Gives back space that the update no longer needs, and returns how many blocks that was. |
 | `commit()` | Keeps the writes. |
 | `roll_back()` | Restores every block that was in use. |
@@ -63,15 +64,23 @@ fn main() {
 block 0 for a header, and keeps the volume's block 0 elsewhere. For a disk of your own, provide the
 port in device.stet. internal/problem.stet lists the failures.
 
+**You can write a whole file or image over the old one.** Each block that was in use at the
+checkpoint, and hasn't been saved, is first compared with its new bytes. If they're all the same,
+it isn't written or saved, and takes no room. A write that skips every block writes and flushes
+nothing. Rewrites aren't compared, so a saved block stays saved even if its old bytes are written
+back. Nor are blocks that were free, which take room whatever is written to them.
+
 A discard gives back the blocks in its ranges that were free at the checkpoint and have been written
 since, apart from block 0. They may then hold anything until they're written again, even if the
 discard is interrupted. It ignores every other block, so you can pass the file system's whole free
-list, and it's never refused for room. **Overwriting a used block takes its room until the
-checkpoint ends,** and discarding that block doesn't bring the room back.
+list, and it's never refused for room. **Changing a used block takes its room until the checkpoint
+ends,** and discarding that block doesn't bring the room back. A cycle of writes and discards that
+took nearly all of the spare blocks can be refused when it's repeated.
 
 If something else ends the checkpoint, begins to roll it back, makes a first write under it or gives
 a block back, the handle is stale. Its writes, discards, commit, rollback and reads of block 0 then
-fail with `stale_handle`. So they do if the header is damaged past recognition.
+fail with `stale_handle`. So they do if the header is damaged past recognition. Skipping a block
+isn't a first write.
 **It only goes by the header, so checkpoints with identical headers aren't told apart.** Those
 include a copy of the disk, and a later checkpoint with the same free space and writes to the same
 blocks. Nor can it see another handle's write or discard that failed before it changed the header.
@@ -87,10 +96,11 @@ To rehearse bad blocks, call the simulated disk's `make_unreadable(block)` or
 
 One range map gives every block a role: original, changed, spare, backup or metadata
 (internal/ledger.stet). Its changes go in a journal, whose pages also live in free space and move
-when that's wanted (internal/journal.stet). A first write to a range makes its copies, extends the
-journal, flushes, replaces the header and flushes again. Moving the journal takes one more flush,
-and compacting it two. So write in large pieces where you can. Later writes only read the header,
-and then go straight to the disk.
+when that's wanted (internal/journal.stet). A first write to a range reads its original blocks, to
+find the pieces that differ (internal/compare.stet). For all of those together, it makes the copies,
+extends the journal, flushes, replaces the header and flushes again. Moving the journal takes one
+more flush, and compacting it two. So write in large pieces where you can. Rewrites only read the
+header, and then go straight to the disk.
 
 A discard records its blocks as spare in the same way, with two flushes. If the journal needs a page
 for that, it can take one of those blocks. The discard also drops recent records that are out of
@@ -102,12 +112,13 @@ bench/main.stet overwrites 1 GiB of a simulated 1 TiB disk. Most of the time is 
 
 | Writes | Update | Rollback | Ranges in the map | Metadata blocks |
 |-|-:|-:|-:|-:|
-| In order, 1 MiB each | 1.3 s | 1.1 s | 27 | 3 |
-| In order, 4 KiB each | 0.5 s | 0.4 s | 44 | 2 |
-| Scattered, 4 KiB each, with a million free ranges | 1.1 s | 0.9 s | 2,701,196 | 9,353 |
+| In order, 1 MiB each | 0.8 s | 0.5 s | 27 | 3 |
+| In order, 4 KiB each | 1.2 s | 0.5 s | 44 | 2 |
+| Scattered, 4 KiB each, with a million free ranges | 2.5 s | 0.7 s | 2,701,196 | 9,353 |
 
 With a million free ranges, it discards 100,000 scattered blocks one by one in about 2 s, or all at
-once in 0.3 s.
+once in 0.3 s. Writing a 1,000 MiB image in which every tenth block differs takes 0.5 s, and 101 MiB
+of free space.
 
 ## What's proved
 
@@ -122,8 +133,15 @@ once in 0.3 s.
 - A rollback's list of copies takes each backup to its home, once, and has nothing else. It marks
   the header first, and goes through all of that list before it ends the checkpoint.
 - Carrying out any series of plans and discards, and then that list, restores every block that was
-  in use. This is proved of the real planning code, on a disk whose blocks are numbers
-  (internal/proved.stet).
+  in use, whichever blocks the writes skip. This is proved of the real planning code, on a disk
+  whose blocks are numbers (internal/proved.stet).
+
+**Skipping**
+- A write never plans to save a used block unless it has read it, and found that it differs from its
+  new bytes.
+- A write that succeeds has skipped just those original blocks that it read and found to be the
+  same. They stay original, so they have no copy, and its own bytes don't go to them.
+- One that skips all of its blocks writes and flushes nothing, and leaves the checkpoint as it was.
 
 **Discard**
 - In the map, it gives back exactly the written blocks in its ranges that were free, apart from
@@ -154,8 +172,9 @@ once in 0.3 s.
 **Room**
 - `spare_blocks` is the number of spare blocks in the map.
 - A write is refused if what's in its way won't fit in the spare blocks outside it. It's never
-  refused for room if it's a rewrite, or if those blocks would fit along with a journal record for
-  each of them and one for the write.
+  refused for room if those blocks would fit along with a journal record for each of them, and one
+  for each stretch between skipped blocks that isn't all rewrites. Skipped blocks aren't in its way.
+- A write that only has rewrites and skipped blocks is never refused for room.
 - Room, disk errors and stale handles apart, a write is only refused for a partial block, for
   passing the volume's end, or for putting what looks like a header in block 0. A commit or a
   rollback is never refused. (What looks like a header is only tested.)
@@ -175,7 +194,8 @@ once in 0.3 s.
   writes, discards, commits and rollbacks.
 - A sound header is refused as `wrong_geometry` exactly when the disk has another block size or
   fewer blocks.
-- A write flushes at most five times, however large it is. A `flush` that succeeds has flushed.
+- A write flushes at most five times, however large it is and whatever it skips. A `flush` that
+  succeeds has flushed.
 - A copy writes all of its destination and nothing else, with what it read from the same offset in
   its source.
 - A commit makes at most three reads, two writes and two flushes, and only writes block 0. That
@@ -189,6 +209,8 @@ them, or after a power cut. So these are tested:
 - That a read, a commit and a rollback give the right bytes, including block 0's by way of its
   stand-in. They're compared with a model that copies the whole disk, and so is `saved_blocks`
   (tests/model.tests).
+- That comparing reads each original block once and no other, and that rewrites among skipped blocks
+  flush nothing (tests/skipping.tests, tests/model.tests).
 - That the journal's pages give back the records that it was given (internal/journal.tests), and
   that damage to them, or a wrong bit in the header, is noticed (tests/damage.tests).
 - Recovery, and that an interrupted discard gives back all of its blocks or none. The disk fails at
@@ -196,7 +218,8 @@ them, or after a power cut. So these are tested:
   then the power is cut so that blocks tear (tests/crashes.tests). Whole updates also run on a disk
   whose failed writes may land in part (tests/unreliable.tests).
 - That writing and discarding the same blocks doesn't use up the room (tests/room.tests), and that a
-  checkpoint from before there were discards can give blocks back (tests/discard.tests).
+  checkpoint from before there were discards can give blocks back and skip others
+  (tests/discard.tests).
 - That a forced rollback lists exactly the blocks whose copy or home is bad, and restores the rest
   (tests/bad_blocks.tests). It can be repeated after a failure at any step (tests/crashes.tests).
 - That a handle is refused exactly when it's stale (tests/stale.tests).
