@@ -122,19 +122,26 @@ of free space.
 
 ## What's proved
 
+An *original* block was in use at the checkpoint and hasn't been saved. A *backup* is a saved copy,
+and its *home* is the block that it came from. A *spare* block is free and holds nothing. The
+*stand-in* holds the volume's block 0 while the header is there.
+
+These proofs cover the map and the requests that are sent to the disk. What the disk then holds is
+only tested, as the next section says.
+
 **Rollback**
 - From `begin` and through every write and discard, the map has exactly one place for the contents
   of each block that was in use, and none for a block that was free.
-- The plan for a write copies exactly the blocks in its way that rollback needs, each to a spare
-  block outside the write. Those copies are all made before the journal mentions them, and the write
-  doesn't go ahead until a header has been written and flushed.
+- A write copies exactly the blocks in its way that rollback needs, each to a spare block outside
+  the write. Those copies are all made before the journal mentions them, and a first write doesn't
+  go ahead until a header has been written and flushed.
 - A write's own bytes only go to block 0's stand-in, or to blocks that hold neither the checkpoint's
   records nor anything that rollback needs.
-- A rollback's list of copies takes each backup to its home, once, and has nothing else. It marks
-  the header first, and goes through all of that list before it ends the checkpoint.
-- Carrying out any series of plans and discards, and then that list, restores every block that was
-  in use, whichever blocks the writes skip. This is proved of the real planning code, on a disk
-  whose blocks are numbers (internal/proved.stet).
+- A rollback plans one copy from each backup to its home, and no other. It marks the header as
+  rolling back, and then makes all of those copies before it ends the checkpoint.
+- After any writes and discards, a rollback restores every block that was in use, whichever blocks
+  were skipped. This is proved of the real code that plans the copies, but on a simplified disk with
+  no header, stand-in or failures (internal/proved.stet).
 
 **Skipping**
 - A write never plans to save a used block unless it has read it, and found that it differs from its
@@ -151,40 +158,46 @@ of free space.
   fall, and the saved ones don't change.
 - It's never refused for room. Disk errors and handles that are stale or need recovery apart, it's
   refused exactly when a range passes the volume's end. One that's refused changes nothing.
-- It only writes to block 0, the checkpoint's own blocks, spare ones and those that it gives back.
+- It only writes to block 0, metadata blocks, spare ones and those that it gives back, so never to a
+  backup. (The stand-in counts as metadata. That a discard leaves it alone is only tested.)
 - It flushes at most twice. If it returns 0, it has written and flushed nothing. Otherwise it has
   written and flushed a header.
 
 **Forced rollback**
-- It marks the header before it copies, only asks for copies from backups to their homes, and tries
-  every backup before it ends the checkpoint.
-- Each block of such a copy is either written or marked as lost. It's only marked after three
-  failures to read its backup alone, or three to write its home alone. (Block 0, the bytes that are
-  written and the list that's made from the marks are only tested.)
 - It writes nothing if it reports no checkpoint, `damaged` or `wrong_geometry`.
+- Its restoring step marks the header as rolling back, and then tries every backup before it ends
+  the checkpoint.
+- In that step, each home but block 0 is either written or marked as lost. It's only marked after
+  three failures to read its backup alone, or three to write that home alone.
+- The rest is only tested: that `force_roll_back` finds the checkpoint and runs that step, writes
+  the right bytes, leaves other blocks alone, gives block 0 back and returns the right list.
 
 **Stale handles**
 - A write, a discard, a commit or a rollback writes nothing until it has read block 0, and found the
-  handle's own header or a damaged one. A read of block 0 doesn't succeed without that. (Whose a
-  damaged header is, and that other handles' changes show in the header, are only tested.)
+  handle's own header or what looks like a damaged one. A read of block 0 doesn't succeed without
+  that.
 - A handle isn't stale while its own header is on a disk with its block size and enough blocks.
+- The rest is only tested: telling a damaged header from ordinary data or another handle's header,
+  and that other handles' changes show in the header. So it isn't proved that a stale handle is
+  refused, even once its checkpoint has ended.
 
 **Room**
 - `spare_blocks` is the number of spare blocks in the map.
-- A write is refused if what's in its way won't fit in the spare blocks outside it. It's never
-  refused for room if those blocks would fit along with a journal record for each of them, and one
-  for each stretch between skipped blocks that isn't all rewrites. Skipped blocks aren't in its way.
+- A write is refused if the blocks that it has to move won't fit in the spare blocks outside it.
+  Those are the backups and metadata that it covers, and the original blocks that it changes.
+- It's never refused for room if they'd fit along with its journal records. That counts a record for
+  each block that's moved, and one for each stretch between skipped blocks that isn't all rewrites.
 - A write that only has rewrites and skipped blocks is never refused for room.
-- Room, disk errors and stale handles apart, a write is only refused for a partial block, for
-  passing the volume's end, or for putting what looks like a header in block 0. A commit or a
-  rollback is never refused. (What looks like a header is only tested.)
-- A `begin` or a write that passes its check never runs out of spare blocks partway.
+- A commit or a rollback only fails for a disk error, or a handle that's stale or needs recovery.
+- A write can also be refused for room, a partial block, passing the volume's end, or putting what
+  looks like a header in block 0, and for nothing else.
+- A `begin` or a write never runs out of spare blocks partway.
 - A refused write writes nothing, and leaves the checkpoint as it was.
 
 **The map and its journal**
 - Setting a range in the map changes those blocks and no others, and merges equal neighbors.
-- After each call that succeeds, the records that the journal has been given, along with its list of
-  its own blocks, describe the map exactly. Replaying such a record gives the same map again.
+- After each call that succeeds, the journal in memory describes the map exactly, and replaying it
+  gives the same map again.
 - Extending the journal or moving its blocks only writes to its own pages and its new blocks.
 - A header or a record reads back as it was written, and no bytes make their decoders panic.
 
@@ -192,7 +205,7 @@ of free space.
 - Each call but `force_roll_back` fails with `device_failed` exactly when the disk reports an error,
   and writes nothing after that error. A handle whose write or discard met one refuses further
   writes, discards, commits and rollbacks.
-- A sound header is refused as `wrong_geometry` exactly when the disk has another block size or
+- An undamaged header is refused as `wrong_geometry` exactly when the disk has another block size or
   fewer blocks.
 - A write flushes at most five times, however large it is and whatever it skips. A `flush` that
   succeeds has flushed.
@@ -204,11 +217,10 @@ of free space.
 
 ## What's only tested
 
-The proofs stop at the requests that are sent to the disk. None says what a real disk holds after
-them, or after a power cut. So these are tested:
-- That a read, a commit and a rollback give the right bytes, including block 0's by way of its
-  stand-in. They're compared with a model that copies the whole disk, and so is `saved_blocks`
-  (tests/model.tests).
+No proof says what a disk holds after a call, or after a power cut. These are tested:
+- That a write's bytes reach their blocks, and that a read, a commit and a rollback give the right
+  bytes, including block 0's by way of its stand-in. They're compared with a model that copies the
+  whole disk, and so are `saved_blocks` and `metadata_blocks` (tests/model.tests).
 - That comparing reads each original block once and no other, and that rewrites among skipped blocks
   flush nothing (tests/skipping.tests, tests/model.tests).
 - That the journal's pages give back the records that it was given (internal/journal.tests), and
@@ -217,14 +229,16 @@ them, or after a power cut. So these are tested:
   each step of a begin, a write, a discard, a commit and a rollback, either once or for good, and
   then the power is cut so that blocks tear (tests/crashes.tests). Whole updates also run on a disk
   whose failed writes may land in part (tests/unreliable.tests).
-- That writing and discarding the same blocks doesn't use up the room (tests/room.tests), and that a
-  checkpoint from before there were discards can give blocks back and skip others
+- That writing and discarding the same few ranges doesn't use up the room (tests/room.tests). A
+  cycle of many thousands of ranges can use it up, which is bug 1 in REVIEWS.md.
+- That a checkpoint from before there were discards can give blocks back and skip others
   (tests/discard.tests).
 - That a forced rollback lists exactly the blocks whose copy or home is bad, and restores the rest
   (tests/bad_blocks.tests). It can be repeated after a failure at any step (tests/crashes.tests).
 - That a handle is refused exactly when it's stale (tests/stale.tests).
 - That a larger disk's added blocks change nothing, and are left alone (tests/larger_disk.tests).
-- That `begin` asks for no more than three free blocks (tests/room.tests).
+- That `begin` succeeds with as few as three free blocks (tests/room.tests). It takes more if the
+  free space is in many ranges.
 
 Other indexes and sums are checked at run time. The header and the journal have checksums, but saved
 blocks don't. Even a forced rollback needs block 0 and the journal, and a power cut at its very end
