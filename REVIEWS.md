@@ -65,3 +65,59 @@ to 99 free, and from the third on, block 5 has been written.
    same free blocks, and write block 5. The first handle's `roll_back` then undoes that write.
 
 You've already accepted 4 to 7 as limits.
+
+## 2027-01-08, a second review, at 01ffd76
+
+I looked where the review above didn't, and found one bug. It needs a disk that silently changes
+data. The code is the same, so bugs 1 and 2 are still open. The numbers go on from that review's.
+
+**Tried,** from tests and programs that I didn't commit. Only what's listed below went wrong.
+- 1,500 random updates that one of three earlier versions began (38b4856, 104df83 and 12d5798). That
+  version and today's took turns, with discards, disk errors and power cuts. Half were then moved to
+  a larger disk, and in the rest the earlier version began the rollback.
+- Every layout of free blocks on disks of 1 to 6 blocks, and both ends of a disk of 2^56 blocks.
+- A wrong bit in each pair of the header's bytes. Each link of a journal pointed at every other
+  block, on a disk with old pages left on it.
+- A disk of my own that waits 1 ms in each call: with two tasks at once, with brief outages, and
+  with a deadline that cuts short a write, a discard, a rollback or a forced rollback.
+- Writing up to 4 GiB of 512-byte blocks over the journal of up to four million free ranges.
+
+### Bug 3: two wrong bits in the header hide an open checkpoint, with no warning
+**Input.** Begin on 100 blocks of 512 bytes, with 60 to 99 free, and write block 5. On the disk,
+flip the lowest bit of bytes 15 and 16 of block 0. Then call `recover`.
+
+**Right answer.** `damaged`, as it is for either bit alone. NOTES.md says that "damage to the header
+or the journal is reported", and only excepts a header "that's wholly overwritten". Here 79 of its
+81 bytes are right, and so are both checksums.
+
+**What it did.** `recover` and `force_roll_back` said `no_checkpoint`, and `force_commit` succeeded
+without giving block 0 back. So README.md's example would carry on with half an update in place, and
+with the header as the volume's block 0. A new `begin` succeeded too, and its rollback "restored"
+that header to block 0. `recover` missed the damage for 1,040 of the 3,240 pairs of bytes.
+
+The first handle's `roll_back` failed with `stale_handle`. You've accepted that for a header that's
+"damaged past recognition", but NOTES.md says that one is still the handle's own "if its checksums
+are intact, or at most four bytes are wrong", and both hold here.
+
+### For the owner to decide
+I don't count these as bugs, but each could hurt a user. The first two start on 100 blocks of 512
+bytes with 60 to 99 free, and block 5 written.
+
+8. **Two handles that write at the same time lose a block, and no call fails.** On the disk that
+   waits, two tasks each recover a handle. One writes block 10, and the other block 20. Both writes
+   succeed, and so do a later `recover` and `roll_back`, but block 20 keeps the update's bytes.
+   README.md does say to use one handle. But it also says that another's first write makes a handle
+   stale, and not that this only protects calls that take turns.
+9. **A brief outage during a forced rollback loses a healthy block for good.** Let seven operations
+   of `force_roll_back` succeed, fail the next three, and let the rest succeed. It lists block 5 as
+   lost and ends the checkpoint, though that block's copy and home both work 3 ms later. That
+   follows your rule of three tries, but rule 5 says that a passing disk error doesn't cost the
+   rollback.
+10. **Writing downward over a large journal gets slower as the map grows.** With 512-byte blocks and
+    free ranges of 24 blocks, write the highest 1 GiB of them downward, with a call for each range.
+    That takes 5 s with 250,000 free ranges, 11 s with a million and 32 s with four million, for the
+    same disk traffic. The lowest 1 GiB takes under 1 s each time. With four million, 4 GiB takes
+    134 s against 3 s. Few users will have such a map.
+11. **The simulated disk's memory grows with each rewrite until a flush.** Writing one 4 KiB block
+    500,000 times through a checkpoint takes 2 GiB, on a disk of 100 blocks. simulated_disk.stet
+    says that it "only takes memory for blocks that have been written".
