@@ -6,7 +6,9 @@ import ../device { BlockDevice, sector_size }
 import ../internal/format { Header }
 import ../internal/range_map { Run }
 import ../simulated_disk { Traffic }
-import ./helpers { copied_disk, flip_bit, on_disk, stamped, stamped_disk }
+import ./helpers {
+  copied_disk, flip_bit, is_restored, on_disk, one_block_update, stamped, stamped_disk,
+}
 
 with BlockDevice = stamped_disk(100)
 
@@ -58,6 +60,56 @@ test "every call that looks for a header notices a wrong bit anywhere in it, and
   }
 
   expect BlockDevice.traffic.blocks_written == 16  // These are the flips.
+}
+
+// Every call that looks for a header has to report this one, and write nothing.
+fn expect_damaged_header() {
+  BlockDevice.traffic = Traffic {}
+  expect checkpoint.recover() fails :damaged
+  expect checkpoint.force_roll_back() fails :damaged
+  expect checkpoint.force_commit() fails :damaged
+  expect Checkpoint.begin([Range(60, 100)]) fails :already_open
+  expect BlockDevice.traffic.blocks_written == 0
+}
+
+test "a wrong bit in the signature and another after it don't hide a checkpoint" {
+  volume = one_block_update()
+  for at in [15, 16] { flip_bit(0, at) }
+  expect_damaged_header()
+
+  volume.roll_back()
+  expect is_restored()
+}
+
+test "a header that's overwritten from its signature's last four bytes on is still reported" {
+  _ = one_block_update()
+  var contents = on_disk(0)
+  contents[12..41].fill(255)
+  expect BlockDevice.write(0, contents) == :done
+  expect_damaged_header()
+}
+
+test "a header that has lost just its signature is still reported" {
+  _ = one_block_update()
+  var contents = on_disk(0)
+  contents[..16].fill(255)
+  expect BlockDevice.write(0, contents) == :done
+  expect_damaged_header()
+}
+
+fn padded(text: Str) -> List<u8> { concat([text, List.filled(sector_size - text.size, u8(0))]) }
+
+test "block 0 has to differ from the signature in five bytes" {
+  var volume = one_block_update()
+  BlockDevice.traffic = Traffic {}
+  expect volume.write(0, padded("undo-checkpoXXXX")) fails :reserved_signature
+  expect BlockDevice.traffic.blocks_written == 0
+
+  volume.write(0, padded("undo-checkpXXXXX"))
+  volume.commit()
+  expect on_disk(0) == padded("undo-checkpXXXXX")
+  expect checkpoint.recover() is :no_checkpoint
+  expect Checkpoint.begin([Range(60, 100)]) succeeds
 }
 
 test "whatever is committed to block 0 is never taken for a checkpoint, damaged or not" {

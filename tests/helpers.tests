@@ -85,7 +85,14 @@ pub fn sample_update() -> Checkpoint {
   volume
 }
 
-// Whether the sample update has been undone, and its checkpoint has ended.
+// The smallest one, for the same disk.
+pub fn one_block_update() -> Checkpoint {
+  var volume = Checkpoint.begin([Range(60, 100)])
+  volume.write(5, stamped(100))
+  volume
+}
+
+// Whether either update has been undone, and its checkpoint has ended.
 pub fn is_restored() -> Bool {
   is_as_new(Range(0, 60)) and checkpoint.recover() is :no_checkpoint
 }
