@@ -217,6 +217,9 @@ pub fn Checkpoint.write(edit self, start: Size, contents: [u8]) fails Problem us
       or (start == 0 and format.is_header returned true)
   }
 
+  // What it accepts for block 0 wouldn't be taken for a header.
+  claim if succeeds and start == 0 and not contents.is_empty() { not format.is_header(contents) }
+
   // Rewriting blocks never runs out of room, and nor does skipping them.
   claim if fails :no_room(_) {
     any block in start..end {
@@ -494,6 +497,11 @@ fn find_header(first_block: [u8], disk: Geometry) -> format.Header? {
   claim if format.decode_header(first_block) is some(found) {
     (fails :wrong_geometry)
       == (disk.block_size != found.block_size or disk.block_count < found.block_count)
+  }
+
+  // Up to four wrong bytes never hide a checkpoint.
+  claim every written: format.Header {
+    if format.is_nearly(first_block, written) { fails or result is not none }
   }
 
   if not format.is_header(first_block) { return none }

@@ -54,8 +54,25 @@ fn has_signature(block: [u8]) -> Bool { block.starts_with(signature) }
 // Tells a header, even a damaged one, from the volume's own block 0. Either it has the signature,
 // or that's all that is wrong with it.
 pub fn is_header(block: [u8]) -> Bool {
+  claim every header: Header {
+    if is_nearly(block, header) { result }
+  }
+
   has_signature(block)
     or decode_header(concat([signature, block[signature.size..sector_size]])) is not none
+}
+
+// Whether the block holds this header with at most four wrong bytes.
+pub spec fn is_nearly(block: [u8], header: Header) -> Bool {
+  block.size >= sector_size and differences(block, encode_header(header), header_size) <= 4
+}
+
+// How many of their first `count` bytes differ.
+spec fn differences(one: [u8], other: [u8], count: Int) -> Int {
+  decreases count
+
+  if count <= 0 { return 0 }
+  differences(one, other, count - 1) + Int(one[count - 1] != other[count - 1])
 }
 
 // Whether the block holds this header, perhaps damaged, and not another one or none.

@@ -81,6 +81,17 @@ test "a wrong bit in the signature and another after it don't hide a checkpoint"
   expect is_restored()
 }
 
+test "no two wrong bits in the header hide a checkpoint" {
+  _ = one_block_update()
+  first = each(0..81)
+  flip_bit(0, first)
+  for second in first + 1..81 {
+    flip_bit(0, second)
+    expect_damaged_header()
+    flip_bit(0, second)
+  }
+}
+
 test "a header that's overwritten from its signature's last four bytes on is still reported" {
   _ = one_block_update()
   var contents = on_disk(0)
@@ -110,6 +121,26 @@ test "block 0 has to differ from the signature in five bytes" {
   expect on_disk(0) == padded("undo-checkpXXXXX")
   expect checkpoint.recover() is :no_checkpoint
   expect Checkpoint.begin([Range(60, 100)]) succeeds
+}
+
+type SignatureByte = Int where 0 <= it < 16
+type Changes = List<(SignatureByte, u8)> where it.size <= 10
+
+test "block 0 is refused if it's that near the signature, and otherwise never taken for a header" (
+  changes: Changes,
+  stamp: u8,
+) {
+  signature = "undo-checkpoint1"
+  var volume = one_block_update(), contents = stamped(stamp)
+  contents[..16].copy_from(signature)
+  for (at, mask) in changes { contents[at] ^= mask }
+  if List.filled_by(16, at => Int(contents[at] != signature[at])).sum() <= 4 {
+    expect volume.write(0, contents) fails :reserved_signature
+  } else {
+    volume.write(0, contents)
+    volume.commit()
+    expect on_disk(0) == contents and checkpoint.recover() is :no_checkpoint
+  }
 }
 
 test "whatever is committed to block 0 is never taken for a checkpoint, damaged or not" {
