@@ -5,6 +5,10 @@
   isn't. A block that takes no room stays spare, so a copy or the journal could later overwrite it,
   against rule 2. So only blocks that were in use at the checkpoint are skipped, and writing a free
   block always takes room, even if it's zeros over zeros.
+- **Should a commit be refused if an earlier version has already put near-header contents in block
+  0?** It isn't. Those versions accepted a block 0 with one to four bytes of the signature changed.
+  If such a checkpoint is still open, a commit or a rollback gives that block back as it is, and it
+  then counts as a damaged header, against rule 9. This version refuses them at `begin` and `write`.
 
 ## Rules that must always hold
 1. Whatever I write or discard, and whichever blocks are skipped, rolling back gives me every block
@@ -23,6 +27,8 @@
    only what changed.
 7. A stale handle never changes the disk.
 8. A discard never fails for lack of room.
+9. Up to four wrong bytes in the header never hide an open checkpoint, and nothing that I commit to
+   block 0 is later taken for one.
 
 ## Other rules
 - A checkpoint outlives a restart. It borrows block 0 for its header, so the volume can only be used
@@ -61,8 +67,9 @@
 - No room is held back for compacting the journal. A write that takes the last spare blocks can
   leave a long one, and later writes are then refused though they'd fit if it were compacted.
 - Surviving a disk that silently changes data isn't promised. Saved blocks have no checksums, so a
-  damaged one is restored as it is. Damage to the header or the journal is reported. The header has
-  no second copy, and one that's wholly overwritten looks like no checkpoint.
+  damaged one is restored as it is. Damage to the journal is reported, and so is damage to the
+  header while block 0 still counts as one. The header has no second copy, so worse damage looks
+  like no checkpoint.
 - The checkpoint's own blocks count against the free space. Beginning takes one for block 0's
   stand-in, one for its backup if it's in use, and at least one for the journal. The journal's
   out-of-date records count too, until it's compacted, which takes room for a second copy.
@@ -74,8 +81,10 @@
   room, even with skipped blocks among them.
 - A free block may hold anything until it's written, and again after a rollback. Copies of old data
   aren't wiped from free space when the checkpoint ends.
-- A write to block 0 that starts with `undo-checkpoint1` is refused, as it would later be taken for
-  a header. So is one that holds a header with other bytes in place of those 16.
+- Block 0 counts as a header if at most four of its first 16 bytes differ from `undo-checkpoint1`,
+  or if it holds a header with any other bytes in place of those 16. Writing such contents to block
+  0 is `reserved_signature`. If a volume's own block 0 is like that, `begin` is `already_open`, and
+  recovery says `damaged`.
 - A block is any multiple of 512 bytes. A write that's interrupted may land in part, sector by
   sector, as on a bare disk.
 - An interrupted commit is either complete or still open. A rollback that has begun to restore
@@ -88,8 +97,9 @@
   that it doesn't fit. It stays stale even if the map comes back to what it was. Its writes,
   discards, commit, rollback and reads of block 0 fail with `stale_handle`, at the cost of one block
   read each. Checkpoints with identical headers aren't told apart.
-- A header that's damaged past recognition makes a handle stale. A damaged one is still the handle's
-  own if its checksums are intact, or at most four bytes are wrong.
+- A handle is stale if block 0 no longer counts as a header. A damaged one that does is still the
+  handle's own if its checksums are intact, or if at most four bytes are wrong and more would be wrong
+  in the header that begins its rollback.
 - Every handle has to be dropped after a `device_failed`, and rule 5 relies on that. Another
   handle's failed write or discard can change the disk and leave the header as it was.
 - A write or a discard reports `stale_handle` ahead of any problem but `needs_recovery`, even if

@@ -86,6 +86,12 @@ include a copy of the disk, and a later checkpoint with the same free space and 
 blocks. Nor can it see another handle's write or discard that failed before it changed the header.
 **So after a `device_failed`, drop every handle, and recover.**
 
+Block 0 counts as a header if at most four of its first 16 bytes differ from `undo-checkpoint1`, or
+if those 16 are all that's wrong with it. A write of such contents to block 0 is refused. This has
+two limits. **Worse damage to the header may look like no checkpoint.** And a volume whose own block
+0 is that similar can't take a checkpoint: `begin` fails with `already_open`, and `recover` with
+`damaged`.
+
 An open checkpoint can be copied to a disk with more blocks. The volume keeps its old size until the
 checkpoint ends.
 
@@ -181,6 +187,12 @@ only tested, as the next section says.
   and that other handles' changes show in the header. So it isn't proved that a stale handle is
   refused, even once its checkpoint has ended.
 
+**Finding the header**
+- A header with up to four wrong bytes is never taken for the volume's own block 0. That each call
+  then reports it as damaged is only tested.
+- A write to block 0 never succeeds with contents that would be taken for a header. That a commit
+  then leaves just those contents there is only tested.
+
 **Room**
 - `spare_blocks` is the number of spare blocks in the map.
 - A write is refused if the blocks that it has to move won't fit in the spare blocks outside it.
@@ -224,7 +236,9 @@ No proof says what a disk holds after a call, or after a power cut. These are te
 - That comparing reads each original block once and no other, and that rewrites among skipped blocks
   flush nothing (tests/skipping.tests, tests/model.tests).
 - That the journal's pages give back the records that it was given (internal/journal.tests), and
-  that damage to them, or a wrong bit in the header, is noticed (tests/damage.tests).
+  that damage to them, or one or two wrong bits in the header, is noticed (tests/damage.tests).
+- That block 0 is refused with up to four of the signature's bytes changed, and can be committed
+  with five (tests/damage.tests).
 - Recovery, and that an interrupted discard gives back all of its blocks or none. The disk fails at
   each step of a begin, a write, a discard, a commit and a rollback, either once or for good, and
   then the power is cut so that blocks tear (tests/crashes.tests). Whole updates also run on a disk

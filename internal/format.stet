@@ -51,14 +51,19 @@ pub fn Header.fits(self, disk: Geometry) -> Bool {
 
 fn has_signature(block: [u8]) -> Bool { block.starts_with(signature) }
 
-// Tells a header, even a damaged one, from the volume's own block 0. Either it has the signature,
-// or that's all that is wrong with it.
+// Tells a header, even a damaged one, from the volume's own block 0. Either it has the signature
+// but for at most four bytes, or the signature is all that's wrong with it.
 pub fn is_header(block: [u8]) -> Bool {
+  require block.size >= sector_size
+
+  claim never panics
   claim every header: Header {
     if is_nearly(block, header) { result }
+  } by {
+    start_differs_less(block, encode_header(header), signature, header_size)
   }
 
-  has_signature(block)
+  wrong_bytes(block, signature) <= 4
     or decode_header(concat([signature, block[signature.size..sector_size]])) is not none
 }
 
@@ -69,10 +74,20 @@ pub spec fn is_nearly(block: [u8], header: Header) -> Bool {
 
 // How many of their first `count` bytes differ.
 spec fn differences(one: [u8], other: [u8], count: Int) -> Int {
+  require count <= min(one.size, other.size)
   decreases count
 
   if count <= 0 { return 0 }
   differences(one, other, count - 1) + Int(one[count - 1] != other[count - 1])
+}
+
+proof fn start_differs_less(block: [u8], whole: [u8], start: [u8], count: Int) {
+  require 0 <= count <= min(block.size, whole.size), whole.starts_with(start)
+  decreases count
+
+  claim differences(block, start, min(count, start.size)) <= differences(block, whole, count)
+
+  if count > 0 { start_differs_less(block, whole, start, count - 1) }
 }
 
 // Whether the block holds this header, perhaps damaged, and not another one or none.
@@ -85,8 +100,9 @@ pub fn holds_header(block: [u8], header: Header) -> Bool {
 
   // Another header would differ in a field as well as in its checksum's four bytes. The one that
   // begins a rollback is the nearest, and damage could undo its one changed bit.
-  wrong = wrong_bytes(block, header)
-  wrong <= 4 and wrong < wrong_bytes(block, Header { ..header, is_rolling_back: true })
+  rolling_back = Header { ..header, is_rolling_back: true }
+  wrong = wrong_bytes(block, encode_header(header)[..header_size])
+  wrong <= 4 and wrong < wrong_bytes(block, encode_header(rolling_back)[..header_size])
 }
 
 fn checksums(block: [u8]) -> (u32, u64) {
@@ -96,9 +112,14 @@ fn checksums(block: [u8]) -> (u32, u64) {
 // The factor is odd, so no two counts have the same checksum, and close ones differ in most bytes.
 fn count_checksum(count: u64) -> u64 { count *% 0x9e37_79b9_7f4a_7c15 }
 
-fn wrong_bytes(block: [u8], header: Header) -> Size {
+// Compares the start of the block with what it should hold.
+fn wrong_bytes(block: [u8], expected: [u8]) -> Size {
+  require block.size >= expected.size
+
+  claim result == differences(block, expected, expected.size)
+
   var count = 0
-  for at, byte in encode_header(header)[..header_size] { count += Int(block[at] != byte) }
+  for at, byte in expected { count += Int(block[at] != byte) }
   count
 }
 

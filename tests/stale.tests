@@ -146,7 +146,7 @@ test "a wrong bit in the header doesn't revive a stale handle" {
 test "a committed block 0 that resembles the header doesn't revive a stale handle" {
   first = sample_update()
   var second = reopened(), near_header = on_disk(0)
-  for at in [0, 16] { near_header[at] ^= 1 }
+  for at in [0, 1, 2, 3, 4, 16] { near_header[at] ^= 1 }
   second.write(0, near_header)
   second.commit()
   expect_stale(first, each_call())
