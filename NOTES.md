@@ -29,6 +29,9 @@
 8. A discard never fails for lack of room.
 9. Up to four wrong bytes in the header never hide an open checkpoint, and nothing that I commit to
    block 0 is later taken for one.
+10. Writing and discarding the same blocks over and over doesn't use up the room, however many they
+    are. What a cycle adds to the metadata stays in proportion to that cycle, whatever its rounds,
+    the map's size or the spare room.
 
 ## Other rules
 - A checkpoint outlives a restart. It borrows block 0 for its header, so the volume can only be used
@@ -52,14 +55,13 @@
   commit, and that write is a first write.
 - Changing a used block takes its room until the checkpoint ends, even if it's discarded.
 - A discard raises spare and metadata blocks together by the number that it returns. It never lowers
-  the spare blocks, and never changes or copies the saved ones. Writing and discarding the same
-  blocks over and over doesn't use up the room.
+  the spare blocks, and never changes or copies the saved ones.
 - A cycle of writes and discards that took nearly all of the spare blocks can be refused when it's
   repeated, as the journal keeps a few more records for each of its ranges. That cost doesn't grow
   with the rounds.
 - A discard flushes at most five times. One that gives nothing back writes and flushes nothing.
-- A small discard is quick however large the map is. Only when the spare blocks are fewer than twice
-  the journal's does one now and then take longer, as it looks further back for room to reclaim.
+- Small discards are quick on average, however large the map is. Now and then one takes longer, as
+  it looks further back for room to reclaim.
 - An interrupted discard has given back all of its blocks or none. Either way they may hold
   anything.
 - A discard is `out_of_range`, and changes nothing, if any range passes the volume's end, even an

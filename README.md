@@ -110,9 +110,10 @@ header, and then go straight to the disk.
 
 A discard records its blocks as spare in the same way, with two flushes. If the journal needs a page
 for that, it can take one of those blocks. The discard also drops recent records that are out of
-date, so the journal doesn't grow as the same blocks are written and discarded. For this a handle
-keeps the journal's records in memory, beside the map. The header counts the blocks that have been
-given back, so it never repeats.
+date, and now and then one takes longer to look further back. So however often the same blocks are
+written and discarded, the journal only keeps a few records for each of their ranges. For this a
+handle keeps the journal's records in memory, beside the map. The header counts the blocks that have
+been given back, so it never repeats.
 
 bench/main.stet overwrites 1 GiB of a simulated 1 TiB disk. Most of the time is the simulation's.
 
@@ -243,8 +244,9 @@ No proof says what a disk holds after a call, or after a power cut. These are te
   each step of a begin, a write, a discard, a commit and a rollback, either once or for good, and
   then the power is cut so that blocks tear (tests/crashes.tests). Whole updates also run on a disk
   whose failed writes may land in part (tests/unreliable.tests).
-- That writing and discarding the same few ranges doesn't use up the room (tests/room.tests). A
-  cycle of many thousands of ranges can use it up, which is bug 1 in REVIEWS.md.
+- That writing and discarding the same blocks doesn't use up the room (tests/room.tests). Cycles of
+  up to tens of thousands of ranges add at most six records for each, and two pages
+  (bench/cycles.stet, which test/cycles.sh runs).
 - That a checkpoint from before there were discards can give blocks back and skip others
   (tests/discard.tests).
 - That a forced rollback lists exactly the blocks whose copy or home is bad, and restores the rest

@@ -697,12 +697,15 @@ const quick_depth = 16_384
 // A block that's given back has taken up to three: for its write, for moving what it held, and for
 // its discard. Whenever the total passes a multiple of 2^n, this covers at least 2^n blocks' worth.
 // So it finds a cycle of any length, at a logarithmic cost for each block on average.
-// While there's room to compact the journal, the longest cycles are left to that.
+// While there's room to compact the journal, a long search only goes as far as the records repeat,
+// which is much quicker to find out. What that leaves is under two records for each range.
 fn Checkpoint.search_depth(self, count: Size) -> Size {
   total = @journal.header.given_back
   depth = 3 * (total ^ (total + count))
+  short_depth = 3 * count + quick_depth
   can_compact = @ledger.spare_count >= 2 * @journal.pages.size
-  if can_compact { min(depth, 3 * count + quick_depth) } else { depth }
+  if depth <= short_depth or not can_compact { return depth }
+  max(short_depth, @journal.repetitive_depth(depth))
 }
 
 // Records a discard's changes, and drops recent records that are out of date. Otherwise writes and

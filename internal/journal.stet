@@ -187,6 +187,18 @@ pub fn Journal.is_bloated(self, run_count: Size) -> Bool {
   @header.record_count > 2 * run_count + records_per_page(@block_size)
 }
 
+// Returns how many of the latest records, up to `max_depth`, can be taken so that at least half of
+// them start at the same block as a later one.
+pub fn Journal.repetitive_depth(self, max_depth: Size) -> Size {
+  var starts = Set<Size>(), deepest = 0
+  for depth in 1..=min(max_depth, @records.size) {
+    starts.add(@records[@records.size - depth].range.start)
+    if depth >= 2 * starts.size { deepest = depth }
+  }
+
+  deepest
+}
+
 // The records in the first `count` pages.
 pub spec fn Journal.first_records(self, count: Size) -> [Run<Role>] {
   @records[..min(count * records_per_page(@block_size), @records.size)]
