@@ -4,8 +4,8 @@ import ../checkpoint { Checkpoint, Range }
 import ../device { BlockDevice }
 import ../simulated_disk { Traffic }
 import ./helpers {
-  copied_disk, flip_bit, in_volume, is_restored, on_disk, reopened, room, sample_update, stamped,
-  stamped_disk,
+  copied_disk, flip_bit, in_volume, is_restored, on_disk, one_block_update, reopened, room,
+  sample_update, stamped, stamped_disk,
 }
 
 with BlockDevice = stamped_disk(100)
@@ -111,6 +111,39 @@ test "a handle works on a larger copy of its disk, but not on a smaller one" {
       first.roll_back()
       expect is_restored()
     }
+  }
+}
+
+test "a read on a smaller disk is stale, unless it's out of range or empty" {
+  volume = one_block_update()
+  with BlockDevice = stamped_disk(50) {
+    for (start, count) in [(70, 1), (45, 10), (20, 1)] {
+      expect in_volume(volume, start, count) fails :stale_handle
+    }
+
+    expect in_volume(volume, 100) fails :out_of_range
+    expect in_volume(volume, 20, 0) succeeds
+    expect BlockDevice.traffic == Traffic {}
+  }
+}
+
+test "a read on a disk with another block size is stale" {
+  volume = one_block_update()
+  with BlockDevice = stamped_disk(100, 1024) {
+    var contents = List.filled(each(512, 1024), u8(0))
+    expect volume.read(20, edit contents) fails :stale_handle
+    expect BlockDevice.traffic == Traffic {}
+  }
+}
+
+test "a read on a larger disk reads just its block" {
+  volume = one_block_update()
+  with BlockDevice = copied_disk(120) {
+    expect in_volume(volume, 5) == stamped(100)
+    expect BlockDevice.traffic == Traffic { blocks_read: 1 }
+
+    volume.roll_back()
+    expect is_restored()
   }
 }
 
