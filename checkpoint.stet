@@ -161,6 +161,9 @@ pub fn Checkpoint.read(self, start: Size, edit into: [u8]) fails Problem uses Bl
   claim (fails :device_failed) == block_io.has_failed()
   claim if succeeds and start == 0 and not into.is_empty() { has_seen_header(@journal.header) }
 
+  // Whatever disk it's used on, it only asks for whole blocks that the disk has.
+  claim before BlockDevice.read(from, buffer) { is_on_disk(from, buffer.size) }
+
   @check_in_step()
   range = covered_blocks(@geometry, start, into.size)
   if range.is_empty() { return }

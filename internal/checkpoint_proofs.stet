@@ -77,6 +77,13 @@ spec fn is_journal_write(ledger: Ledger, to: Int, byte_count: Int, block_size: I
     and (to == 0 or ledger.roles.at(to) is some(:spare | :metadata))
 }
 
+// Whether a request is for whole blocks within the disk, by what the disk has said in this call.
+spec fn is_on_disk(start: Int, byte_count: Int) -> Bool {
+  any BlockDevice.geometry returned disk {
+    byte_count % disk.block_size == 0 and start + byte_count / disk.block_size <= disk.block_count
+  }
+}
+
 spec fn has_made_copies() -> Bool {
   every Ledger.vacate returned plan {
     every transfer in plan.transfers { Copier.run(_, transfer) returned _ }

@@ -1,10 +1,10 @@
 // Uses a handle after something else has changed its checkpoint.
 
 import ../checkpoint { Checkpoint, Range }
-import ../device { BlockDevice }
+import ../device { BlockDevice, sector_size }
 import ../simulated_disk { Traffic }
 import ./helpers {
-  copied_disk, flip_bit, in_volume, is_restored, on_disk, one_block_update, reopened, room,
+  copied_disk, flip_bit, image, in_volume, is_restored, on_disk, one_block_update, reopened, room,
   sample_update, stamped, stamped_disk,
 }
 
@@ -144,6 +144,37 @@ test "a read on a larger disk reads just its block" {
 
     volume.roll_back()
     expect is_restored()
+  }
+}
+
+type BlockCount = Int where 1 <= it <= 120
+type Sectors = Int where 1 <= it <= 3
+
+// The simulated disk panics at a request that passes its end, or covers part of a block.
+test "a handle sends nothing to a disk that it doesn't fit, and reads any other" (
+  own_sectors: Sectors,
+  disk_sectors: Sectors,
+  block_count: BlockCount,
+  ends: (Block, Block),
+  call: Call,
+) {
+  block_size = own_sectors * sector_size
+  volume = with BlockDevice = stamped_disk(100, block_size) { sample_update() }
+  start = min(ends.0, ends.1)
+  count = max(ends.0, ends.1) + 1 - start
+  var contents = List.filled(count * block_size, u8(0))
+
+  with BlockDevice = stamped_disk(block_count, disk_sectors * sector_size) {
+    if disk_sectors != own_sectors or block_count < 100 {
+      expect volume.read(start, edit contents) fails :stale_handle
+      expect BlockDevice.traffic == Traffic {}
+      expect_stale(volume, call)
+      expect BlockDevice.traffic == Traffic {}
+    } else if start > 0 {
+      volume.read(start, edit contents)
+      expect contents == image(Range(start, start + count))
+      expect BlockDevice.traffic == Traffic { blocks_read: count }
+    }
   }
 }
 
