@@ -32,6 +32,7 @@
 10. Writing and discarding the same blocks over and over doesn't use up the room, however many they
     are. What a cycle adds to the metadata stays in proportion to that cycle, whatever its rounds,
     the map's size or the spare room.
+11. No handle sends a disk a request that passes its end, or covers part of a block.
 
 ## Other rules
 - A checkpoint outlives a restart. It borrows block 0 for its header, so the volume can only be used
@@ -99,6 +100,8 @@
   that it doesn't fit. It stays stale even if the map comes back to what it was. Its writes,
   discards, commit, rollback and reads of block 0 fail with `stale_handle`, at the cost of one block
   read each. Checkpoints with identical headers aren't told apart.
+- On a disk that the handle doesn't fit, a read of any blocks is `stale_handle`, and reads nothing.
+  `needs_recovery`, `partial_block` and `out_of_range` come first, and an empty read succeeds.
 - A handle is stale if block 0 no longer counts as a header. A damaged one that does is still the
   handle's own if its checksums are intact, or if at most four bytes are wrong and more would be wrong
   in the header that begins its rollback.

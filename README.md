@@ -93,7 +93,8 @@ two limits. **Worse damage to the header may look like no checkpoint.** And a vo
 `damaged`.
 
 An open checkpoint can be copied to a disk with more blocks. The volume keeps its old size until the
-checkpoint ends.
+checkpoint ends. On a disk with fewer blocks or another block size, the handle is stale, and reads
+of any block fail with `stale_handle` too.
 
 To rehearse bad blocks, call the simulated disk's `make_unreadable(block)` or
 `make_unwritable(block)`. They last through power cuts, until `repair_block(block)`.
@@ -184,6 +185,8 @@ only tested, as the next section says.
   handle's own header or what looks like a damaged one. A read of block 0 doesn't succeed without
   that.
 - A handle isn't stale while its own header is on a disk with its block size and enough blocks.
+- A read only asks the disk for whole blocks that it has, whatever disk the handle is used on. For
+  the other calls, that's only tested.
 - The rest is only tested: telling a damaged header from ordinary data or another handle's header,
   and that other handles' changes show in the header. So it isn't proved that a stale handle is
   refused, even once its checkpoint has ended.
@@ -251,7 +254,8 @@ No proof says what a disk holds after a call, or after a power cut. These are te
   (tests/discard.tests).
 - That a forced rollback lists exactly the blocks whose copy or home is bad, and restores the rest
   (tests/bad_blocks.tests). It can be repeated after a failure at any step (tests/crashes.tests).
-- That a handle is refused exactly when it's stale (tests/stale.tests).
+- That a handle is refused exactly when it's stale, and sends nothing to a disk that it doesn't fit
+  (tests/stale.tests).
 - That a larger disk's added blocks change nothing, and are left alone (tests/larger_disk.tests).
 - That `begin` succeeds with as few as three free blocks (tests/room.tests). It takes more if the
   free space is in many ranges.

@@ -37,7 +37,7 @@ pub type Shortage = problem.Shortage
 //
 // A handle is stale once something else has ended its checkpoint, begun rolling it back, made a
 // first write under it or given a block back. Its writes, discards, commit, rollback and reads of
-// block 0 then fail with `stale_handle`.
+// block 0 then fail with `stale_handle`. On a disk that it doesn't fit, so do reads of any block.
 pub unique type Checkpoint {
   // The disk's shape when the checkpoint was taken. Blocks that were added since aren't used.
   pub readonly geometry: Geometry,
@@ -48,7 +48,7 @@ pub unique type Checkpoint {
   is_in_step: Bool = true,
 }
   claim @journal.block_size == @geometry.block_size
-  claim @ledger.roles.block_count == @geometry.block_count
+  claim @ledger.roles.block_count == @journal.header.block_count == @geometry.block_count
   // The journal has been given all that recovery needs to rebuild this ledger.
   claim if @is_in_step { is_up_to_date(@journal, @ledger) }
   // Every block that was in use keeps exactly one copy, whatever is written or discarded.
@@ -167,7 +167,7 @@ pub fn Checkpoint.read(self, start: Size, edit into: [u8]) fails Problem uses Bl
   @check_in_step()
   range = covered_blocks(@geometry, start, into.size)
   if range.is_empty() { return }
-  if start == 0 { @journal.check_current() }
+  if start == 0 { @journal.check_current() } else { @journal.check_fits() }
 
   block_io.read(start, edit into)
   if start == 0 {

@@ -27,7 +27,7 @@ pub type Journal {
 }
   claim @records.size == @header.record_count
   claim @pages.size == pages_filled(@header.record_count, @block_size)
-  claim @last_page.size == @first_block.size == @block_size
+  claim @last_page.size == @first_block.size == @header.block_size == @block_size
   claim @pages.is_empty() or @pages.last() == @header.last_page
 
 // Every block that the journal takes from the free space.
@@ -57,7 +57,7 @@ pub fn Journal.create(geometry: Geometry, take first_block: List<u8>, stand_in: 
 
 // Reads the journal that a header describes.
 pub fn Journal.load(geometry: Geometry, take first_block: List<u8>, header: Header) -> Journal {
-  proved require first_block.size == geometry.block_size
+  proved require first_block.size == header.block_size == geometry.block_size
 
   claim if succeeds {
     result.block_size == geometry.block_size and result.header == header
@@ -364,6 +364,11 @@ pub spec fn has_seen_header(header: Header) -> Bool {
   }
 }
 
+// Fails if the disk has another block size, or too few blocks. This reads nothing from it.
+pub fn Journal.check_fits(self) {
+  if not @header.fits(BlockDevice.geometry()) { fail Problem.stale_handle }
+}
+
 // Fails unless the disk still has the header that this journal last published or loaded. Each first
 // write changes that header, and so does a discard that gives a block back, a rollback or a commit.
 pub fn Journal.check_current(self) {
@@ -381,7 +386,7 @@ pub fn Journal.check_current(self) {
       }
   }
 
-  if not @header.fits(BlockDevice.geometry()) { fail Problem.stale_handle }
+  @check_fits()
   if not format.holds_header(block_io.read_block(0, @block_size), @header) {
     fail Problem.stale_handle
   }

@@ -18,7 +18,10 @@ fn expect_stale(take volume: Checkpoint, call: Call) {
   match call {
     :write(block) => expect volume.write(block, stamped(105)) fails :stale_handle
     :discard(block) => expect volume.discard([Range(block, 100)]) fails :stale_handle
-    :read_first_block => expect in_volume(volume, 0, 2) fails :stale_handle
+    :read_first_block => {
+      var contents = List.filled(2 * volume.geometry.block_size, u8(0))
+      expect volume.read(0, edit contents) fails :stale_handle
+    }
     :commit => expect volume.commit() fails :stale_handle
     :roll_back => expect volume.roll_back() fails :stale_handle
   }
