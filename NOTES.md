@@ -25,7 +25,7 @@
    can be read.
 6. Committing takes the same few disk operations however much I wrote, and rolling back touches
    only what changed.
-7. A stale handle never changes the disk.
+7. A stale handle never changes the disk. This only protects calls that take turns.
 8. A discard never fails for lack of room.
 9. Up to four wrong bytes in the header never hide an open checkpoint, and nothing that I commit to
    block 0 is later taken for one.
@@ -105,6 +105,8 @@
 - A handle is stale if block 0 no longer counts as a header. A damaged one that does is still the
   handle's own if its checksums are intact, or if at most four bytes are wrong and more would be wrong
   in the header that begins its rollback.
+- Two handles that write at the same moment can both succeed, and a rollback can then miss a block.
+  Rules 1 and 2 rely on calls taking turns.
 - Every handle has to be dropped after a `device_failed`, and rule 5 relies on that. Another
   handle's failed write or discard can change the disk and leave the header as it was.
 - A write or a discard reports `stale_handle` ahead of any problem but `needs_recovery`, even if

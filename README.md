@@ -3,9 +3,10 @@
 Undo a failed update on a disk that has no room for a snapshot. You tell this package which blocks
 are free. Before a used block is first changed, it's copied into one of them, and if the file system
 then wants that block, the copy moves again. A write that leaves no room for this is refused, until
-a discard gives some back. Used blocks that already hold what's being written are skipped, so a
-whole image only takes room for what differs. The checkpoint lives on the disk, so it survives
-restarts and power cuts.
+a discard gives some back. Used blocks that already hold what's being written are skipped, so an
+image only takes room for what differs. That holds only for used blocks: writing a free one always
+takes room, so an image should leave out the free ones. The checkpoint lives on the disk, so it
+survives restarts and power cuts.
 
 This is what demo/main.stet prints, with a character for each block:
 
@@ -64,11 +65,11 @@ fn main() {
 block 0 for a header, and keeps the volume's block 0 elsewhere. For a disk of your own, provide the
 port in device.stet. internal/problem.stet lists the failures.
 
-**You can write a whole file or image over the old one.** Each block that was in use at the
-checkpoint, and hasn't been saved, is first compared with its new bytes. If they're all the same,
-it isn't written or saved, and takes no room. A write that skips every block writes and flushes
-nothing. Rewrites aren't compared, so a saved block stays saved even if its old bytes are written
-back. Nor are blocks that were free, which take room whatever is written to them.
+**You can write a file or an image over the old one, if you leave out the free blocks.** Each block
+that was in use at the checkpoint, and hasn't been saved, is first compared with its new bytes. If
+they're all the same, it isn't written or saved, and takes no room. A write that skips every block
+writes and flushes nothing. Rewrites aren't compared, so a saved block stays saved even if its old
+bytes are written back. Nor are blocks that were free, which take room whatever is written to them.
 
 A discard gives back the blocks in its ranges that were free at the checkpoint and have been written
 since, apart from block 0. They may then hold anything until they're written again, even if the
@@ -86,6 +87,9 @@ include a copy of the disk, and a later checkpoint with the same free space and 
 blocks. Nor can it see another handle's write or discard that failed before it changed the header.
 **So after a `device_failed`, drop every handle, and recover.**
 
+**Staleness only protects calls that take turns.** If two handles write at the same moment, both can
+succeed, and a rollback can then miss a block.
+
 Block 0 counts as a header if at most four of its first 16 bytes differ from `undo-checkpoint1`, or
 if those 16 are all that's wrong with it. A write of such contents to block 0 is refused. This has
 two limits. **Worse damage to the header may look like no checkpoint.** And a volume whose own block
@@ -97,7 +101,8 @@ checkpoint ends. On a disk with fewer blocks or another block size, the handle i
 of any block fail with `stale_handle` too.
 
 To rehearse bad blocks, call the simulated disk's `make_unreadable(block)` or
-`make_unwritable(block)`. They last through power cuts, until `repair_block(block)`.
+`make_unwritable(block)`. They last through power cuts, until `repair_block(block)`. That disk keeps
+every write in memory until a flush, even a rewrite of the same block.
 
 ## How it works
 

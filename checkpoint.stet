@@ -38,6 +38,7 @@ pub type Shortage = problem.Shortage
 // A handle is stale once something else has ended its checkpoint, begun rolling it back, made a
 // first write under it or given a block back. Its writes, discards, commit, rollback and reads of
 // block 0 then fail with `stale_handle`. On a disk that it doesn't fit, so do reads of any block.
+// This only protects calls that take turns, and not two handles that are used at the same moment.
 pub unique type Checkpoint {
   // The disk's shape when the checkpoint was taken. Blocks that were added since aren't used.
   pub readonly geometry: Geometry,
@@ -179,7 +180,8 @@ pub fn Checkpoint.read(self, start: Size, edit into: [u8]) fails Problem uses Bl
 // there's no room for that, it fails with `no_room` and changes nothing.
 //
 // It skips each block that was in use at the checkpoint, hasn't been saved, and already holds its
-// bytes. Those take no room, so an image can be written whole for the cost of what differs.
+// bytes. Those take no room, so an image of the used blocks only costs what differs. A block that
+// was free is never skipped, so an image should leave those out.
 pub fn Checkpoint.write(edit self, start: Size, contents: [u8]) fails Problem uses BlockDevice {
   spec block_size = old @geometry.block_size
   spec end = start + contents.size / block_size

@@ -1,5 +1,6 @@
-// A disk in memory, which can be made to fail and to lose power. It only takes memory for blocks
-// that have been written, so it can be as large as a real one.
+// A disk in memory, which can be made to fail and to lose power. A block that has never been
+// written takes no memory, so it can be as large as a real one. But it keeps every write until a
+// flush, even a rewrite of the same block, so that a power cut can undo it.
 
 pub module
 
