@@ -1,10 +1,6 @@
 # Notes
 
 ## Open questions
-- **Should a free block be skipped if it happens to hold the bytes that are written to it?** It
-  isn't. A block that takes no room stays spare, so a copy or the journal could later overwrite it,
-  against rule 2. So only blocks that were in use at the checkpoint are skipped, and writing a free
-  block always takes room, even if it's zeros over zeros.
 - **Should a commit be refused if an earlier version has already put near-header contents in block
   0?** It isn't. Those versions accepted a block 0 with one to four bytes of the signature changed.
   If such a checkpoint is still open, a commit or a rollback gives that block back as it is, and it
@@ -13,16 +9,17 @@
 ## Rules that must always hold
 1. Whatever I write or discard, and whichever blocks are skipped, rolling back gives me every block
    that was in use at the checkpoint, exactly as it was. After a forced rollback, each is either
-   exactly as it was or listed as lost, and no block is listed whose copy and home both work.
+   exactly as it was or listed as lost, and a block is only listed after three failed tries.
 2. I read back what I wrote, while the checkpoint is open and after I commit it, unless a discard
    has given that block back since, or was interrupted in doing so.
 3. A write that would make rollback impossible is refused, and a refused write changes nothing.
 4. My free space isn't wasted: a block that was free is never saved, and a used one only once.
    Apart from block 0, a block is never saved unless I write different bytes to it.
 5. A power cut or a passing disk error, at any moment, costs me neither the rollback nor a flushed
-   write, nor a discard that has returned. A block that fails for good costs me only what it holds
-   or should hold, and `force_roll_back` restores the rest, so long as block 0 works and the journal
-   can be read.
+   write, nor a discard that has returned. The exception is a forced rollback, where three failed
+   tries lose a block even if it works again later. A block that fails for good may stop the update
+   or its commit. But it costs `force_roll_back` only the saved contents that it holds or should
+   hold, so long as block 0 works and the journal can be read.
 6. Committing takes the same few disk operations however much I wrote, and rolling back touches
    only what changed.
 7. A stale handle never changes the disk. This only protects calls that take turns.
@@ -41,6 +38,7 @@
   all of the bytes that are being written to it. That block isn't written or saved, and takes no
   room. A later write that changes it is its first write. This holds for an earlier version's
   checkpoint too.
+- A block that was free is never skipped, so writing it takes room even if it's zeros over zeros.
 - A write whose blocks are all skipped writes and flushes nothing, is never refused for room, and
   makes no handle stale. It can still fail for any other reason.
 - Comparing costs one more read of each used block that hasn't been saved, even if the write is then
@@ -103,8 +101,8 @@
 - On a disk that the handle doesn't fit, a read of any blocks is `stale_handle`, and reads nothing.
   `needs_recovery`, `partial_block` and `out_of_range` come first, and an empty read succeeds.
 - A handle is stale if block 0 no longer counts as a header. A damaged one that does is still the
-  handle's own if its checksums are intact, or if at most four bytes are wrong and more would be wrong
-  in the header that begins its rollback.
+  handle's own if its checksums are intact, or if at most four bytes are wrong and more would be
+  wrong in the header that begins its rollback.
 - Two handles that write at the same moment can both succeed, and a rollback can then miss a block.
   Rules 1 and 2 rely on calls taking turns.
 - Every handle has to be dropped after a `device_failed`, and rule 5 relies on that. Another
@@ -115,7 +113,11 @@
   rollback has begun, and returns the lost blocks as sorted, merged ranges. With no checkpoint it
   says so, and writes nothing.
 - A block is lost only when reading its copy, or writing its home, fails three times for that block
-  alone. If its copy is unreadable, its home is left alone.
+  alone. It stays lost even if it works again later. If its copy is unreadable, its home is left
+  alone.
+- A bad spare block can fail every write that would use it, and an unreadable stand-in rules out a
+  commit. Neither costs a forced rollback anything. The way on is to roll back, and begin again with
+  that block left out of the free ones.
 - A forced rollback always gives block 0 back. If its copy is unreadable, it's lost, and gets the
   stand-in's contents, or zeros if those are unreadable too. One that was free gets the same, but
   isn't listed. A bad stand-in alone loses nothing.

@@ -100,6 +100,11 @@ An open checkpoint can be copied to a disk with more blocks. The volume keeps it
 checkpoint ends. On a disk with fewer blocks or another block size, the handle is stale, and reads
 of any block fail with `stale_handle` too.
 
+A bad spare block can fail every write that would use it, and if the free block that holds the
+volume's block 0 is unreadable, that rules out a commit. Neither costs a forced rollback anything.
+**So roll back, with `force_roll_back` if need be, and begin again with that block left out of the
+free ones.** A forced rollback loses a block after three failed tries, even if it works again later.
+
 To rehearse bad blocks, call the simulated disk's `make_unreadable(block)` or
 `make_unwritable(block)`. They last through power cuts, until `repair_block(block)`. That disk keeps
 every write in memory until a flush, even a rewrite of the same block.
@@ -259,6 +264,7 @@ No proof says what a disk holds after a call, or after a power cut. These are te
   (tests/discard.tests).
 - That a forced rollback lists exactly the blocks whose copy or home is bad, and restores the rest
   (tests/bad_blocks.tests). It can be repeated after a failure at any step (tests/crashes.tests).
+- That an update can be made again without a bad spare block or stand-in (tests/bad_blocks.tests).
 - That a handle is refused exactly when it's stale, and sends nothing to a disk that it doesn't fit
   (tests/stale.tests).
 - That a larger disk's added blocks change nothing, and are left alone (tests/larger_disk.tests).

@@ -4,7 +4,7 @@ import random
 import ../checkpoint { Checkpoint, Range }
 import ../device { BlockDevice }
 import ../internal/format
-import ./helpers { first_stamp, is_as_new, on_disk, sample_update, stamped, stamped_disk }
+import ./helpers { first_stamp, is_as_new, on_disk, reopened, sample_update, stamped, stamped_disk }
 
 const zeros = List.filled(512, u8(0))
 
@@ -52,6 +52,28 @@ test "a block that can't be written doesn't strand the others" {
   expect_to_lose([Range(11, 12)])
   BlockDevice.traffic.blocks_written = 0
   expect checkpoint.force_roll_back() == :no_checkpoint and BlockDevice.traffic.blocks_written == 0
+}
+
+test "a bad spare block or stand-in can stop an update, which works once it's left out" {
+  volume = Checkpoint.begin([Range(60, 100)])
+  bad = each(96, stand_in())
+  if bad == stand_in() {
+    BlockDevice.make_unreadable(bad)
+    expect volume.commit() fails :device_failed
+    expect checkpoint.force_commit() fails :device_failed
+  } else {
+    BlockDevice.make_unwritable(bad)
+    for block in 5..10 {
+      var recovered = reopened()
+      expect recovered.write(block, stamped(100)) fails :device_failed
+    }
+  }
+
+  expect_to_lose([])
+  var again = Checkpoint.begin([Range(60, bad), Range(bad + 1, 100)])
+  again.write(5, stamped(100, 5))
+  again.commit()
+  for block in 5..10 { expect on_disk(block) == stamped(100) }
 }
 
 test "a block whose copy can't be read is left alone" {
