@@ -1,10 +1,7 @@
 # Notes
 
 ## Open questions
-- **Should a commit be refused if an earlier version has already put near-header contents in block
-  0?** It isn't. Those versions accepted a block 0 with one to four bytes of the signature changed.
-  If such a checkpoint is still open, a commit or a rollback gives that block back as it is, and it
-  then counts as a damaged header, against rule 9. This version refuses them at `begin` and `write`.
+There are none.
 
 ## Rules that must always hold
 1. Whatever I write or discard, and whichever blocks are skipped, rolling back gives me every block
@@ -24,8 +21,8 @@
    only what changed.
 7. A stale handle never changes the disk. This only protects calls that take turns.
 8. A discard never fails for lack of room.
-9. Up to four wrong bytes in the header never hide an open checkpoint, and nothing that I commit to
-   block 0 is later taken for one.
+9. Up to four wrong bytes in the header never hide an open checkpoint, and nothing that this version
+   lets me write to block 0 is later taken for one.
 10. Writing and discarding the same blocks over and over doesn't use up the room, however many they
     are. What a cycle adds to the metadata stays in proportion to that cycle, whatever its rounds,
     the map's size or the spare room.
@@ -68,9 +65,13 @@
 - No room is held back for compacting the journal. A write that takes the last spare blocks can
   leave a long one, and later writes are then refused though they'd fit if it were compacted.
 - Surviving a disk that silently changes data isn't promised. Saved blocks have no checksums, so a
-  damaged one is restored as it is. Damage to the journal is reported, and so is damage to the
-  header while block 0 still counts as one. The header has no second copy, so worse damage looks
-  like no checkpoint.
+  damaged one is restored as it is. Damage to the journal or the header is reported if it spoils a
+  checksum, and block 0 still counts as a header. The header has no second copy, so worse damage
+  looks like no checkpoint.
+- Damage that leaves the header's checksums matching isn't noticed. If it sets bytes 72 and 80 to 1
+  and 21, a later discard that gives a block back panics, but a rollback works.
+- A commit isn't refused if an earlier version put near-header contents in block 0, though that
+  block then counts as a damaged header.
 - The checkpoint's own blocks count against the free space. Beginning takes one for block 0's
   stand-in, one for its backup if it's in use, and at least one for the journal. The journal's
   out-of-date records count too, until it's compacted, which takes room for a second copy.
