@@ -4,7 +4,10 @@ import random
 import ../checkpoint { Checkpoint, Range }
 import ../device { BlockDevice }
 import ../internal/format
-import ./helpers { first_stamp, is_as_new, on_disk, reopened, sample_update, stamped, stamped_disk }
+import ./helpers {
+  first_stamp, is_as_new, on_disk, one_block_update, reopened, sample_update, stamped, stamped_disk,
+  stand_in_block,
+}
 
 const zeros = List.filled(512, u8(0))
 
@@ -52,6 +55,14 @@ test "a block that can't be written doesn't strand the others" {
   expect_to_lose([Range(11, 12)])
   BlockDevice.traffic.blocks_written = 0
   expect checkpoint.force_roll_back() == :no_checkpoint and BlockDevice.traffic.blocks_written == 0
+}
+
+test "an unreadable stand-in stops a rollback and recovery, but costs a forced rollback nothing" {
+  volume = one_block_update()
+  BlockDevice.make_unreadable(stand_in_block)
+  expect volume.roll_back() fails :device_failed
+  expect checkpoint.recover() fails :device_failed
+  expect_to_lose([])
 }
 
 test "a bad spare block or stand-in can stop an update, which works once it's left out" {

@@ -1,7 +1,7 @@
-import ../checkpoint { Checkpoint, Range, Shortage }
+import ../checkpoint { Checkpoint, Range, Shortage, Usage }
 import ../device { BlockDevice }
 import ../simulated_disk { Traffic }
-import ./helpers { in_volume, is_as_new, on_disk, stamped, stamped_disk }
+import ./helpers { in_volume, is_as_new, on_disk, one_block_update, padded, stamped, stamped_disk }
 
 const used = Range(0, 60)
 const free = Range(60, 100)
@@ -161,6 +161,32 @@ test "requests have to be whole blocks that are on the disk" {
   expect volume.write(5, [u8(1); 513]) fails :partial_block
   expect volume.write(each(0, 100), []) succeeds
   expect in_volume(volume, 0, 0).is_empty()
+}
+
+test "free ranges may overlap or be empty, but even an empty one has to be on the disk" {
+  expect Checkpoint.begin([free, Range(101, 101)]) fails :out_of_range
+
+  volume = Checkpoint.begin([Range(80, 100), Range(100, 100), Range(60, 90), Range(7, 7)])
+  expect volume.usage()
+    == Usage { saved_blocks: 1, metadata_blocks: 2, spare_blocks: 37, ranges: 5 }
+}
+
+test "a second begin reports a bad range before the open checkpoint, and that before room" {
+  _ = Checkpoint.begin([free])
+  expect Checkpoint.begin([Range(60, 101)]) fails :out_of_range
+  expect Checkpoint.begin([]) fails :already_open
+}
+
+test "a write reports a bad range before a header for block 0, and that before room" {
+  var volume = one_block_update()
+  near_header = padded("undo-checkpoXXXX")
+  expect volume.write(0, near_header + stamped(101, 100)) fails :out_of_range
+  expect volume.write(0, near_header + stamped(101, 99)) fails :reserved_signature
+  expect volume.write(0, stamped(101, 60)) fails problem
+    and "{problem}" == "too few free blocks to roll back: 61 needed, 36 available"
+
+  expect volume.usage()
+    == Usage { saved_blocks: 2, metadata_blocks: 2, spare_blocks: 36, ranges: 8 }
 }
 
 test "after a disk error, the handle can't be used" {

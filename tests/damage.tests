@@ -7,7 +7,8 @@ import ../internal/format { Header }
 import ../internal/range_map { Run }
 import ../simulated_disk { Traffic }
 import ./helpers {
-  copied_disk, flip_bit, is_restored, on_disk, one_block_update, stamped, stamped_disk,
+  copied_disk, first_page, flip_bit, is_restored, on_disk, one_block_update, padded, reopened,
+  stamped, stamped_disk, stand_in_block,
 }
 
 with BlockDevice = stamped_disk(100)
@@ -20,9 +21,6 @@ fn forge_header(change: fn(edit Header)) {
   contents[..sector_size].copy_from(format.encode_header(header))
   expect BlockDevice.write(0, contents) == :done
 }
-
-// Blocks 99 and 98 hold block 0's backup and stand-in.
-const first_page = 97
 
 test "a disk has no checkpoint before one begins or after it ends" {
   expect checkpoint.recover() is :no_checkpoint
@@ -108,8 +106,6 @@ test "a header that has lost just its signature is still reported" {
   expect_damaged_header()
 }
 
-fn padded(text: Str) -> List<u8> { concat([text, List.filled(sector_size - text.size, u8(0))]) }
-
 test "block 0 has to differ from the signature in five bytes" {
   var volume = one_block_update()
   BlockDevice.traffic = Traffic {}
@@ -121,6 +117,34 @@ test "block 0 has to differ from the signature in five bytes" {
   expect on_disk(0) == padded("undo-checkpXXXXX")
   expect checkpoint.recover() is :no_checkpoint
   expect Checkpoint.begin([Range(60, 100)]) succeeds
+}
+
+test "an earlier version's near-header block 0 can be committed, and then counts as damaged" {
+  _ = one_block_update()
+  near_header = padded("undo-checkpoXXXX")
+  expect BlockDevice.write(stand_in_block, near_header) == :done
+
+  if each(true, false) {
+    reopened().commit()
+    expect on_disk(0) == near_header
+    expect_damaged_header()
+  } else {
+    reopened().roll_back()
+    expect is_restored()
+  }
+}
+
+test "damage that leaves the header's checksums matching isn't noticed, and a rollback works" {
+  _ = one_block_update()
+
+  // These are the top bytes of the count of blocks given back, and of that count's checksum.
+  var contents = on_disk(0)
+  contents[72] = 1
+  contents[80] = 21
+  expect BlockDevice.write(0, contents) == :done
+
+  reopened().roll_back()
+  expect is_restored()
 }
 
 type SignatureByte = Int where 0 <= it < 16

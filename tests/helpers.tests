@@ -7,6 +7,10 @@ import ../simulated_disk { SimulatedDisk, Traffic }
 
 pub type Stamp = Size
 
+// A checkpoint whose free blocks end at 99 puts block 0's backup there, and these two below it.
+pub const stand_in_block = 98
+pub const first_page = 97
+
 pub fn first_stamp(block: Size) -> Stamp { 1_000_000 + block }
 
 pub fn stamped_disk(block_count: Size, block_size: BlockSize = 512) -> SimulatedDisk {
@@ -33,6 +37,9 @@ pub fn stamped(stamp: Stamp, count: Size = 1) -> List<u8> {
 
   contents
 }
+
+// Returns a block of 512 bytes that has this text, and then zeros.
+pub fn padded(text: Str) -> List<u8> { concat([text, List.filled(sector_size - text.size, u8(0))]) }
 
 // Returns what a new disk has in the range, but with `stamp` in the blocks that are listed.
 pub fn image(range: Range, differing: [Int] = [], stamp: Stamp = 100) -> List<u8> {

@@ -51,6 +51,16 @@ test "a handle can't lose a block that another has saved" {
   expect is_restored()
 }
 
+test "a stale handle still flushes, reads all but block 0, and reports the usage that it knew" {
+  var first = one_block_update(), second = reopened()
+  second.write(30, stamped(103))
+
+  expect in_volume(first, 30) == stamped(103)
+  expect first.flush() succeeds
+  expect first.usage().saved_blocks == 2 and second.usage().saved_blocks == 3
+  expect in_volume(first, 0) fails :stale_handle
+}
+
 test "a stale handle says so before it finds anything else wrong with a write" {
   var first = sample_update()
   reopened().commit()
@@ -128,6 +138,25 @@ test "a read on a smaller disk is stale, unless it's out of range or empty" {
     expect in_volume(volume, 20, 0) succeeds
     expect BlockDevice.traffic == Traffic {}
   }
+}
+
+test "a read on a smaller disk first reports a partial block, or that the handle needs recovery" {
+  var volume = one_block_update(), contents = List.filled(513, u8(0)), small = stamped_disk(50)
+  with BlockDevice = edit small {
+    for start in [20, 100] {
+      expect volume.read(start, edit contents) fails :partial_block
+    }
+  }
+
+  BlockDevice.fail_once_after(0)
+  expect volume.flush() fails :device_failed
+  with BlockDevice = edit small {
+    for size in [513, 512, 0] {
+      expect volume.read(20, edit contents[..size]) fails :needs_recovery
+    }
+  }
+
+  expect small.traffic == Traffic {}
 }
 
 test "a read on a disk with another block size is stale" {
