@@ -20,7 +20,7 @@ import ./internal/compare { has_compared }
 import ./internal/format
 import ./internal/journal { Journal, has_seen_header }
 import ./internal/ledger {
-  Demand, Ledger, Plan, Role, Transfer, adds_metadata, describes, discard_extends_history, is_free,
+  Demand, Ledger, Plan, Role, Transfer, adds_metadata, describes, discard_extends_history,
   is_homeward, is_metadata, is_recorded, is_rewrite, is_sound, keeps_copies, occupied,
   plan_extends_history, spare_outside,
 }
@@ -79,7 +79,7 @@ pub fn Checkpoint.begin(free: [Range]) -> Checkpoint fails Problem uses BlockDev
   if free.any(range => range.end > geometry.block_count) { fail Problem.out_of_range }
 
   first_block = read_first_block(geometry)
-  if format.is_header(first_block) { fail Problem.already_open }
+  if format.looks_like_any_header(first_block) { fail Problem.already_open }
 
   var ledger = Ledger.with_free(geometry.block_count, free), copier = Copier(geometry.block_size)
   (plan, stand_in) = borrow_first_block(edit ledger, geometry.block_size)
@@ -168,7 +168,7 @@ pub fn Checkpoint.read(self, start: Size, edit into: [u8]) fails Problem uses Bl
   @check_in_step()
   range = covered_blocks(@geometry, start, into.size)
   if range.is_empty() { return }
-  if start == 0 { @journal.check_current() } else { @journal.check_fits() }
+  if start == 0 { @journal.check_current() } else { @journal.check_geometry() }
 
   block_io.read(start, edit into)
   if start == 0 {
@@ -199,7 +199,7 @@ pub fn Checkpoint.write(edit self, start: Size, contents: [u8]) fails Problem us
   // Only the pieces that aren't skipped count.
   claim if succeeds {
     every compare.pieces_to_write returned pieces {
-      fits(old @ledger, first_writes_of(old @ledger, pieces))
+      has_room(old @ledger, first_writes_of(old @ledger, pieces))
     }
   }
 
@@ -208,7 +208,11 @@ pub fn Checkpoint.write(edit self, start: Size, contents: [u8]) fails Problem us
       identical(roles, old @ledger.roles)
         and range.start == start
         and bytes == contents
-        and not fits_with_records(old @ledger, old @journal, first_writes_of(old @ledger, pieces))
+        and not has_room_with_records(
+          old @ledger,
+          old @journal,
+          first_writes_of(old @ledger, pieces),
+        )
     }
   }
 
@@ -219,11 +223,13 @@ pub fn Checkpoint.write(edit self, start: Size, contents: [u8]) fails Problem us
       or fails :no_room(_)
       or Journal.check_current failed :stale_handle
       or covered_blocks(old @geometry, start, contents.size) failed
-      or (start == 0 and format.is_header returned true)
+      or (start == 0 and format.looks_like_any_header returned true)
   }
 
   // What it accepts for block 0 wouldn't be taken for a header.
-  claim if succeeds and start == 0 and not contents.is_empty() { not format.is_header(contents) }
+  claim if succeeds and start == 0 and not contents.is_empty() {
+    not format.looks_like_any_header(contents)
+  }
 
   // Rewriting blocks never runs out of room, and nor does skipping them.
   claim if fails :no_room(_) {
@@ -290,7 +296,7 @@ pub fn Checkpoint.write(edit self, start: Size, contents: [u8]) fails Problem us
   @check_can_change()
   range = covered_blocks(@geometry, start, contents.size)
   if range.is_empty() { return }
-  if start == 0 and format.is_header(contents) { fail Problem.reserved_signature }
+  if start == 0 and format.looks_like_any_header(contents) { fail Problem.reserved_signature }
 
   // A rewrite has nothing to compare or move.
   if @ledger.is_changed(range) { return @write_pieces([range], range, contents) }
@@ -359,7 +365,8 @@ pub fn Checkpoint.discard(edit self, ranges: [Range]) -> Size fails Problem uses
     if succeeds and is_sound(old @ledger, free) {
       every block in 0..@geometry.block_count {
         was = (old @ledger).roles.at(block)
-        is_given = block > 0 and is_free(ranges, block) and is_free(free, block) and was == :changed
+        is_given =
+          block > 0 and includes(ranges, block) and includes(free, block) and was == :changed
         if is_given or was is some(:spare | :metadata) {
           @ledger.roles.at(block) is some(:spare | :metadata)
         } else {
@@ -506,12 +513,12 @@ fn find_header(first_block: [u8], disk: Geometry) -> format.Header? {
 
   // Up to four wrong bytes never hide a checkpoint.
   claim every written: format.Header {
-    if format.is_nearly(first_block, written) { fails or result is not none }
+    if format.is_within_four_bytes(first_block, written) { fails or result is not none }
   }
 
-  if not format.is_header(first_block) { return none }
+  if not format.looks_like_any_header(first_block) { return none }
   header = format.decode_header(first_block) else fail Problem.damaged
-  if not header.fits(disk) { fail Problem.wrong_geometry }
+  if not header.works_on(disk) { fail Problem.wrong_geometry }
   if header.block_count == 0 { fail Problem.damaged }
   header
 }
@@ -595,8 +602,8 @@ fn Checkpoint.stand_in(self) -> Size { @journal.header.stand_in }
 fn Checkpoint.check_room_for(self, pieces: [Range]) {
   proved require is_ascending(pieces)
 
-  claim fails == not fits_with_records(@ledger, @journal, pieces)
-  claim if fails { fails :no_room(_) } else { fits(@ledger, pieces) }
+  claim fails == not has_room_with_records(@ledger, @journal, pieces)
+  claim if fails { fails :no_room(_) } else { has_room(@ledger, pieces) }
 
   // Each piece takes one record, and at worst each block that's moved takes another.
   demand = @ledger.demand(pieces)
@@ -607,7 +614,7 @@ fn Checkpoint.check_room_for(self, pieces: [Range]) {
 fn Checkpoint.clear_way(edit self, pieces: [Range]) {
   proved require @is_in_step and is_ascending(pieces)
   proved require every piece in pieces { piece.end <= @geometry.block_count }
-  proved require fits_with_records(@ledger, @journal, pieces)
+  proved require has_room_with_records(@ledger, @journal, pieces)
 
   claim if block_io.has_failed() { fails :device_failed } else { succeeds }
   claim before BlockDevice.write { not block_io.has_failed() }
@@ -629,7 +636,7 @@ fn Checkpoint.clear_way(edit self, pieces: [Range]) {
 // Once this returns, nothing in the ranges is needed, even after a power cut.
 fn Checkpoint.move_aside(edit self, ranges: [Range]) {
   proved require not @is_in_step and is_up_to_date(@journal, @ledger)
-  proved require is_ascending(ranges) and fits_with_records(@ledger, @journal, ranges)
+  proved require is_ascending(ranges) and has_room_with_records(@ledger, @journal, ranges)
 
   claim if block_io.has_failed() { fails :device_failed } else { succeeds }
   claim before BlockDevice.write { not block_io.has_failed() }

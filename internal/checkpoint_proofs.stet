@@ -34,12 +34,12 @@ spec fn first_writes_of(ledger: Ledger, pieces: [Range]) -> [Range] {
 }
 
 // Whether what's in the way of these ranges would fit in the spare blocks outside them.
-spec fn fits(ledger: Ledger, ranges: [Range]) -> Bool {
+spec fn has_room(ledger: Ledger, ranges: [Range]) -> Bool {
   occupied(ledger.roles, ranges) <= spare_outside(ledger.roles, ranges)
 }
 
 // Whether it would fit along with a record for each block, and one for each range.
-spec fn fits_with_records(ledger: Ledger, log: Journal, ranges: [Range]) -> Bool {
+spec fn has_room_with_records(ledger: Ledger, log: Journal, ranges: [Range]) -> Bool {
   in_the_way = occupied(ledger.roles, ranges)
   in_the_way + log.pages_added(ranges.size + in_the_way) <= spare_outside(ledger.roles, ranges)
 }

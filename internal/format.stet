@@ -26,6 +26,13 @@ const given_back_at = checksum_at + 4
 const count_checksum_at = given_back_at + 8
 const header_size = count_checksum_at + 8
 
+// With this many wrong bytes in its signature, block 0 is still a header, whatever the rest holds.
+const max_wrong_signature_bytes = 4
+
+// With this many wrong bytes in all, a damaged header can still be told from another one, which
+// would differ in a field as well as in its checksum's four bytes.
+const max_wrong_header_bytes = 4
+
 pub const link_size = 8
 pub const record_size = 25
 
@@ -45,30 +52,31 @@ pub data Header {
 }
 
 // Whether the disk has all of the volume's blocks. It may have more.
-pub fn Header.fits(self, disk: Geometry) -> Bool {
+pub fn Header.works_on(self, disk: Geometry) -> Bool {
   @block_size == disk.block_size and @block_count <= disk.block_count
 }
 
 fn has_signature(block: [u8]) -> Bool { block.starts_with(signature) }
 
-// Tells a header, even a damaged one, from the volume's own block 0. Either it has the signature
-// but for at most four bytes, or the signature is all that's wrong with it.
-pub fn is_header(block: [u8]) -> Bool {
+// Tells a header, even a damaged one, from the volume's own block 0. Either it has nearly all of
+// the signature, or the signature is all that's wrong with it.
+pub fn looks_like_any_header(block: [u8]) -> Bool {
   require block.size >= sector_size
 
   claim never panics
   claim every header: Header {
-    if is_nearly(block, header) { result }
+    if is_within_four_bytes(block, header) { result }
   } by {
     start_differs_less(block, encode_header(header), signature, header_size)
   }
 
-  wrong_bytes(block, signature) <= 4
+  wrong_bytes(block, signature) <= max_wrong_signature_bytes
     or decode_header(concat([signature, block[signature.size..sector_size]])) is not none
 }
 
-// Whether the block holds this header with at most four wrong bytes.
-pub spec fn is_nearly(block: [u8], header: Header) -> Bool {
+// Whether the block holds this header with at most four wrong bytes. That number is the promise to
+// users, so it isn't taken from the constants that the code goes by.
+pub spec fn is_within_four_bytes(block: [u8], header: Header) -> Bool {
   block.size >= sector_size and differences(block, encode_header(header), header_size) <= 4
 }
 
@@ -91,18 +99,19 @@ proof fn start_differs_less(block: [u8], whole: [u8], start: [u8], count: Int) {
 }
 
 // Whether the block holds this header, perhaps damaged, and not another one or none.
-pub fn holds_header(block: [u8], header: Header) -> Bool {
+pub fn matches_own_header(block: [u8], header: Header) -> Bool {
   require block.size >= sector_size
 
   if decode_header(block) is some(found) { return found == header }
-  if not is_header(block) { return false }
+  if not looks_like_any_header(block) { return false }
   if checksums(block) == checksums(encode_header(header)) { return true }
 
-  // Another header would differ in a field as well as in its checksum's four bytes. The one that
-  // begins a rollback is the nearest, and damage could undo its one changed bit.
+  // The header that begins a rollback is the nearest other one, and damage could undo its one
+  // changed bit.
   rolling_back = Header { ..header, is_rolling_back: true }
   wrong = wrong_bytes(block, encode_header(header)[..header_size])
-  wrong <= 4 and wrong < wrong_bytes(block, encode_header(rolling_back)[..header_size])
+  wrong <= max_wrong_header_bytes
+    and wrong < wrong_bytes(block, encode_header(rolling_back)[..header_size])
 }
 
 fn checksums(block: [u8]) -> (u32, u64) {

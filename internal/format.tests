@@ -43,7 +43,7 @@ test "a wrong bit doesn't hide that two headers differ in the blocks that were g
     for bit in 0..8 {
       var sector = encode_header(theirs)
       sector[at] ^= 1 << bit
-      expect holds_header(sector, theirs) and not holds_header(sector, mine)
+      expect matches_own_header(sector, theirs) and not matches_own_header(sector, mine)
     }
   }
 }

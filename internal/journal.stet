@@ -281,7 +281,7 @@ pub fn Journal.relocate(edit self, from: [Size], to: [Size]) {
     }
   }
 
-  var stale_links = List<Size>()
+  var pages_to_relink = List<Size>()
   for done, block in from {
     invariant every each: Size {
       @blocks().count_of(each)
@@ -292,14 +292,14 @@ pub fn Journal.relocate(edit self, from: [Size], to: [Size]) {
 
     invariant every page in @pages { to.has(page) or (old @pages).has(page) }
 
-    if @move_block(block, to[done]) is some(next) { stale_links.push(next) }
+    if @move_block(block, to[done]) is some(next) { pages_to_relink.push(next) }
   }
 
   // A link takes effect without a new header, so the pages that they name have to be flushed first.
   // Until then each copy has the link that it had, so any mix of old and new links is a whole
   // chain.
-  if not stale_links.is_empty() { block_io.flush() }
-  for index in stale_links { @relink(@pages[index], @pages[index - 1]) }
+  if not pages_to_relink.is_empty() { block_io.flush() }
+  for index in pages_to_relink { @relink(@pages[index], @pages[index - 1]) }
 }
 
 // Returns the position of the page that still links to the old block, if one does.
@@ -359,14 +359,14 @@ pub spec fn has_seen_header(header: Header) -> Bool {
   any block_io.read_block(block, _) returned contents {
     block == 0
       and contents.size >= sector_size
-      and format.is_header(contents)
+      and format.looks_like_any_header(contents)
       and (format.decode_header(contents) else header) == header
   }
 }
 
 // Fails if the disk has another block size, or too few blocks. This reads nothing from it.
-pub fn Journal.check_fits(self) {
-  if not @header.fits(BlockDevice.geometry()) { fail Problem.stale_handle }
+pub fn Journal.check_geometry(self) {
+  if not @header.works_on(BlockDevice.geometry()) { fail Problem.stale_handle }
 }
 
 // Fails unless the disk still has the header that this journal last published or loaded. Each first
@@ -386,8 +386,8 @@ pub fn Journal.check_current(self) {
       }
   }
 
-  @check_fits()
-  if not format.holds_header(block_io.read_block(0, @block_size), @header) {
+  @check_geometry()
+  if not format.matches_own_header(block_io.read_block(0, @block_size), @header) {
     fail Problem.stale_handle
   }
 }

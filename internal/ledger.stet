@@ -146,7 +146,7 @@ pub fn Ledger.new(take roles: RangeMap<Role>) -> Ledger {
   returnable = find_returnable(runs, end)
   prove every free: List<Range>, block: Int {
     if protects(roles, free) and 0 <= block < end and roles.at(block) == :changed {
-      is_home(runs, block) == not is_free(free, block)
+      is_home(runs, block) == not includes(free, block)
     }
   } by {
     homes_were_used(roles, runs, free, block)
@@ -158,7 +158,7 @@ pub fn Ledger.new(take roles: RangeMap<Role>) -> Ledger {
 
 // Returns where the backups belong. They're sorted, since a large map is quicker to visit in order.
 fn homes(runs: [Run<Role>]) -> List<Range> {
-  claim every block: Int { is_free(result, block) == is_home(runs, block) }
+  claim every block: Int { includes(result, block) == is_home(runs, block) }
 
   var found = List<Range>()
   for run in runs {
@@ -188,7 +188,7 @@ fn find_returnable(runs: [Run<Role>], block_count: Size) -> RangeMap<Bool> {
   saved = homes(runs)
   for done, home in saved {
     invariant every block in 0..block_count {
-      returnable.at(block) == (has_changed_run(runs, block) and not is_free(saved[..done], block))
+      returnable.at(block) == (has_changed_run(runs, block) and not includes(saved[..done], block))
     }
 
     returnable.set(home, false)
@@ -201,13 +201,13 @@ fn find_returnable(runs: [Run<Role>], block_count: Size) -> RangeMap<Bool> {
 pub fn Ledger.with_free(block_count: Size, free: [Range]) -> Ledger {
   claim result.roles.block_count == block_count and is_sound(result, free)
   claim every block in 0..block_count {
-    result.roles.at(block) == if is_free(free, block) { Role.spare } else { Role.original }
+    result.roles.at(block) == if includes(free, block) { Role.spare } else { Role.original }
   }
 
   var roles = RangeMap<Role>.new(block_count, :original)
   for done, range in free {
     invariant every block in 0..block_count {
-      roles.at(block) == if is_free(free[..done], block) { Role.spare } else { Role.original }
+      roles.at(block) == if includes(free[..done], block) { Role.spare } else { Role.original }
     }
 
     roles.set(range, :spare)

@@ -11,23 +11,19 @@ pub spec fn home_of(roles: RangeMap<Role>, block: Int) -> Int? {
   }
 }
 
-pub spec fn is_free(free: [Range], block: Int) -> Bool {
-  any range in free { range.start <= block < range.end }
-}
-
 // Whether these roles can undo everything since a checkpoint at which `free` was the free space.
 pub spec fn protects(roles: RangeMap<Role>, free: [Range]) -> Bool {
   opaque
 
   // A used block never holds the checkpoint's own data, and only used blocks are saved.
   (every block in 0..roles.block_count {
-    (is_free(free, block) or roles.at(block) is some(:original | :changed))
+    (includes(free, block) or roles.at(block) is some(:original | :changed))
       and if home_of(roles, block) is some(home) {
-        0 <= home < roles.block_count and not is_free(free, home)
+        0 <= home < roles.block_count and not includes(free, home)
       }
   })
     // What each used block had is in some block...
-    and (every home in 0..roles.block_count { is_free(free, home) or is_kept(roles, home) })
+    and (every home in 0..roles.block_count { includes(free, home) or is_kept(roles, home) })
     // ...and in only one.
     and every one in 0..roles.block_count {
       every other in 0..roles.block_count {
@@ -39,7 +35,7 @@ pub spec fn protects(roles: RangeMap<Role>, free: [Range]) -> Bool {
 // Whether the ledger protects the used blocks, and knows which of the changed ones were free.
 pub spec fn is_sound(ledger: Ledger, free: [Range]) -> Bool {
   protects(ledger.roles, free) and every block in 0..ledger.roles.block_count {
-    ledger.returnable.at(block) == (ledger.roles.at(block) == :changed and is_free(free, block))
+    ledger.returnable.at(block) == (ledger.roles.at(block) == :changed and includes(free, block))
   }
 }
 
@@ -51,7 +47,7 @@ pub spec fn keeps_copies(before: Ledger, after: Ledger) -> Bool {
 
 // Whether a discard of these ranges gives the block back.
 pub spec fn Ledger.gives_back(self, ranges: [Range], block: Int) -> Bool {
-  block > 0 and is_free(ranges, block) and @returnable.at(block) == true
+  block > 0 and includes(ranges, block) and @returnable.at(block) == true
 }
 
 // Whether these changes, and no others, have made returnable blocks spare. Each has at least one.
@@ -362,7 +358,7 @@ proof fn idle_blocks_protect(before: RangeMap<Role>, after: RangeMap<Role>, free
     after.at(block) == before.at(block)
       or (after.at(block) is some(:spare | :metadata)
         and (before.at(block) is some(:spare | :metadata)
-          or (before.at(block) == :changed and is_free(free, block))))
+          or (before.at(block) == :changed and includes(free, block))))
   }
 
   claim protects(after, free)
@@ -376,7 +372,7 @@ proof fn homes_were_used(roles: RangeMap<Role>, runs: [Run<Role>], free: [Range]
   require every run in runs { roles.has_run(run) }
   require every each in 0..roles.block_count { runs.any(run => run.range.has(each)) }
 
-  claim is_home(runs, block) == not is_free(free, block)
+  claim is_home(runs, block) == not includes(free, block)
 
   prove every run in runs {
     if run.value is :backup(shift) and run.range.start + shift <= block < run.range.end + shift {
@@ -393,7 +389,7 @@ proof fn others_were_free(roles: RangeMap<Role>, free: [Range]) {
   require protects(roles, free)
 
   claim every block in 0..roles.block_count {
-    roles.at(block) == :changed or is_free(free, block) == (roles.at(block) != :original)
+    roles.at(block) == :changed or includes(free, block) == (roles.at(block) != :original)
   }
 }
 

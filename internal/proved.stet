@@ -1,8 +1,8 @@
 // Shows that the ledger's plans add up to a correct rollback, by carrying them out on a disk whose
 // blocks are numbers. Only proofs and tests use this.
 
-import ./blocks { Range, is_ascending }
-import ./ledger { Ledger, Plan, Role, Transfer, home_of, is_free, is_sound, keeps_copies, protects }
+import ./blocks { Range, includes, is_ascending }
+import ./ledger { Ledger, Plan, Role, Transfer, home_of, is_sound, keeps_copies, protects }
 import ./range_map { RangeMap }
 
 // What a checkpoint does with its ledger. A write has the pieces that are left once any blocks
@@ -14,7 +14,9 @@ pub fn update_and_roll_back(original: [Int], free: List<Range>, steps: [Step]) -
 
   // Rolling back restores every block that was in use, whatever the update did.
   claim result.size == original.size
-  claim every block in 0..original.size { is_free(free, block) or result[block] == original[block] }
+  claim every block in 0..original.size {
+    includes(free, block) or result[block] == original[block]
+  }
 
   var ledger = Ledger.with_free(original.size, free), disk = copy original
   for step in steps {
@@ -79,14 +81,14 @@ fn roll_back(
 ) {
   proved require protects(ledger.roles, free) and holds(disk, ledger.roles, original)
 
-  claim every block in 0..disk.size { is_free(free, block) or disk[block] == original[block] }
+  claim every block in 0..disk.size { includes(free, block) or disk[block] == original[block] }
 
   plan = Plan { transfers: ledger.rollback_transfers() }
 
   // It copies from free blocks to used ones, so no copy spoils the source of another.
   prove every from: Int, to: Int {
     if plan.copies(from, to) {
-      is_free(free, from) and not is_free(free, to) and home_of(ledger.roles, from) == to
+      includes(free, from) and not includes(free, to) and home_of(ledger.roles, from) == to
     }
   }
 
