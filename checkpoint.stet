@@ -15,6 +15,7 @@ part internal/checkpoint_proofs
 
 import ./device { BlockDevice, BlockSize, Geometry }
 import ./internal/block_io { Copier }
+import ./internal/block_zero
 import ./internal/blocks { includes, is_ascending }
 import ./internal/compare { has_compared }
 import ./internal/format
@@ -136,7 +137,7 @@ pub fn force_commit() fails Problem uses BlockDevice {
   header = find_header(read_first_block(geometry), geometry) else return
   if header.is_rolling_back or not 0 < header.stand_in < header.block_count { fail Problem.damaged }
 
-  journal.close(header.stand_in, geometry.block_size)
+  block_zero.close(header.stand_in, geometry.block_size)
 }
 
 pub type ForcedRollback =
@@ -168,12 +169,10 @@ pub fn Checkpoint.read(self, start: Size, edit into: [u8]) fails Problem uses Bl
   @check_in_step()
   range = covered_blocks(@geometry, start, into.size)
   if range.is_empty() { return }
-  if start == 0 { @journal.check_current() } else { @journal.check_geometry() }
 
-  block_io.read(start, edit into)
-  if start == 0 {
-    block_io.read(@stand_in(), edit into[..@geometry.block_size])
-  }
+  // Only the header says where the stand-in is now.
+  if range.has(0) { @journal.check_current() } else { @journal.check_geometry() }
+  block_zero.read(range, edit into, @stand_in(), @geometry.block_size)
 }
 
 // Writes whole blocks, from block `start` on, after moving aside whatever rollback needs. If
@@ -446,11 +445,11 @@ pub fn Checkpoint.commit(take self) fails Problem uses BlockDevice {
     start == 0 and contents.size == old @geometry.block_size
   }
 
-  claim if succeeds { journal.close(@stand_in(), _) returned _ }
+  claim if succeeds { block_zero.close(@stand_in(), _) returned _ }
 
   @check_in_step()
   @journal.check_current()
-  journal.close(@stand_in(), @geometry.block_size)
+  block_zero.close(@stand_in(), @geometry.block_size)
 }
 
 // Restores every block that was in use at the checkpoint, and ends it.
@@ -466,14 +465,14 @@ pub fn Checkpoint.roll_back(take self) fails Problem uses BlockDevice {
     is_homeward(transfer, old @ledger.roles) and Journal.start_rollback returned _
   }
 
-  claim before journal.close {
+  claim before block_zero.close {
     every block in 0..old @geometry.block_count {
       (old @ledger).roles.at(block) is not some(:backup(_))
         or any Checkpoint.restore(_, transfer) returned _ { transfer.from.has(block) }
     }
   }
 
-  claim if succeeds { journal.close((old self).stand_in(), _) returned _ }
+  claim if succeeds { block_zero.close((old self).stand_in(), _) returned _ }
 
   @check_in_step()
   @journal.check_current()
@@ -485,7 +484,7 @@ pub fn Checkpoint.roll_back(take self) fails Problem uses BlockDevice {
     @restore(transfer)
   }
 
-  journal.close(@stand_in(), @geometry.block_size)
+  block_zero.close(@stand_in(), @geometry.block_size)
 }
 
 pub fn Checkpoint.usage(self) -> Usage {
@@ -836,37 +835,25 @@ fn Checkpoint.write_pieces(edit self, pieces: [Range], range: Range, contents: [
   claim if pieces.is_empty() { BlockDevice.write never called }
   claim if succeeds {
     every piece in pieces {
-      any Checkpoint.write_through(_, to, bytes) returned _ {
-        to == piece.start and bytes == compare.part(contents, range, piece, @geometry.block_size)
+      any block_zero.write(written, bytes, _, _) returned _ {
+        written == piece and bytes == compare.part(contents, range, piece, @geometry.block_size)
       }
     }
   }
 
+  // The caller's bytes never land on the header, the journal or a block that rollback needs.
+  claim before BlockDevice.write(to, bytes) {
+    (to == (old self).stand_in() and bytes.size == old @geometry.block_size)
+      or (to > 0 and is_vacated(old @ledger, to, to + bytes.size / old @geometry.block_size))
+  }
+
+  size = @geometry.block_size
   @is_in_step = false
   for piece in pieces {
-    @write_through(piece.start, compare.part(contents, range, piece, @geometry.block_size))
+    block_zero.write(piece, compare.part(contents, range, piece, size), @stand_in(), size)
   }
 
   @is_in_step = true
-}
-
-fn Checkpoint.write_through(self, start: Size, contents: [u8]) {
-  proved require is_vacated(@ledger, start, start + contents.size / @geometry.block_size)
-
-  claim if block_io.has_failed() { fails :device_failed } else { succeeds }
-  claim before BlockDevice.write { not block_io.has_failed() }
-
-  // The caller's bytes never land on the header, the journal or a block that rollback needs.
-  claim before BlockDevice.write(to, bytes) {
-    (to == @stand_in() and bytes.size == @geometry.block_size)
-      or (to > 0 and is_vacated(@ledger, to, to + bytes.size / @geometry.block_size))
-  }
-
-  if start > 0 { return block_io.write(start, contents) }
-
-  size = @geometry.block_size
-  block_io.write(@stand_in(), contents[..size])
-  if contents.size > size { block_io.write(1, contents[size..]) }
 }
 
 // Block 0 goes to its stand-in, because the header has to last until everything else is back.
@@ -883,11 +870,12 @@ fn Checkpoint.restore(edit self, transfer: Transfer) {
     }
   }
 
-  if transfer.to > 0 { return @copier.run(transfer) }
+  parts = block_zero.split(transfer)
+  if parts.backup is some(backup) {
+    @copier.run(Transfer { from: Range.single(backup), to: @stand_in() })
+  }
 
-  Range { start, end } = transfer.from
-  @copier.run(Transfer { from: Range.single(start), to: @stand_in() })
-  @copier.run(Transfer { from: Range(start + 1, end), to: 1 })
+  @copier.run(parts.rest)
 }
 
 // Rolls back past any bad blocks, and returns the ones that were lost. Block 0 waits in memory for
@@ -895,14 +883,14 @@ fn Checkpoint.restore(edit self, transfer: Transfer) {
 fn Checkpoint.salvage(take self) -> List<Range> {
   claim if fails { fails :device_failed }
   claim before Copier.salvage { Journal.start_rollback returned _ }
-  claim if succeeds { Journal.force_close returned _ }
+  claim if succeeds { block_zero.force_close returned _ }
 
   // It only copies backups to their homes, and has tried them all before the header goes.
   claim before Copier.salvage(_, transfer, _) {
     transfer.to > 0 and (transfer.from.is_empty() or is_homeward(transfer, old @ledger.roles))
   }
 
-  claim before Journal.force_close {
+  claim before block_zero.force_close {
     every block in 0..old @geometry.block_count {
       (old @ledger).roles.at(block) is not some(:backup(_)) or has_tried(block)
     }
@@ -918,17 +906,16 @@ fn Checkpoint.salvage(take self) -> List<Range> {
       every block in each.from.start..each.from.end { has_tried(block) }
     }
 
-    if transfer.to > 0 {
-      @copier.salvage(transfer, edit lost)
-    } else {
-      Range { start, end } = transfer.from
-      first_block = block_io.salvage_block(start, block_size)
+    parts = block_zero.split(transfer)
+    if parts.backup is some(backup) {
+      first_block = block_io.salvage_block(backup, block_size)
       if first_block is none { lost.set(Range.single(0), true) }
-      @copier.salvage(Transfer { from: Range(start + 1, end), to: 1 }, edit lost)
     }
+
+    @copier.salvage(parts.rest, edit lost)
   }
 
   contents = first_block else block_io.salvage_block(@stand_in(), block_size)
-  @journal.force_close(contents else List.filled(block_size, u8(0)))
+  block_zero.force_close(@journal.header, contents else List.filled(block_size, u8(0)))
   lost.runs().filter(run => run.value).map(run => run.range)
 }

@@ -25,6 +25,9 @@ pub fn Range.first_blocks(self, count: Size) -> Range { Range(@start, min(@start
 // Returns the last `count` blocks, or all of them if there are fewer.
 pub fn Range.last_blocks(self, count: Size) -> Range { Range(max(@end - count, @start), @end) }
 
+// Leaves out block 0, which a checkpoint borrows for its header.
+pub fn Range.without_block_zero(self) -> Range { Range(max(@start, 1), max(@end, 1)) }
+
 pub spec fn includes(ranges: [Range], block: Int) -> Bool {
   any range in ranges { range.start <= block < range.end }
 }

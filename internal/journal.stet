@@ -402,57 +402,3 @@ pub fn Journal.start_rollback(edit self) {
   @header.is_rolling_back = true
   @publish()
 }
-
-// Ends the checkpoint by giving block 0 back to the volume. The sector with the header goes last,
-// since a write that tore after replacing it would leave nothing to finish the job from.
-pub fn close(stand_in: Size, block_size: BlockSize) {
-  claim if block_io.has_failed() { fails :device_failed } else { succeeds }
-  claim before BlockDevice.write { not block_io.has_failed() }
-
-  // Both writes have the volume's later sectors. The first keeps the header, and is flushed before
-  // the second replaces it.
-  claim before BlockDevice.write(_, bytes) {
-    any block_io.read_block(block, _) returned own {
-      block == stand_in
-        and bytes.size == block_size
-        and bytes[sector_size..] == own[sector_size..]
-        and if BlockDevice.write called {
-          bytes == own and block_io.is_flushed()
-        } else {
-          any block_io.read_block(first, _) returned held {
-            first == 0 and bytes[..sector_size] == held[..sector_size]
-          }
-        }
-    }
-  }
-
-  claim if succeeds { BlockDevice.write.calls.size == 2 and block_io.is_flushed() }
-
-  first_block = block_io.read_block(0, block_size)
-  contents = block_io.read_block(stand_in, block_size)
-  block_io.write(0, concat([first_block[..sector_size], contents[sector_size..]]))
-  block_io.flush()
-  block_io.write(0, contents)
-  block_io.flush()
-}
-
-// Ends the checkpoint as `close` does, but with these contents for block 0. If that fails, it tries
-// to put the header back, so that the next forced rollback can still say which blocks were lost.
-pub fn Journal.force_close(self, contents: [u8]) {
-  claim if block_io.has_failed() { fails :device_failed } else { succeeds }
-  claim if succeeds {
-    last block_io.write(0, contents) returned _ and block_io.is_flushed()
-  }
-
-  with_header = concat([@first_block[..sector_size], contents[sector_size..]])
-  block_io.write(0, with_header)
-  block_io.flush()
-  {
-    block_io.write(0, contents)
-    block_io.flush()
-  } catch problem {
-    block_io.write(0, with_header)
-    block_io.flush()
-    fail problem
-  }
-}

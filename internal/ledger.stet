@@ -448,7 +448,7 @@ pub fn Ledger.give_back(edit self, ranges: [Range]) -> List<Run<Role>> {
       (last_given(changes, block) is not none) == (old self).gives_back(ranges[..done], block)
     }
 
-    searched = Range(max(range.start, 1), max(range.end, 1))
+    searched = range.without_block_zero()
     runs = @returnable.runs_in(searched)
     spec at_first = @returnable
     for passed, run in runs {
