@@ -21,12 +21,12 @@ import ./internal/compare { has_compared }
 import ./internal/format
 import ./internal/journal { Journal, has_seen_header }
 import ./internal/ledger {
-  Demand, Ledger, Plan, Role, Transfer, adds_metadata, describes, discard_extends_history,
-  is_homeward, is_metadata, is_recorded, is_rewrite, is_sound, keeps_copies, occupied,
-  plan_extends_history, spare_outside,
+  Demand, Ledger, Plan, Transfer, describes, discard_extends_history, is_homeward, is_metadata,
+  is_rewrite, is_sound, keeps_copies, occupied, plan_extends_history, spare_outside,
 }
 import ./internal/problem
-import ./internal/range_map { RangeMap, Run }
+import ./internal/range_map { RangeMap }
+import ./internal/upkeep { is_journal_write, is_up_to_date, keeps_changed, unlisted }
 
 pub type Range = blocks.Range
 pub type Problem = problem.Problem
@@ -74,7 +74,7 @@ pub fn Checkpoint.begin(free: [Range]) -> Checkpoint fails Problem uses BlockDev
   claim before BlockDevice.write { not block_io.has_failed() }
 
   claim if succeeds { is_sound(result.ledger, free) }
-  claim before record { has_made_copies() }
+  claim before upkeep.record { has_made_copies() }
 
   geometry = BlockDevice.geometry()
   if free.any(range => range.end > geometry.block_count) { fail Problem.out_of_range }
@@ -87,7 +87,7 @@ pub fn Checkpoint.begin(free: [Range]) -> Checkpoint fails Problem uses BlockDev
   copier.run_all(plan.transfers)
 
   var log = Journal.create(geometry, first_block, stand_in)
-  record(ledger.snapshot(), edit log, edit ledger)
+  upkeep.record(ledger.snapshot(), edit log, edit ledger)
   Checkpoint { geometry, ledger, journal: log, copier }
 }
 
@@ -413,9 +413,7 @@ pub fn Checkpoint.discard(edit self, ranges: [Range]) -> Size fails Problem uses
 
   @is_in_step = false
   count = range_map.blocks_with(changes, :spare)
-  depth = @search_depth(count)
-  @journal.count_given_back(count)
-  @record_discard(changes, depth)
+  upkeep.record_discard(changes, count, edit @journal, edit @ledger)
   @is_in_step = true
   count
 }
@@ -628,7 +626,7 @@ fn Checkpoint.clear_way(edit self, pieces: [Range]) {
 
   @is_in_step = false
   @move_aside(pieces)
-  @compact_journal()
+  upkeep.compact_if_bloated(edit @journal, edit @ledger)
   @is_in_step = true
 }
 
@@ -652,7 +650,7 @@ fn Checkpoint.move_aside(edit self, ranges: [Range]) {
   claim BlockDevice.flush.calls.size <= 3
 
   // The journal never mentions a copy that hasn't been made.
-  claim before record { has_made_copies() }
+  claim before upkeep.record { has_made_copies() }
 
   plan = @ledger.vacate(ranges)
   proof plan_extends_history(plan, old @ledger.roles, @ledger.roles, ranges, @journal.records)
@@ -661,166 +659,7 @@ fn Checkpoint.move_aside(edit self, ranges: [Range]) {
   prove describes(@journal.records + plan.changes, @ledger.roles)
   prove every block: Size { unlisted(@journal, @ledger, block) == 0 }
 
-  record(plan.changes, edit @journal, edit @ledger)
-}
-
-// Adds changes to the journal and publishes them. Any new pages come from the free space.
-fn record(changes: [Run<Role>], edit log: Journal, edit ledger: Ledger) {
-  proved require log.pages_added(changes.size) <= ledger.spare_count
-
-  claim if block_io.has_failed() { fails :device_failed } else { succeeds }
-  claim before BlockDevice.write { not block_io.has_failed() }
-  claim if succeeds {
-    Journal.publish returned _ and log.records == old log.records + changes
-  }
-
-  claim if succeeds {
-    every block: Size {
-      unlisted(log, ledger, block) == unlisted(old log, old ledger, block)
-    }
-  }
-
-  claim if succeeds {
-    ledger.spare_count + log.pages.size == old ledger.spare_count + old log.pages.size
-      and log.pages.size == old log.pages.size + (old log).pages_added(changes.size)
-  }
-
-  claim before block_io.write(to, contents) {
-    contents.size == old log.block_size
-      and (to == 0
-        or (old log.pages).has(to)
-        or (to < old ledger.roles.block_count and (old ledger.roles).at(to) == :spare))
-  }
-
-  claim adds_metadata(old ledger.roles, ledger.roles)
-  claim keeps_copies(old ledger, ledger)
-  claim BlockDevice.flush.calls.size <= 2
-
-  log.append(changes, ledger.allocate_pages(log.growth(changes.size)))
-  log.publish()
-}
-
-// This many records can be searched in a few milliseconds.
-const quick_depth = 16_384
-
-// How many of the journal's latest records a discard of `count` blocks looks through.
-//
-// A block that's given back has taken up to three: for its write, for moving what it held, and for
-// its discard. Whenever the total passes a multiple of 2^n, this covers at least 2^n blocks' worth.
-// So it finds a cycle of any length, at a logarithmic cost for each block on average.
-// While there's room to compact the journal, a long search only goes as far as the records repeat,
-// which is much quicker to find out. What that leaves is under two records for each range.
-fn Checkpoint.search_depth(self, count: Size) -> Size {
-  total = @journal.header.given_back
-  depth = 3 * (total ^ (total + count))
-  short_depth = 3 * count + quick_depth
-  can_compact = @ledger.spare_count >= 2 * @journal.pages.size
-  if depth <= short_depth or not can_compact { return depth }
-  max(short_depth, @journal.repetitive_depth(depth))
-}
-
-// Records a discard's changes, and drops recent records that are out of date. Otherwise writes and
-// discards would fill the free space with their history, whenever it's too small for compaction.
-fn Checkpoint.record_discard(edit self, changes: [Run<Role>], depth: Size) {
-  proved require not @is_in_step and 0 < changes.size <= @ledger.spare_count
-  proved require is_recorded(
-    @ledger.roles,
-    @geometry.block_count,
-    @journal.records + changes,
-    @journal.blocks(),
-  )
-
-  claim if block_io.has_failed() { fails :device_failed } else { succeeds }
-  claim before BlockDevice.write { not block_io.has_failed() }
-  claim if succeeds {
-    Journal.publish returned _ and is_up_to_date(@journal, @ledger)
-  }
-
-  claim if succeeds { has_moved_metadata(old self, self) }
-  claim if succeeds {
-    @journal.pages.size <= old @journal.pages.size + changes.size
-  }
-
-  claim before block_io.write(to, contents) {
-    is_journal_write(old @ledger, to, contents.size, old @geometry.block_size)
-  }
-
-  claim BlockDevice.flush.calls.size <= 2
-
-  spare = @ledger.spare_count
-  if @journal.shorter_ending(changes, depth, max_pages: spare) is some(ending)
-      and journal.pages_for(ending.records.size, @geometry.block_size) <= spare {
-    @replace_pages(ending.kept, ending.records)
-  } else {
-    // Each change has given back at least a block, so there's room for any pages that they take.
-    record(changes, edit @journal, edit @ledger)
-  }
-}
-
-// Replaces a long history with the range map that it led to. The old journal is needed until the
-// new one is complete, so this is put off if there's no room for both.
-fn Checkpoint.compact_journal(edit self) {
-  proved require not @is_in_step and is_up_to_date(@journal, @ledger)
-
-  claim if block_io.has_failed() { fails :device_failed } else { succeeds }
-  claim before BlockDevice.write { not block_io.has_failed() }
-  claim if succeeds { is_up_to_date(@journal, @ledger) }
-  claim keeps_changed(old @ledger, @ledger)
-  claim if succeeds { only_metadata_differs(old @ledger, @ledger) }
-  claim BlockDevice.flush.calls.size <= 2
-
-  run_count = @ledger.roles.run_count()
-  if not @journal.is_bloated(run_count) { return }
-  if journal.pages_for(run_count, @geometry.block_size) > @ledger.spare_count { return }
-
-  @replace_pages(0, @ledger.snapshot())
-}
-
-// Replaces all but the journal's first `kept` pages with these records, in new pages.
-fn Checkpoint.replace_pages(edit self, kept: Size, records: [Run<Role>]) {
-  proved require not @is_in_step and kept <= @journal.pages.size
-  proved require journal.pages_filled(records.size, @geometry.block_size) <= @ledger.spare_count
-  proved require is_recorded(
-    @ledger.roles,
-    @geometry.block_count,
-    @journal.first_records(kept) + records,
-    @journal.blocks(),
-  )
-
-  claim if block_io.has_failed() { fails :device_failed } else { succeeds }
-  claim before BlockDevice.write { not block_io.has_failed() }
-  claim if succeeds {
-    Journal.publish returned _ and is_up_to_date(@journal, @ledger)
-  }
-
-  claim before block_io.write(to, contents) {
-    is_journal_write(old @ledger, to, contents.size, old @geometry.block_size)
-  }
-
-  claim keeps_changed(old @ledger, @ledger)
-  claim if succeeds { has_moved_metadata(old self, self) }
-  claim if succeeds {
-    @journal.pages.size <= kept + journal.pages_filled(records.size, @geometry.block_size)
-  }
-
-  claim BlockDevice.flush.calls.size <= 2
-
-  old_pages = @journal.cut_back(kept)
-  prove @journal.pages_added(records.size)
-    <= journal.pages_filled(records.size, @geometry.block_size)
-  record(records, edit @journal, edit @ledger)
-  for done, block in old_pages {
-    invariant describes(@journal.records, @ledger.roles) and keeps_changed(old @ledger, @ledger)
-    invariant keeps_copies(old @ledger, @ledger) and only_metadata_differs(old @ledger, @ledger)
-    invariant @ledger.spare_count + @journal.pages.size + old_pages.size - done
-      == old @ledger.spare_count + old @journal.pages.size
-
-    invariant every each: Size {
-      unlisted(@journal, @ledger, each) == old_pages[done..].count_of(each)
-    }
-
-    @ledger.release_metadata(block)
-  }
+  upkeep.record(plan.changes, edit @journal, edit @ledger)
 }
 
 // Writes these pieces of `range`, whose way has been cleared, from the contents for all of it.

@@ -2,15 +2,6 @@
 
 part of checkpoint
 
-spec fn is_up_to_date(log: Journal, ledger: Ledger) -> Bool {
-  is_recorded(ledger.roles, ledger.roles.block_count, log.records, log.blocks())
-}
-
-// This is 1 if only the ledger takes the block for metadata, and -1 if only the journal does.
-spec fn unlisted(log: Journal, ledger: Ledger, block: Size) -> Int {
-  Int(is_metadata(ledger.roles, block)) - log.blocks().count_of(block)
-}
-
 // Whether these blocks have been handed to the file system, so that nothing in them is needed.
 spec fn is_vacated(ledger: Ledger, start: Int, end: Int) -> Bool {
   every block in start..end { ledger.roles.at(block) == :changed }
@@ -19,12 +10,6 @@ spec fn is_vacated(ledger: Ledger, start: Int, end: Int) -> Bool {
 spec fn has_vacated(ledger: Ledger, ranges: [Range]) -> Bool {
   every block: Int {
     if includes(ranges, block) { ledger.roles.at(block) == :changed }
-  }
-}
-
-spec fn keeps_changed(before: Ledger, after: Ledger) -> Bool {
-  every block in 0..before.roles.block_count {
-    if before.roles.at(block) == :changed { after.roles.at(block) == :changed }
   }
 }
 
@@ -51,30 +36,6 @@ spec fn keeps_original(before: Ledger, after: Ledger, ranges: [Range]) -> Bool {
       after.roles.at(block) == :original
     }
   }
-}
-
-// Whether the only blocks with new roles have gone from spare to metadata, or back.
-spec fn only_metadata_differs(before: Ledger, after: Ledger) -> Bool {
-  after.saved_count == before.saved_count and every block in 0..before.roles.block_count {
-    after.roles.at(block) == before.roles.at(block)
-      or (before.roles.at(block) is some(:spare | :metadata)
-        and after.roles.at(block) is some(:spare | :metadata))
-  }
-}
-
-// Whether the journal has only taken spare blocks, or made some of its own spare.
-spec fn has_moved_metadata(before: Checkpoint, after: Checkpoint) -> Bool {
-  only_metadata_differs(before.ledger, after.ledger)
-    and after.ledger.spare_count + after.journal.pages.size
-      == before.ledger.spare_count + before.journal.pages.size
-    and after.journal.header.given_back == before.journal.header.given_back
-}
-
-// Whether a write is of one block, which is the header's, the checkpoint's own or a spare one.
-spec fn is_journal_write(ledger: Ledger, to: Int, byte_count: Int, block_size: Int) -> Bool {
-  byte_count == block_size
-    and to < ledger.roles.block_count
-    and (to == 0 or ledger.roles.at(to) is some(:spare | :metadata))
 }
 
 // Whether a request is for whole blocks within the disk, by what the disk has said in this call.

@@ -7,7 +7,7 @@ import crc
 import ../device { BlockDevice, BlockSize, Geometry, sector_size }
 import ./block_io
 import ./format { Header, link_size, record_size }
-import ./ledger { Role, shorter_history, stands_for }
+import ./ledger { Role }
 import ./problem { Problem }
 import ./range_map { Run }
 
@@ -113,7 +113,7 @@ fn read_chain(geometry: Geometry, header: Header) -> List<Page> {
   chain
 }
 
-fn records_per_page(block_size: BlockSize) -> Size { (block_size - link_size) / record_size }
+pub fn records_per_page(block_size: BlockSize) -> Size { (block_size - link_size) / record_size }
 
 // This is `pages_for` for claims, whose numbers have no limit.
 pub spec fn pages_filled(record_count: Int, block_size: BlockSize) -> Int {
@@ -181,64 +181,9 @@ pub fn Journal.append(edit self, records: [Run<Role>], new_pages: [Size]) {
   }
 }
 
-// Returns true if most of the journal is out of date, for a range map with this many runs. Waiting
-// that long keeps the cost of rewriting it to a constant for each record that was appended.
-pub fn Journal.is_bloated(self, run_count: Size) -> Bool {
-  @header.record_count > 2 * run_count + records_per_page(@block_size)
-}
-
-// Returns how many of the latest records, up to `max_depth`, can be taken so that at least half of
-// them start at the same block as a later one.
-pub fn Journal.repetitive_depth(self, max_depth: Size) -> Size {
-  var starts = Set<Size>(), deepest = 0
-  for depth in 1..=min(max_depth, @records.size) {
-    starts.add(@records[@records.size - depth].range.start)
-    if depth >= 2 * starts.size { deepest = depth }
-  }
-
-  deepest
-}
-
 // The records in the first `count` pages.
 pub spec fn Journal.first_records(self, count: Size) -> [Run<Role>] {
   @records[..min(count * records_per_page(@block_size), @records.size)]
-}
-
-// Records to put after a journal's first `kept` pages, in place of the rest.
-pub data Ending { kept: Size, records: List<Run<Role>> }
-
-// Returns an ending that has the effect of appending these changes, but fewer records, if it finds
-// one. It looks through the latest `depth` records, in no more than `max_pages` pages.
-pub fn Journal.shorter_ending(self, changes: [Run<Role>], depth: Size, max_pages: Size) -> Ending? {
-  require max_pages > 0
-
-  claim if result is some(ending) {
-    ending.kept <= @pages.size
-      and stands_for(@first_records(ending.kept) + ending.records, @records + changes)
-      and @first_records(ending.kept).size == ending.kept * records_per_page(@block_size)
-      and ending.kept + pages_filled(ending.records.size, @block_size)
-        <= @pages.size + @pages_added(changes.size)
-  }
-
-  per_page = records_per_page(@block_size)
-  start = max(@records.size - depth, max(@pages.size - max_pages, 0) * per_page)
-  latest = @records[start..]
-  needed = ledger.drop_overridden(latest + changes, @header.block_count)
-  if needed.size == latest.size + changes.size { return none }
-
-  // The pages before the first record that's dropped can stay as they are.
-  var same = 0
-  while same < min(needed.size, latest.size) and needed[same] == latest[same] {
-    invariant 0 <= same <= min(needed.size, latest.size) and needed[..same] == latest[..same]
-
-    same += 1
-  }
-
-  kept = (start + same) / per_page
-  records = @records[kept * per_page..start + same] + needed[same..]
-  proof shorter_history(@records[..start], needed, latest + changes)
-  prove @first_records(kept) + records == @records[..start] + needed
-  Ending { kept, records }
 }
 
 // Cuts the chain back to its first `kept` pages, and returns the blocks of the others. Those have

@@ -68,19 +68,6 @@ test "the last pages can be replaced, which only counts once it's published" (se
   }
 }
 
-test "the latest records are repetitive as far back as half of them are repeated" {
-  var journal = three_pages()
-  expect journal.repetitive_depth(1000) == 0
-
-  // These have 20 repeats, so they make up for as many others.
-  for _ in 0..5 {
-    journal.append(numbered(200, 205), List.filled(journal.growth(5), 13))
-  }
-
-  expect journal.repetitive_depth(1000) == 40
-  expect journal.repetitive_depth(30) == 30 and journal.repetitive_depth(9) == 0
-}
-
 test "a damaged record is noticed" {
   _ = three_pages()
   var page = block_io.read_block(11, 1024)

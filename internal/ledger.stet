@@ -256,29 +256,6 @@ fn replay_roles(block_count: Size, changes: [Run<Role>], metadata: [Size]) -> Ra
   roles
 }
 
-// Leaves out each change that later ones wholly override.
-pub fn drop_overridden(changes: [Run<Role>], block_count: Size) -> List<Run<Role>> {
-  claim stands_for(result, changes) and result.size <= changes.size
-
-  var is_decided = RangeMap<Bool>.new(block_count, false), needed = List<Run<Role>>()
-  for at, change in reverse changes {
-    invariant stands_for(needed.reversed(), changes[at..]) and needed.size <= changes.size - at
-    invariant every block in 0..block_count {
-      is_decided.at(block) == (last_given(changes[at..], block) is not none)
-    }
-
-    proof one_more_before(change, changes[at + 1..])
-    proof one_more_before(change, needed.reversed())
-    prove changes[at..] == [change] + changes[at + 1..]
-    if is_decided.find_last(false, change.range) is none { continue }
-    is_decided.set(change.range, true)
-    needed.push(change)
-  }
-
-  needed.reverse()
-  needed
-}
-
 // Returns true if some backup's home is off the disk, or was never written.
 fn has_stray_backup(roles: RangeMap<Role>) -> Bool {
   claim every free: List<Range> {

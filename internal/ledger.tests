@@ -97,15 +97,6 @@ test "a search for a spare block doesn't go over the same runs again after a dis
   expect ledger.allocate_pages(2) == [95, 18]
 }
 
-test "a change is dropped only if later ones override all of it" {
-  changes = [Range(0, 4), Range(3, 6), Range(0, 2), Range(2, 5), Range(9, 9)].map(range => Run {
-    range,
-    value: Role.changed,
-  })
-
-  expect drop_overridden(changes, 10) == changes[1..4]
-}
-
 test "changes that make no sense aren't replayed" {
   start = half_free().snapshot()
   expect Ledger.replay(100, start, [99])?.spare_count == 49

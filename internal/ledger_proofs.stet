@@ -87,7 +87,7 @@ spec fn is_kept(roles: RangeMap<Role>, home: Int) -> Bool {
 }
 
 // The role from the latest of these changes that covers the block, if any does.
-spec fn last_given(changes: [Run<Role>], block: Int) -> Role? {
+pub spec fn last_given(changes: [Run<Role>], block: Int) -> Role? {
   last = changes.last() else return none
   if last.range.start <= block < last.range.end { return last.value }
   last_given(changes[..changes.size - 1], block)
@@ -105,12 +105,6 @@ pub spec fn describes(changes: [Run<Role>], roles: RangeMap<Role>) -> Bool {
     role = last_given(changes, block) else Role.original
     if roles.at(block) == :metadata { role == :spare } else { roles.at(block) == role }
   }
-}
-
-// Whether `fewer` has only changes that `all` has, and they give each block the same role.
-pub spec fn stands_for(fewer: [Run<Role>], all: [Run<Role>]) -> Bool {
-  (every change in fewer { all.has(change) })
-    and every block: Int { last_given(fewer, block) == last_given(all, block) }
 }
 
 // Whether the list has each metadata block once, and no other block.
@@ -330,25 +324,6 @@ proof fn later_changes_win(earlier: [Run<Role>], later: [Run<Role>], block: Int)
     == (last_given(later, block) else last_given(earlier, block))
 
   if later.size > 0 { later_changes_win(earlier, later[..later.size - 1], block) }
-}
-
-// Part of a history can be replaced by changes that stand for it.
-pub proof fn shorter_history(earlier: [Run<Role>], fewer: [Run<Role>], all: [Run<Role>]) {
-  require stands_for(fewer, all)
-
-  claim stands_for(earlier + fewer, earlier + all)
-
-  prove every block: Int {
-    last_given(earlier + fewer, block) == last_given(earlier + all, block)
-  }
-}
-
-proof fn one_more_before(first: Run<Role>, later: [Run<Role>]) {
-  claim every block: Int {
-    last_given([first] + later, block)
-      == (last_given(later, block)
-        else if first.range.start <= block < first.range.end { some(first.value) } else { none })
-  }
 }
 
 // Free blocks that hold no copy can become spare or metadata, and no used block loses its copy.
