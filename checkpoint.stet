@@ -21,11 +21,12 @@ import ./internal/compare { has_compared }
 import ./internal/format
 import ./internal/journal { Journal, has_seen_header }
 import ./internal/ledger {
-  Demand, Ledger, Plan, Transfer, describes, discard_extends_history, is_homeward, is_metadata,
-  is_rewrite, is_sound, keeps_copies, occupied, plan_extends_history, spare_outside,
+  Demand, Ledger, Plan, describes, discard_extends_history, is_homeward, is_metadata, is_rewrite,
+  is_sound, keeps_copies, occupied, plan_extends_history, spare_outside,
 }
 import ./internal/problem
-import ./internal/range_map { RangeMap }
+import ./internal/range_map
+import ./internal/rollback
 import ./internal/upkeep { is_journal_write, is_up_to_date, keeps_changed, unlisted }
 
 pub type Range = blocks.Range
@@ -152,8 +153,8 @@ pub fn force_roll_back() -> ForcedRollback fails Problem uses BlockDevice {
   claim if succeeds and result is :no_checkpoint { BlockDevice.write never called }
   claim if fails and not (fails :device_failed) { BlockDevice.write never called }
 
-  volume = load() else return :no_checkpoint
-  :rolled_back(volume.salvage())
+  var volume = load() else return :no_checkpoint
+  :rolled_back(rollback.salvage(volume.ledger, edit volume.journal, edit volume.copier))
 }
 
 // Fills `into` with whole blocks, from block `start` on. A free block that hasn't been written
@@ -459,14 +460,14 @@ pub fn Checkpoint.roll_back(take self) fails Problem uses BlockDevice {
     == (block_io.has_failed() or not old @is_in_step or Journal.check_current failed :stale_handle)
 
   // It only copies backups to their homes, and has copied them all before the header goes.
-  claim before Checkpoint.restore(_, transfer) {
+  claim before rollback.restore(transfer, _, _) {
     is_homeward(transfer, old @ledger.roles) and Journal.start_rollback returned _
   }
 
   claim before block_zero.close {
     every block in 0..old @geometry.block_count {
       (old @ledger).roles.at(block) is not some(:backup(_))
-        or any Checkpoint.restore(_, transfer) returned _ { transfer.from.has(block) }
+        or any rollback.restore(transfer, _, _) returned _ { transfer.from.has(block) }
     }
   }
 
@@ -474,15 +475,7 @@ pub fn Checkpoint.roll_back(take self) fails Problem uses BlockDevice {
 
   @check_in_step()
   @journal.check_current()
-  @journal.start_rollback()
-  transfers = @ledger.rollback_transfers()
-  for done, transfer in transfers {
-    invariant every each in transfers[..done] { Checkpoint.restore(_, each) returned _ }
-
-    @restore(transfer)
-  }
-
-  block_zero.close(@stand_in(), @geometry.block_size)
+  rollback.restore_all(@ledger, edit @journal, edit @copier)
 }
 
 pub fn Checkpoint.usage(self) -> Usage {
@@ -693,68 +686,4 @@ fn Checkpoint.write_pieces(edit self, pieces: [Range], range: Range, contents: [
   }
 
   @is_in_step = true
-}
-
-// Block 0 goes to its stand-in, because the header has to last until everything else is back.
-fn Checkpoint.restore(edit self, transfer: Transfer) {
-  claim if block_io.has_failed() { fails :device_failed } else { succeeds }
-  claim before BlockDevice.write { not block_io.has_failed() }
-  claim if succeeds and transfer.to > 0 { Copier.run(_, transfer) returned _ }
-  claim if succeeds and transfer.to == 0 {
-    every from in transfer.from.start..transfer.from.end {
-      home = from - transfer.from.start
-      any Copier.run(_, made) returned _ {
-        made.copies(from, if home == 0 { @stand_in() } else { home })
-      }
-    }
-  }
-
-  parts = block_zero.split(transfer)
-  if parts.backup is some(backup) {
-    @copier.run(Transfer { from: Range.single(backup), to: @stand_in() })
-  }
-
-  @copier.run(parts.rest)
-}
-
-// Rolls back past any bad blocks, and returns the ones that were lost. Block 0 waits in memory for
-// the header to go, since its stand-in may be one of the bad ones.
-fn Checkpoint.salvage(take self) -> List<Range> {
-  claim if fails { fails :device_failed }
-  claim before Copier.salvage { Journal.start_rollback returned _ }
-  claim if succeeds { block_zero.force_close returned _ }
-
-  // It only copies backups to their homes, and has tried them all before the header goes.
-  claim before Copier.salvage(_, transfer, _) {
-    transfer.to > 0 and (transfer.from.is_empty() or is_homeward(transfer, old @ledger.roles))
-  }
-
-  claim before block_zero.force_close {
-    every block in 0..old @geometry.block_count {
-      (old @ledger).roles.at(block) is not some(:backup(_)) or has_tried(block)
-    }
-  }
-
-  Geometry { block_size, block_count } = @geometry
-  @journal.start_rollback()
-
-  var lost = RangeMap<Bool>.new(block_count, false), first_block: List<u8>? = none
-  transfers = @ledger.rollback_transfers()
-  for done, transfer in transfers {
-    invariant every each in transfers[..done] {
-      every block in each.from.start..each.from.end { has_tried(block) }
-    }
-
-    parts = block_zero.split(transfer)
-    if parts.backup is some(backup) {
-      first_block = block_io.salvage_block(backup, block_size)
-      if first_block is none { lost.set(Range.single(0), true) }
-    }
-
-    @copier.salvage(parts.rest, edit lost)
-  }
-
-  contents = first_block else block_io.salvage_block(@stand_in(), block_size)
-  block_zero.force_close(@journal.header, contents else List.filled(block_size, u8(0)))
-  lost.runs().filter(run => run.value).map(run => run.range)
 }

@@ -50,10 +50,3 @@ spec fn has_made_copies() -> Bool {
     every transfer in plan.transfers { Copier.run(_, transfer) returned _ }
   }
 }
-
-// Whether a forced rollback has come to this backup.
-spec fn has_tried(backup: Int) -> Bool {
-  (any Copier.salvage(_, transfer, _) returned _ {
-    transfer.from.start <= backup < transfer.from.end
-  }) or any block_io.salvage_block(block, _) returned _ { block == backup }
-}
