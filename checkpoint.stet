@@ -462,8 +462,10 @@ pub fn Checkpoint.roll_back(take self) fails Problem uses BlockDevice {
     == (block_io.has_failed() or not old @is_in_step or Journal.check_current failed :stale_handle)
 
   // It only copies backups to their homes, and has copied them all before the header goes.
-  claim before rollback.restore(transfer, _, _) {
-    is_homeward(transfer, old @ledger.roles) and Journal.start_rollback returned _
+  claim before rollback.restore(transfer, stand_in, _) {
+    is_homeward(transfer, old @ledger.roles)
+      and stand_in == (old self).stand_in()
+      and Journal.start_rollback returned _
   }
 
   claim before block_zero.close {

@@ -68,7 +68,7 @@ pub fn compact_if_bloated(edit log: Journal, edit ledger: Ledger) {
   claim if block_io.has_failed() { fails :device_failed } else { succeeds }
   claim before BlockDevice.write { not block_io.has_failed() }
   claim if succeeds { is_up_to_date(log, ledger) }
-  claim keeps_changed(old ledger, ledger)
+  claim keeps_copies(old ledger, ledger) and keeps_changed(old ledger, ledger)
   claim if succeeds { only_metadata_differs(old ledger, ledger) }
   claim BlockDevice.flush.calls.size <= 2
 
@@ -100,6 +100,7 @@ pub fn record_discard(changes: [Run<Role>], count: Size, edit log: Journal, edit
   claim before BlockDevice.write { not block_io.has_failed() }
   claim if succeeds { Journal.publish returned _ and is_up_to_date(log, ledger) }
 
+  claim keeps_copies(old ledger, ledger)
   claim if succeeds { has_moved_metadata(old log, log, old ledger, ledger) }
   claim if succeeds { log.header.given_back == old log.header.given_back + count }
   claim if succeeds { log.pages.size <= old log.pages.size + changes.size }
@@ -241,7 +242,7 @@ fn replace_pages(kept: Size, records: [Run<Role>], edit log: Journal, edit ledge
     is_journal_write(old ledger, to, contents.size, old log.block_size)
   }
 
-  claim keeps_changed(old ledger, ledger)
+  claim keeps_copies(old ledger, ledger) and keeps_changed(old ledger, ledger)
   claim if succeeds { has_moved_metadata(old log, log, old ledger, ledger) }
   claim if succeeds { log.header.given_back == old log.header.given_back }
   claim if succeeds {
