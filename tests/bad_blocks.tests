@@ -5,26 +5,18 @@ import ../checkpoint { Checkpoint, Range }
 import ../device { BlockDevice }
 import ../internal/format
 import ./helpers {
-  first_stamp, is_as_new, on_disk, one_block_update, reopened, sample_update, stamped, stamped_disk,
-  stand_in_block,
+  first_stamp, free, highest_spare, is_as_new, is_restored, on_disk, one_block_update, reopened,
+  sample_update, stamped, stamped_disk, stand_in_block, used,
 }
 
 const zeros = List.filled(512, u8(0))
 
 with BlockDevice = stamped_disk(100)
 
-fn is_restored_but_for(lost: [Range]) -> Bool {
-  for block in 0..60 {
-    if not (lost.any(range => range.has(block)) or is_as_new(Range.single(block))) { return false }
-  }
-
-  checkpoint.recover() is :no_checkpoint
-}
-
 fn expect_to_lose(take lost: List<Range>) {
   expect checkpoint.force_roll_back() == :rolled_back(lost)
   BlockDevice.cut_power(1)
-  expect is_restored_but_for(lost)
+  expect is_restored(but_for: lost)
 }
 
 fn header() -> format.Header {
@@ -36,7 +28,7 @@ fn stand_in() -> Size { header().stand_in }
 // Finds a block's copy by its contents, without asking the checkpoint.
 fn find_copy(home: Size) -> Size? {
   original = stamped(first_stamp(home))
-  for block in 60..100 {
+  for block in free.start..free.end {
     if on_disk(block) == original and block != stand_in() { return block }
   }
 
@@ -66,8 +58,8 @@ test "an unreadable stand-in stops a rollback and recovery, but costs a forced r
 }
 
 test "a bad spare block or stand-in can stop an update, which works once it's left out" {
-  volume = Checkpoint.begin([Range(60, 100)])
-  bad = each(96, stand_in())
+  volume = Checkpoint.begin([free])
+  bad = each(highest_spare, stand_in())
   if bad == stand_in() {
     BlockDevice.make_unreadable(bad)
     expect volume.commit() fails :device_failed
@@ -81,7 +73,7 @@ test "a bad spare block or stand-in can stop an update, which works once it's le
   }
 
   expect_to_lose([])
-  var again = Checkpoint.begin([Range(60, bad), Range(bad + 1, 100)])
+  var again = Checkpoint.begin([Range(free.start, bad), Range(bad + 1, free.end)])
   again.write(5, stamped(100, 5))
   again.commit()
   for block in 5..10 { expect on_disk(block) == stamped(100) }
@@ -112,7 +104,7 @@ test "block 0 comes from its copy, or else from its stand-in, or else is zeros" 
 }
 
 test "block 0's neighbors are restored when they're saved in one run with it" {
-  var volume = Checkpoint.begin([Range(60, 100)])
+  var volume = Checkpoint.begin([free])
   volume.write(20, stamped(100, 5))
   volume.write(99, stamped(101))  // This moves block 0's backup to where there's room after it.
   volume.write(0, stamped(102, 4))
@@ -123,7 +115,7 @@ test "block 0's neighbors are restored when they're saved in one run with it" {
 }
 
 test "a block 0 that was free is given back, and is never lost" {
-  _ = Checkpoint.begin([Range(0, 1), Range(60, 100)])
+  _ = Checkpoint.begin([Range(0, 1), free])
   BlockDevice.make_unreadable(stand_in())
   expect checkpoint.force_roll_back() == :rolled_back([]) and on_disk(0) == zeros
 }
@@ -188,7 +180,7 @@ test "a block that fails twice isn't lost" {
     expect checkpoint.force_roll_back() == :rolled_back([])
   }
 
-  expect is_restored_but_for([])
+  expect is_restored()
 }
 
 test "a block is lost at its own third failure, and one that it shares doesn't count" {
@@ -201,7 +193,7 @@ test "a block is lost at its own third failure, and one that it shares doesn't c
     expect checkpoint.force_roll_back() == :rolled_back(lost)
   }
 
-  expect is_restored_but_for(lost)
+  expect is_restored(but_for: lost)
 }
 
 // Anything else is the header, or is or was a page of the journal.
@@ -213,7 +205,7 @@ test "a forced rollback loses exactly the blocks whose copy or home is bad" (
   seed: Int,
   has_begun: Bool,
 ) {
-  var rng = random.new(seed), volume = Checkpoint.begin([Range(60, 100)])
+  var rng = random.new(seed), volume = Checkpoint.begin([free])
   for stamp in 100..110 {
     volume.write(rng.below(96), stamped(stamp, 1 + rng.below(5))) catch :no_room(_) {}
     if rng.chance(0.1) { volume.write(0, stamped(stamp)) }
@@ -226,7 +218,7 @@ test "a forced rollback loses exactly the blocks whose copy or home is bad" (
 
   BlockDevice.cut_power(seed)
   before = List.filled_by(100, block => on_disk(block))
-  copies = List.filled_by(60, home => find_copy(home))
+  copies = List.filled_by(used.end, home => find_copy(home))
   own_first_block = stand_in()
 
   rate = F64(rng.below(6)) / 10.0
@@ -239,12 +231,12 @@ test "a forced rollback loses exactly the blocks whose copy or home is bad" (
 
   :rolled_back(lost) = checkpoint.force_roll_back() else panic("the checkpoint was lost")
   for index, range in lost {
-    expect range.start < range.end <= 60 and (index == 0 or lost[index - 1].end < range.start)
+    expect range.start < range.end <= used.end and (index == 0 or lost[index - 1].end < range.start)
   }
 
   BlockDevice.cut_power(seed)
   for block in 0..100 { BlockDevice.repair_block(block) }
-  expect is_restored_but_for(lost)
+  expect is_restored(but_for: lost)
   for home, place in copies {
     is_lost = place is some(block) and (unreadable[block] or unwritable[home])
     expect lost.any(range => range.has(home)) == is_lost

@@ -1,10 +1,9 @@
 import ../checkpoint { Checkpoint, Range, Shortage, Usage }
 import ../device { BlockDevice }
 import ../simulated_disk { Traffic }
-import ./helpers { in_volume, is_as_new, on_disk, one_block_update, padded, stamped, stamped_disk }
-
-const used = Range(0, 60)
-const free = Range(60, 100)
+import ./helpers {
+  free, in_volume, is_as_new, on_disk, one_block_update, padded, stamped, stamped_disk, used,
+}
 
 with BlockDevice = stamped_disk(100)
 

@@ -5,17 +5,18 @@ import random
 import ../checkpoint { Checkpoint, Range }
 import ../device { BlockDevice, sector_size }
 import ./helpers {
-  Stamp, first_stamp, image, in_volume, is_as_new, on_disk, reopened, room, stamped, stamped_disk,
+  Stamp, first_stamp, free, image, in_volume, is_as_new, is_restored, on_disk, reopened, room,
+  stamped, stamped_disk, used,
 }
 
+// This disk is twice the usual size, so that its journal can grow to several pages.
 const size = 200
-const used = Range(0, 60)
-const free = Range(60, size)
+const ample_free = Range(used.end, size)
 
 with BlockDevice = stamped_disk(size, 1024)
 
 fn updated() -> Checkpoint {
-  var volume = Checkpoint.begin([free])
+  var volume = Checkpoint.begin([ample_free])
   volume.write(0, stamped(100, 3))
   volume.write(40, stamped(101))
   volume.flush()
@@ -46,7 +47,7 @@ fn interrupt_write(edit volume: Checkpoint, start: Size, contents: [u8], operati
 
 test "an interrupted begin leaves the volume as it was" {
   break_disk_after(each(0..9))
-  expect Checkpoint.begin([free]) fails :device_failed
+  expect Checkpoint.begin([ample_free]) fails :device_failed
 
   BlockDevice.cut_power(each(0..16))
   if checkpoint.recover() is :open(volume) { volume.roll_back() }
@@ -157,7 +158,7 @@ test "an interrupted forced rollback can be repeated" {
   outcome = checkpoint.force_roll_back()
   expect outcome == :rolled_back([Range(1, 2)])
     or (outcome == :no_checkpoint and allowed == operations - 1)
-  expect is_as_new(Range(0, 1)) and is_as_new(Range(2, 60))
+  expect is_restored(but_for: [Range(1, 2)])
 }
 
 test "one disk error, even in the last flush, doesn't hide what a forced rollback lost" {
@@ -170,7 +171,7 @@ test "one disk error, even in the last flush, doesn't hide what a forced rollbac
   }
 
   expect outcome == :rolled_back([Range(1, 2)])
-  expect is_as_new(Range(0, 1)) and is_as_new(Range(2, 60))
+  expect is_restored(but_for: [Range(1, 2)])
 }
 
 test "a volume that a forced rollback has half restored can only be rolled back" {
@@ -191,14 +192,14 @@ test "a new checkpoint doesn't trample one whose end was never flushed" {
   expect volume.commit() fails :device_failed
 
   break_disk_after(each(0..8))
-  expect Checkpoint.begin([free]) fails :device_failed
+  expect Checkpoint.begin([ample_free]) fails :device_failed
   BlockDevice.cut_power(each(0..16))
   if checkpoint.recover() is :open(again) { again.roll_back() }
   expect is_as_new(used) or (on_disk(0) == stamped(100) and on_disk(40) == stamped(101))
 }
 
 test "a header that was never flushed isn't trusted" {
-  var volume = Checkpoint.begin([free])
+  var volume = Checkpoint.begin([ample_free])
   break_disk_after(each(0..8))
   expect volume.write(5, stamped(100)) fails :device_failed
 
@@ -225,8 +226,8 @@ test "a write over the whole journal and many hiding places can stop anywhere" {
 
 test "a write that skips most of its blocks can stop anywhere" {
   with BlockDevice = stamped_disk(100) {
-    var volume = Checkpoint.begin([Range(60, 100)])
-    var contents = image(Range(1, 60), differing: [10, 11])
+    var volume = Checkpoint.begin([free])
+    var contents = image(Range(1, used.end), differing: [10, 11])
     contents[40 * 512 - 1] ^= 1
     _ = interrupt_write(edit volume, 1, contents, operations: 12)
 
@@ -246,7 +247,7 @@ test "a write that skips most of its blocks can stop anywhere" {
 test "a write that skips blocks between its hiding places and the journal can stop anywhere" {
   // The checkpoint takes the highest free blocks, which have used ones between them.
   gaps = List.filled_by(8, index => Range.single(184 + 2 * index))
-  var volume = Checkpoint.begin([Range(60, 100)] + gaps)
+  var volume = Checkpoint.begin([free] + gaps)
   volume.write(5, stamped(100, 2))
   volume.flush()
 
@@ -265,7 +266,7 @@ test "a write that skips blocks between its hiding places and the journal can st
 }
 
 test "a write that compacts the journal can stop anywhere" {
-  var volume = Checkpoint.begin([free])
+  var volume = Checkpoint.begin([ample_free])
   for block in 60..108 { volume.write(block, stamped(100)) }
   volume.flush()
   expect volume.usage().metadata_blocks == 3
@@ -282,7 +283,7 @@ test "a write that compacts the journal can stop anywhere" {
 }
 
 test "the old journal's blocks can be reused as soon as it's compacted" {
-  var volume = Checkpoint.begin([free])
+  var volume = Checkpoint.begin([ample_free])
   for block in 60..=108 { volume.write(block, stamped(100)) }
 
   break_disk_after(each(0..9))
@@ -318,7 +319,7 @@ fn interrupt_discard(
 
 test "an interrupted discard gives back all of its blocks or none" {
   with BlockDevice = stamped_disk(100, each(512, 1024)) {
-    var volume = Checkpoint.begin([Range(60, 100)])
+    var volume = Checkpoint.begin([free])
     volume.write(60, stamped(100, 10))
     expect room(volume) == 29
 
@@ -330,7 +331,7 @@ test "an interrupted discard gives back all of its blocks or none" {
 }
 
 test "a discard whose journal goes in the blocks that it gives back can stop anywhere" {
-  var volume = Checkpoint.begin([free])
+  var volume = Checkpoint.begin([ample_free])
   volume.write(60, stamped(100, 137))
   expect volume.usage().spare_blocks == 0
 
@@ -354,7 +355,7 @@ test "a discard that replaces several of the journal's pages can stop anywhere" 
 }
 
 test "a long update with many failures loses neither a flushed write nor the rollback" (seed: Int) {
-  var rng = random.new(seed), volume = Checkpoint.begin([free])
+  var rng = random.new(seed), volume = Checkpoint.begin([ample_free])
 
   // The stamps that each block's sectors may have. It's empty for a block that may hold anything.
   var allowed = List.filled(size, List<Stamp>())

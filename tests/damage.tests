@@ -7,8 +7,8 @@ import ../internal/format { Header }
 import ../internal/range_map { Run }
 import ../simulated_disk { Traffic }
 import ./helpers {
-  copied_disk, first_page, flip_bit, is_restored, on_disk, one_block_update, padded, reopened,
-  stamped, stamped_disk, stand_in_block,
+  copied_disk, first_page, flip_bit, free, header_size, is_restored, on_disk, one_block_update,
+  padded, reopened, stamped, stamped_disk, stand_in_block,
 }
 
 with BlockDevice = stamped_disk(100)
@@ -24,20 +24,20 @@ fn forge_header(change: fn(edit Header)) {
 
 test "a disk has no checkpoint before one begins or after it ends" {
   expect checkpoint.recover() is :no_checkpoint
-  volume = Checkpoint.begin([Range(60, 100)])
+  volume = Checkpoint.begin([free])
   if each(true, false) { volume.commit() } else { volume.roll_back() }
   expect checkpoint.recover() is :no_checkpoint
 }
 
 test "a damaged header or journal is reported" {
-  _ = Checkpoint.begin([Range(60, 100)])
+  _ = Checkpoint.begin([free])
   flip_bit(each(0, first_page), 20)
   expect checkpoint.recover() fails :damaged
   expect checkpoint.force_roll_back() fails :damaged
 }
 
 test "a header whose signature is damaged isn't taken for the volume's own block 0" {
-  var volume = Checkpoint.begin([Range(60, 100)])
+  var volume = Checkpoint.begin([free])
   volume.write(10, stamped(100))
   flip_bit(0, 3)
   expect checkpoint.recover() fails :damaged
@@ -45,15 +45,15 @@ test "a header whose signature is damaged isn't taken for the volume's own block
 }
 
 test "every call that looks for a header notices a wrong bit anywhere in it, and writes nothing" {
-  _ = Checkpoint.begin([Range(60, 100)])
+  _ = Checkpoint.begin([free])
   BlockDevice.traffic = Traffic {}
-  at = each(0..81)
+  at = each(0..header_size)
   for bit in 0..8 {
     flip_bit(0, at, bit)
     expect checkpoint.recover() fails :damaged
     expect checkpoint.force_roll_back() fails :damaged
     expect checkpoint.force_commit() fails :damaged
-    expect Checkpoint.begin([Range(60, 100)]) fails :already_open
+    expect Checkpoint.begin([free]) fails :already_open
     flip_bit(0, at, bit)
   }
 
@@ -66,7 +66,7 @@ fn expect_damaged_header() {
   expect checkpoint.recover() fails :damaged
   expect checkpoint.force_roll_back() fails :damaged
   expect checkpoint.force_commit() fails :damaged
-  expect Checkpoint.begin([Range(60, 100)]) fails :already_open
+  expect Checkpoint.begin([free]) fails :already_open
   expect BlockDevice.traffic.blocks_written == 0
 }
 
@@ -81,9 +81,9 @@ test "a wrong bit in the signature and another after it don't hide a checkpoint"
 
 test "no two wrong bits in the header hide a checkpoint" {
   _ = one_block_update()
-  first = each(0..81)
+  first = each(0..header_size)
   flip_bit(0, first)
-  for second in first + 1..81 {
+  for second in first + 1..header_size {
     flip_bit(0, second)
     expect_damaged_header()
     flip_bit(0, second)
@@ -116,7 +116,7 @@ test "block 0 has to differ from the signature in five bytes" {
   volume.commit()
   expect on_disk(0) == padded("undo-checkpXXXXX")
   expect checkpoint.recover() is :no_checkpoint
-  expect Checkpoint.begin([Range(60, 100)]) succeeds
+  expect Checkpoint.begin([free]) succeeds
 }
 
 test "an earlier version's near-header block 0 can be committed, and then counts as damaged" {
@@ -168,7 +168,7 @@ test "block 0 is refused if it's that near the signature, and otherwise never ta
 }
 
 test "whatever is committed to block 0 is never taken for a checkpoint, damaged or not" {
-  var volume = Checkpoint.begin([Range(60, 100)]), near_header = on_disk(0)
+  var volume = Checkpoint.begin([free]), near_header = on_disk(0)
   near_header[each(0, 15, 16, 64)] ^= each(0, 1)
   near_header[each(1, 17)] ^= each(0, 1)
   volume.write(0, near_header) catch :reserved_signature {}
@@ -177,7 +177,7 @@ test "whatever is committed to block 0 is never taken for a checkpoint, damaged 
 }
 
 test "a checkpoint isn't opened on a smaller disk, or one with another block size" {
-  _ = Checkpoint.begin([Range(60, 100)])
+  _ = Checkpoint.begin([free])
   header = on_disk(0)
   with BlockDevice = stamped_disk(99) {
     expect BlockDevice.write(0, header) == :done
@@ -194,7 +194,7 @@ test "a checkpoint isn't opened on a smaller disk, or one with another block siz
 }
 
 test "a stand-in that's the header itself, or is off the disk, is never used" {
-  _ = Checkpoint.begin([Range(60, 100)])
+  _ = Checkpoint.begin([free])
   stand_in = each(0, 100)
   forge_header((edit header) => header.stand_in = stand_in)
   expect checkpoint.recover() fails :damaged
@@ -203,7 +203,7 @@ test "a stand-in that's the header itself, or is off the disk, is never used" {
 }
 
 test "a header that names one of a larger disk's added blocks is refused" {
-  _ = Checkpoint.begin([Range(60, 100)])
+  _ = Checkpoint.begin([free])
   with BlockDevice = copied_disk(120) {
     expect BlockDevice.write(100, on_disk(first_page)) == :done
     forge_header((edit header) => header.last_page = 100)
@@ -223,7 +223,7 @@ test "a header that names one of a larger disk's added blocks is refused" {
 }
 
 test "a header whose volume is too small for its own records is refused" {
-  _ = Checkpoint.begin([Range(60, 100)])
+  _ = Checkpoint.begin([free])
   block_count = each(0, 1, 98)
   forge_header((edit header) => header.block_count = block_count)
   expect checkpoint.recover() fails :damaged
@@ -232,7 +232,7 @@ test "a header whose volume is too small for its own records is refused" {
 }
 
 test "a journal that calls the header's block spare is refused" {
-  _ = Checkpoint.begin([Range(60, 100)])
+  _ = Checkpoint.begin([free])
   record = format.encode_record(Run { range: Range(0, 100), value: :spare })
   var page = on_disk(first_page)
   page[format.link_size..][..record.size].copy_from(record)
@@ -248,7 +248,7 @@ test "a journal that calls the header's block spare is refused" {
 }
 
 test "a volume whose journal is damaged can still be committed" {
-  var volume = Checkpoint.begin([Range(60, 100)])
+  var volume = Checkpoint.begin([free])
   volume.write(0, stamped(100, 2))
   flip_bit(first_page, 20)
 
@@ -257,7 +257,7 @@ test "a volume whose journal is damaged can still be committed" {
 }
 
 test "a half-restored volume can't be committed" {
-  volume = Checkpoint.begin([Range(60, 100)])
+  volume = Checkpoint.begin([free])
   BlockDevice.fail_after(5)
   expect volume.roll_back() fails :device_failed
 

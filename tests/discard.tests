@@ -5,11 +5,9 @@ import ../checkpoint { Checkpoint, Range }
 import ../device { BlockDevice }
 import ../simulated_disk { Traffic }
 import ./helpers {
-  copied_disk, first_stamp, image, in_volume, is_restored, on_disk, reopened, room, stamped,
+  copied_disk, first_stamp, free, image, in_volume, is_restored, on_disk, reopened, room, stamped,
   stamped_disk,
 }
-
-const free = Range(60, 100)
 
 with BlockDevice = stamped_disk(100)
 

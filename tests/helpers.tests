@@ -7,9 +7,17 @@ import ../simulated_disk { SimulatedDisk, Traffic }
 
 pub type Stamp = Size
 
-// A checkpoint whose free blocks end at 99 puts block 0's backup there, and these two below it.
+// Most tests have a disk of 100 blocks, which is laid out like this.
+pub const used = Range(0, 60)
+pub const free = Range(60, 100)
+
+// A checkpoint of that disk puts block 0's backup in block 99, and works down from there.
 pub const stand_in_block = 98
 pub const first_page = 97
+pub const highest_spare = 96
+
+// How many of block 0's bytes the header takes.
+pub const header_size = 81
 
 pub fn first_stamp(block: Size) -> Stamp { 1_000_000 + block }
 
@@ -83,25 +91,31 @@ pub fn reopened() -> Checkpoint {
   volume
 }
 
-// A small update, for a disk of 100 blocks.
+// A small update of the usual disk.
 pub fn sample_update() -> Checkpoint {
-  var volume = Checkpoint.begin([Range(60, 100)])
+  var volume = Checkpoint.begin([free])
   volume.write(5, stamped(100))
   volume.write(10, stamped(101, 4))
   volume.write(20, stamped(102))
   volume
 }
 
-// The smallest one, for the same disk.
+// The smallest update of the usual disk.
 pub fn one_block_update() -> Checkpoint {
-  var volume = Checkpoint.begin([Range(60, 100)])
+  var volume = Checkpoint.begin([free])
   volume.write(5, stamped(100))
   volume
 }
 
-// Whether either update has been undone, and its checkpoint has ended.
-pub fn is_restored() -> Bool {
-  is_as_new(Range(0, 60)) and checkpoint.recover() is :no_checkpoint
+// Whether the used blocks are as they were, apart from any that are listed, and the checkpoint has
+// ended.
+pub fn is_restored(but_for: [Range] = []) -> Bool {
+  for block in used.start..used.end {
+    is_excused = but_for.any(range => range.has(block))
+    if not (is_excused or is_as_new(Range.single(block))) { return false }
+  }
+
+  checkpoint.recover() is :no_checkpoint
 }
 
 // Returns a new disk that starts with as much of this one as fits.

@@ -4,11 +4,12 @@ import ../checkpoint { Checkpoint, Range, Shortage }
 import ../device { BlockDevice }
 import ../simulated_disk { Traffic }
 import ./helpers {
-  image, in_volume, is_as_new, is_restored, on_disk, reopened, room, stamped, stamped_disk,
+  free, highest_spare, image, in_volume, is_as_new, is_restored, on_disk, reopened, room, stamped,
+  stamped_disk, used,
 }
 
-const used = Range(1, 60)
-const free = Range(60, 100)
+// Most images leave out block 0, as a write to it is always a rewrite, and so is never skipped.
+const skippable = Range(1, used.end)
 
 with BlockDevice = stamped_disk(100)
 
@@ -17,7 +18,7 @@ fn saved(volume: Checkpoint) -> Size { volume.usage().saved_blocks }
 test "a write that changes nothing only reads, and makes no other handle stale" {
   var first = Checkpoint.begin([free]), second = reopened()
   BlockDevice.traffic = Traffic {}
-  first.write(1, image(used))
+  first.write(1, image(skippable))
   expect BlockDevice.traffic == Traffic { blocks_read: 60 }
   expect room(first) == 39 and saved(first) == 1
 
@@ -26,7 +27,7 @@ test "a write that changes nothing only reads, and makes no other handle stale" 
 }
 
 test "only the blocks that differ are saved, even if it's in their last byte" {
-  var volume = Checkpoint.begin([free]), contents = image(used, differing: [10, 11])
+  var volume = Checkpoint.begin([free]), contents = image(skippable, differing: [10, 11])
   contents[40 * 512 - 1] ^= 1
   BlockDevice.traffic = Traffic {}
   volume.write(1, contents)
@@ -66,9 +67,9 @@ test "skipped blocks need no room" {
   var volume = Checkpoint.begin([free])
   volume.write(60, stamped(101, 37))
   expect volume.usage().spare_blocks == 0
-  volume.write(1, image(used))
+  volume.write(1, image(skippable))
 
-  contents = image(used, differing: [30])
+  contents = image(skippable, differing: [30])
   BlockDevice.traffic = Traffic {}
   expect volume.write(1, contents) fails :no_room(Shortage { needed: 1, available: 0 })
   expect BlockDevice.traffic == Traffic { blocks_read: 60 }
@@ -116,7 +117,7 @@ test "a write that would change nothing still has to be whole blocks that are on
 
 test "a free block isn't skipped, whether it's spare or holds a copy or the journal" {
   var volume = Checkpoint.begin([free])
-  block = each(96..100)
+  block = each(highest_spare..free.end)
   contents = on_disk(block)
   volume.write(block, contents)
   expect room(volume) == 38
@@ -140,13 +141,13 @@ test "neither rewrites nor free blocks are read" {
 test "rewrites among skipped blocks need no room and no flush, however scattered they are" {
   var volume = Checkpoint.begin([free])
   evens = List.filled_by(30, index => 2 * index)
-  volume.write(0, image(Range(0, 60), differing: evens))
+  volume.write(0, image(used, differing: evens))
   while volume.usage().spare_blocks > 0 {
     volume.write(59 + volume.usage().spare_blocks, stamped(101))
   }
 
   var other = reopened()
-  contents = image(Range(0, 60), differing: evens, stamp: 102)
+  contents = image(used, differing: evens, stamp: 102)
   BlockDevice.traffic = Traffic {}
   volume.write(0, contents)
   expect BlockDevice.traffic == Traffic { blocks_read: 1 + 30, blocks_written: 30 }

@@ -4,8 +4,8 @@ import ../checkpoint { Checkpoint, Range }
 import ../device { BlockDevice, sector_size }
 import ../simulated_disk { Traffic }
 import ./helpers {
-  copied_disk, flip_bit, image, in_volume, is_restored, on_disk, one_block_update, reopened, room,
-  sample_update, stamped, stamped_disk,
+  copied_disk, flip_bit, free, header_size, image, in_volume, is_restored, on_disk,
+  one_block_update, reopened, room, sample_update, stamped, stamped_disk,
 }
 
 with BlockDevice = stamped_disk(100)
@@ -86,7 +86,7 @@ test "a discard makes other handles stale only if it gives a block back" {
 
 test "a handle stays stale when writes and discards lead back to its map" {
   set_time_limit(120s)
-  var earlier: List<Checkpoint> = [Checkpoint.begin([Range(60, 100)])]
+  var earlier: List<Checkpoint> = [Checkpoint.begin([free])]
   for _ in 0..200 {
     var volume = reopened()
     volume.write(60, stamped(100, 30))
@@ -213,14 +213,15 @@ test "a handle sends nothing to a disk that it doesn't fit, and reads any other"
 test "neither recovery nor a wrong bit in the header makes a handle stale" {
   first = sample_update()
   _ = reopened()
-  flip_bit(0, each(0..81))
+  flip_bit(0, each(0..header_size))
   first.roll_back()
   expect is_restored()
 }
 
 test "a handle outlives damage to all of the header's fields, or to all of its checksum" {
   first = sample_update()
-  damage = each(Range(16, 61), Range(61, 65), Range(59, 63))
+  (fields, checksum, some_of_each) = (Range(16, 61), Range(61, 65), Range(59, 63))
+  damage = each(fields, checksum, some_of_each)
   for at in damage.start..damage.end { flip_bit(0, at) }
   first.roll_back()
   expect is_restored()
@@ -235,7 +236,7 @@ test "a wrong bit in the header doesn't revive a stale handle" {
     second.write(30, stamped(103))
   }
 
-  flip_bit(0, each(0..81))
+  flip_bit(0, each(0..header_size))
   expect_stale(first, :commit)
 }
 
@@ -266,7 +267,7 @@ fn end_elsewhere(ending: Ending) {
     }
     :begin_another => {
       other.commit()
-      _ = Checkpoint.begin([Range(60, 100)])
+      _ = Checkpoint.begin([free])
     }
   }
 }
