@@ -212,7 +212,7 @@ test "a forced rollback loses exactly the blocks whose copy or home is bad" (
   }
 
   if has_begun {
-    BlockDevice.fail_after(rng.below(11))
+    BlockDevice.fail_after(rng.below(11))  // Even the shortest rollback takes more operations.
     expect volume.roll_back() fails :device_failed
   }
 

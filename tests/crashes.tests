@@ -1,12 +1,16 @@
 // Stops the disk partway through each kind of call, and checks what's left. Blocks have two sectors
 // here, so that a power cut can tear them.
+//
+// The numbers for `interrupt` and `break_disk_after` count the reads, writes and flushes of the
+// call that's being stopped, so that each gets its turn to fail. Those for `cut_power` are only
+// seeds.
 
 import random
-import ../checkpoint { Checkpoint, Range }
-import ../device { BlockDevice, sector_size }
+import ../checkpoint { Checkpoint, Problem, Range }
+import ../device { BlockDevice }
 import ./helpers {
-  Stamp, first_stamp, free, image, in_volume, is_as_new, is_restored, on_disk, reopened, room,
-  stamped, stamped_disk, used,
+  Stamp, copy_operations, first_stamp, free, image, in_volume, is_allowed, is_as_new, is_restored,
+  marking_operations, on_disk, reopened, room, stamped, stamped_disk, used,
 }
 
 // This disk is twice the usual size, so that its journal can grow to several pages.
@@ -23,6 +27,16 @@ fn updated() -> Checkpoint {
   volume
 }
 
+const begin_operations = 9
+
+// Giving block 0 back takes two reads, two writes and two flushes.
+const closing_operations = 6
+const commit_operations = 1 + closing_operations
+
+// These are for that update, which saves three runs. Block 1 is unwritable in the forced rollback.
+const rollback_operations = marking_operations + 3 * copy_operations + closing_operations
+const forced_rollback_operations = 19
+
 // A lasting failure would hide an error that's ignored, since the next operation reports it anyway.
 fn break_disk_after(operations: Size) {
   if each(true, false) {
@@ -32,21 +46,16 @@ fn break_disk_after(operations: Size) {
   }
 }
 
-// Breaks the disk at each of a write's operations, and then lets it finish, which returns true.
-fn interrupt_write(edit volume: Checkpoint, start: Size, contents: [u8], operations: Size) -> Bool {
+// Breaks the disk at each of a call's operations, and then lets it finish, which returns true.
+fn interrupt(operations: Size, call: fn() fails Problem) -> Bool {
   allowed = each(0..=operations)
   break_disk_after(allowed)
-  if allowed < operations {
-    expect volume.write(start, contents) fails :device_failed
-  } else {
-    volume.write(start, contents)
-  }
-
+  if allowed < operations { expect call() fails :device_failed } else { call() }
   allowed == operations
 }
 
 test "an interrupted begin leaves the volume as it was" {
-  break_disk_after(each(0..9))
+  break_disk_after(each(0..begin_operations))
   expect Checkpoint.begin([ample_free]) fails :device_failed
 
   BlockDevice.cut_power(each(0..16))
@@ -56,7 +65,7 @@ test "an interrupted begin leaves the volume as it was" {
 
 test "an interrupted commit is either complete or can still be rolled back" {
   volume = updated()
-  break_disk_after(each(0..7))
+  break_disk_after(each(0..commit_operations))
   expect volume.commit() fails :device_failed
 
   BlockDevice.cut_power(each(0..16))
@@ -71,7 +80,7 @@ test "an interrupted commit is either complete or can still be rolled back" {
 
 test "an interrupted rollback is finished, and never leaves a half-restored volume open" {
   volume = updated()
-  break_disk_after(each(0..16))
+  break_disk_after(each(0..rollback_operations))
   expect volume.roll_back() fails :device_failed
 
   seed = each(0..4)
@@ -99,7 +108,7 @@ test "an interrupted rollback is finished, and never leaves a half-restored volu
 
 test "recovery says when it has finished a rollback" {
   volume = updated()
-  BlockDevice.fail_after(8)
+  BlockDevice.fail_after(marking_operations + 2 * copy_operations)
   expect volume.roll_back() fails :device_failed
 
   BlockDevice.cut_power(each(0..4))
@@ -143,10 +152,9 @@ test "an interrupted force_commit can be repeated" {
 test "an interrupted forced rollback can be repeated" {
   _ = updated()
   BlockDevice.make_unwritable(1)
-  operations = 19
-  allowed = each(0..=operations)
+  allowed = each(0..=forced_rollback_operations)
   BlockDevice.fail_after(allowed)
-  if allowed == operations {
+  if allowed == forced_rollback_operations {
     expect checkpoint.force_roll_back() succeeds
     return
   }
@@ -157,14 +165,14 @@ test "an interrupted forced rollback can be repeated" {
   BlockDevice.cut_power(each(0..16))
   outcome = checkpoint.force_roll_back()
   expect outcome == :rolled_back([Range(1, 2)])
-    or (outcome == :no_checkpoint and allowed == operations - 1)
+    or (outcome == :no_checkpoint and allowed == forced_rollback_operations - 1)
   expect is_restored(but_for: [Range(1, 2)])
 }
 
 test "one disk error, even in the last flush, doesn't hide what a forced rollback lost" {
   _ = updated()
   BlockDevice.make_unwritable(1)
-  BlockDevice.fail_once_after(each(0..19))
+  BlockDevice.fail_once_after(each(0..forced_rollback_operations))
   outcome = checkpoint.force_roll_back() catch :device_failed {
     if each(true, false) { BlockDevice.cut_power(each(0..8)) }
     checkpoint.force_roll_back()
@@ -176,7 +184,7 @@ test "one disk error, even in the last flush, doesn't hide what a forced rollbac
 
 test "a volume that a forced rollback has half restored can only be rolled back" {
   _ = updated()
-  BlockDevice.fail_after(9)
+  BlockDevice.fail_after(9)  // This is just after blocks 1 and 2 are copied.
   expect checkpoint.force_roll_back() fails :device_failed
 
   BlockDevice.repair()
@@ -188,7 +196,7 @@ test "a volume that a forced rollback has half restored can only be rolled back"
 
 test "a new checkpoint doesn't trample one whose end was never flushed" {
   volume = updated()
-  BlockDevice.fail_after(6)
+  BlockDevice.fail_after(commit_operations - 1)
   expect volume.commit() fails :device_failed
 
   break_disk_after(each(0..8))
@@ -216,7 +224,7 @@ test "a write over the whole journal and many hiding places can stop anywhere" {
   for block in 4..120 by 2 { volume.write(block, stamped(102)) }
   expect volume.usage().metadata_blocks == 4
 
-  _ = interrupt_write(edit volume, 160, stamped(103, 40), operations: 27)
+  _ = interrupt(operations: 27, call: () => volume.write(160, stamped(103, 40)))
   BlockDevice.cut_power(each(0..8))
   volume = reopened()
   expect in_volume(volume, 0) == stamped(100)
@@ -229,7 +237,7 @@ test "a write that skips most of its blocks can stop anywhere" {
     var volume = Checkpoint.begin([free])
     var contents = image(Range(1, used.end), differing: [10, 11])
     contents[40 * 512 - 1] ^= 1
-    _ = interrupt_write(edit volume, 1, contents, operations: 12)
+    _ = interrupt(operations: 12, call: () => volume.write(1, contents))
 
     BlockDevice.cut_power(each(0..8))
     volume = reopened()
@@ -252,7 +260,7 @@ test "a write that skips blocks between its hiding places and the journal can st
   volume.flush()
 
   contents = image(Range(183, 200), differing: [185, 191])
-  is_finished = interrupt_write(edit volume, 183, contents, operations: 32)
+  is_finished = interrupt(operations: 32, call: () => volume.write(183, contents))
   BlockDevice.repair()
   if is_finished { volume.flush() }
 
@@ -271,7 +279,7 @@ test "a write that compacts the journal can stop anywhere" {
   volume.flush()
   expect volume.usage().metadata_blocks == 3
 
-  is_finished = interrupt_write(edit volume, 108, stamped(100), operations: 10)
+  is_finished = interrupt(operations: 10, call: () => volume.write(108, stamped(100)))
   if is_finished { expect volume.usage().metadata_blocks == 2 }
 
   BlockDevice.cut_power(each(0..16))
@@ -293,9 +301,9 @@ test "the old journal's blocks can be reused as soon as it's compacted" {
   expect is_as_new(used)
 }
 
-// Breaks the disk at each of a discard's operations, or at none, and then cuts the power. It checks
-// that all `count` blocks were given back or none, and returns the recovered checkpoint.
-fn interrupt_discard(
+// Interrupts a discard and cuts the power, and checks that all `count` blocks were given back or
+// none. Returns the recovered checkpoint.
+fn expect_all_or_none(
   take volume: Checkpoint,
   ranges: [Range],
   count: Size,
@@ -303,17 +311,13 @@ fn interrupt_discard(
 ) -> Checkpoint {
   volume.flush()
   before = room(volume)
-  allowed = each(0..=operations)
-  break_disk_after(allowed)
-  if allowed < operations {
-    expect volume.discard(ranges) fails :device_failed
-  } else {
-    expect volume.discard(ranges) == count
-  }
+  var given_back = 0
+  is_finished = interrupt(operations, () => given_back = volume.discard(ranges))
+  if is_finished { expect given_back == count }
 
   BlockDevice.cut_power(each(0..8))
   recovered = reopened()
-  expect room(recovered) == before + count or (room(recovered) == before and allowed < operations)
+  expect room(recovered) == before + count or (room(recovered) == before and not is_finished)
   recovered
 }
 
@@ -323,7 +327,7 @@ test "an interrupted discard gives back all of its blocks or none" {
     volume.write(60, stamped(100, 10))
     expect room(volume) == 29
 
-    volume = interrupt_discard(volume, [Range(60, 65), Range(66, 70)], count: 9, operations: 5)
+    volume = expect_all_or_none(volume, [Range(60, 65), Range(66, 70)], count: 9, operations: 5)
     expect in_volume(volume, 65) == stamped(100)
     volume.roll_back()
     expect is_as_new(used)
@@ -336,7 +340,7 @@ test "a discard whose journal goes in the blocks that it gives back can stop any
   expect volume.usage().spare_blocks == 0
 
   evens = List.filled_by(69, index => Range.single(60 + 2 * index))
-  volume = interrupt_discard(volume, evens, count: 69, operations: 6)
+  volume = expect_all_or_none(volume, evens, count: 69, operations: 6)
   for block in 61..196 by 2 { expect in_volume(volume, block) == stamped(100) }
   volume.roll_back()
   expect is_as_new(used)
@@ -348,7 +352,7 @@ test "a discard that replaces several of the journal's pages can stop anywhere" 
   for block in 4..30 by 2 { volume.write(block, stamped(103)) }
   expect volume.usage().metadata_blocks == 4
 
-  volume = interrupt_discard(volume, [Range(0, 170)], count: 55, operations: 7)
+  volume = expect_all_or_none(volume, [Range(0, 170)], count: 55, operations: 7)
   expect in_volume(volume, 0, 3) == stamped(100, 3) and in_volume(volume, 170) == stamped(102)
   volume.roll_back()
   expect is_as_new(used)
@@ -385,12 +389,7 @@ test "a long update with many failures loses neither a flushed write nor the rol
     BlockDevice.repair()
   }
 
-  for block, stamps in allowed {
-    if stamps.is_empty() { continue }
-    for index, sector in in_volume(volume, block).chunks(sector_size) {
-      expect stamps.any(stamp => stamped(stamp)[index * sector_size..].starts_with(sector))
-    }
-  }
+  for block, stamps in allowed { expect is_allowed(in_volume(volume, block), stamps) }
 
   volume.roll_back()
   expect is_as_new(used)

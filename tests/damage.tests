@@ -7,8 +7,8 @@ import ../internal/format { Header }
 import ../internal/range_map { Run }
 import ../simulated_disk { Traffic }
 import ./helpers {
-  copied_disk, first_page, flip_bit, free, header_size, is_restored, on_disk, one_block_update,
-  padded, reopened, stamped, stamped_disk, stand_in_block,
+  copied_disk, first_page, flip_bit, free, header_size, is_restored, marking_operations, on_disk,
+  one_block_update, padded, reopened, stamped, stamped_disk, stand_in_block,
 }
 
 with BlockDevice = stamped_disk(100)
@@ -22,6 +22,21 @@ fn forge_header(change: fn(edit Header)) {
   expect BlockDevice.write(0, contents) == :done
 }
 
+// Both calls that read the journal have to refuse it.
+fn expect_damaged_journal() {
+  expect checkpoint.recover() fails :damaged
+  expect checkpoint.force_roll_back() fails :damaged
+}
+
+// Every call that looks for a header has to report this one, and write nothing.
+fn expect_damaged_header() {
+  BlockDevice.traffic = Traffic {}
+  expect_damaged_journal()
+  expect checkpoint.force_commit() fails :damaged
+  expect Checkpoint.begin([free]) fails :already_open
+  expect BlockDevice.traffic.blocks_written == 0
+}
+
 test "a disk has no checkpoint before one begins or after it ends" {
   expect checkpoint.recover() is :no_checkpoint
   volume = Checkpoint.begin([free])
@@ -31,43 +46,26 @@ test "a disk has no checkpoint before one begins or after it ends" {
 
 test "a damaged header or journal is reported" {
   _ = Checkpoint.begin([free])
-  flip_bit(each(0, first_page), 20)
-  expect checkpoint.recover() fails :damaged
-  expect checkpoint.force_roll_back() fails :damaged
+  block = each(0, first_page)
+  flip_bit(block, 20)
+  if block == 0 { expect_damaged_header() } else { expect_damaged_journal() }
 }
 
 test "a header whose signature is damaged isn't taken for the volume's own block 0" {
   var volume = Checkpoint.begin([free])
   volume.write(10, stamped(100))
   flip_bit(0, 3)
-  expect checkpoint.recover() fails :damaged
-  expect checkpoint.force_roll_back() fails :damaged
+  expect_damaged_header()
 }
 
 test "every call that looks for a header notices a wrong bit anywhere in it, and writes nothing" {
   _ = Checkpoint.begin([free])
-  BlockDevice.traffic = Traffic {}
   at = each(0..header_size)
   for bit in 0..8 {
     flip_bit(0, at, bit)
-    expect checkpoint.recover() fails :damaged
-    expect checkpoint.force_roll_back() fails :damaged
-    expect checkpoint.force_commit() fails :damaged
-    expect Checkpoint.begin([free]) fails :already_open
+    expect_damaged_header()
     flip_bit(0, at, bit)
   }
-
-  expect BlockDevice.traffic.blocks_written == 16  // These are the flips.
-}
-
-// Every call that looks for a header has to report this one, and write nothing.
-fn expect_damaged_header() {
-  BlockDevice.traffic = Traffic {}
-  expect checkpoint.recover() fails :damaged
-  expect checkpoint.force_roll_back() fails :damaged
-  expect checkpoint.force_commit() fails :damaged
-  expect Checkpoint.begin([free]) fails :already_open
-  expect BlockDevice.traffic.blocks_written == 0
 }
 
 test "a wrong bit in the signature and another after it don't hide a checkpoint" {
@@ -197,9 +195,7 @@ test "a stand-in that's the header itself, or is off the disk, is never used" {
   _ = Checkpoint.begin([free])
   stand_in = each(0, 100)
   forge_header((edit header) => header.stand_in = stand_in)
-  expect checkpoint.recover() fails :damaged
-  expect checkpoint.force_roll_back() fails :damaged
-  expect checkpoint.force_commit() fails :damaged
+  expect_damaged_header()
 }
 
 test "a header that names one of a larger disk's added blocks is refused" {
@@ -207,8 +203,7 @@ test "a header that names one of a larger disk's added blocks is refused" {
   with BlockDevice = copied_disk(120) {
     expect BlockDevice.write(100, on_disk(first_page)) == :done
     forge_header((edit header) => header.last_page = 100)
-    expect checkpoint.recover() fails :damaged
-    expect checkpoint.force_roll_back() fails :damaged
+    expect_damaged_journal()
 
     forge_header((edit header) => header = Header {
       ..header,
@@ -216,19 +211,15 @@ test "a header that names one of a larger disk's added blocks is refused" {
       stand_in: 100,
     })
 
-    expect checkpoint.recover() fails :damaged
-    expect checkpoint.force_roll_back() fails :damaged
-    expect checkpoint.force_commit() fails :damaged
+    expect_damaged_header()
   }
 }
 
 test "a header whose volume is too small for its own records is refused" {
   _ = Checkpoint.begin([free])
-  block_count = each(0, 1, 98)
+  block_count = each(0, 1, stand_in_block)
   forge_header((edit header) => header.block_count = block_count)
-  expect checkpoint.recover() fails :damaged
-  expect checkpoint.force_roll_back() fails :damaged
-  expect checkpoint.force_commit() fails :damaged
+  expect_damaged_header()
 }
 
 test "a journal that calls the header's block spare is refused" {
@@ -243,8 +234,7 @@ test "a journal that calls the header's block spare is refused" {
     header.records_checksum = crc.crc32c(0, record)
   })
 
-  expect checkpoint.recover() fails :damaged
-  expect checkpoint.force_roll_back() fails :damaged
+  expect_damaged_journal()
 }
 
 test "a volume whose journal is damaged can still be committed" {
@@ -258,7 +248,7 @@ test "a volume whose journal is damaged can still be committed" {
 
 test "a half-restored volume can't be committed" {
   volume = Checkpoint.begin([free])
-  BlockDevice.fail_after(5)
+  BlockDevice.fail_after(marking_operations + 1)
   expect volume.roll_back() fails :device_failed
 
   BlockDevice.repair()

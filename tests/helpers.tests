@@ -5,6 +5,9 @@ import ../checkpoint { Checkpoint, Range }
 import ../device { BlockDevice, BlockSize, Geometry, sector_size }
 import ../simulated_disk { SimulatedDisk, Traffic }
 
+// This lets the helpers break a simulated disk. Each test file still provides its own.
+with BlockDevice = stamped_disk(100)
+
 pub type Stamp = Size
 
 // Most tests have a disk of 100 blocks, which is laid out like this.
@@ -86,6 +89,18 @@ pub fn is_as_new(range: Range) -> Bool {
   true
 }
 
+// Whether each sector of a block has one of these stamps. An empty list allows anything.
+pub fn is_allowed(contents: [u8], stamps: [Stamp]) -> Bool {
+  if stamps.is_empty() { return true }
+  for index, sector in contents.chunks(sector_size) {
+    if not stamps.any(stamp => stamped(stamp)[index * sector_size..].starts_with(sector)) {
+      return false
+    }
+  }
+
+  true
+}
+
 pub fn reopened() -> Checkpoint {
   :open(volume) = checkpoint.recover() else panic("the checkpoint was lost")
   volume
@@ -105,6 +120,28 @@ pub fn one_block_update() -> Checkpoint {
   var volume = Checkpoint.begin([free])
   volume.write(5, stamped(100))
   volume
+}
+
+// Each read, write or flush is one of the disk's operations. A rollback first reads the header, and
+// marks it with a flush, a write and a flush. Each of its copies then takes a read and a write.
+pub const marking_operations = 4
+pub const copy_operations = 2
+
+pub type Ending = commit | force_commit | roll_back | force_roll_back | interrupted_rollback
+
+// Ends an update that has saved a block besides block 0. An interrupted rollback is left as it is.
+pub fn end_update(take volume: Checkpoint, ending: Ending) {
+  match ending {
+    :commit => volume.commit()
+    :force_commit => checkpoint.force_commit()
+    :roll_back => volume.roll_back()
+    :force_roll_back => expect checkpoint.force_roll_back() == :rolled_back([])
+    :interrupted_rollback => {
+      // This stops it in the middle of its second copy, when it's too late for anything else.
+      BlockDevice.fail_once_after(marking_operations + copy_operations + 1)
+      expect volume.roll_back() fails :device_failed
+    }
+  }
 }
 
 // Whether the used blocks are as they were, apart from any that are listed, and the checkpoint has

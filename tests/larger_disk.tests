@@ -3,8 +3,8 @@
 import ../checkpoint { Range }
 import ../device { BlockDevice }
 import ./helpers {
-  copied_disk, in_volume, is_as_new, is_restored, on_disk, reopened, sample_update, stamped,
-  stamped_disk,
+  Ending, copied_disk, end_update, in_volume, is_as_new, is_restored, on_disk, reopened,
+  sample_update, stamped, stamped_disk,
 }
 
 with BlockDevice = stamped_disk(100)
@@ -37,7 +37,6 @@ type Added = Int where 1 <= it <= 40
 type Start = Int where 0 <= it < 110
 type Count = Int where 1 <= it <= 12
 type Writes = List<(Start, Count)> where it.size <= 12
-type Ending = commit | force_commit | roll_back | force_roll_back | interrupted_rollback
 
 // Carries on with the update, and returns each call's answer and then the first 100 blocks.
 fn finish_update(writes: Writes, ending: Ending) -> (List<Text>, List<List<u8>>) {
@@ -48,17 +47,8 @@ fn finish_update(writes: Writes, ending: Ending) -> (List<Text>, List<List<u8>>)
     answers.push("{volume.geometry} {volume.usage()}")
   }
 
-  match ending {
-    :commit => volume.commit()
-    :force_commit => checkpoint.force_commit()
-    :roll_back => volume.roll_back()
-    :force_roll_back => expect checkpoint.force_roll_back() == :rolled_back([])
-    :interrupted_rollback => {
-      BlockDevice.fail_once_after(7)
-      expect volume.roll_back() fails :device_failed
-      expect checkpoint.recover() is :rolled_back
-    }
-  }
+  end_update(volume, ending)
+  if ending == :interrupted_rollback { expect checkpoint.recover() is :rolled_back }
 
   (answers, List.filled_by(100, block => on_disk(block)))
 }

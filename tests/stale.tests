@@ -4,8 +4,8 @@ import ../checkpoint { Checkpoint, Range }
 import ../device { BlockDevice, sector_size }
 import ../simulated_disk { Traffic }
 import ./helpers {
-  copied_disk, flip_bit, free, header_size, image, in_volume, is_restored, on_disk,
-  one_block_update, reopened, room, sample_update, stamped, stamped_disk,
+  Ending, copied_disk, end_update, flip_bit, free, header_size, image, in_volume, is_restored,
+  on_disk, one_block_update, reopened, room, sample_update, stamped, stamped_disk,
 }
 
 with BlockDevice = stamped_disk(100)
@@ -230,7 +230,7 @@ test "a handle outlives damage to all of the header's fields, or to all of its c
 test "a wrong bit in the header doesn't revive a stale handle" {
   first = sample_update()
   if each(true, false) {
-    end_elsewhere(each(Ending.begin_rollback, :begin_another))
+    end_elsewhere(each(Ending.interrupted_rollback, :commit), begins_another: true)
   } else {
     var second = reopened()
     second.write(30, stamped(103))
@@ -249,32 +249,20 @@ test "a committed block 0 that resembles the header doesn't revive a stale handl
   expect_stale(first, each_call())
 }
 
-// What something else can do while the checkpoint is open, and then to end it.
+// What something else can do while the checkpoint is open.
 type Meddling = write(Block) | discard(Block) | read(Block) | cut_power
 type Meddlings = List<Meddling> where it.size <= 20
-type Ending = commit | force_commit | roll_back | force_roll_back | begin_rollback | begin_another
 
-fn end_elsewhere(ending: Ending) {
-  other = reopened()
-  match ending {
-    :commit => other.commit()
-    :force_commit => checkpoint.force_commit()
-    :roll_back => other.roll_back()
-    :force_roll_back => _ = checkpoint.force_roll_back()
-    :begin_rollback => {
-      BlockDevice.fail_once_after(7)
-      expect other.roll_back() fails :device_failed
-    }
-    :begin_another => {
-      other.commit()
-      _ = Checkpoint.begin([free])
-    }
-  }
+// No checkpoint can begin while a rollback is unfinished.
+fn end_elsewhere(ending: Ending, begins_another: Bool) {
+  end_update(reopened(), ending)
+  if begins_another and ending != :interrupted_rollback { _ = Checkpoint.begin([free]) }
 }
 
 test "a handle is refused exactly when something else has changed its checkpoint" (
   meddlings: Meddlings,
   ending: Ending?,
+  begins_another: Bool,
   call: Call,
 ) {
   var first = sample_update(), is_stale = ending is not none
@@ -292,7 +280,7 @@ test "a handle is refused exactly when something else has changed its checkpoint
     }
   }
 
-  if ending is some(how) { end_elsewhere(how) }
+  if ending is some(how) { end_elsewhere(how, begins_another) }
   if is_stale { return expect_stale(first, call) }
 
   first.write(0, stamped(104, 2))

@@ -4,7 +4,7 @@
 import random
 import ../checkpoint { Checkpoint, Range, Recovery }
 import ../device { BlockDevice, Geometry, sector_size }
-import ./helpers { Stamp, first_stamp, on_disk, room, stamped }
+import ./helpers { Stamp, first_stamp, is_allowed, on_disk, room, stamped }
 
 const size = 200
 const block_size = 1024
@@ -97,17 +97,6 @@ fn end(take first: Checkpoint, commits: Bool) {
     :open(again) = after_failure() else return
     volume = again
   }
-}
-
-// An empty list of stamps allows anything.
-fn is_allowed(contents: [u8], stamps: [Stamp]) -> Bool {
-  for index, sector in contents.chunks(sector_size) {
-    if not stamps.any(stamp => stamped(stamp)[index * sector_size..].starts_with(sector)) {
-      return stamps.is_empty()
-    }
-  }
-
-  true
 }
 
 // Discards the range, and lets the blocks that it should give back hold anything from now on.
