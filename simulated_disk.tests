@@ -28,7 +28,7 @@ test "a power cut leaves each sector as it was at the last flush or at any time 
   expect outcomes.all(((first, second)) => 1 <= first <= 3 and 1 <= second <= 3)
 }
 
-test "it fails when told to, until it's repaired" {
+test "the disk fails when told to, until it's repaired" {
   BlockDevice.fail_after(1)
   expect write(0, 1) == :done
   expect write(0, 2) == :failed and BlockDevice.flush() == :failed
@@ -37,7 +37,7 @@ test "it fails when told to, until it's repaired" {
   expect sectors(0) == (1, 1)
 }
 
-test "it can fail just once" {
+test "the disk can fail just once" {
   BlockDevice.fail_once_after(1)
   expect write(0, 1) == :done and write(0, 2) == :failed
   expect sectors(0) == (1, 1) and write(0, 3) == :done

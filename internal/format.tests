@@ -21,7 +21,7 @@ test "a header with a damaged byte is refused" {
 }
 
 // An update may replace this very package, so a later version has to read what this one wrote.
-test "the layout doesn't change" {
+test "the layout of a header and of a record doesn't change" {
   expect codec.hex(encode_record(Run { range: Range(0x100, 0x102), value: :backup(-2) }))
     == "0001000000000000" + "0201000000000000" + "feffffffffffffff" + "62"
 

@@ -130,7 +130,7 @@ fn between_pairs(edges: [Edge]) -> List<Range> {
   List.filled_by(sorted.size / 2, index => Range(sorted[2 * index], sorted[2 * index + 1]))
 }
 
-test "its plans lose no used block" (free: List<(Edge, Edge)>, writes: List<List<Edge>>) {
+test "the ledger's plans lose no used block" (free: List<(Edge, Edge)>, writes: List<List<Edge>>) {
   free_ranges = free.map(((a, b)) => between(a, b))
   var ledger = Ledger.with_free(size, free_ranges), disk = List.filled_by(size, block => Int(block))
   for edges in writes {

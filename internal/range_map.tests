@@ -18,7 +18,11 @@ fn plain_runs(colors: [Color], range: Range) -> List<Run<Color>> {
   runs
 }
 
-test "it agrees with a list of every block" (strokes: List<(Edge, Edge, Color)>, a: Edge, b: Edge) {
+test "a range map agrees with a list of every block" (
+  strokes: List<(Edge, Edge, Color)>,
+  a: Edge,
+  b: Edge,
+) {
   var map = RangeMap<Color>.new(size, :red), colors = List.filled(size, Color.red)
   for (from, to, color) in strokes {
     map.set(between(from, to), color)

@@ -104,7 +104,7 @@ test "a header that has lost just its signature is still reported" {
   expect_damaged_header()
 }
 
-test "block 0 has to differ from the signature in five bytes" {
+test "a write to block 0 has to differ from the signature in at least five bytes" {
   var volume = one_block_update()
   BlockDevice.traffic = Traffic {}
   expect volume.write(0, padded("undo-checkpoXXXX")) fails :reserved_signature
@@ -148,7 +148,7 @@ test "damage that leaves the header's checksums matching isn't noticed, and a ro
 type SignatureByte = Int where 0 <= it < 16
 type Changes = List<(SignatureByte, u8)> where it.size <= 10
 
-test "block 0 is refused if it's that near the signature, and otherwise never taken for a header" (
+test "block 0 is refused within four bytes of the signature, and otherwise isn't a header" (
   changes: Changes,
   stamp: u8,
 ) {

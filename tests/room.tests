@@ -127,7 +127,7 @@ test "a discard leaves alone the journal's pages that have nothing out of date" 
   }
 }
 
-test "a small discard doesn't go back over a long journal while there's room" {
+test "with room to spare, a small discard doesn't search far through records that don't repeat" {
   set_time_limit(120s)
   with BlockDevice = SimulatedDisk(Geometry { block_size: 512, block_count: 100_000 }) {
     var volume = Checkpoint.begin([Range(10, 10_000), Range(50_000, 100_000)])

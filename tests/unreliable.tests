@@ -126,12 +126,18 @@ test "an update can be committed or rolled back, whatever fails" (seed: Int, com
   run_update(seed, commits, discards: false)
 }
 
-test "an update with discards can be too" (seed: Int, commits: Bool) {
+test "an update with discards can be committed or rolled back, whatever fails" (
+  seed: Int,
+  commits: Bool,
+) {
   set_time_limit(120s)
   run_update(seed, commits, discards: true)
 }
 
-test "so can one that writes many blocks as they were" (seed: Int, commits: Bool) {
+test "an update that skips many blocks can be committed or rolled back, whatever fails" (
+  seed: Int,
+  commits: Bool,
+) {
   set_time_limit(120s)
   run_update(seed, commits, discards: true, writes_old_bytes: true)
 }
