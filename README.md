@@ -259,7 +259,7 @@ No proof says what a disk holds after a call, or after a power cut. These are te
   whose failed writes may land in part (tests/unreliable.tests).
 - That writing and discarding the same blocks doesn't use up the room (tests/room.tests). Cycles of
   up to tens of thousands of ranges add at most six records for each, and two pages
-  (bench/cycles.stet, which test/cycles.sh runs).
+  (tests/cycles.stet, which test/cycles.sh runs).
 - That a checkpoint from before there were discards can give blocks back and skip others
   (tests/discard.tests).
 - That a forced rollback lists exactly the blocks whose copy or home is bad, and restores the rest

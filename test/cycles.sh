@@ -1,5 +1,5 @@
 #!/bin/sh
 # Runs cycles of writes and discards that are too long for an unoptimized test.
 set -e
-stet build bench/cycles.stet -o tmp/cycles
+stet build tests/cycles.stet -o tmp/cycles
 tmp/cycles

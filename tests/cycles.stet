@@ -1,46 +1,21 @@
 // Writes and discards the same blocks over and over, and checks what that adds to the metadata.
+// These cycles are too long for an unoptimized test, so test/cycles.sh builds and runs them.
 
 import random
+import ../bench/workload { expect_discard, expect_rollback, marked, reopened, spaced, update }
 import ../checkpoint { Checkpoint, Range }
 import ../device { BlockDevice, Geometry }
 import ../simulated_disk { SimulatedDisk }
 
-// Returns `count` ranges of `width` blocks, with as many blocks between them.
-fn spaced(start: Size, count: Size, width: Size = 1) -> List<Range> {
-  List.filled_by(count, index => Range(start + 2 * index * width, start + (2 * index + 1) * width))
-}
-
-// Each block is marked with its number, so none is like a new disk's zeros.
-fn marked(range: Range) -> List<u8> {
-  block_size = BlockDevice.geometry().block_size
-  var contents = List.filled(range.size() * block_size, u8(1))
-  for index in 0..range.size() {
-    contents.store_le64(index * block_size, u64(range.start + index))
-  }
-
-  contents
-}
-
-fn reopened() -> Checkpoint {
-  :open(volume) = checkpoint.recover() else panic("the checkpoint was lost")
-  volume
-}
-
-// Rolls back, and checks that the blocks between the free ranges hold zeros again.
-fn check_rollback(free: [Range]) {
-  reopened().roll_back()
-
-  Geometry { block_size, block_count } = BlockDevice.geometry()
-  zeros = List.filled(block_size, u8(0))
-  var contents = copy zeros, start = 0
-  for range in free + [Range(block_count, block_count)] {
-    for block in start..range.start {
-      if BlockDevice.read(block, edit contents) is not :done { panic("the disk failed") }
-      if contents != zeros { panic("a block wasn't restored") }
-    }
-
+// Returns the blocks that are outside these free ranges, which have to be in order.
+fn used_around(free: [Range]) -> List<Range> {
+  var used = List<Range>(), start = 0
+  for range in free {
+    used.push(Range(start, range.start))
     start = range.end
   }
+
+  used + [Range(start, BlockDevice.geometry().block_count)]
 }
 
 type Order =
@@ -57,7 +32,7 @@ fn run_round(edit volume: Checkpoint, ranges: [Range], order: Order) -> Size {
   for range in ranges {
     if order == :discard_before { _ = volume.discard([range]) }
     most = max(most, volume.usage().metadata_blocks)
-    volume.write(range.start, marked(range))
+    update(edit volume, [range])
     most = max(most, volume.usage().metadata_blocks)
     if order == :discard_after { most = max(most, give_back(edit volume, [range])) }
   }
@@ -72,17 +47,16 @@ fn run_round(edit volume: Checkpoint, ranges: [Range], order: Order) -> Size {
 
 // Discards blocks that have all been written, and returns how many metadata blocks there are.
 fn give_back(edit volume: Checkpoint, ranges: [Range]) -> Size {
-  count = ranges.sum(range => range.size())
-  if volume.discard(ranges) != count { panic("a discard gave back the wrong number of blocks") }
+  expect_discard(edit volume, ranges, ranges.sum(range => range.size()))
   volume.usage().metadata_blocks
 }
 
 fn run_on_full_disk() {
   with BlockDevice = SimulatedDisk(Geometry { block_size: 4096, block_count: 400_010 }) {
-    free = spaced(10, 200_000)
+    free = spaced(10, 200_000, size: 1, step: 2)
     kept = free[..162_500]
     var volume = Checkpoint.begin(free)
-    for range in kept { volume.write(range.start, marked(range)) }
+    update(edit volume, kept)
     for _ in 0..8 {
       _ = run_round(edit volume, free[kept.size..][..32_768], :call_for_each)
     }
@@ -92,16 +66,16 @@ fn run_on_full_disk() {
     var contents = List.filled(4096, u8(0))
     for range in kept {
       volume.read(range.start, edit contents)
-      if contents != marked(range) { panic("a write was lost") }
+      if contents != marked(range, :updated) { panic("a write was lost") }
     }
 
-    check_rollback(free)
+    expect_rollback(reopened(), used_around(free), :blank)
   }
 }
 
 fn run_on_empty_disk() {
   with BlockDevice = SimulatedDisk(Geometry { block_size: 4096, block_count: 2_000_010 }) {
-    free = spaced(10, 1_000_000)
+    free = spaced(10, 1_000_000, size: 1, step: 2)
     var volume = Checkpoint.begin(free), added = 0
     at_first = volume.usage().metadata_blocks
     for _ in 0..12 {
@@ -127,7 +101,7 @@ fn run_drawn(least: Size, order: Order, edit rng: random.Rng) {
 
   // The copies and the journal go at the top, so a cycle there has to move them.
   scratch = Range(200_000, 200_001 + rng.below(50_000))
-  free = spaced(300_000, 2 * count + 20_000 + rng.below(100_000), width)
+  free = spaced(300_000, 2 * count + 20_000 + rng.below(100_000), width, step: 2 * width)
   is_at_top = rng.chance(0.5)
   var cycle = copy if is_at_top { free.last_items(count) } else { free.first_items(count) }
   others = if is_at_top { free[..free.size - count] } else { free[count..] }
@@ -137,16 +111,14 @@ fn run_drawn(least: Size, order: Order, edit rng: random.Rng) {
   block_count = 300_000 + 2 * free.size * width
   with BlockDevice = SimulatedDisk(Geometry { block_size: 512, block_count }) {
     var volume = Checkpoint.begin(free + [scratch])
-    for range in spaced(1, rng.below(count / 2 + 1), width) {
-      volume.write(range.start, marked(range))
-    }
+    update(edit volume, spaced(1, rng.below(count / 2 + 1), width, step: 2 * width))
 
     // The cycle doesn't start at a round number of blocks given back.
     _ = run_round(edit volume, [scratch], :one_discard)
-    volume.write(scratch.start, marked(scratch))
+    update(edit volume, [scratch])
     for range in others {
       if is_tight and volume.usage().spare_blocks > (count + 1) * width + allowed + 1 {
-        volume.write(range.start, marked(range))
+        update(edit volume, [range])
       }
     }
 
@@ -161,7 +133,7 @@ fn run_drawn(least: Size, order: Order, edit rng: random.Rng) {
     room = if is_tight { "little room" } else { "room" }
     Console.print("{count} ranges, {order}, with {room}: {added} of {allowed} metadata blocks")
     if added > allowed { panic("the cycle took too much room") }
-    check_rollback([scratch] + free)
+    expect_rollback(reopened(), used_around([scratch] + free), :blank)
   }
 }
 
